@@ -1,0 +1,45 @@
+# Notes
+
+## Open questions
+SPEC.md is silent on these. Each says what the program does until the owner decides.
+
+1. **May a volunteer hide a failed check by withholding consent?** Yes, from other charities, since
+   the spec allows no sharing without consent. But consent covers all of an issuer's results of one
+   kind, so nobody can share an issuer's old pass and hide its later failure.
+2. **What does a failed check do?** At each charity that may see it, even one that doesn't accept
+   the issuer, it cancels every pass of that kind from the same day or before. Once a charity has
+   failed someone itself, only its own later passes of that kind count there. A failure stands until
+   it's revoked.
+3. **Who supervises the first volunteer?** A charity may appoint someone to a role. That stands in
+   for the sessions, never for the checks, and doesn't carry over to another role.
+4. **What is "cleared" for a supervisor?** Allowed to work independently in that role, at that
+   charity, on that day. Sessions spent observing need such a supervisor too.
+5. **Does a session count if the volunteer wasn't ready for it?** No. They must have been allowed to
+   observe, or to work supervised, in that role on that day.
+6. **Are periods away private?** No. They belong to the matching service and apply at every charity.
+
+## Rules that must always hold
+1. No charity sees or relies on another's check of me, or my sessions there, without my current
+   consent.
+2. We rely only on checks that we issued, or whose issuer we accept. What a partner merely borrowed
+   never counts as that partner's.
+3. A session counts only if someone else supervised it, who was cleared for that role that day.
+4. A check that failed, was revoked or has lapsed clears nobody.
+5. Nobody works at a stage before they have all that it and the earlier stages need.
+6. I'm never asked to repeat a check that still counts, and I'm told every step that I'm missing.
+
+## Other rules
+- A record takes effect on its own date, whenever it was entered. So a late revocation also undoes
+  the sessions that its holder supervised from that date on.
+- Of the decisions about one consent, acceptance or appointment, the latest stands. If several share
+  a day, the strictest does, so a consent that's withdrawn can be given again from the next day.
+- Consent and acceptance are judged on the day that's asked about, not the day of the check.
+- A session counts from the day after it took place.
+- An `until` day is included. A check of 15 January that's valid for 12 months lapses on the next
+  15 January. If that month is too short, it lapses on the month's last day.
+- Someone who is away may do nothing, and can't supervise.
+- Periods away that touch or overlap are one absence. Only the days after a check, a session or an
+  appointment count toward its lapse.
+- Where a role needs several checks of a kind, they must come from different sources, so one referee
+  who wrote to two charities counts once. Sources are compared without regard to case.
+- Revoking a pass leaves earlier passes standing. Bad news should be recorded as a failed check.
