@@ -1,0 +1,35 @@
+// Something that can be granted, ended and granted again, such as a consent.
+import time { Date }
+
+pub data Decision { on: Date, ruling: Ruling }
+pub type Ruling = granted(until: Date?) | ended
+
+// The decisions may be in any order, since a record can arrive late.
+pub data Timeline { decisions: List<Decision> = [] }
+
+pub fn Timeline.grant(edit self, on: Date, until: Date?) {
+  @decisions.push(Decision { on, ruling: :granted(until) })
+}
+
+pub fn Timeline.end(edit self, on: Date) { @decisions.push(Decision { on, ruling: :ended }) }
+
+// Returns the date of the grant that's in force on this day, if there is one. The latest decision
+// stands. If several were made on the same date, they all have to allow it.
+pub fn Timeline.granted_on(self, day: Date) -> Date? {
+  var latest: Date? = none
+  for decision in @decisions {
+    if decision.on <= day and decision.on >= (latest else decision.on) { latest = decision.on }
+  }
+
+  date = try latest
+  if @decisions.all(decision => decision.on != date or decision.allows(day)) { date } else { none }
+}
+
+pub fn Timeline.holds(self, day: Date) -> Bool { @granted_on(day) is not none }
+
+fn Decision.allows(self, day: Date) -> Bool {
+  match @ruling {
+    :granted(until) => day <= (until else day)
+    :ended => false
+  }
+}

@@ -1,0 +1,39 @@
+import ./fixtures { day }
+
+test "nothing holds until it's granted" {
+  var timeline = Timeline {}
+  expect not timeline.holds(day(0))
+  timeline.grant(day(5), none)
+  expect not timeline.holds(day(4))
+  expect timeline.granted_on(day(each(5, 2_000_000))) == day(5)
+}
+
+test "a grant includes its last day" {
+  var timeline = Timeline {}
+  timeline.grant(day(5), day(9))
+  expect timeline.holds(day(9))
+  expect not timeline.holds(day(10))
+}
+
+test "the latest decision stands, in whatever order they were entered" {
+  var timeline = Timeline {}
+  timeline.grant(day(20), none)
+  timeline.end(day(10))
+  timeline.grant(day(0), none)
+  expect [9, 10, 19, 20].map(number => timeline.holds(day(number))) == [true, false, false, true]
+}
+
+test "a shorter grant replaces an open one" {
+  var timeline = Timeline {}
+  timeline.grant(day(0), none)
+  timeline.grant(day(5), day(9))
+  expect not timeline.holds(day(10))
+}
+
+test "of decisions on the same day, the strictest stands" {
+  var timeline = Timeline {}
+  timeline.grant(day(5), none)
+  timeline.end(day(5))
+  timeline.grant(day(5), none)
+  expect not timeline.holds(day(each(5, 6)))
+}
