@@ -1,7 +1,55 @@
-// Helpers that the tests share.
+// Helpers that the tests share. Unless a test says otherwise, a record is about Ann.
 import time { Date }
+import ./records {
+  Acceptance, AcceptanceEnded, Check, CheckKind, Consent, ConsentWithdrawn, Member, Name, Record,
+  Revocation, Subject,
+}
+import ./register { Register }
 
 // Returns the date that's `number` days after 1 January 2026.
 pub fn day(number: Int) -> Date {
   Date { year: 2026, month: 1, day: 1 }.plus_days(number) else panic("the day is out of range")
+}
+
+// Returns a register of three charities, three volunteers and these records.
+pub fn register_of(entries: [Record]) -> Register {
+  var filled = Register.new()
+  for name in ["pantry", "shelter", "clinic"] { filled.add(:charity(Member { name })) }
+  for name in ["ann", "bob", "cy"] { filled.add(:volunteer(Member { name })) }
+  for record in entries { filled.add(record) }
+  filled
+}
+
+pub fn background(id: Name, issuer: Name, on: Int, volunteer: Name = "ann") -> Check {
+  Check {
+    id,
+    volunteer,
+    issuer,
+    kind: :background,
+    source: "agency",
+    outcome: :passed,
+    on: day(on),
+  }
+}
+
+pub fn passed(id: Name, issuer: Name, on: Int, volunteer: Name = "ann") -> Record {
+  :check_result(background(id, issuer, on, volunteer))
+}
+
+pub fn revoked(id: Name, on: Int) -> Record { :revocation(Revocation { id, on: day(on) }) }
+
+pub fn accepts(charity: Name, issuer: Name, on: Int, kind: CheckKind = :background) -> Record {
+  :acceptance(Acceptance { charity, issuer, kind, on: day(on) })
+}
+
+pub fn stops_accepting(charity: Name, issuer: Name, on: Int) -> Record {
+  :acceptance_ended(AcceptanceEnded { charity, issuer, kind: :background, on: day(on) })
+}
+
+pub fn consents(issuer: Name, recipient: Name, on: Int, subject: Subject = :background) -> Record {
+  :consent(Consent { volunteer: "ann", issuer, recipient, subject, on: day(on) })
+}
+
+pub fn withdraws(issuer: Name, recipient: Name, on: Int, subject: Subject = :background) -> Record {
+  :consent_withdrawn(ConsentWithdrawn { volunteer: "ann", issuer, recipient, subject, on: day(on) })
 }

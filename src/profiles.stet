@@ -1,0 +1,40 @@
+// All that's on record about one volunteer or one charity, arranged for lookup.
+import time { Date }
+import ./records { Check, CheckKind, Name, Subject }
+import ./timeline { Timeline }
+
+pub data Sharing { issuer: Name, recipient: Name, subject: Subject }
+
+pub data Volunteer {
+  checks: List<Check> = [],
+  revoked_from: Map<Name, Date> = Map(),  // By the check's id.
+  consents: Map<Sharing, Timeline> = Map(),
+}
+
+// A charity may see its own records of a volunteer. For any others it needs consent on that day.
+pub fn Volunteer.lets_see(
+  self,
+  recipient: Name,
+  issuer: Name,
+  subject: Subject,
+  day: Date,
+) -> Bool {
+  if recipient == issuer { return true }
+  consent = @consents.get(Sharing { issuer, recipient, subject }) else return false
+  consent.holds(day)
+}
+
+pub fn Volunteer.is_revoked(self, result_id: Name, day: Date) -> Bool {
+  @revoked_from.get(result_id) is some(date) and date <= day
+}
+
+pub data Trust { issuer: Name, kind: CheckKind }
+
+pub data Charity { name: Name, acceptances: Map<Trust, Timeline> = Map() }
+
+// Acceptance doesn't chain: this never asks whose checks a partner accepts in turn.
+pub fn Charity.accepts(self, issuer: Name, kind: CheckKind, day: Date) -> Bool {
+  if issuer == @name { return true }
+  acceptance = @acceptances.get(Trust { issuer, kind }) else return false
+  acceptance.holds(day)
+}

@@ -1,0 +1,75 @@
+// The facts that the matching service and the charities record.
+import time { Date }
+
+// Names a charity, a volunteer, a role or a record. Names are compared exactly.
+pub type Name = Text where is_name(it), "must be one line, with no space at either end"
+
+fn is_name(text: Str) -> Bool {
+  chars = text.char_list()
+  first = chars.first() else return false
+  last = chars.last() else return false
+  not first.is_space()
+    and not last.is_space()
+    and not chars.any(c => c.is_unsafe_to_print() or c is '\n' | '\t')
+}
+
+pub type Record =
+  | charity(Member)
+  | volunteer(Member)
+  | acceptance(Acceptance)
+  | acceptance_ended(AcceptanceEnded)
+  | consent(Consent)
+  | consent_withdrawn(ConsentWithdrawn)
+  | check_result(Check)
+  | revocation(Revocation)
+
+pub data Member { name: Name }
+
+// What a consent covers.
+pub type Subject = reference | background | sessions
+
+pub table CheckKind | subject: Subject {
+  reference         | :reference
+  background        | :background
+}
+
+// A charity accepts the checks of one kind that a partner has issued itself.
+pub data Acceptance { charity: Name, issuer: Name, kind: CheckKind, on: Date, until: Date? = none }
+  where on <= (until else on), "ends before it begins"
+
+pub data AcceptanceEnded { charity: Name, issuer: Name, kind: CheckKind, on: Date }
+
+// A volunteer lets one charity see all that another has recorded about them on one subject.
+pub data Consent {
+  volunteer: Name,
+  issuer: Name,
+  recipient: Name,
+  subject: Subject,
+  on: Date,
+  until: Date? = none,
+} where on <= (until else on), "ends before it begins"
+
+pub data ConsentWithdrawn {
+  volunteer: Name,
+  issuer: Name,
+  recipient: Name,
+  subject: Subject,
+  on: Date,
+}
+
+pub type Outcome = passed | failed
+
+// The result of a check that the issuer carried out itself.
+pub data Check {
+  id: Name,
+  volunteer: Name,
+  issuer: Name,
+  kind: CheckKind,
+  source: Name,  // The referee, or the agency that did the background check.
+  outcome: Outcome,
+  on: Date,
+  until: Date? = none,  // The last day on which the issuer stands by a pass.
+} where on <= (until else on), "ends before it begins"
+
+// The issuer takes back the result that has this id.
+pub data Revocation { id: Name, on: Date }
