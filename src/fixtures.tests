@@ -1,8 +1,8 @@
 // Helpers that the tests share. Unless a test says otherwise, a record is about Ann.
 import time { Date }
 import ./records {
-  Acceptance, AcceptanceEnded, Check, CheckKind, Consent, ConsentWithdrawn, Member, Name, Record,
-  Revocation, Subject,
+  Acceptance, AcceptanceEnded, Borrowing, Check, CheckKind, Consent, ConsentWithdrawn, Member, Name,
+  Record, Revocation, Subject,
 }
 import ./register { Register }
 
@@ -52,4 +52,8 @@ pub fn consents(issuer: Name, recipient: Name, on: Int, subject: Subject = :back
 
 pub fn withdraws(issuer: Name, recipient: Name, on: Int, subject: Subject = :background) -> Record {
   :consent_withdrawn(ConsentWithdrawn { volunteer: "ann", issuer, recipient, subject, on: day(on) })
+}
+
+pub fn borrows(id: Name, charity: Name, copy_of: Name, on: Int) -> Record {
+  :borrowing(Borrowing { id, copy_of, charity, on: day(on) })
 }

@@ -22,6 +22,7 @@ pub type Record =
   | consent_withdrawn(ConsentWithdrawn)
   | check_result(Check)
   | revocation(Revocation)
+  | borrowing(Borrowing)
 
 pub data Member { name: Name }
 
@@ -73,3 +74,8 @@ pub data Check {
 
 // The issuer takes back the result that has this id.
 pub data Revocation { id: Name, on: Date }
+
+// A charity files a copy of a partner's check under an id of its own. `copy_of` may itself be a
+// copy.
+// Holding a copy gives no rights: a check is always judged as its issuer's.
+pub data Borrowing { id: Name, copy_of: Name, charity: Name, on: Date }

@@ -2,7 +2,8 @@
 // misspelled withdrawal or failure that was filed away silently would leave someone exposed.
 import ./profiles { Charity, Sharing, Trust, Volunteer }
 import ./records {
-  Acceptance, AcceptanceEnded, Check, Consent, ConsentWithdrawn, Name, Record, Revocation,
+  Acceptance, AcceptanceEnded, Borrowing, Check, Consent, ConsentWithdrawn, Name, Record,
+  Revocation,
 }
 import ./timeline { Timeline }
 
@@ -13,6 +14,8 @@ pub type Problem =
   | duplicate(Name)
   | own_partner(Name)
   | before_check(Name)
+  | only_a_copy(Name)
+  | no_consent(issuer: Name, recipient: Name)
   | nothing_to_end
 
 Problem is Shown {
@@ -24,6 +27,9 @@ Problem is Shown {
       :duplicate(name) => "'{name}' is already on record"
       :own_partner(name) => "'{name}' can't be its own partner"
       :before_check(id) => "it's dated before check '{id}'"
+      :only_a_copy(id) => "'{id}' is a copy, and only the issuer's original can be revoked"
+      :no_consent(issuer, recipient) =>
+        "the volunteer doesn't consent on that day to share this from '{issuer}' with '{recipient}'"
       :nothing_to_end => "no earlier record matches what this one ends"
     }
   }
@@ -33,7 +39,11 @@ pub type Register {
   pub readonly charities: Map<Name, Charity> = Map(),
   pub readonly volunteers: Map<Name, Volunteer> = Map(),
   checks: Map<Name, Check> = Map(),
+  copies: Map<Name, Borrowing> = Map(),
 }
+
+// A check as its issuer recorded it, and the copies that lead from it to the id that was asked for.
+pub data Trail { original: Check, copies: List<Borrowing> }
 
 pub fn Register.new() -> Register { Register {} }
 
@@ -49,6 +59,7 @@ pub fn Register.add(edit self, record: Record) {
     :consent_withdrawn(withdrawn) => @withdraw_consent(withdrawn)
     :check_result(checked) => @add_check(checked)
     :revocation(revocation) => @revoke(revocation)
+    :borrowing(borrowing) => @borrow(borrowing)
   }
 }
 
@@ -58,6 +69,20 @@ pub fn Register.charity(self, name: Name) -> read Charity {
 
 pub fn Register.volunteer(self, name: Name) -> read Volunteer {
   @volunteers.get(name) else fail Problem.unknown_volunteer(name)
+}
+
+// Follows a check, or any copy of one, back to its issuer.
+pub fn Register.trail(self, id: Name) -> Trail {
+  // This ends, because a copy is only added after what it's a copy of.
+  var copies = List<Borrowing>(), at = id
+  while @copies.get(at) is some(borrowing) {
+    copies.push(borrowing)
+    at = borrowing.copy_of
+  }
+
+  original = @checks.get(at) else fail Problem.unknown_check(at)
+  copies.reverse()
+  Trail { original, copies }
 }
 
 fn Register.add_charity(edit self, name: Name) {
@@ -108,8 +133,12 @@ fn Register.withdraw_consent(edit self, withdrawn: ConsentWithdrawn) {
   consent.end(on)
 }
 
+fn Register.verify_new_check_id(self, id: Name) {
+  if @checks.has(id) or @copies.has(id) { fail Problem.duplicate(id) }
+}
+
 fn Register.add_check(edit self, checked: Check) {
-  if @checks.has(checked.id) { fail Problem.duplicate(checked.id) }
+  @verify_new_check_id(checked.id)
   _ = @charity(checked.issuer)
   name = checked.volunteer
   edit volunteer = @volunteers.get(name) else fail Problem.unknown_volunteer(name)
@@ -119,9 +148,26 @@ fn Register.add_check(edit self, checked: Check) {
 
 fn Register.revoke(edit self, revocation: Revocation) {
   Revocation { id, on } = revocation
+  if @copies.has(id) { fail Problem.only_a_copy(id) }
   checked = @checks.get(id) else fail Problem.unknown_check(id)
   if on < checked.on { fail Problem.before_check(id) }
   edit volunteer = @volunteers[checked.volunteer]
   edit from = volunteer.revoked_from.get_or_insert(id, on)
   if on < from { from = on }
+}
+
+fn Register.borrow(edit self, borrowing: Borrowing) {
+  Borrowing { id, copy_of, charity, on } = borrowing
+  @verify_new_check_id(id)
+  Trail { original, copies } = @trail(copy_of)
+  @verify_partners(copies.last()?.charity else original.issuer, charity)
+  if on < (copies.last()?.on else original.on) { fail Problem.before_check(copy_of) }
+
+  // The consent has to name the issuer, and not whoever passes the copy on.
+  if not @volunteer(original.volunteer)
+      .lets_see(charity, original.issuer, original.kind.subject, on) {
+    fail Problem.no_consent(original.issuer, charity)
+  }
+
+  @copies[id] = borrowing
 }

@@ -1,5 +1,6 @@
 import ./fixtures {
-  accepts, consents, day, passed, register_of, revoked, stops_accepting, withdraws,
+  accepts, background, borrows, consents, day, passed, register_of, revoked, stops_accepting,
+  withdraws,
 }
 import ./records { Member }
 
@@ -48,6 +49,47 @@ test "a record that makes no sense is refused" {
   expect filled.add(revoked("P2", 4)) fails :unknown_check("P2")
   expect filled.add(revoked("P1", 2)) fails :before_check("P1")
   expect filled == register_of([passed("P1", "pantry", 3)])
+}
+
+fn with_shelter_copy() -> Register {
+  register_of([
+    passed("P1", "pantry", 0),
+    consents("pantry", "shelter", 0),
+    borrows("S1", "shelter", "P1", 2),
+  ])
+}
+
+test "a copy of a copy leads back to the issuer" {
+  var filled = with_shelter_copy()
+  filled.add(consents("pantry", "clinic", 0))
+  filled.add(borrows("C1", "clinic", "S1", 3))
+  expect filled.trail(each("P1", "S1", "C1")).original == background("P1", "pantry", 0)
+  expect filled.trail("C1").copies.map(link => link.id) == ["S1", "C1"]
+  expect filled.trail("P1").copies.is_empty()
+  expect filled.trail("X") fails :unknown_check("X")
+}
+
+test "consent to share the borrower's checks doesn't cover what it borrowed" {
+  var filled = with_shelter_copy()
+  filled.add(consents("shelter", "clinic", 0))
+  expect filled.add(borrows("C1", "clinic", "S1", 3)) fails :no_consent("pantry", "clinic")
+}
+
+test "nothing is borrowed once consent is withdrawn" {
+  var filled = with_shelter_copy()
+  filled.add(withdraws("pantry", "shelter", 4))
+  expect filled.add(borrows("S2", "shelter", "P1", 4)) fails :no_consent("pantry", "shelter")
+}
+
+test "a copy can't pose as an original" {
+  var filled = with_shelter_copy()
+  expect filled.add(revoked("S1", 4)) fails :only_a_copy("S1")
+  expect filled.add(passed("S1", "shelter", 4)) fails :duplicate("S1")
+  expect filled.add(borrows("P1", "shelter", "P1", 4)) fails :duplicate("P1")
+  expect filled.add(borrows("S2", "shelter", "S2", 4)) fails :unknown_check("S2")
+  expect filled.add(borrows("S2", "shelter", "S1", 4)) fails :own_partner("shelter")
+  expect filled.add(borrows("C1", "clinic", "S1", 1)) fails :before_check("S1")
+  expect filled == with_shelter_copy()
 }
 
 expect Name.of(each("", " ann", "ann ", "a\nb", "a\u{1b}b")) is none
