@@ -1,8 +1,8 @@
 // Helpers that the tests share. Unless a test says otherwise, a record is about Ann.
 import time { Date }
 import ./records {
-  Acceptance, AcceptanceEnded, Borrowing, Check, CheckKind, Consent, ConsentWithdrawn, Member, Name,
-  Record, Revocation, Subject,
+  Acceptance, AcceptanceEnded, Away, Borrowing, Check, CheckKind, Consent, ConsentWithdrawn, Member,
+  Name, Record, Revocation, Subject,
 }
 import ./register { Register }
 
@@ -56,4 +56,8 @@ pub fn withdraws(issuer: Name, recipient: Name, on: Int, subject: Subject = :bac
 
 pub fn borrows(id: Name, charity: Name, copy_of: Name, on: Int) -> Record {
   :borrowing(Borrowing { id, copy_of, charity, on: day(on) })
+}
+
+pub fn away(from: Int, until: Int, volunteer: Name = "ann") -> Record {
+  :away(Away { volunteer, on: day(from), until: day(until) })
 }

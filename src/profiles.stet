@@ -1,5 +1,6 @@
 // All that's on record about one volunteer or one charity, arranged for lookup.
 import time { Date }
+import ./absences { Absences }
 import ./records { Check, CheckKind, Name, Subject }
 import ./timeline { Timeline }
 
@@ -9,6 +10,7 @@ pub data Volunteer {
   checks: List<Check> = [],
   revoked_from: Map<Name, Date> = Map(),  // By the check's id.
   consents: Map<Sharing, Timeline> = Map(),
+  absences: Absences = Absences.new(),
 }
 
 // A charity may see its own records of a volunteer. For any others it needs consent on that day.

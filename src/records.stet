@@ -23,6 +23,8 @@ pub type Record =
   | check_result(Check)
   | revocation(Revocation)
   | borrowing(Borrowing)
+  | away(Away)
+  | returned(Returned)
 
 pub data Member { name: Name }
 
@@ -79,3 +81,10 @@ pub data Revocation { id: Name, on: Date }
 // copy.
 // Holding a copy gives no rights: a check is always judged as its issuer's.
 pub data Borrowing { id: Name, copy_of: Name, charity: Name, on: Date }
+
+// With no `until`, the volunteer is away until they're recorded as having returned.
+pub data Away { volunteer: Name, on: Date, until: Date? = none }
+  where on <= (until else on), "ends before it begins"
+
+// The first day back, which ends every period away that began before it.
+pub data Returned { volunteer: Name, on: Date }

@@ -2,8 +2,8 @@
 // misspelled withdrawal or failure that was filed away silently would leave someone exposed.
 import ./profiles { Charity, Sharing, Trust, Volunteer }
 import ./records {
-  Acceptance, AcceptanceEnded, Borrowing, Check, Consent, ConsentWithdrawn, Name, Record,
-  Revocation,
+  Acceptance, AcceptanceEnded, Away, Borrowing, Check, Consent, ConsentWithdrawn, Name, Record,
+  Returned, Revocation,
 }
 import ./timeline { Timeline }
 
@@ -60,6 +60,8 @@ pub fn Register.add(edit self, record: Record) {
     :check_result(checked) => @add_check(checked)
     :revocation(revocation) => @revoke(revocation)
     :borrowing(borrowing) => @borrow(borrowing)
+    :away(away) => @leave(away)
+    :returned(returned) => @come_back(returned)
   }
 }
 
@@ -170,4 +172,16 @@ fn Register.borrow(edit self, borrowing: Borrowing) {
   }
 
   @copies[id] = borrowing
+}
+
+fn Register.leave(edit self, away: Away) {
+  Away { volunteer: name, on, until } = away
+  edit volunteer = @volunteers.get(name) else fail Problem.unknown_volunteer(name)
+  volunteer.absences.add(on, until)
+}
+
+fn Register.come_back(edit self, returned: Returned) {
+  Returned { volunteer: name, on } = returned
+  edit volunteer = @volunteers.get(name) else fail Problem.unknown_volunteer(name)
+  if not volunteer.absences.come_back(on) { fail Problem.nothing_to_end }
 }

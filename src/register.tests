@@ -1,8 +1,8 @@
 import ./fixtures {
-  accepts, background, borrows, consents, day, passed, register_of, revoked, stops_accepting,
+  accepts, away, background, borrows, consents, day, passed, register_of, revoked, stops_accepting,
   withdraws,
 }
-import ./records { Member }
+import ./records { Member, Returned }
 
 test "consent is for one issuer, one recipient and one subject, until it's withdrawn" {
   filled = register_of([consents("pantry", "shelter", 1), withdraws("pantry", "shelter", 5)])
@@ -90,6 +90,13 @@ test "a copy can't pose as an original" {
   expect filled.add(borrows("S2", "shelter", "S1", 4)) fails :own_partner("shelter")
   expect filled.add(borrows("C1", "clinic", "S1", 1)) fails :before_check("S1")
   expect filled == with_shelter_copy()
+}
+
+test "a return cuts a period away short" {
+  var filled = register_of([away(1, 9)])
+  filled.add(:returned(Returned { volunteer: "ann", on: day(5) }))
+  expect filled.volunteer("ann").absences.longest(day(0), day(99)) == 4
+  expect filled.add(:returned(Returned { volunteer: "bob", on: day(5) })) fails :nothing_to_end
 }
 
 expect Name.of(each("", " ann", "ann ", "a\nb", "a\u{1b}b")) is none
