@@ -2,7 +2,7 @@
 import time { Date }
 import ./records {
   Acceptance, AcceptanceEnded, Away, Borrowing, Check, CheckKind, Consent, ConsentWithdrawn, Member,
-  Name, Record, Revocation, Subject,
+  Name, Need, Record, Revocation, Role, Subject,
 }
 import ./register { Register }
 
@@ -20,6 +20,12 @@ pub fn register_of(entries: [Record]) -> Register {
   filled
 }
 
+pub fn needs_background() -> Need { Need { kind: :background, needed_for: :observing } }
+
+pub fn driver(charity: Name) -> Role {
+  Role { charity, name: "driver", on: day(0), checks: [needs_background()] }
+}
+
 pub fn background(id: Name, issuer: Name, on: Int, volunteer: Name = "ann") -> Check {
   Check {
     id,
@@ -34,6 +40,10 @@ pub fn background(id: Name, issuer: Name, on: Int, volunteer: Name = "ann") -> C
 
 pub fn passed(id: Name, issuer: Name, on: Int, volunteer: Name = "ann") -> Record {
   :check_result(background(id, issuer, on, volunteer))
+}
+
+pub fn failed(id: Name, issuer: Name, on: Int) -> Record {
+  :check_result(Check { ..background(id, issuer, on), outcome: :failed })
 }
 
 pub fn revoked(id: Name, on: Int) -> Record { :revocation(Revocation { id, on: day(on) }) }

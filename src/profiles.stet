@@ -1,7 +1,7 @@
 // All that's on record about one volunteer or one charity, arranged for lookup.
 import time { Date }
 import ./absences { Absences }
-import ./records { Check, CheckKind, Name, Subject }
+import ./records { Check, CheckKind, Name, Role, Subject }
 import ./timeline { Timeline }
 
 pub data Sharing { issuer: Name, recipient: Name, subject: Subject }
@@ -32,7 +32,17 @@ pub fn Volunteer.is_revoked(self, result_id: Name, day: Date) -> Bool {
 
 pub data Trust { issuer: Name, kind: CheckKind }
 
-pub data Charity { name: Name, acceptances: Map<Trust, Timeline> = Map() }
+pub data Charity {
+  name: Name,
+  roles: Map<Name, List<Role>> = Map(),  // Every version of each role, oldest first.
+  acceptances: Map<Trust, Timeline> = Map(),
+}
+
+// Returns the version of the role that's in force on this day, if it has begun.
+pub fn Charity.role_on(self, name: Name, day: Date) -> read Role? {
+  versions = try @roles.get(name)
+  versions.last_where(version => version.on <= day)
+}
 
 // Acceptance doesn't chain: this never asks whose checks a partner accepts in turn.
 pub fn Charity.accepts(self, issuer: Name, kind: CheckKind, day: Date) -> Bool {

@@ -16,6 +16,7 @@ fn is_name(text: Str) -> Bool {
 pub type Record =
   | charity(Member)
   | volunteer(Member)
+  | role(Role)
   | acceptance(Acceptance)
   | acceptance_ended(AcceptanceEnded)
   | consent(Consent)
@@ -34,6 +35,28 @@ pub type Subject = reference | background | sessions
 pub table CheckKind | subject: Subject {
   reference         | :reference
   background        | :background
+}
+
+pub type Count = Int where it >= 0
+pub type Positive = Int where it >= 1
+
+// In order. Each stage needs all that the earlier ones do.
+pub type Stage = observing | supervised | independent
+
+// A role's requirements, from the day `on` until a later version of the role replaces them.
+pub data Role {
+  charity: Name,
+  name: Name,
+  on: Date,
+  checks: List<Need>,
+  max_days_away: Count? = none,  // A longer absence makes all that came before it lapse.
+}
+
+pub data Need {
+  kind: CheckKind,
+  needed_for: Stage,
+  count: Positive = 1,
+  valid_months: Positive? = none,
 }
 
 // A charity accepts the checks of one kind that a partner has issued itself.

@@ -3,7 +3,7 @@
 import ./profiles { Charity, Sharing, Trust, Volunteer }
 import ./records {
   Acceptance, AcceptanceEnded, Away, Borrowing, Check, Consent, ConsentWithdrawn, Name, Record,
-  Returned, Revocation,
+  Returned, Revocation, Role,
 }
 import ./timeline { Timeline }
 
@@ -53,6 +53,7 @@ pub fn Register.add(edit self, record: Record) {
   match record {
     :charity(member) => @add_charity(member.name)
     :volunteer(member) => @add_volunteer(member.name)
+    :role(role) => @add_role(role)
     :acceptance(acceptance) => @accept(acceptance)
     :acceptance_ended(ended) => @end_acceptance(ended)
     :consent(consent) => @give_consent(consent)
@@ -95,6 +96,13 @@ fn Register.add_charity(edit self, name: Name) {
 fn Register.add_volunteer(edit self, name: Name) {
   if @volunteers.has(name) { fail Problem.duplicate(name) }
   @volunteers[name] = Volunteer {}
+}
+
+fn Register.add_role(edit self, role: Role) {
+  edit charity = @charities.get(role.charity) else fail Problem.unknown_charity(role.charity)
+  edit versions = charity.roles.get_or_insert(role.name, [])
+  if versions.any(version => version.on == role.on) { fail Problem.duplicate(role.name) }
+  versions.insert(versions.partition_point(version => version.on < role.on), role)
 }
 
 fn Register.verify_partners(self, one: Name, other: Name) {

@@ -1,6 +1,6 @@
 import ./fixtures {
-  accepts, away, background, borrows, consents, day, passed, register_of, revoked, stops_accepting,
-  withdraws,
+  accepts, away, background, borrows, consents, day, driver, passed, register_of, revoked,
+  stops_accepting, withdraws,
 }
 import ./records { Member, Returned }
 
@@ -97,6 +97,16 @@ test "a return cuts a period away short" {
   filled.add(:returned(Returned { volunteer: "ann", on: day(5) }))
   expect filled.volunteer("ann").absences.longest(day(0), day(99)) == 4
   expect filled.add(:returned(Returned { volunteer: "bob", on: day(5) })) fails :nothing_to_end
+}
+
+test "the latest version of a role is in force" {
+  later = Role { ..driver("pantry"), on: day(10), checks: [] }
+  var filled = register_of([:role(later), :role(driver("pantry"))])
+  expect filled.add(:role(later)) fails :duplicate("driver")
+  pantry = filled.charity("pantry")
+  expect pantry.role_on("driver", day(-1)) is none
+  expect pantry.role_on("driver", day(9))?.on == day(0)
+  expect pantry.role_on("driver", day(10))?.on == day(10)
 }
 
 expect Name.of(each("", " ann", "ann ", "a\nb", "a\u{1b}b")) is none

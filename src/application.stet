@@ -1,0 +1,66 @@
+// Decides which of a volunteer's checks carry over to a role, and which have lapsed.
+import time { Date }
+import ./profiles { Charity, Volunteer }
+import ./records { Check, Need, Positive, Role }
+
+// One volunteer, considered for one role on one day. `role` is the version that's in force then.
+pub data Application {
+  volunteer: read Volunteer,
+  charity: read Charity,
+  role: read Role,
+  day: Date,
+}
+
+// If several apply, the first is given. So nobody is asked for consent to share what has lapsed.
+pub type Verdict =
+  | not_yet
+  | failed
+  | revoked
+  | overruled
+  | expired
+  | lapsed_away
+  | not_accepted
+  | no_consent
+  | counts
+
+// `need` says how old the check may be, and has to be for its kind.
+pub fn Application.judge_check(self, checked: Check, need: Need) -> Verdict {
+  if checked.on > @day { return :not_yet }
+  if @volunteer.is_revoked(checked.id, @day) { return :revoked }
+  if checked.outcome is :failed { return :failed }
+  if @volunteer.checks.any(other => @overrules(other, checked)) { return :overruled }
+  if @day > (checked.until else @day) or @is_too_old(checked.on, need.valid_months) {
+    return :expired
+  }
+
+  if @was_away_too_long(checked.on) { return :lapsed_away }
+  if not @charity.accepts(checked.issuer, checked.kind, @day) { return :not_accepted }
+  if not @may_see_check(checked) { return :no_consent }
+  :counts
+}
+
+pub fn Application.may_see_check(self, checked: Check) -> Bool {
+  @volunteer.lets_see(@charity.name, checked.issuer, checked.kind.subject, @day)
+}
+
+fn Application.overrules(self, other: Check, pass: Check) -> Bool {
+  if other.outcome is :passed or other.kind != pass.kind { return false }
+  if other.on > @day or @volunteer.is_revoked(other.id, @day) { return false }
+
+  // A charity's own refusal can't be got around by passing somewhere else.
+  if other.issuer == @charity.name and pass.issuer != @charity.name { return true }
+
+  // A failure that the charity may not see has no effect, or the answer would give it away. One
+  // from the pass's own issuer is shared whenever the pass is.
+  other.on >= pass.on and (other.issuer == pass.issuer or @may_see_check(other))
+}
+
+fn Application.is_too_old(self, since: Date, valid_months: Positive?) -> Bool {
+  months = valid_months else return false
+  lapses_on = since.plus_months(months) else return false  // It outlasts the calendar.
+  @day >= lapses_on
+}
+
+fn Application.was_away_too_long(self, since: Date) -> Bool {
+  @role.max_days_away is some(limit) and @volunteer.absences.longest(since, @day) > limit
+}
