@@ -1,7 +1,7 @@
 // Decides which of a volunteer's checks carry over to a role, and which have lapsed.
 import time { Date }
 import ./profiles { Charity, Volunteer }
-import ./records { Check, Need, Positive, Role }
+import ./records { Check, Need, Positive, Role, RoleId }
 
 // One volunteer, considered for one role on one day. `role` is the version that's in force then.
 pub data Application {
@@ -14,8 +14,8 @@ pub data Application {
 // If several apply, the first is given. So nobody is asked for consent to share what has lapsed.
 pub type Verdict =
   | not_yet
-  | failed
   | revoked
+  | failed
   | overruled
   | expired
   | lapsed_away
@@ -53,6 +53,12 @@ fn Application.overrules(self, other: Check, pass: Check) -> Bool {
   // A failure that the charity may not see has no effect, or the answer would give it away. One
   // from the pass's own issuer is shared whenever the pass is.
   other.on >= pass.on and (other.issuer == pass.issuer or @may_see_check(other))
+}
+
+pub fn Application.is_appointed(self) -> Bool {
+  id = RoleId { charity: @charity.name, role: @role.name }
+  appointment = @volunteer.appointments.get(id) else return false
+  appointment.granted_on(@day) is some(date) and not @was_away_too_long(date)
 }
 
 fn Application.is_too_old(self, since: Date, valid_months: Positive?) -> Bool {

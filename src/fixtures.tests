@@ -1,8 +1,8 @@
 // Helpers that the tests share. Unless a test says otherwise, a record is about Ann.
 import time { Date }
 import ./records {
-  Acceptance, AcceptanceEnded, Away, Borrowing, Check, CheckKind, Consent, ConsentWithdrawn, Member,
-  Name, Need, Record, Revocation, Role, Subject,
+  Acceptance, AcceptanceEnded, Appointment, Away, Borrowing, Check, CheckKind, Consent,
+  ConsentWithdrawn, Member, Name, Need, Record, Revocation, Role, Subject,
 }
 import ./register { Register }
 
@@ -23,7 +23,14 @@ pub fn register_of(entries: [Record]) -> Register {
 pub fn needs_background() -> Need { Need { kind: :background, needed_for: :observing } }
 
 pub fn driver(charity: Name) -> Role {
-  Role { charity, name: "driver", on: day(0), checks: [needs_background()] }
+  Role {
+    charity,
+    name: "driver",
+    on: day(0),
+    checks: [needs_background()],
+    observations: 1,
+    supervised_sessions: 2,
+  }
 }
 
 pub fn background(id: Name, issuer: Name, on: Int, volunteer: Name = "ann") -> Check {
@@ -70,4 +77,8 @@ pub fn borrows(id: Name, charity: Name, copy_of: Name, on: Int) -> Record {
 
 pub fn away(from: Int, until: Int, volunteer: Name = "ann") -> Record {
   :away(Away { volunteer, on: day(from), until: day(until) })
+}
+
+pub fn appointed(volunteer: Name, charity: Name, on: Int) -> Record {
+  :appointment(Appointment { volunteer, charity, role: "driver", on: day(on) })
 }

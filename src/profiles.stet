@@ -1,7 +1,7 @@
 // All that's on record about one volunteer or one charity, arranged for lookup.
 import time { Date }
 import ./absences { Absences }
-import ./records { Check, CheckKind, Name, Role, Subject }
+import ./records { Check, CheckKind, Name, Role, RoleId, Subject }
 import ./timeline { Timeline }
 
 pub data Sharing { issuer: Name, recipient: Name, subject: Subject }
@@ -10,6 +10,7 @@ pub data Volunteer {
   checks: List<Check> = [],
   revoked_from: Map<Name, Date> = Map(),  // By the check's id.
   consents: Map<Sharing, Timeline> = Map(),
+  appointments: Map<RoleId, Timeline> = Map(),
   absences: Absences = Absences.new(),
 }
 

@@ -26,6 +26,8 @@ pub type Record =
   | borrowing(Borrowing)
   | away(Away)
   | returned(Returned)
+  | appointment(Appointment)
+  | appointment_ended(AppointmentEnded)
 
 pub data Member { name: Name }
 
@@ -43,12 +45,18 @@ pub type Positive = Int where it >= 1
 // In order. Each stage needs all that the earlier ones do.
 pub type Stage = observing | supervised | independent
 
+pub type SessionKind = observation | supervised
+
+pub data RoleId { charity: Name, role: Name }
+
 // A role's requirements, from the day `on` until a later version of the role replaces them.
 pub data Role {
   charity: Name,
   name: Name,
   on: Date,
   checks: List<Need>,
+  observations: Count,           // Needed for supervised work.
+  supervised_sessions: Count,    // Needed for independent work.
   max_days_away: Count? = none,  // A longer absence makes all that came before it lapse.
 }
 
@@ -111,3 +119,9 @@ pub data Away { volunteer: Name, on: Date, until: Date? = none }
 
 // The first day back, which ends every period away that began before it.
 pub data Returned { volunteer: Name, on: Date }
+
+// A charity vouches for someone's experience in a role, which is how it gets its first supervisor.
+pub data Appointment { volunteer: Name, charity: Name, role: Name, on: Date, until: Date? = none }
+  where on <= (until else on), "ends before it begins"
+
+pub data AppointmentEnded { volunteer: Name, charity: Name, role: Name, on: Date }

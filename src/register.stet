@@ -1,15 +1,17 @@
 // Takes in records, and refuses those that make no sense. It's strict about names, because a
 // misspelled withdrawal or failure that was filed away silently would leave someone exposed.
+import time { Date }
 import ./profiles { Charity, Sharing, Trust, Volunteer }
 import ./records {
-  Acceptance, AcceptanceEnded, Away, Borrowing, Check, Consent, ConsentWithdrawn, Name, Record,
-  Returned, Revocation, Role,
+  Acceptance, AcceptanceEnded, Appointment, AppointmentEnded, Away, Borrowing, Check, Consent,
+  ConsentWithdrawn, Name, Record, Returned, Revocation, Role, RoleId,
 }
 import ./timeline { Timeline }
 
 pub type Problem =
   | unknown_charity(Name)
   | unknown_volunteer(Name)
+  | unknown_role(charity: Name, role: Name)
   | unknown_check(Name)
   | duplicate(Name)
   | own_partner(Name)
@@ -23,6 +25,7 @@ Problem is Shown {
     match self {
       :unknown_charity(name) => "there's no charity '{name}'"
       :unknown_volunteer(name) => "there's no volunteer '{name}'"
+      :unknown_role(charity, role) => "'{charity}' has no role '{role}' on that day"
       :unknown_check(id) => "there's no check '{id}'"
       :duplicate(name) => "'{name}' is already on record"
       :own_partner(name) => "'{name}' can't be its own partner"
@@ -63,6 +66,8 @@ pub fn Register.add(edit self, record: Record) {
     :borrowing(borrowing) => @borrow(borrowing)
     :away(away) => @leave(away)
     :returned(returned) => @come_back(returned)
+    :appointment(appointment) => @appoint(appointment)
+    :appointment_ended(ended) => @end_appointment(ended)
   }
 }
 
@@ -72,6 +77,10 @@ pub fn Register.charity(self, name: Name) -> read Charity {
 
 pub fn Register.volunteer(self, name: Name) -> read Volunteer {
   @volunteers.get(name) else fail Problem.unknown_volunteer(name)
+}
+
+pub fn Register.role_on(self, charity: Name, role: Name, day: Date) -> read Role {
+  @charity(charity).role_on(role, day) else fail Problem.unknown_role(charity, role)
 }
 
 // Follows a check, or any copy of one, back to its issuer.
@@ -192,4 +201,19 @@ fn Register.come_back(edit self, returned: Returned) {
   Returned { volunteer: name, on } = returned
   edit volunteer = @volunteers.get(name) else fail Problem.unknown_volunteer(name)
   if not volunteer.absences.come_back(on) { fail Problem.nothing_to_end }
+}
+
+fn Register.appoint(edit self, appointment: Appointment) {
+  Appointment { volunteer: name, charity, role, on, until } = appointment
+  _ = @role_on(charity, role, on)
+  edit volunteer = @volunteers.get(name) else fail Problem.unknown_volunteer(name)
+  volunteer.appointments.get_or_insert(RoleId { charity, role }, Timeline {}).grant(on, until)
+}
+
+fn Register.end_appointment(edit self, ended: AppointmentEnded) {
+  AppointmentEnded { volunteer: name, charity, role, on } = ended
+  edit volunteer = @volunteers.get(name) else fail Problem.unknown_volunteer(name)
+  edit appointment =
+    volunteer.appointments.get(RoleId { charity, role }) else fail Problem.nothing_to_end
+  appointment.end(on)
 }
