@@ -1,7 +1,7 @@
-// Decides which of a volunteer's checks carry over to a role, and which have lapsed.
+// Decides which of a volunteer's checks and sessions carry over to a role, and which have lapsed.
 import time { Date }
 import ./profiles { Charity, Volunteer }
-import ./records { Check, Need, Positive, Role, RoleId }
+import ./records { Check, Need, Positive, Role, RoleId, Session }
 
 // One volunteer, considered for one role on one day. `role` is the version that's in force then.
 pub data Application {
@@ -13,6 +13,8 @@ pub data Application {
 
 // If several apply, the first is given. So nobody is asked for consent to share what has lapsed.
 pub type Verdict =
+  | supervisor_not_cleared
+  | not_ready
   | not_yet
   | revoked
   | failed
@@ -53,6 +55,20 @@ fn Application.overrules(self, other: Check, pass: Check) -> Bool {
   // A failure that the charity may not see has no effect, or the answer would give it away. One
   // from the pass's own issuer is shared whenever the pass is.
   other.on >= pass.on and (other.issuer == pass.issuer or @may_see_check(other))
+}
+
+// Says whether a session carries over, given that it was sound where it took place.
+pub fn Application.judge_sound_session(self, session: Session) -> Verdict {
+  if session.on >= @day { return :not_yet }
+  if @is_too_old(session.on, @role.sessions_valid_months) { return :expired }
+  if @was_away_too_long(session.on) { return :lapsed_away }
+  if not @role.accepts_session(session) { return :not_accepted }
+  if not @may_see_session(session) { return :no_consent }
+  :counts
+}
+
+pub fn Application.may_see_session(self, session: Session) -> Bool {
+  @volunteer.lets_see(@charity.name, session.charity, :sessions, @day)
 }
 
 pub fn Application.is_appointed(self) -> Bool {

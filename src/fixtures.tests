@@ -2,7 +2,7 @@
 import time { Date }
 import ./records {
   Acceptance, AcceptanceEnded, Appointment, Away, Borrowing, Check, CheckKind, Consent,
-  ConsentWithdrawn, Member, Name, Need, Record, Revocation, Role, Subject,
+  ConsentWithdrawn, Member, Name, Need, Record, Revocation, Role, Session, Subject,
 }
 import ./register { Register }
 
@@ -81,4 +81,29 @@ pub fn away(from: Int, until: Int, volunteer: Name = "ann") -> Record {
 
 pub fn appointed(volunteer: Name, charity: Name, on: Int) -> Record {
   :appointment(Appointment { volunteer, charity, role: "driver", on: day(on) })
+}
+
+// These two are sessions as a driver at the pantry.
+pub fn observed(id: Name, on: Int, volunteer: Name = "ann", supervisor: Name = "bob") -> Record {
+  :session(Session {
+    id,
+    volunteer,
+    supervisor,
+    charity: "pantry",
+    role: "driver",
+    kind: :observation,
+    on: day(on),
+  })
+}
+
+pub fn worked(id: Name, on: Int, volunteer: Name = "ann", supervisor: Name = "bob") -> Record {
+  :session(Session {
+    id,
+    volunteer,
+    supervisor,
+    charity: "pantry",
+    role: "driver",
+    kind: :supervised,
+    on: day(on),
+  })
 }

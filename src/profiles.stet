@@ -1,13 +1,15 @@
 // All that's on record about one volunteer or one charity, arranged for lookup.
 import time { Date }
 import ./absences { Absences }
-import ./records { Check, CheckKind, Name, Role, RoleId, Subject }
+import ./records { Check, CheckKind, Name, Role, RoleId, Session, Subject }
 import ./timeline { Timeline }
 
 pub data Sharing { issuer: Name, recipient: Name, subject: Subject }
 
 pub data Volunteer {
+  name: Name,
   checks: List<Check> = [],
+  sessions: List<Session> = [],
   revoked_from: Map<Name, Date> = Map(),  // By the check's id.
   consents: Map<Sharing, Timeline> = Map(),
   appointments: Map<RoleId, Timeline> = Map(),

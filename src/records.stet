@@ -24,6 +24,7 @@ pub type Record =
   | check_result(Check)
   | revocation(Revocation)
   | borrowing(Borrowing)
+  | session(Session)
   | away(Away)
   | returned(Returned)
   | appointment(Appointment)
@@ -45,7 +46,13 @@ pub type Positive = Int where it >= 1
 // In order. Each stage needs all that the earlier ones do.
 pub type Stage = observing | supervised | independent
 
-pub type SessionKind = observation | supervised
+pub fn Stage.includes(self, other: Stage) -> Bool { Int(self) >= Int(other) }
+
+// `stage` is what the volunteer has to be cleared for, to take part.
+pub table SessionKind | stage: Stage {
+  observation         | :observing
+  supervised          | :supervised
+}
 
 pub data RoleId { charity: Name, role: Name }
 
@@ -55,9 +62,17 @@ pub data Role {
   name: Name,
   on: Date,
   checks: List<Need>,
-  observations: Count,           // Needed for supervised work.
-  supervised_sessions: Count,    // Needed for independent work.
+  observations: Count,               // Needed for supervised work.
+  supervised_sessions: Count,        // Needed for independent work.
+  sessions_from: List<RoleId> = [],  // Other roles whose sessions count, here or at a partner.
+  sessions_valid_months: Positive? = none,
   max_days_away: Count? = none,  // A longer absence makes all that came before it lapse.
+}
+
+// Only where the session took place matters, and not which other roles accept it.
+pub fn Role.accepts_session(self, session: Session) -> Bool {
+  (session.charity == @charity and session.role == @name)
+    or @sessions_from.any(other => session.charity == other.charity and session.role == other.role)
 }
 
 pub data Need {
@@ -112,6 +127,18 @@ pub data Revocation { id: Name, on: Date }
 // copy.
 // Holding a copy gives no rights: a check is always judged as its issuer's.
 pub data Borrowing { id: Name, copy_of: Name, charity: Name, on: Date }
+
+pub data Session {
+  id: Name,
+  volunteer: Name,
+  supervisor: Name,
+  charity: Name,
+  role: Name,
+  kind: SessionKind,
+  on: Date,
+} where volunteer != supervisor, "nobody can supervise themselves"
+
+pub fn Session.role_id(self) -> RoleId { RoleId { charity: @charity, role: @role } }
 
 // With no `until`, the volunteer is away until they're recorded as having returned.
 pub data Away { volunteer: Name, on: Date, until: Date? = none }

@@ -1,10 +1,11 @@
 // Takes in records, and refuses those that make no sense. It's strict about names, because a
 // misspelled withdrawal or failure that was filed away silently would leave someone exposed.
 import time { Date }
+import ./application { Application }
 import ./profiles { Charity, Sharing, Trust, Volunteer }
 import ./records {
   Acceptance, AcceptanceEnded, Appointment, AppointmentEnded, Away, Borrowing, Check, Consent,
-  ConsentWithdrawn, Name, Record, Returned, Revocation, Role, RoleId,
+  ConsentWithdrawn, Name, Record, Returned, Revocation, Role, RoleId, Session,
 }
 import ./timeline { Timeline }
 
@@ -41,6 +42,7 @@ Problem is Shown {
 pub type Register {
   pub readonly charities: Map<Name, Charity> = Map(),
   pub readonly volunteers: Map<Name, Volunteer> = Map(),
+  pub readonly sessions: Map<Name, Session> = Map(),
   checks: Map<Name, Check> = Map(),
   copies: Map<Name, Borrowing> = Map(),
 }
@@ -64,6 +66,7 @@ pub fn Register.add(edit self, record: Record) {
     :check_result(checked) => @add_check(checked)
     :revocation(revocation) => @revoke(revocation)
     :borrowing(borrowing) => @borrow(borrowing)
+    :session(session) => @add_session(session)
     :away(away) => @leave(away)
     :returned(returned) => @come_back(returned)
     :appointment(appointment) => @appoint(appointment)
@@ -79,8 +82,10 @@ pub fn Register.volunteer(self, name: Name) -> read Volunteer {
   @volunteers.get(name) else fail Problem.unknown_volunteer(name)
 }
 
-pub fn Register.role_on(self, charity: Name, role: Name, day: Date) -> read Role {
-  @charity(charity).role_on(role, day) else fail Problem.unknown_role(charity, role)
+pub fn Register.application(self, volunteer: Name, id: RoleId, day: Date) -> Application {
+  charity = @charity(id.charity)
+  role = charity.role_on(id.role, day) else fail Problem.unknown_role(id.charity, id.role)
+  Application { volunteer: @volunteer(volunteer), charity, role, day }
 }
 
 // Follows a check, or any copy of one, back to its issuer.
@@ -104,10 +109,12 @@ fn Register.add_charity(edit self, name: Name) {
 
 fn Register.add_volunteer(edit self, name: Name) {
   if @volunteers.has(name) { fail Problem.duplicate(name) }
-  @volunteers[name] = Volunteer {}
+  @volunteers[name] = Volunteer { name }
 }
 
 fn Register.add_role(edit self, role: Role) {
+  // Only the charities have to exist yet, since two roles may accept each other's sessions.
+  for other in role.sessions_from { _ = @charity(other.charity) }
   edit charity = @charities.get(role.charity) else fail Problem.unknown_charity(role.charity)
   edit versions = charity.roles.get_or_insert(role.name, [])
   if versions.any(version => version.on == role.on) { fail Problem.duplicate(role.name) }
@@ -191,6 +198,14 @@ fn Register.borrow(edit self, borrowing: Borrowing) {
   @copies[id] = borrowing
 }
 
+fn Register.add_session(edit self, session: Session) {
+  if @sessions.has(session.id) { fail Problem.duplicate(session.id) }
+  _ = @application(session.volunteer, session.role_id(), session.on)
+  _ = @volunteer(session.supervisor)
+  @volunteers[session.volunteer].sessions.push(session)
+  @sessions[session.id] = session
+}
+
 fn Register.leave(edit self, away: Away) {
   Away { volunteer: name, on, until } = away
   edit volunteer = @volunteers.get(name) else fail Problem.unknown_volunteer(name)
@@ -205,9 +220,9 @@ fn Register.come_back(edit self, returned: Returned) {
 
 fn Register.appoint(edit self, appointment: Appointment) {
   Appointment { volunteer: name, charity, role, on, until } = appointment
-  _ = @role_on(charity, role, on)
-  edit volunteer = @volunteers.get(name) else fail Problem.unknown_volunteer(name)
-  volunteer.appointments.get_or_insert(RoleId { charity, role }, Timeline {}).grant(on, until)
+  id = RoleId { charity, role }
+  _ = @application(name, id, on)
+  @volunteers[name].appointments.get_or_insert(id, Timeline {}).grant(on, until)
 }
 
 fn Register.end_appointment(edit self, ended: AppointmentEnded) {
