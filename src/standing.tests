@@ -1,0 +1,73 @@
+import ./fixtures {
+  accepts, appointed, consents, day, driver, failed, observed, passed, register_of, withdraws,
+  worked,
+}
+import ./records { Record, Role }
+
+// Ann has been checked at the pantry and has observed there. She also worked under Cy, who isn't
+// cleared. The shelter accepts the pantry's checks and sessions.
+fn review_with(more: List<Record>) -> Review {
+  entries: List<Record> = [
+    :role(driver("pantry")),
+    :role(Role {
+      ..driver("shelter"),
+      sessions_from: [RoleId { charity: "pantry", role: "driver" }],
+    }),
+    :role(Role { ..driver("clinic"), on: day(100) }),
+    accepts("shelter", "pantry", 0),
+    passed("P1", "pantry", 0),
+    passed("P2", "pantry", 0, "bob"),
+    appointed("bob", "pantry", 0),
+    observed("a", 1),
+    worked("b", 2, supervisor: "cy"),
+  ]
+  Review.of(register_of(entries + more))
+}
+
+fn sharing_and(more: List<Record>) -> Review {
+  entries: List<Record> = [
+    consents("pantry", "shelter", 3),
+    consents("pantry", "shelter", 3, :sessions),
+  ]
+  review_with(entries + more)
+}
+
+test "a volunteer sees each role that has begun, and what consent would bring" {
+  [pantry, shelter] =
+    for_volunteer(review_with([]), "ann", day(9)) else panic("two roles have begun")
+  expect (pantry.role.charity, pantry.stage) == ("pantry", :supervised)
+  expect shelter.stage is none
+  expect shelter.checks.map(finding => finding.verdict) == [:no_consent]
+  expect shelter.sessions.map(finding => finding.verdict) == [:no_consent, :supervisor_not_cleared]
+}
+
+test "a charity sees what's shared, but not a partner's unsound sessions" {
+  shelter = for_charity(sharing_and([]), "shelter", "ann", day(9))[0]
+  expect shelter.stage == :supervised
+  expect shelter.checks.map(finding => finding.checked.id) == ["P1"]
+  expect shelter.sessions.map(finding => finding.session.id) == ["a"]
+  expect for_charity(sharing_and([]), "pantry", "ann", day(9))[0].sessions.size == 2
+}
+
+test "once consent is withdrawn, a volunteer looks like a newcomer" {
+  reviewed =
+    sharing_and([withdraws("pantry", "shelter", 9), withdraws("pantry", "shelter", 9, :sessions)])
+  expect for_charity(reviewed, "shelter", "ann", day(9))
+    == for_charity(reviewed, "shelter", "cy", day(9))
+}
+
+test "a failure that isn't shared leaves no mark" {
+  expect for_charity(sharing_and([failed("C1", "clinic", 5)]), "shelter", "ann", day(9))
+    == for_charity(sharing_and([]), "shelter", "ann", day(9))
+}
+
+test "records from the future aren't shown" {
+  pantry = for_volunteer(review_with([passed("P3", "pantry", 2)]), "ann", day(1))[0]
+  expect pantry.checks.map(finding => finding.checked.id) == ["P1"]
+  expect pantry.sessions.map(finding => finding.verdict) == [:not_yet]
+}
+
+test "a name that isn't on record is refused" {
+  expect for_volunteer(review_with([]), "dee", day(0)) fails :unknown_volunteer("dee")
+  expect for_charity(review_with([]), "zoo", "ann", day(0)) fails :unknown_charity("zoo")
+}
