@@ -1,0 +1,205 @@
+// Compares the library with the model, on random histories of a few people and charities.
+import random { Rng }
+import ./application { Verdict }
+import ./fixtures { day, register_of }
+import ./model { Model }
+import ./records {
+  Acceptance, AcceptanceEnded, Appointment, AppointmentEnded, Away, Borrowing, Check, CheckKind,
+  Consent, ConsentWithdrawn, Name, Need, Record, Returned, Revocation, Role, RoleId, Session,
+  SessionKind, Stage, Subject,
+}
+import ./review { Review }
+import ./standing { for_charity, for_volunteer }
+
+const charities: List<Name> = ["pantry", "shelter", "clinic"]
+const people: List<Name> = ["ann", "bob", "cy"]
+const last_day = 60
+
+fn pick<T: Copy>(edit rng: Rng, items: [T]) -> T {
+  rng.choice(items) else panic("no list is empty")
+}
+
+fn sometimes(edit rng: Rng, low: Int, high: Int) -> Int? {
+  if rng.chance(0.3) { rng.between(low, high) } else { none }
+}
+
+fn random_role(edit rng: Rng, charity: Name, on: Int) -> Record {
+  var checks = List<Need>()
+  for _ in 0..rng.below(3) {
+    kind = pick(edit rng, CheckKind.all)
+    count = if rng.chance(0.2) { 2 } else { 1 }
+    checks.push(Need {
+      kind,
+      count,
+      needed_for: pick(edit rng, Stage.all),
+      valid_months: sometimes(edit rng, 1, 2),
+    })
+  }
+
+  :role(Role {
+    charity,
+    name: "driver",
+    on: day(on),
+    checks,
+    observations: rng.below(2),
+    supervised_sessions: rng.below(3),
+    sessions_from: rng.sample(charities, 2).map(other => RoleId { charity: other, role: "driver" }),
+    sessions_valid_months: sometimes(edit rng, 1, 2),
+    max_days_away: sometimes(edit rng, 0, 8),
+  })
+}
+
+// Dates are multiples of three, so that records often share one. `earlier` are the ids of checks.
+fn random_record(edit rng: Rng, id: Name, earlier: [Name]) -> Record {
+  number = 3 * rng.below(last_day / 3)
+  on = day(number)
+  until = sometimes(edit rng, 0, 30).map(more => day(number + more))
+  [volunteer, supervisor] = rng.sample(people, 2) else panic("there are three people")
+  [charity, issuer] = rng.sample(charities, 2) else panic("there are three charities")
+  kind = pick(edit rng, CheckKind.all)
+  subject = pick(edit rng, Subject.all)
+  source: Name = pick(edit rng, ["Rao", "rao", "Mo"])
+  target = rng.choice(earlier) else id
+  role: Name = "driver"
+  match rng.below(50) {
+    0..=9 =>
+      :check_result(Check { id, volunteer, issuer, kind, source, outcome: :passed, on, until })
+    10 => :check_result(Check { id, volunteer, issuer, kind, source, outcome: :failed, on })
+    11 => :revocation(Revocation { id: target, on })
+    12..=13 => :borrowing(Borrowing { id, copy_of: target, charity, on })
+    14..=17 => :acceptance(Acceptance { charity, issuer, kind, on, until })
+    18 => :acceptance_ended(AcceptanceEnded { charity, issuer, kind, on })
+    19..=27 => :consent(Consent { volunteer, issuer, recipient: charity, subject, on, until })
+    28..=30 =>
+      :consent_withdrawn(ConsentWithdrawn { volunteer, issuer, recipient: charity, subject, on })
+    31..=32 => :appointment(Appointment { volunteer, charity, role, on, until })
+    33 => :appointment_ended(AppointmentEnded { volunteer, charity, role, on })
+    34 => :away(Away {
+      volunteer,
+      on,
+      until: sometimes(edit rng, 0, 9).map(more => day(number + more)),
+    })
+    35..=36 => :returned(Returned { volunteer, on })
+    37 => random_role(edit rng, charity, number)
+    else => :session(Session {
+      id,
+      volunteer,
+      supervisor,
+      charity,
+      role,
+      kind: pick(edit rng, SessionKind.all),
+      on,
+    })
+  }
+}
+
+// Returns the records that the register took.
+fn random_history(seed: u32) -> List<Record> {
+  var rng = random.new(seed), entries = List<Record>(), check_ids = List<Name>()
+  for charity in charities { entries.push(random_role(edit rng, charity, 0)) }
+  var filled = register_of(entries)
+  for number in 0..120 {
+    id: Name = "id{number}"
+    entry = random_record(edit rng, id, check_ids)
+    before = copy filled
+    filled.add(entry) catch _ {
+      expect filled == before
+      continue
+    }
+
+    entries.push(entry)
+    if entry is :check_result(_) | :borrowing(_) { check_ids.push(id) }
+  }
+
+  entries
+}
+
+type Day = Int where 0 <= it <= last_day
+
+test "every standing agrees with the model" (seed: u32, days_before_end: Day) {
+  set_time_limit(120s)
+  entries = random_history(seed)
+  today = day(last_day - days_before_end)
+  reviewed = Review.of(register_of(entries))
+  plain = Model.new(entries, day(0), today)
+  for person in people {
+    standings = for_volunteer(reviewed, person, today)
+    expect standings.map(it => it.role.charity) == charities
+    for it in standings {
+      role = plain.role(it.role, today) else panic("every role begins on the first day")
+      expect it.stage == plain.stage(person, it.role, today)
+      for found in it.checks {
+        expect (found.verdict is :counts)
+          == plain.check_counts(found.checked, role, found.need.valid_months, today)
+      }
+
+      for found in it.sessions {
+        expect (found.verdict is :counts) == plain.session_counts(found.session, role, today)
+      }
+    }
+  }
+}
+
+test "a charity is told only what's shared with it, and the same stage" (
+  seed: u32,
+  days_before_end: Day,
+) {
+  entries = random_history(seed)
+  today = day(last_day - days_before_end)
+  reviewed = Review.of(register_of(entries))
+  plain = Model.new(entries, today, today)
+  for person in people {
+    for full in for_volunteer(reviewed, person, today) {
+      here = full.role.charity
+      told = for_charity(reviewed, here, person, today)[0]
+      expect (told.stage, told.missing) == (full.stage, full.missing)
+      expect told.checks
+        == full.checks.filter(found => plain.shows_check(found.checked, here, today))
+      expect told.sessions.all(
+        found => plain.shows(person, found.session.charity, here, :sessions, today)
+      )
+    }
+  }
+}
+
+// Sessions are left out, since one that's shared may rest on a check that isn't.
+test "erasing what a charity may not see changes nothing that it's told" (seed: u32) {
+  entries = random_history(seed).filter(entry => entry is not (:session(_) | :borrowing(_)))
+  today = day(last_day)
+  plain = Model.new(entries, today, today)
+  reviewed = Review.of(register_of(entries))
+  for here in charities {
+    var hidden = List<Name>()
+    for entry in entries {
+      if entry is :check_result(it) and not plain.shows_check(it, here, today) {
+        hidden.push(it.id)
+      }
+    }
+
+    erased = Review.of(register_of(entries.filter(entry => match entry {
+      :check_result(it) => not hidden.has(it.id)
+      :revocation(it) => not hidden.has(it.id)
+      else => true
+    })))
+
+    for person in people {
+      expect for_charity(erased, here, person, today) == for_charity(reviewed, here, person, today)
+    }
+  }
+}
+
+test "the histories reach every stage and every verdict" {
+  var stages = Set<Stage?>(), verdicts = Set<Verdict>()
+  for seed in 0..40 {
+    reviewed = Review.of(register_of(random_history(u32(seed))))
+    for it in for_volunteer(reviewed, "ann", day(45)) {
+      stages.add(it.stage)
+      verdicts.extend(
+        it.checks.map(found => found.verdict) + it.sessions.map(found => found.verdict)
+      )
+    }
+  }
+
+  expect stages.size == 4
+  expect verdicts == Set.of(Verdict.all)
+}

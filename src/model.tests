@@ -1,0 +1,190 @@
+// A slow, plain version of the rules in NOTES.md. It searches the records themselves, and calls
+// none of the library's functions.
+import time { Date }
+import ./records {
+  Check, CheckKind, Name, Record, Role, RoleId, Session, SessionKind, Stage, Subject,
+}
+
+pub type Model { entries: List<Record>, sound: List<Session> = [] }
+
+// Goes through the calendar, and admits each day's sound sessions at the end of that day.
+pub fn Model.new(entries: [Record], first: Date, last: Date) -> Model {
+  var model = Model { entries }
+  for day in first.through(last) {
+    var admitted = List<Session>()
+    for entry in entries {
+      :session(session) = entry else continue
+      if session.on != day { continue }
+      id = RoleId { charity: session.charity, role: session.role }
+      own = model.stage(session.volunteer, id, day)
+      is_ready = own is not none and (session.kind is :observation or own != :observing)
+      if is_ready and model.stage(session.supervisor, id, day) == :independent {
+        admitted.push(session)
+      }
+    }
+
+    model.sound.append(admitted)
+  }
+
+  model
+}
+
+pub fn Model.stage(self, person: Name, id: RoleId, day: Date) -> Stage? {
+  role = try @role(id, day)
+  if @is_away(person, day) { return none }
+  var reached: Stage? = none
+  for stage in Stage.all {
+    for need in role.checks {
+      if need.needed_for != stage { continue }
+      sources = @checks(person)
+        .filter(
+          checked => checked.kind == need.kind
+            and @check_counts(checked, role, need.valid_months, day)
+        )
+        .map(checked => checked.source.lower_ascii())
+      if Set.of(sources).size < need.count { return reached }
+    }
+
+    has_sessions = match stage {
+      :observing => true
+      :supervised => @sessions(person, role, :observation, day) >= role.observations
+      :independent => @sessions(person, role, :supervised, day) >= role.supervised_sessions
+    }
+
+    if not has_sessions and not @is_appointed(person, role, day) { return reached }
+    reached = stage
+  }
+
+  reached
+}
+
+pub fn Model.role(self, id: RoleId, day: Date) -> Role? {
+  @entries
+    .filter_map(entry => if entry is :role(role) { role } else { none })
+    .filter(role => role.charity == id.charity and role.name == id.role and role.on <= day)
+    .max_by(role => role.on)
+}
+
+fn Model.checks(self, person: Name) -> List<Check> {
+  @entries
+    .filter_map(entry => if entry is :check_result(checked) { checked } else { none })
+    .filter(checked => checked.volunteer == person)
+}
+
+pub fn Model.check_counts(self, pass: Check, role: Role, months: Int?, day: Date) -> Bool {
+  here = role.charity
+  is_barred = @checks(pass.volunteer).any(
+    failure => failure.outcome is :failed
+      and failure.kind == pass.kind
+      and @is_known(failure, here, day)
+      and (failure.on >= pass.on or (failure.issuer == here and pass.issuer != here))
+  )
+
+  pass.outcome is :passed
+    and not is_barred
+    and @is_known(pass, here, day)
+    and @accepts(here, pass.issuer, pass.kind, day)
+    and day <= (pass.until else day)
+    and @is_fresh(pass.volunteer, pass.on, role, months, day)
+}
+
+fn Model.is_known(self, checked: Check, charity: Name, day: Date) -> Bool {
+  checked.on <= day
+    and @shows_check(checked, charity, day)
+    and not @entries.any(entry => entry is :revocation(it) and it.id == checked.id and it.on <= day)
+}
+
+pub fn Model.shows_check(self, checked: Check, charity: Name, day: Date) -> Bool {
+  subject: Subject = if checked.kind is :reference { :reference } else { :background }
+  @shows(checked.volunteer, checked.issuer, charity, subject, day)
+}
+
+pub fn Model.session_counts(self, session: Session, role: Role, day: Date) -> Bool {
+  place = RoleId { charity: session.charity, role: session.role }
+  @sound.has(session)
+    and session.on < day
+    and (place == RoleId { charity: role.charity, role: role.name }
+      or role.sessions_from.has(place))
+    and @shows(session.volunteer, session.charity, role.charity, :sessions, day)
+    and @is_fresh(session.volunteer, session.on, role, role.sessions_valid_months, day)
+}
+
+fn Model.sessions(self, person: Name, role: Role, kind: SessionKind, day: Date) -> Int {
+  @sound.count(
+    session => session.volunteer == person
+      and session.kind == kind
+      and @session_counts(session, role, day)
+  )
+}
+
+// Each decision is its date, and whether it allows this day. The strictest of the latest comes
+// last.
+fn in_force_since(decisions: [(Date, Bool)], day: Date) -> Date? {
+  (date, allows) = try decisions.filter(it => it.0 <= day).sorted_by(it => (it.0, not it.1)).last()
+  if allows { date } else { none }
+}
+
+pub fn Model.shows(self, person: Name, from: Name, to: Name, subject: Subject, day: Date) -> Bool {
+  key = (person, from, to, subject)
+  decisions = @entries.filter_map(entry => match entry {
+    :consent(it) if (it.volunteer, it.issuer, it.recipient, it.subject) == key =>
+      (it.on, day <= (it.until else day))
+    :consent_withdrawn(it) if (it.volunteer, it.issuer, it.recipient, it.subject) == key =>
+      (it.on, false)
+    else => none
+  })
+
+  from == to or in_force_since(decisions, day) is not none
+}
+
+fn Model.accepts(self, charity: Name, issuer: Name, kind: CheckKind, day: Date) -> Bool {
+  key = (charity, issuer, kind)
+  decisions = @entries.filter_map(entry => match entry {
+    :acceptance(it) if (it.charity, it.issuer, it.kind) == key =>
+      (it.on, day <= (it.until else day))
+    :acceptance_ended(it) if (it.charity, it.issuer, it.kind) == key => (it.on, false)
+    else => none
+  })
+
+  charity == issuer or in_force_since(decisions, day) is not none
+}
+
+fn Model.is_appointed(self, person: Name, role: Role, day: Date) -> Bool {
+  key = (person, role.charity, role.name)
+  decisions = @entries.filter_map(entry => match entry {
+    :appointment(it) if (it.volunteer, it.charity, it.role) == key =>
+      (it.on, day <= (it.until else day))
+    :appointment_ended(it) if (it.volunteer, it.charity, it.role) == key => (it.on, false)
+    else => none
+  })
+
+  in_force_since(decisions, day) is some(since) and @is_fresh(person, since, role, none, day)
+}
+
+fn Model.is_away(self, person: Name, day: Date) -> Bool {
+  @entries.any(
+    entry => entry is :away(away)
+      and away.volunteer == person
+      and away.on <= day <= (away.until else day)
+      and not @entries.any(
+        other => other is :returned(back) and back.volunteer == person and away.on < back.on <= day
+      )
+  )
+}
+
+fn Model.is_fresh(self, person: Name, since: Date, role: Role, months: Int?, day: Date) -> Bool {
+  if months is some(limit) {
+    age = (day.year - since.year) * 12 + day.month - since.month
+    anniversary = min(since.day, time.days_in_month(day.year, day.month))
+    if age > limit or (age == limit and day.day >= anniversary) { return false }
+  }
+
+  max_days = role.max_days_away else return true
+  var run = 0
+  for date in since.through(day) {
+    run = if date > since and @is_away(person, date) { run + 1 } else { 0 }
+    if run > max_days { return false }
+  }
+
+  true
+}
