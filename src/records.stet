@@ -1,4 +1,5 @@
 // The facts that the matching service and the charities record.
+import json { Json }
 import time { Date }
 
 // Names a charity, a volunteer, a role or a record. Names are compared exactly.
@@ -29,6 +30,12 @@ pub type Record =
   | returned(Returned)
   | appointment(Appointment)
   | appointment_ended(AppointmentEnded)
+
+// As in {"type":"charity","name":"pantry"}.
+pub Record is Json {
+  tag = :member("type")
+  check_result as "check"
+}
 
 pub data Member { name: Name }
 

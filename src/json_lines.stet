@@ -1,0 +1,33 @@
+// Reads records from text that has one JSON object on each line.
+import json
+import ./records { Record }
+import ./register { Register }
+
+pub data BadLine { number: Int, reason: Text }
+
+BadLine is Shown {
+  fn text(self) -> Text { "line {@number}: {@reason}" }
+}
+
+// Blank lines are skipped. Any other line has to be right, down to the names of its fields, since a
+// misspelled `until` would otherwise make a consent last forever.
+pub fn read_register(text: Str) -> Register {
+  var filled = Register.new()
+  for index, line in text.lines() {
+    if line.is_blank() { continue }
+    record = json.decode_strict<Record>(line) catch e {
+      fail BadLine { number: index + 1, reason: explain(e) }
+    }
+
+    filled.add(record) catch problem { fail BadLine { number: index + 1, reason: "{problem}" } }
+  }
+
+  filled
+}
+
+// Some errors name a line themselves. That's always 1, as each line is decoded alone.
+fn explain(e: json.Error) -> Text {
+  reason = "{e.reason}"
+  if reason.strip_prefix("line 1: ") is some(rest) { return rest }
+  if e.path.is_empty() { reason } else { "{e.path}: {reason}" }
+}
