@@ -2,23 +2,49 @@
 import cli
 import io
 import system
+import time { Date }
+import zone
 import ./json_lines { read_register }
 import ./records { Name }
 import ./register { Register }
 import ./report
+import ./review { Review }
+import ./standing { for_charity, for_volunteer }
 
 // Says what a volunteer may do at each charity, and which checks carry over.
-data Options { command: Command }
+data Options {
+  command: Command,
+  today: Date?,  // answer for this day, and not the clock's
+}
 
 type Command =
+  | status(records: cli.File, volunteer: Name)  // show a volunteer where they stand in every role
+  | share(records: cli.File, volunteer: Name, charity: Name)  // show what one charity may be told
   | trace(records: cli.File, id: Name)  // follow a check or a copy back to its issuer
 
-Options is cli.Cli { command as "COMMAND" }
+Options is cli.Cli { command as "COMMAND", today as "--today DATE" }
 
 fn load(file: cli.File) -> Register { read_register(io.read_text(file.path())) }
 
-fn answer(command: Command) -> Text {
-  match command {
+fn Options.day(self) -> Date {
+  @today else zone.local(system.time_zone()).to_local(Clock.now()).date
+}
+
+fn answer(options: Options) -> Text {
+  match options.command {
+    :status(file, volunteer) => {
+      today = options.day()
+      report.standings_text(
+        volunteer,
+        today,
+        for_volunteer(Review.of(load(file)), volunteer, today),
+      )
+    }
+    :share(file, volunteer, charity) => {
+      today = options.day()
+      standings = for_charity(Review.of(load(file)), charity, volunteer, today)
+      report.standings_text(volunteer, today, standings)
+    }
     :trace(file, id) => report.trail_text(load(file).trail(id))
   }
 }
@@ -29,8 +55,8 @@ fn complain(exit_code: u8, message: Str) -> u8 {
 
 fn main() -> u8 {
   options = cli.read<Options>("travelchecks") catch e { return cli.report(e) }
-  text = answer(options.command) catch e {
-    return complain(if e is io.Error(_) { 2 } else { 1 }, "{e}")
+  text = answer(options) catch e {
+    return complain(if e is io.Error(_) | zone.UnknownZone(_) { 2 } else { 1 }, "{e}")
   }
 
   io.with_stdout(print => print(text)) catch e {

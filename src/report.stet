@@ -1,6 +1,10 @@
 // Puts the library's answers into words, for the command.
-import ./records { CheckKind }
+import time { Date }
+import ./application { Verdict }
+import ./records { Check, CheckKind, Name, Session, SessionKind, Stage }
 import ./register { Trail }
+import ./stages { Task }
+import ./standing { CheckFinding, SessionFinding, Standing }
 
 table check_noun(kind: CheckKind) -> Str {
   :reference  => "reference"
@@ -17,4 +21,83 @@ pub fn trail_text(trail: Trail) -> Text {
   text.add("{issued.id}: {issued.volunteer}'s {check_noun(issued.kind)}, ")
   text.add("issued by {issued.issuer} on {issued.on}\n")
   text
+}
+
+table permission(stage: Stage?) -> Str {
+  none               => "may not take part"
+  some(:observing)   => "may observe"
+  some(:supervised)  => "may work under supervision"
+  some(:independent) => "may work independently"
+}
+
+table goal(stage: Stage) -> Str {
+  :observing   => "to observe"
+  :supervised  => "to work under supervision"
+  :independent => "to work independently"
+}
+
+table session_noun(kind: SessionKind) -> Str {
+  :observation => "observation"
+  :supervised  => "supervised session"
+}
+
+table explanation(verdict: Verdict) -> Str {
+  :supervisor_not_cleared => "the supervisor wasn't cleared that day"
+  :not_ready              => "the volunteer wasn't cleared for it that day"
+  :not_yet                => "too recent to count today"
+  :revoked                => "revoked"
+  :failed                 => "failed"
+  :overruled              => "overruled by a failed check"
+  :expired                => "lapsed with age"
+  :lapsed_away            => "lapsed after time away"
+  :not_accepted           => "not accepted from there"
+  :no_consent             => "needs the volunteer's consent"
+  :counts                 => "counts"
+}
+
+pub fn standings_text(volunteer: Name, today: Date, standings: [Standing]) -> Text {
+  var text = "{volunteer} on {today}\n"
+  if standings.is_empty() { text.add("\nThere are no roles yet.\n") }
+  for standing in standings {
+    text.add("\n{standing.role.role} at {standing.role.charity}: {permission(standing.stage)}\n")
+    for step in standing.missing.sorted_by(step => Int(step.needed_for)) {
+      text.add("  missing {goal(step.needed_for)}: {task_text(step.task)}\n")
+    }
+
+    for found in standing.checks { text.add("  {check_text(found, standing)}\n") }
+    for found in standing.sessions.sorted_by(found => found.session.on) {
+      if found.verdict is not :not_accepted { text.add("  {session_text(found)}\n") }
+    }
+
+    // These would be repeated under every unrelated role, so they're only counted.
+    elsewhere = standing.sessions.count(found => found.verdict is :not_accepted)
+    if elsewhere > 0 {
+      text.add("  not accepted from other roles: {elsewhere.with_noun("session", "sessions")}\n")
+    }
+  }
+
+  text
+}
+
+fn task_text(task: Task) -> Text {
+  match task {
+    :come_back => "a return from time away"
+    :get_checks(kind, more) => more.with_noun(check_noun(kind), "{check_noun(kind)}s")
+    :attend_sessions(kind, more) => more.with_noun(session_noun(kind), "{session_noun(kind)}s")
+  }
+}
+
+fn check_text(found: CheckFinding, standing: Standing) -> Text {
+  Check { id, kind, issuer, source, on, .. } = found.checked
+
+  // A role may need one kind of check at two stages, with a different age limit for each.
+  is_judged_twice =
+    standing.checks.any(other => other.checked.id == id and other.need != found.need)
+  purpose = if is_judged_twice { ", {goal(found.need.needed_for)}" } else { "" }
+  "{check_noun(kind)} {id} from {issuer} ({source}), {on}{purpose}: {explanation(found.verdict)}"
+}
+
+fn session_text(found: SessionFinding) -> Text {
+  Session { id, kind, role, charity, on, .. } = found.session
+  "{session_noun(kind)} {id} as {role} at {charity}, {on}: {explanation(found.verdict)}"
 }

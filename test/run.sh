@@ -27,6 +27,12 @@ END
 expect_exit 0 "$PROGRAM" trace records P1
 expect_text out 'issued by pantry on 2020-01-05'
 
+# With no --today, the day is the local one. It's asked for twice, in case midnight passes.
+export TZ=EAST-14
+before=$(date +%F)
+expect_exit 0 "$PROGRAM" status records ann
+grep -qF "ann on $before" out || expect_text out "ann on $(date +%F)"
+
 expect_exit 1 "$PROGRAM" trace records P2
 expect_text err "there's no check 'P2'"
 
