@@ -44,8 +44,11 @@ pub type Register {
   pub readonly volunteers: Map<Name, Volunteer> = Map(),
   pub readonly sessions: Map<Name, Session> = Map(),
   checks: Map<Name, Check> = Map(),
-  copies: Map<Name, Borrowing> = Map(),
+  copies: Map<Name, FiledCopy> = Map(),
 }
+
+// `original` is the id at the start of the chain, so that adding a copy doesn't have to walk it.
+type FiledCopy { borrowing: Borrowing, original: Name }
 
 // A check as its issuer recorded it, and the copies that lead from it to the id that was asked for.
 pub data Trail { original: Check, copies: List<Borrowing> }
@@ -92,9 +95,9 @@ pub fn Register.application(self, volunteer: Name, id: RoleId, day: Date) -> App
 pub fn Register.trail(self, id: Name) -> Trail {
   // This ends, because a copy is only added after what it's a copy of.
   var copies = List<Borrowing>(), at = id
-  while @copies.get(at) is some(borrowing) {
-    copies.push(borrowing)
-    at = borrowing.copy_of
+  while @copies.get(at) is some(filed) {
+    copies.push(filed.borrowing)
+    at = filed.borrowing.copy_of
   }
 
   original = @checks.get(at) else fail Problem.unknown_check(at)
@@ -185,17 +188,18 @@ fn Register.revoke(edit self, revocation: Revocation) {
 fn Register.borrow(edit self, borrowing: Borrowing) {
   Borrowing { id, copy_of, charity, on } = borrowing
   @verify_new_check_id(id)
-  Trail { original, copies } = @trail(copy_of)
-  @verify_partners(copies.last()?.charity else original.issuer, charity)
-  if on < (copies.last()?.on else original.on) { fail Problem.before_check(copy_of) }
+  lent = @copies.get(copy_of)
+  original = @checks.get(lent?.original else copy_of) else fail Problem.unknown_check(copy_of)
+  @verify_partners(lent?.borrowing.charity else original.issuer, charity)
+  if on < (lent?.borrowing.on else original.on) { fail Problem.before_check(copy_of) }
 
   // The consent has to name the issuer, and not whoever passes the copy on.
-  if not @volunteer(original.volunteer)
-      .lets_see(charity, original.issuer, original.kind.subject, on) {
+  volunteer = @volunteer(original.volunteer)
+  if not volunteer.lets_see(charity, original.issuer, original.kind.subject, on) {
     fail Problem.no_consent(original.issuer, charity)
   }
 
-  @copies[id] = borrowing
+  @copies[id] = FiledCopy { borrowing, original: original.id }
 }
 
 fn Register.add_session(edit self, session: Session) {

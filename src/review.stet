@@ -1,25 +1,30 @@
 // Decides which sessions were sound. That depends on the supervisor's own sessions, and so on back
 // to someone who was appointed, so a review goes through all of them once, oldest first.
 import ./application { Application, Verdict }
-import ./records { Name, RoleId, Session, Stage }
+import ./records { Count, Name, RoleId, Session, SessionKind, Stage }
 import ./register { Register }
 import ./stages { Experience, Step, missing_steps, stage_reached }
 
 // It holds its own register, so that no record can be added behind its back.
-pub type Review { pub readonly register: Register, sound: SoundSessions }
+pub type Review {
+  pub readonly register: Register,
+  sound: SoundSessions,
+  flaws: Map<Name, Verdict>,  // Why each of the other sessions wasn't sound, by its id.
+}
 
 // By volunteer. A session is sound if both people were cleared for their part in it that day.
 type SoundSessions = Map<Name, List<Session>>
 
 pub fn Review.of(take register: Register) -> Review {
-  var sound = SoundSessions()
+  var sound = SoundSessions(), flaws = Map<Name, Verdict>()
   for session in register.sessions.values().sorted_by(session => session.on) {
-    if flaw(register, sound, session) is none {
-      sound.get_or_insert(session.volunteer, []).push(session)
+    match flaw(register, sound, session) {
+      some(verdict) => flaws[session.id] = verdict
+      none => sound.get_or_insert(session.volunteer, []).push(session)
     }
   }
 
-  Review { register, sound }
+  Review { register, sound, flaws }
 }
 
 pub fn Review.missing_steps(self, applying: Application) -> List<Step> {
@@ -28,7 +33,7 @@ pub fn Review.missing_steps(self, applying: Application) -> List<Step> {
 
 // A session has to be sound where it took place, and then has to carry over to this role.
 pub fn Review.judge_session(self, applying: Application, session: Session) -> Verdict {
-  flaw(@register, @sound, session) else applying.judge_sound_session(session)
+  @flaws.get(session.id) else applying.judge_sound_session(session)
 }
 
 // This reads only sessions from before the session's day, so two people can't qualify each other.
@@ -61,12 +66,26 @@ fn steps_with(applying: Application, sound: SoundSessions) -> List<Step> {
 fn experience(applying: Application, sound: SoundSessions) -> Experience {
   sessions = sound.get(applying.volunteer.name)
     else return Experience { observations: 0, supervised_sessions: 0 }
+  role = applying.role
   Experience {
-    observations: sessions.count(
-      session => session.kind is :observation and applying.judge_sound_session(session) is :counts
-    ),
-    supervised_sessions: sessions.count(
-      session => session.kind is :supervised and applying.judge_sound_session(session) is :counts
-    ),
+    observations: count_up_to(role.observations, :observation, sessions, applying),
+    supervised_sessions: count_up_to(role.supervised_sessions, :supervised, sessions, applying),
   }
+}
+
+// This runs twice for every session on record, so it stops once it has found enough. It starts with
+// the newest, which are the least likely to have lapsed.
+fn count_up_to(
+  enough: Count,
+  kind: SessionKind,
+  sessions: [Session],
+  applying: Application,
+) -> Size {
+  var found: Size = 0
+  for session in reverse sessions {
+    if found == enough { break }
+    if session.kind == kind and applying.judge_sound_session(session) is :counts { found += 1 }
+  }
+
+  found
 }

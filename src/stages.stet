@@ -3,7 +3,7 @@ import unicode
 import ./application { Application }
 import ./records { CheckKind, Need, SessionKind, Stage }
 
-// How many sessions of each kind count toward the role.
+// How many sessions of each kind count toward the role. Any beyond its needs may be left out.
 pub data Experience { observations: Size, supervised_sessions: Size }
 
 pub type Task =
