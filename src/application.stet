@@ -1,7 +1,7 @@
 // Decides which of a volunteer's checks and sessions carry over to a role, and which have lapsed.
 import time { Date }
 import ./profiles { Charity, Volunteer }
-import ./records { Check, Need, Positive, Role, RoleId, Session }
+import ./records { Check, Need, Positive, Role, RoleId, Session, Subject }
 
 // One volunteer, considered for one role on one day. `role` is the version that's in force then.
 pub data Application {
@@ -27,6 +27,43 @@ pub type Verdict =
 
 // `need` says how old the check may be, and has to be for its kind.
 pub fn Application.judge_check(self, checked: Check, need: Need) -> Verdict {
+  // A partner's check counts only if its issuer is accepted, and the volunteer consents, today.
+  claim if result is :counts and checked.issuer != @charity.name {
+    @charity.trusts(checked.issuer, checked.kind, @day) and @has_consent_for(checked)
+  }
+
+  // A check that failed, was revoked or has run out clears nobody.
+  claim if result is :counts {
+    checked.outcome is :passed
+      and checked.on <= @day <= (checked.until else @day)
+      and not @is_taken_back(checked)
+      and @is_fresh(checked.on, need.valid_months)
+  }
+
+  // Nobody can hide behind an old pass, once its issuer or this charity has failed them since.
+  claim every failure in @volunteer.checks {
+    if failure.outcome is :failed
+        and failure.kind == checked.kind
+        and checked.on <= failure.on <= @day
+        and (failure.issuer == checked.issuer or failure.issuer == @charity.name)
+        and not @is_taken_back(failure) {
+      result is not :counts
+    }
+  }
+
+  // Nobody has to repeat a good check, unless they've failed one of that kind.
+  claim if checked.outcome is :passed
+      and checked.on <= @day <= (checked.until else @day)
+      and not @is_taken_back(checked)
+      and @is_fresh(checked.on, need.valid_months)
+      and (checked.issuer == @charity.name
+        or (@charity.trusts(checked.issuer, checked.kind, @day) and @has_consent_for(checked)))
+      and not @volunteer.checks.any(
+        other => other.kind == checked.kind and other.outcome is :failed
+      ) {
+    result is :counts
+  }
+
   if checked.on > @day { return :not_yet }
   if @volunteer.is_revoked(checked.id, @day) { return :revoked }
   if checked.outcome is :failed { return :failed }
@@ -59,6 +96,16 @@ fn Application.overrules(self, other: Check, pass: Check) -> Bool {
 
 // Says whether a session carries over, given that it was sound where it took place.
 pub fn Application.judge_sound_session(self, session: Session) -> Verdict {
+  spec place = RoleId { charity: session.charity, role: session.role }
+
+  claim (result is :counts)
+    == (session.on < @day
+      and @is_fresh(session.on, @role.sessions_valid_months)
+      and (place == RoleId { charity: @role.charity, role: @role.name }
+        or @role.sessions_from.has(place))
+      and (session.charity == @charity.name
+        or @volunteer.consents_to(session.charity, @charity.name, :sessions, @day)))
+
   if session.on >= @day { return :not_yet }
   if @is_too_old(session.on, @role.sessions_valid_months) { return :expired }
   if @was_away_too_long(session.on) { return :lapsed_away }
@@ -85,4 +132,25 @@ fn Application.is_too_old(self, since: Date, valid_months: Positive?) -> Bool {
 
 fn Application.was_away_too_long(self, since: Date) -> Bool {
   @role.max_days_away is some(limit) and @volunteer.absences.longest(since, @day) > limit
+}
+
+// The terms that the claims use.
+
+pub spec fn Application.has_consent_for(self, checked: Check) -> Bool {
+  subject: Subject = match checked.kind {
+    :reference => :reference
+    :background => :background
+  }
+
+  @volunteer.consents_to(checked.issuer, @charity.name, subject, @day)
+}
+
+spec fn Application.is_taken_back(self, checked: Check) -> Bool {
+  @volunteer.revoked_from.get(checked.id) is some(date) and date <= @day
+}
+
+spec fn Application.is_fresh(self, since: Date, valid_months: Positive?) -> Bool {
+  is_old = valid_months is some(months) and since.plus_months(months) is some(end) and end <= @day
+  was_away = @role.max_days_away is some(limit) and @volunteer.absences.longest(since, @day) > limit
+  not is_old and not was_away
 }

@@ -24,9 +24,16 @@ pub fn Volunteer.lets_see(
   subject: Subject,
   day: Date,
 ) -> Bool {
+  claim result == (recipient == issuer or @consents_to(issuer, recipient, subject, day))
+
   if recipient == issuer { return true }
   consent = @consents.get(Sharing { issuer, recipient, subject }) else return false
   consent.holds(day)
+}
+
+pub spec fn Volunteer.consents_to(self, from: Name, to: Name, subject: Subject, day: Date) -> Bool {
+  @consents.get(Sharing { issuer: from, recipient: to, subject }) is some(consent)
+    and consent.is_in_force(day)
 }
 
 pub fn Volunteer.is_revoked(self, result_id: Name, day: Date) -> Bool {
@@ -49,7 +56,13 @@ pub fn Charity.role_on(self, name: Name, day: Date) -> read Role? {
 
 // Acceptance doesn't chain: this never asks whose checks a partner accepts in turn.
 pub fn Charity.accepts(self, issuer: Name, kind: CheckKind, day: Date) -> Bool {
+  claim result == (issuer == @name or @trusts(issuer, kind, day))
+
   if issuer == @name { return true }
   acceptance = @acceptances.get(Trust { issuer, kind }) else return false
   acceptance.holds(day)
+}
+
+pub spec fn Charity.trusts(self, issuer: Name, kind: CheckKind, day: Date) -> Bool {
+  @acceptances.get(Trust { issuer, kind }) is some(acceptance) and acceptance.is_in_force(day)
 }

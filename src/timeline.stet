@@ -16,8 +16,17 @@ pub fn Timeline.end(edit self, on: Date) { @decisions.push(Decision { on, ruling
 // Returns the date of the grant that's in force on this day, if there is one. The latest decision
 // stands. If several were made on the same date, they all have to allow it.
 pub fn Timeline.granted_on(self, day: Date) -> Date? {
+  claim (result is not none) == @is_in_force(day)
+
   var latest: Date? = none
-  for decision in @decisions {
+  for at, decision in @decisions {
+    invariant match latest {
+      some(date) => date <= day
+        and @decisions[..at].any(seen => seen.on == date)
+        and @decisions[..at].all(seen => seen.on <= date or seen.on > day)
+      none => @decisions[..at].all(seen => seen.on > day)
+    }
+
     if decision.on <= day and decision.on >= (latest else decision.on) { latest = decision.on }
   }
 
@@ -31,5 +40,14 @@ fn Decision.allows(self, day: Date) -> Bool {
   match @ruling {
     :granted(until) => day <= (until else day)
     :ended => false
+  }
+}
+
+// It has been granted, and nothing that was decided then or since has ended it or let it run out.
+pub spec fn Timeline.is_in_force(self, day: Date) -> Bool {
+  any grant in @decisions {
+    grant.on <= day and every later in @decisions {
+      if grant.on <= later.on <= day { later.ruling is :granted(until) and day <= (until else day) }
+    }
   }
 }
