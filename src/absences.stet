@@ -8,6 +8,9 @@ pub type Absences {
   periods: List<Period> = [],     // In order of their first days.
   returns: List<DayNumber> = [],  // Kept for any period that's entered after its return.
 }
+  claim every i in 0..@periods.size {
+    every j in 0..i { @periods[j].first <= @periods[i].first }
+  }
 
 pub fn Absences.new() -> Absences { Absences {} }
 
@@ -31,22 +34,66 @@ fn Period.cut_short(edit self, back: DayNumber) {
 }
 
 pub fn Absences.is_away(self, day: Date) -> Bool {
+  claim result == @covers(day.day_number())
+
   number = day.day_number()
   @periods.any(period => period.first <= number <= (period.last else number))
 }
 
 // Returns the most days in a row that were spent away, after one day and up to another.
 pub fn Absences.longest(self, after: Date, through: Date) -> Int {
+  spec from = after.day_number() + 1
+  spec to = through.day_number() + 1
+
+  // No absence is missed, however it was split into periods.
+  claim every first in from..to {
+    every past in first..=to {
+      if @covers_all(first, past) { past - first <= result }
+    }
+  }
+
+  // And no absence is made out to be longer than it was.
+  claim result == 0
+    or any first in from..to { first + result <= to and @covers_all(first, first + result) }
+
   start = after.day_number() + 1
   end = through.day_number() + 1
 
   // The absence that's being measured is the days in run_start..run_end.
   var longest = 0, run_start = start, run_end = start
-  for period in @periods {
+  for at, period in @periods {
+    invariant start <= run_start
+      and start <= run_end <= max(start, end)
+      and 0 <= longest
+      and run_end - run_start <= longest
+    invariant run_start == start or (at > 0 and run_start <= @periods[at - 1].first)
+    invariant @covers_all(run_start, run_end)
+    invariant run_start == start or run_start > end or not @covers(run_start - 1)
+    invariant every day in run_end..end { not @periods[..at].any(done => done.covers(day)) }
+    invariant every first in start..end {
+      every past in first..=run_end {
+        if @covers_all(first, past) { past - first <= longest }
+      }
+    }
+
+    invariant longest == 0 or any first in start..end {
+      first + longest <= end and @covers_all(first, first + longest)
+    }
+
     if period.first > run_end { run_start = period.first }
     run_end = max(run_end, min(if period.last is some(last) { last + 1 } else { end }, end))
     longest = max(longest, run_end - run_start)
   }
 
   longest
+}
+
+spec fn Period.covers(self, day: Int) -> Bool {
+  @first <= day and not (@last is some(last) and last < day)
+}
+
+spec fn Absences.covers(self, day: Int) -> Bool { @periods.any(period => period.covers(day)) }
+
+spec fn Absences.covers_all(self, first: Int, past: Int) -> Bool {
+  every day in first..past { @covers(day) }
 }
