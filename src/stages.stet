@@ -1,7 +1,7 @@
 // Works out which steps a volunteer is missing for a role, and so what they may do.
 import unicode
 import ./application { Application }
-import ./records { CheckKind, Need, SessionKind, Stage }
+import ./records { CheckKind, Need, Role, SessionKind, Stage }
 
 // How many sessions of each kind count toward the role. Any beyond its needs may be left out.
 pub data Experience { observations: Size, supervised_sessions: Size }
@@ -16,17 +16,46 @@ pub data Step { needed_for: Stage, task: Task }
 
 // Returns the furthest stage that's reached, or none if they may not even observe.
 pub fn stage_reached(missing: [Step]) -> Stage? {
+  claim every stage: Stage {
+    reaches(result, stage) == missing.all(step => Int(step.needed_for) > Int(stage))
+  }
+
   if missing.any(step => step.needed_for is :observing) { return none }
   if missing.any(step => step.needed_for is :supervised) { return :observing }
   if missing.is_empty() { :independent } else { :supervised }
 }
 
 pub fn missing_steps(applying: Application, experience: Experience) -> List<Step> {
+  // A step is listed exactly if it's missing, with how much of it is left to do.
+  claim every step: Step { result.has(step) == is_missing(step, applying, experience) }
+
+  // No step stands before a stage exactly if the volunteer has all that the stage needs.
+  claim every stage: Stage {
+    result.all(step => Int(step.needed_for) > Int(stage))
+      == is_cleared(applying, experience.observations, experience.supervised_sessions, stage)
+  }
+
   var missing = List<Step>()
   if applying.volunteer.absences.is_away(applying.day) {
     missing.push(Step { needed_for: :observing, task: :come_back })
   }
 
+  missing.append(missing_checks(applying))
+  if not applying.is_appointed() { missing.append(missing_sessions(applying.role, experience)) }
+  missing
+}
+
+fn missing_checks(applying: Application) -> List<Step> {
+  claim every step in result {
+    any need in applying.role.checks { is_shortfall(step, applying, need) }
+  }
+
+  claim every need in applying.role.checks {
+    sources_that_count(applying, need) >= need.count
+      or any step in result { is_shortfall(step, applying, need) }
+  }
+
+  var missing = List<Step>()
   for need in applying.role.checks {
     more = need.count - sources_that_count(applying, need)
     if more > 0 {
@@ -34,14 +63,17 @@ pub fn missing_steps(applying: Application, experience: Experience) -> List<Step
     }
   }
 
-  if applying.is_appointed() { return missing }
+  missing
+}
 
-  to_observe = applying.role.observations - experience.observations
+fn missing_sessions(role: Role, experience: Experience) -> List<Step> {
+  var missing = List<Step>()
+  to_observe = role.observations - experience.observations
   if to_observe > 0 {
     missing.push(Step { needed_for: :supervised, task: :attend_sessions(:observation, to_observe) })
   }
 
-  to_work = applying.role.supervised_sessions - experience.supervised_sessions
+  to_work = role.supervised_sessions - experience.supervised_sessions
   if to_work > 0 {
     missing.push(Step { needed_for: :independent, task: :attend_sessions(:supervised, to_work) })
   }
@@ -51,6 +83,12 @@ pub fn missing_steps(applying: Application, experience: Experience) -> List<Step
 
 // A referee who wrote to two charities has still given only one reference.
 fn sources_that_count(applying: Application, need: Need) -> Size {
+  spec counting = applying.volunteer.checks.count(
+    checked => checked.kind == need.kind and applying.judge_check(checked, need) is :counts
+  )
+
+  claim min(counting, 1) <= result <= counting
+
   var sources = Set<Text>()
   for checked in applying.volunteer.checks {
     if checked.kind == need.kind and applying.judge_check(checked, need) is :counts {
@@ -59,4 +97,51 @@ fn sources_that_count(applying: Application, need: Need) -> Size {
   }
 
   sources.size
+}
+
+// The terms that the claims use.
+
+pub spec fn reaches(reached: Stage?, stage: Stage) -> Bool {
+  reached is some(furthest) and Int(furthest) >= Int(stage)
+}
+
+// The volunteer has all that this stage and the earlier ones need, given their counts of sessions.
+pub spec fn is_cleared(applying: Application, observed: Int, worked: Int, stage: Stage) -> Bool {
+  role = applying.role
+  has_checks = every need in role.checks {
+    if Int(need.needed_for) <= Int(stage) { sources_that_count(applying, need) >= need.count }
+  }
+
+  has_sessions = match stage {
+    :observing => true
+    :supervised => observed >= role.observations
+    :independent => observed >= role.observations and worked >= role.supervised_sessions
+  }
+
+  not applying.volunteer.absences.is_away(applying.day)
+    and has_checks
+    and (has_sessions or applying.is_appointed())
+}
+
+spec fn is_missing(step: Step, applying: Application, experience: Experience) -> Bool {
+  role = applying.role
+  match step.task {
+    :come_back =>
+      step.needed_for is :observing and applying.volunteer.absences.is_away(applying.day)
+    :get_checks(_, _) => any need in role.checks { is_shortfall(step, applying, need) }
+    :attend_sessions(kind, more) => more > 0 and not applying.is_appointed() and match kind {
+      :observation =>
+        step.needed_for is :supervised and experience.observations + more == role.observations
+      :supervised => step.needed_for is :independent
+        and experience.supervised_sessions + more == role.supervised_sessions
+    }
+  }
+}
+
+spec fn is_shortfall(step: Step, applying: Application, need: Need) -> Bool {
+  step.needed_for == need.needed_for
+    and step.task is :get_checks(kind, more)
+    and kind == need.kind
+    and more > 0
+    and sources_that_count(applying, need) + more == need.count
 }
