@@ -3,7 +3,7 @@
 import ./application { Application, Verdict }
 import ./records { Count, Name, RoleId, Session, SessionKind, Stage }
 import ./register { Register }
-import ./stages { Experience, Step, missing_steps, stage_reached }
+import ./stages { Experience, Step, is_cleared, missing_steps, reaches, stage_reached }
 
 // It holds its own register, so that no record can be added behind its back.
 pub type Review {
@@ -11,6 +11,8 @@ pub type Review {
   sound: SoundSessions,
   flaws: Map<Name, Verdict>,  // Why each of the other sessions wasn't sound, by its id.
 }
+  // Every session that can move someone up was theirs, and had a supervisor who was cleared.
+  claim all_sound(@register, @sound)
 
 // By volunteer. A session is sound if both people were cleared for their part in it that day.
 type SoundSessions = Map<Name, List<Session>>
@@ -18,9 +20,15 @@ type SoundSessions = Map<Name, List<Session>>
 pub fn Review.of(take register: Register) -> Review {
   var sound = SoundSessions(), flaws = Map<Name, Verdict>()
   for session in register.sessions.values().sorted_by(session => session.on) {
+    invariant all_sound(register, sound)
+
     match flaw(register, sound, session) {
       some(verdict) => flaws[session.id] = verdict
-      none => sound.get_or_insert(session.volunteer, []).push(session)
+      none => {
+        spec before = sound
+        sound.get_or_insert(session.volunteer, []).push(session)
+        proof stays_sound(register, before, sound, session)
+      }
     }
   }
 
@@ -28,6 +36,10 @@ pub fn Review.of(take register: Register) -> Review {
 }
 
 pub fn Review.missing_steps(self, applying: Application) -> List<Step> {
+  claim every stage: Stage {
+    result.all(step => Int(step.needed_for) > Int(stage)) == is_cleared_by(@sound, applying, stage)
+  }
+
   steps_with(applying, @sound)
 }
 
@@ -38,6 +50,8 @@ pub fn Review.judge_session(self, applying: Application, session: Session) -> Ve
 
 // This reads only sessions from before the session's day, so two people can't qualify each other.
 fn flaw(register: Register, sound: SoundSessions, session: Session) -> Verdict? {
+  claim (result is none) == is_sound(register, sound, session)
+
   if stage_during(register, sound, session, session.supervisor) != :independent {
     return :supervisor_not_cleared
   }
@@ -52,6 +66,10 @@ fn stage_during(
   session: Session,
   person: Name,
 ) -> Stage? {
+  claim every stage: Stage {
+    reaches(result, stage) == was_cleared(register, sound, session, person, stage)
+  }
+
   applying = register.application(person, session.role_id(), session.on) catch _ {
     panic("the register only takes a session whose people and role it knows")
   }
@@ -60,6 +78,10 @@ fn stage_during(
 }
 
 fn steps_with(applying: Application, sound: SoundSessions) -> List<Step> {
+  claim every stage: Stage {
+    result.all(step => Int(step.needed_for) > Int(stage)) == is_cleared_by(sound, applying, stage)
+  }
+
   missing_steps(applying, experience(applying, sound))
 }
 
@@ -81,11 +103,86 @@ fn count_up_to(
   sessions: [Session],
   applying: Application,
 ) -> Size {
+  claim result == min(enough, counted(sessions, kind, applying))
+
   var found: Size = 0
-  for session in reverse sessions {
+  for at, session in reverse sessions {
+    invariant found <= enough and found == counted(sessions[at..], kind, applying)
+
     if found == enough { break }
     if session.kind == kind and applying.judge_sound_session(session) is :counts { found += 1 }
   }
 
   found
+}
+
+// The terms that the claims use.
+
+spec fn counted(sessions: [Session], kind: SessionKind, applying: Application) -> Int {
+  sessions.count(
+    session => session.kind == kind and applying.judge_sound_session(session) is :counts
+  )
+}
+
+spec fn sessions_of(sound: SoundSessions, person: Name) -> [Session] {
+  if sound.get(person) is some(sessions) { sessions } else { [] }
+}
+
+spec fn is_cleared_by(sound: SoundSessions, applying: Application, stage: Stage) -> Bool {
+  own = sessions_of(sound, applying.volunteer.name)
+  is_cleared(
+    applying,
+    counted(own, :observation, applying),
+    counted(own, :supervised, applying),
+    stage,
+  )
+}
+
+// The person was cleared for this stage of the session's role, at its charity, on its day.
+spec fn was_cleared(
+  register: Register,
+  sound: SoundSessions,
+  session: Session,
+  person: Name,
+  stage: Stage,
+) -> Bool {
+  register.volunteers.get(person) is some(volunteer)
+    and register.charities.get(session.charity) is some(charity)
+    and charity.role_on(session.role, session.on) is some(role)
+    and is_cleared_by(sound, Application { volunteer, charity, role, day: session.on }, stage)
+}
+
+spec fn is_sound(register: Register, sound: SoundSessions, session: Session) -> Bool {
+  ready_for: Stage = if session.kind is :observation { :observing } else { :supervised }
+  session.supervisor != session.volunteer
+    and was_cleared(register, sound, session, session.supervisor, :independent)
+    and was_cleared(register, sound, session, session.volunteer, ready_for)
+}
+
+spec fn all_sound(register: Register, sound: SoundSessions) -> Bool {
+  every person: Name {
+    every session in sessions_of(sound, person) {
+      session.volunteer == person and is_sound(register, sound, session)
+    }
+  }
+}
+
+// One more sound session never takes anyone's clearance away, so the earlier ones stay sound.
+proof fn stays_sound(
+  register: Register,
+  before: SoundSessions,
+  after: SoundSessions,
+  added: Session,
+) {
+  require all_sound(register, before), is_sound(register, before, added)
+  require every person: Name {
+    sessions_of(after, person)
+      == if person == added.volunteer {
+        sessions_of(before, person) + [added]
+      } else {
+        sessions_of(before, person)
+      }
+  }
+
+  claim all_sound(register, after)
 }
