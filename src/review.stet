@@ -13,14 +13,19 @@ pub type Review {
 }
   // Every session that can move someone up was theirs, and had a supervisor who was cleared.
   claim all_sound(@register, @sound)
+  claim every _, session in @register.sessions { is_judged(@sound, @flaws, session) }
+  claim every _, verdict in @flaws { verdict is not :counts }
 
 // By volunteer. A session is sound if both people were cleared for their part in it that day.
 type SoundSessions = Map<Name, List<Session>>
 
 pub fn Review.of(take register: Register) -> Review {
   var sound = SoundSessions(), flaws = Map<Name, Verdict>()
-  for session in register.sessions.values().sorted_by(session => session.on) {
+  oldest_first = register.sessions.values().sorted_by(session => session.on)
+  for at, session in oldest_first {
     invariant all_sound(register, sound)
+    invariant every done in oldest_first[..at] { is_judged(sound, flaws, done) }
+    invariant every _, verdict in flaws { verdict is not :counts }
 
     match flaw(register, sound, session) {
       some(verdict) => flaws[session.id] = verdict
@@ -45,12 +50,20 @@ pub fn Review.missing_steps(self, applying: Application) -> List<Step> {
 
 // A session has to be sound where it took place, and then has to carry over to this role.
 pub fn Review.judge_session(self, applying: Application, session: Session) -> Verdict {
+  // A session from anywhere else has no flaw on record, and would pass for a sound one.
+  require @register.sessions.get(session.id) == session
+
+  claim if result is :counts {
+    is_sound(@register, @sound, session) and applying.judge_sound_session(session) is :counts
+  }
+
   @flaws.get(session.id) else applying.judge_sound_session(session)
 }
 
 // This reads only sessions from before the session's day, so two people can't qualify each other.
 fn flaw(register: Register, sound: SoundSessions, session: Session) -> Verdict? {
   claim (result is none) == is_sound(register, sound, session)
+  claim result != :counts
 
   if stage_during(register, sound, session, session.supervisor) != :independent {
     return :supervisor_not_cleared
@@ -165,6 +178,10 @@ spec fn all_sound(register: Register, sound: SoundSessions) -> Bool {
       session.volunteer == person and is_sound(register, sound, session)
     }
   }
+}
+
+spec fn is_judged(sound: SoundSessions, flaws: Map<Name, Verdict>, session: Session) -> Bool {
+  flaws.has(session.id) or sessions_of(sound, session.volunteer).has(session)
 }
 
 // One more sound session never takes anyone's clearance away, so the earlier ones stay sound.

@@ -1,3 +1,5 @@
+import sim
+import tasks
 import ./fixtures {
   appointed, away, consents, day, driver, observed, passed, register_of, revoked, worked, withdraws,
 }
@@ -157,4 +159,13 @@ test "a session that makes no sense is refused" {
   expect trained_and([worked("d", -1)]) fails :unknown_role("pantry", "driver")
   expect trained_and([worked("d", 5, supervisor: "dee")]) fails :unknown_volunteer("dee")
   expect trained_and([worked("d", 5, volunteer: "dee")]) fails :unknown_volunteer("dee")
+}
+
+test "a session that wasn't reviewed is never taken for a sound one" {
+  trained = trained_and([])
+  applying =
+    trained.register.application("ann", RoleId { charity: "pantry", role: "driver" }, day(9))
+  stray = Session { ..trained.register.sessions["b"], id: each("b", "d"), supervisor: "cy" }
+  sim.allow_panics(1)
+  expect tasks.isolated(() => trained.judge_session(applying, stray)) fails tasks.StopReport { .. }
 }
