@@ -1,7 +1,7 @@
 // Decides which of a volunteer's checks and sessions carry over to a role, and which have lapsed.
 import time { Date }
 import ./profiles { Charity, Volunteer }
-import ./records { Check, Need, Positive, Role, RoleId, Session, Subject }
+import ./records { Check, Need, Positive, Role, RoleId, Session }
 
 // One volunteer, considered for one role on one day. `role` is the version that's in force then.
 pub data Application {
@@ -136,13 +136,8 @@ fn Application.was_away_too_long(self, since: Date) -> Bool {
 
 // The terms that the claims use.
 
-pub spec fn Application.has_consent_for(self, checked: Check) -> Bool {
-  subject: Subject = match checked.kind {
-    :reference => :reference
-    :background => :background
-  }
-
-  @volunteer.consents_to(checked.issuer, @charity.name, subject, @day)
+spec fn Application.has_consent_for(self, checked: Check) -> Bool {
+  @volunteer.consents_to_check(checked, @charity.name, @day)
 }
 
 spec fn Application.is_taken_back(self, checked: Check) -> Bool {

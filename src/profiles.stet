@@ -36,6 +36,13 @@ pub spec fn Volunteer.consents_to(self, from: Name, to: Name, subject: Subject, 
     and consent.is_in_force(day)
 }
 
+pub spec fn Volunteer.consents_to_check(self, checked: Check, to: Name, day: Date) -> Bool {
+  match checked.kind {
+    :reference => @consents_to(checked.issuer, to, :reference, day)
+    :background => @consents_to(checked.issuer, to, :background, day)
+  }
+}
+
 pub fn Volunteer.is_revoked(self, result_id: Name, day: Date) -> Bool {
   @revoked_from.get(result_id) is some(date) and date <= day
 }

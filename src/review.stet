@@ -42,7 +42,7 @@ pub fn Review.of(take register: Register) -> Review {
 
 pub fn Review.missing_steps(self, applying: Application) -> List<Step> {
   claim every stage: Stage {
-    result.all(step => Int(step.needed_for) > Int(stage)) == is_cleared_by(@sound, applying, stage)
+    result.all(step => Int(step.needed_for) > Int(stage)) == @clears(applying, stage)
   }
 
   steps_with(applying, @sound)
@@ -130,6 +130,10 @@ fn count_up_to(
 }
 
 // The terms that the claims use.
+
+pub spec fn Review.clears(self, applying: Application, stage: Stage) -> Bool {
+  is_cleared_by(@sound, applying, stage)
+}
 
 spec fn counted(sessions: [Session], kind: SessionKind, applying: Application) -> Int {
   sessions.count(

@@ -4,7 +4,7 @@ import ./application { Application, Verdict }
 import ./profiles { Charity, Volunteer }
 import ./records { Check, Name, Need, RoleId, Session, Stage }
 import ./review { Review }
-import ./stages { Step, stage_reached }
+import ./stages { Step, reaches, stage_reached }
 
 pub data Standing {
   role: RoleId,
@@ -39,12 +39,26 @@ pub fn for_charity(
   volunteer: Name,
   today: Date,
 ) -> List<Standing> {
+  // Whatever it's shown of a partner's records, the volunteer consents to today.
+  claim if succeeds {
+    every standing in result {
+      standing.role.charity == reviewed.register.charities[charity].name
+        and shows_only_shared(standing, reviewed.register.volunteers[volunteer], today)
+    }
+  }
+
   person = reviewed.register.volunteer(volunteer)
   applications(person, reviewed.register.charity(charity), today)
     .map(applying => redact(assess(reviewed, applying), applying))
 }
 
 fn applications(volunteer: Volunteer, charity: Charity, day: Date) -> List<Application> {
+  claim every applying in result {
+    identical(applying.volunteer, volunteer)
+      and identical(applying.charity, charity)
+      and applying.day == day
+  }
+
   var open = List<Application>()
   for name, _ in charity.roles {
     if charity.role_on(name, day) is some(role) {
@@ -56,6 +70,11 @@ fn applications(volunteer: Volunteer, charity: Charity, day: Date) -> List<Appli
 }
 
 fn assess(reviewed: Review, applying: Application) -> Standing {
+  claim result.role.charity == applying.charity.name
+  claim every stage: Stage {
+    reaches(result.stage, stage) == reviewed.clears(applying, stage)
+  }
+
   var checks = List<CheckFinding>()
   for need in applying.role.checks {
     for checked in applying.volunteer.checks {
@@ -74,6 +93,11 @@ fn assess(reviewed: Review, applying: Application) -> Standing {
 
 // The stage and the steps need no change, since they rest only on what the charity may see.
 fn redact(take full: Standing, applying: Application) -> Standing {
+  require full.role.charity == applying.charity.name
+
+  claim result.role == old full.role
+  claim shows_only_shared(result, applying.volunteer, applying.day)
+
   full.checks.retain(finding => applying.may_see_check(finding.checked))
   full.sessions.retain(finding => may_tell(finding, applying))
   full
@@ -84,4 +108,15 @@ fn may_tell(finding: SessionFinding, applying: Application) -> Bool {
   if finding.session.charity == applying.charity.name { return true }
   applying.may_see_session(finding.session)
     and finding.verdict is not (:supervisor_not_cleared | :not_ready)
+}
+
+spec fn shows_only_shared(standing: Standing, person: Volunteer, day: Date) -> Bool {
+  here = standing.role.charity
+  checks_are_shared = every found in standing.checks {
+    found.checked.issuer == here or person.consents_to_check(found.checked, here, day)
+  }
+
+  checks_are_shared and every found in standing.sessions {
+    found.session.charity == here or person.consents_to(found.session.charity, here, :sessions, day)
+  }
 }
