@@ -58,6 +58,13 @@ pub fn Register.new() -> Register { Register {} }
 // Adds a record, or fails and changes nothing. Dates may come in any order, but a record has to be
 // added after those that it names.
 pub fn Register.add(edit self, record: Record) {
+  // Every answer about a volunteer is worked out from these, so a copy can't change one.
+  claim if record is :borrowing(_) {
+    identical(@volunteers, old @volunteers)
+      and identical(@charities, old @charities)
+      and identical(@sessions, old @sessions)
+  }
+
   match record {
     :charity(member) => @add_charity(member.name)
     :volunteer(member) => @add_volunteer(member.name)
@@ -154,6 +161,17 @@ fn Register.give_consent(edit self, consent: Consent) {
 }
 
 fn Register.withdraw_consent(edit self, withdrawn: ConsentWithdrawn) {
+  // It holds from its own day, even against a consent of that day, until there's a later one.
+  claim if succeeds {
+    @volunteers.get(withdrawn.volunteer) is some(person)
+      and person.consents.get(Sharing {
+        issuer: withdrawn.issuer,
+        recipient: withdrawn.recipient,
+        subject: withdrawn.subject,
+      }) is some(timeline)
+      and timeline.is_ended_from(withdrawn.on)
+  }
+
   ConsentWithdrawn { volunteer: name, issuer, recipient, subject, on } = withdrawn
   @verify_partners(issuer, recipient)
   edit volunteer = @volunteers.get(name) else fail Problem.unknown_volunteer(name)
@@ -186,10 +204,19 @@ fn Register.revoke(edit self, revocation: Revocation) {
 }
 
 fn Register.borrow(edit self, borrowing: Borrowing) {
+  // A copy is only filed if the volunteer lets the borrower see the issuer's checks on that day.
+  claim if succeeds {
+    @copies.get(borrowing.id) is some(filed)
+      and @checks.get(filed.original) is some(issued)
+      and (issued.issuer == borrowing.charity
+        or @volunteers[issued.volunteer].consents_to_check(issued, borrowing.charity, borrowing.on))
+  }
+
   Borrowing { id, copy_of, charity, on } = borrowing
   @verify_new_check_id(id)
   lent = @copies.get(copy_of)
-  original = @checks.get(lent?.original else copy_of) else fail Problem.unknown_check(copy_of)
+  original_id = lent?.original else copy_of
+  original = @checks.get(original_id) else fail Problem.unknown_check(copy_of)
   @verify_partners(lent?.borrowing.charity else original.issuer, charity)
   if on < (lent?.borrowing.on else original.on) { fail Problem.before_check(copy_of) }
 
@@ -199,7 +226,7 @@ fn Register.borrow(edit self, borrowing: Borrowing) {
     fail Problem.no_consent(original.issuer, charity)
   }
 
-  @copies[id] = FiledCopy { borrowing, original: original.id }
+  @copies[id] = FiledCopy { borrowing, original: original_id }
 }
 
 fn Register.add_session(edit self, session: Session) {

@@ -51,3 +51,12 @@ pub spec fn Timeline.is_in_force(self, day: Date) -> Bool {
     }
   }
 }
+
+// From this date on, it's only in force if it has been granted again on a later one.
+pub spec fn Timeline.is_ended_from(self, date: Date) -> Bool {
+  every day: Date {
+    if date <= day and @is_in_force(day) {
+      any grant in @decisions { grant.ruling is :granted(_) and date < grant.on <= day }
+    }
+  }
+}
