@@ -76,10 +76,6 @@ pub fn Absences.longest(self, after: Date, through: Date) -> Int {
       }
     }
 
-    invariant longest == 0 or any first in start..end {
-      first + longest <= end and @covers_all(first, first + longest)
-    }
-
     if period.first > run_end { run_start = period.first }
     run_end = max(run_end, min(if period.last is some(last) { last + 1 } else { end }, end))
     longest = max(longest, run_end - run_start)

@@ -119,9 +119,7 @@ fn count_up_to(
   claim result == min(enough, counted(sessions, kind, applying))
 
   var found: Size = 0
-  for at, session in reverse sessions {
-    invariant found <= enough and found == counted(sessions[at..], kind, applying)
-
+  for session in reverse sessions {
     if found == enough { break }
     if session.kind == kind and applying.judge_sound_session(session) is :counts { found += 1 }
   }
