@@ -3,7 +3,7 @@
 import ./application { Application, Verdict }
 import ./records { Count, Name, RoleId, Session, SessionKind, Stage }
 import ./register { Register }
-import ./stages { Experience, Step, is_cleared, missing_steps, reaches, stage_reached }
+import ./stages { Experience, Step, is_cleared, is_missing, missing_steps, reaches, stage_reached }
 
 // It holds its own register, so that no record can be added behind its back.
 pub type Review {
@@ -41,6 +41,7 @@ pub fn Review.of(take register: Register) -> Review {
 }
 
 pub fn Review.missing_steps(self, applying: Application) -> List<Step> {
+  claim every step: Step { result.has(step) == @lacks(applying, step) }
   claim every stage: Stage {
     result.all(step => Int(step.needed_for) > Int(stage)) == @clears(applying, stage)
   }
@@ -131,6 +132,16 @@ fn count_up_to(
 
 pub spec fn Review.clears(self, applying: Application, stage: Stage) -> Bool {
   is_cleared_by(@sound, applying, stage)
+}
+
+pub spec fn Review.lacks(self, applying: Application, step: Step) -> Bool {
+  own = sessions_of(@sound, applying.volunteer.name)
+  is_missing(
+    step,
+    applying,
+    counted(own, :observation, applying),
+    counted(own, :supervised, applying),
+  )
 }
 
 spec fn counted(sessions: [Session], kind: SessionKind, applying: Application) -> Int {

@@ -27,7 +27,10 @@ pub fn stage_reached(missing: [Step]) -> Stage? {
 
 pub fn missing_steps(applying: Application, experience: Experience) -> List<Step> {
   // A step is listed exactly if it's missing, with how much of it is left to do.
-  claim every step: Step { result.has(step) == is_missing(step, applying, experience) }
+  claim every step: Step {
+    result.has(step)
+      == is_missing(step, applying, experience.observations, experience.supervised_sessions)
+  }
 
   // No step stands before a stage exactly if the volunteer has all that the stage needs.
   claim every stage: Stage {
@@ -123,17 +126,15 @@ pub spec fn is_cleared(applying: Application, observed: Int, worked: Int, stage:
     and (has_sessions or applying.is_appointed())
 }
 
-spec fn is_missing(step: Step, applying: Application, experience: Experience) -> Bool {
+pub spec fn is_missing(step: Step, applying: Application, observed: Int, worked: Int) -> Bool {
   role = applying.role
   match step.task {
     :come_back =>
       step.needed_for is :observing and applying.volunteer.absences.is_away(applying.day)
     :get_checks(_, _) => any need in role.checks { is_shortfall(step, applying, need) }
     :attend_sessions(kind, more) => more > 0 and not applying.is_appointed() and match kind {
-      :observation =>
-        step.needed_for is :supervised and experience.observations + more == role.observations
-      :supervised => step.needed_for is :independent
-        and experience.supervised_sessions + more == role.supervised_sessions
+      :observation => step.needed_for is :supervised and observed + more == role.observations
+      :supervised => step.needed_for is :independent and worked + more == role.supervised_sessions
     }
   }
 }

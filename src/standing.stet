@@ -71,6 +71,7 @@ fn applications(volunteer: Volunteer, charity: Charity, day: Date) -> List<Appli
 
 fn assess(reviewed: Review, applying: Application) -> Standing {
   claim result.role.charity == applying.charity.name
+  claim every step: Step { result.missing.has(step) == reviewed.lacks(applying, step) }
   claim every stage: Stage {
     reaches(result.stage, stage) == reviewed.clears(applying, stage)
   }
@@ -96,6 +97,7 @@ fn redact(take full: Standing, applying: Application) -> Standing {
   require full.role.charity == applying.charity.name
 
   claim result.role == old full.role
+  claim result.stage == old full.stage and result.missing == old full.missing
   claim shows_only_shared(result, applying.volunteer, applying.day)
 
   full.checks.retain(finding => applying.may_see_check(finding.checked))
