@@ -43,3 +43,9 @@ SPEC.md is silent on these. Each says what the program does until the owner deci
 - Where a role needs several checks of a kind, they must come from different sources, so one referee
   who wrote to two charities counts once. Sources are compared without regard to case.
 - Revoking a pass leaves earlier passes standing. Bad news should be recorded as a failed check.
+- A copy stays on file after consent is withdrawn, and can still be traced, but it never counts for
+  anything itself.
+- A charity isn't shown a partner's session that didn't count there, even with consent, since that
+  would give away something about the checks of the people in it.
+- A withdrawal, a return or another ending is refused if nothing on record matches it. The command
+  gives no answer from a file that has a refused record.
