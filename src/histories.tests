@@ -9,10 +9,12 @@ import ./records {
   SessionKind, Stage, Subject,
 }
 import ./review { Review }
-import ./standing { for_charity, for_volunteer }
+import ./standing { Standing, for_charity, for_volunteer }
 
 const charities: List<Name> = ["pantry", "shelter", "clinic"]
 const people: List<Name> = ["ann", "bob", "cy"]
+const role_names: List<Name> = ["driver", "cook", "porter"]
+const sources: List<Name> = ["Rao", "rao", "Mo"]
 const last_day = 60
 
 fn pick<T: Copy>(edit rng: Rng, items: [T]) -> T {
@@ -23,7 +25,15 @@ fn sometimes(edit rng: Rng, low: Int, high: Int) -> Int? {
   if rng.chance(0.3) { rng.between(low, high) } else { none }
 }
 
-fn random_role(edit rng: Rng, charity: Name, on: Int) -> Record {
+// Each role accepts the sessions of about half of the others, here and at partners.
+fn random_role(edit rng: Rng, charity: Name, name: Name, on: Int) -> Record {
+  var sessions_from = List<RoleId>()
+  for place in charities {
+    for role in role_names {
+      if rng.chance(0.6) { sessions_from.push(RoleId { charity: place, role }) }
+    }
+  }
+
   var checks = List<Need>()
   for _ in 0..rng.below(3) {
     kind = pick(edit rng, CheckKind.all)
@@ -38,19 +48,19 @@ fn random_role(edit rng: Rng, charity: Name, on: Int) -> Record {
 
   :role(Role {
     charity,
-    name: "driver",
+    name,
     on: day(on),
     checks,
     observations: rng.below(2),
     supervised_sessions: rng.below(3),
-    sessions_from: rng.sample(charities, 2).map(other => RoleId { charity: other, role: "driver" }),
+    sessions_from,
     sessions_valid_months: sometimes(edit rng, 1, 2),
     max_days_away: sometimes(edit rng, 0, 8),
   })
 }
 
 // Dates are multiples of three, so that records often share one. `earlier` are the ids of checks.
-fn random_record(edit rng: Rng, id: Name, earlier: [Name]) -> Record {
+fn random_record(edit rng: Rng, id: Name, earlier: [Name], roles: [Name]) -> Record {
   number = 3 * rng.below(last_day / 3)
   on = day(number)
   until = sometimes(edit rng, 0, 30).map(more => day(number + more))
@@ -58,9 +68,9 @@ fn random_record(edit rng: Rng, id: Name, earlier: [Name]) -> Record {
   [charity, issuer] = rng.sample(charities, 2) else panic("there are three charities")
   kind = pick(edit rng, CheckKind.all)
   subject = pick(edit rng, Subject.all)
-  source: Name = pick(edit rng, ["Rao", "rao", "Mo"])
+  source = pick(edit rng, sources)
   target = rng.choice(earlier) else id
-  role: Name = "driver"
+  role = pick(edit rng, roles)
   match rng.below(50) {
     0..=9 =>
       :check_result(Check { id, volunteer, issuer, kind, source, outcome: :passed, on, until })
@@ -80,7 +90,7 @@ fn random_record(edit rng: Rng, id: Name, earlier: [Name]) -> Record {
       until: sometimes(edit rng, 0, 9).map(more => day(number + more)),
     })
     35..=36 => :returned(Returned { volunteer, on })
-    37 => random_role(edit rng, charity, number)
+    37 => random_role(edit rng, charity, role, number)
     else => :session(Session {
       id,
       volunteer,
@@ -93,14 +103,74 @@ fn random_record(edit rng: Rng, id: Name, earlier: [Name]) -> Record {
   }
 }
 
-// Returns the records that the register took.
+// The passes, consents, acceptances and appointments that a network could have on its first day.
+// Without some of them, hardly any session would have a supervisor who was cleared.
+fn head_start(edit rng: Rng, roles: [Name]) -> List<Record> {
+  var entries = List<Record>()
+  on = day(0)
+  for charity in charities {
+    for role in roles {
+      for volunteer in rng.sample(people, 2) {
+        entries.push(:appointment(Appointment { volunteer, charity, role, on }))
+      }
+    }
+
+    for kind in CheckKind.all {
+      for volunteer in people {
+        id: Name = "first{entries.size}"
+        source = pick(edit rng, sources)
+        entries.push(:check_result(Check {
+          id,
+          volunteer,
+          issuer: charity,
+          kind,
+          source,
+          outcome: :passed,
+          on,
+        }))
+      }
+    }
+
+    for issuer in charities.filter(other => other != charity) {
+      for kind in CheckKind.all {
+        entries.push(:acceptance(Acceptance { charity, issuer, kind, on }))
+      }
+
+      for subject in Subject.all {
+        for volunteer in people {
+          entries.push(:consent(Consent { volunteer, issuer, recipient: charity, subject, on }))
+        }
+      }
+    }
+  }
+
+  entries
+}
+
+// Returns the records that the register took. Each charity has up to three roles, and its porter
+// begins late. There are more records where there are more roles, so that they're still as busy.
 fn random_history(seed: u32) -> List<Record> {
   var rng = random.new(seed), entries = List<Record>(), check_ids = List<Name>()
-  for charity in charities { entries.push(random_role(edit rng, charity, 0)) }
+  roles = role_names[..rng.between(1, 3)]
+  for charity in charities {
+    for role in roles {
+      first_day = if role == "porter" { 3 * rng.below(last_day / 3) } else { 0 }
+      entries.push(random_role(edit rng, charity, role, first_day))
+    }
+  }
+
+  generosity = pick(edit rng, [0.0, 0.5, 0.9, 0.9])
+  entries.append(
+    head_start(edit rng, roles.filter(role => role != "porter")).filter(_ => rng.chance(generosity))
+  )
+  for entry in entries {
+    if entry is :check_result(it) { check_ids.push(it.id) }
+  }
+
   var filled = register_of(entries)
-  for number in 0..120 {
+  for number in 0..60 + 60 * roles.size {
     id: Name = "id{number}"
-    entry = random_record(edit rng, id, check_ids)
+    entry = random_record(edit rng, id, check_ids, roles)
     before = copy filled
     filled.add(entry) catch _ {
       expect filled == before
@@ -124,40 +194,38 @@ test "every standing agrees with the model" (seed: u32, days_before_end: Day) {
   plain = Model.new(entries, day(0), today)
   for person in people {
     standings = for_volunteer(reviewed, person, today)
-    expect standings.map(it => it.role.charity) == charities
+    expect standings.map(it => it.role).sorted_by(id => (id.charity, id.role)) == plain.roles(today)
     for it in standings {
-      role = plain.role(it.role, today) else panic("every role begins on the first day")
+      role = plain.role(it.role, today) else panic("the model lists this role")
       expect it.stage == plain.stage(person, it.role, today)
-      for found in it.checks {
-        expect (found.verdict is :counts)
-          == plain.check_counts(found.checked, role, found.need.valid_months, today)
-      }
-
-      for found in it.sessions {
-        expect (found.verdict is :counts) == plain.session_counts(found.session, role, today)
-      }
+      expect it.missing == plain.missing(person, role, today)
+      expect it.checks.map(found => (found.need, found.checked, found.verdict is :counts))
+        == plain.check_findings(person, role, today)
+      expect it.sessions.map(found => (found.session, found.verdict is :counts))
+        == plain.session_findings(person, role, today)
     }
   }
 }
 
-test "a charity is told only what's shared with it, and the same stage" (
+test "a charity is told exactly what's shared with it, and the same stage" (
   seed: u32,
   days_before_end: Day,
 ) {
+  set_time_limit(120s)
   entries = random_history(seed)
   today = day(last_day - days_before_end)
   reviewed = Review.of(register_of(entries))
-  plain = Model.new(entries, today, today)
+  plain = Model.new(entries, day(0), today)
   for person in people {
-    for full in for_volunteer(reviewed, person, today) {
-      here = full.role.charity
-      told = for_charity(reviewed, here, person, today)[0]
-      expect (told.stage, told.missing) == (full.stage, full.missing)
-      expect told.checks
-        == full.checks.filter(found => plain.shows_check(found.checked, here, today))
-      expect told.sessions.all(
-        found => plain.shows(person, found.session.charity, here, :sessions, today)
-      )
+    standings = for_volunteer(reviewed, person, today)
+    for here in charities {
+      expected = standings.filter(full => full.role.charity == here).map(full => Standing {
+        ..full,
+        checks: full.checks.filter(found => plain.shows_check(found.checked, here, today)),
+        sessions: full.sessions.filter(found => plain.shows_session(found.session, here, today)),
+      })
+
+      expect for_charity(reviewed, here, person, today) == expected
     }
   }
 }
@@ -202,4 +270,29 @@ test "the histories reach every stage and every verdict" {
 
   expect stages.size == 4
   expect verdicts == Set.of(Verdict.all)
+}
+
+test "the histories have sessions that would be judged wrongly if roles were mixed up" {
+  set_time_limit(120s)
+  var wrong_supervisors = 0, carried = 0, kept_apart = 0
+  for seed in 0..20 {
+    reviewed = Review.of(register_of(random_history(u32(seed))))
+    for it in for_volunteer(reviewed, "ann", day(45)) {
+      for found in it.sessions {
+        Session { charity, role, supervisor, on, .. } = found.session
+        if charity != it.role.charity or role == it.role.role { continue }
+        if found.verdict is :counts { carried += 1 }
+        if found.verdict is :not_accepted { kept_apart += 1 }
+        if found.verdict is :supervisor_not_cleared
+            and for_charity(reviewed, charity, supervisor, on)
+              .any(other => other.stage == :independent) {
+          wrong_supervisors += 1
+        }
+      }
+    }
+  }
+
+  expect wrong_supervisors >= 10
+  expect carried >= 10
+  expect kept_apart >= 10
 }

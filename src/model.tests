@@ -2,8 +2,9 @@
 // none of the library's functions.
 import time { Date }
 import ./records {
-  Check, CheckKind, Name, Record, Role, RoleId, Session, SessionKind, Stage, Subject,
+  Check, CheckKind, Name, Need, Record, Role, RoleId, Session, SessionKind, Stage, Subject,
 }
+import ./stages { Step }
 
 pub type Model { entries: List<Record>, sound: List<Session> = [] }
 
@@ -36,13 +37,7 @@ pub fn Model.stage(self, person: Name, id: RoleId, day: Date) -> Stage? {
   for stage in Stage.all {
     for need in role.checks {
       if need.needed_for != stage { continue }
-      sources = @checks(person)
-        .filter(
-          checked => checked.kind == need.kind
-            and @check_counts(checked, role, need.valid_months, day)
-        )
-        .map(checked => checked.source.lower_ascii())
-      if Set.of(sources).size < need.count { return reached }
+      if @sources(person, role, need, day) < need.count { return reached }
     }
 
     has_sessions = match stage {
@@ -58,6 +53,66 @@ pub fn Model.stage(self, person: Name, id: RoleId, day: Date) -> Stage? {
   reached
 }
 
+pub fn Model.missing(self, person: Name, role: Role, day: Date) -> List<Step> {
+  var steps = List<Step>()
+  if @is_away(person, day) {
+    steps.push(Step { needed_for: :observing, task: :come_back })
+  }
+
+  for need in role.checks {
+    more = need.count - @sources(person, role, need, day)
+    if more > 0 {
+      steps.push(Step { needed_for: need.needed_for, task: :get_checks(need.kind, more) })
+    }
+  }
+
+  if @is_appointed(person, role, day) { return steps }
+  quotas: List<(SessionKind, Int, Stage)> = [
+    (:observation, role.observations, :supervised),
+    (:supervised, role.supervised_sessions, :independent),
+  ]
+  for (kind, quota, needed_for) in quotas {
+    more = quota - @sessions(person, role, kind, day)
+    if more > 0 {
+      steps.push(Step { needed_for, task: :attend_sessions(kind, more) })
+    }
+  }
+
+  steps
+}
+
+// Each need with each check of its kind so far, and whether that counts.
+pub fn Model.check_findings(
+  self,
+  person: Name,
+  role: Role,
+  day: Date,
+) -> List<(Need, Check, Bool)> {
+  role.checks.flat_map(
+    need => @checks(person)
+      .filter(checked => checked.kind == need.kind and checked.on <= day)
+      .map(checked => (need, checked, @check_counts(checked, role, need.valid_months, day)))
+  )
+}
+
+// Each session so far, and whether it counts.
+pub fn Model.session_findings(self, person: Name, role: Role, day: Date) -> List<(Session, Bool)> {
+  @entries
+    .filter_map(entry => if entry is :session(session) { session } else { none })
+    .filter(session => session.volunteer == person and session.on <= day)
+    .map(session => (session, @session_counts(session, role, day)))
+}
+
+// The roles that have begun, in alphabetical order.
+pub fn Model.roles(self, day: Date) -> List<RoleId> {
+  begun = @entries.filter_map(entry => match entry {
+    :role(role) if role.on <= day => RoleId { charity: role.charity, role: role.name }
+    else => none
+  })
+
+  Set.of(begun).keys().sorted_by(id => (id.charity, id.role))
+}
+
 pub fn Model.role(self, id: RoleId, day: Date) -> Role? {
   @entries
     .filter_map(entry => if entry is :role(role) { role } else { none })
@@ -71,7 +126,16 @@ fn Model.checks(self, person: Name) -> List<Check> {
     .filter(checked => checked.volunteer == person)
 }
 
-pub fn Model.check_counts(self, pass: Check, role: Role, months: Int?, day: Date) -> Bool {
+fn Model.sources(self, person: Name, role: Role, need: Need, day: Date) -> Int {
+  sources = @checks(person)
+    .filter(
+      checked => checked.kind == need.kind and @check_counts(checked, role, need.valid_months, day)
+    )
+    .map(checked => checked.source.lower_ascii())
+  Set.of(sources).size
+}
+
+fn Model.check_counts(self, pass: Check, role: Role, months: Int?, day: Date) -> Bool {
   here = role.charity
   is_barred = @checks(pass.volunteer).any(
     failure => failure.outcome is :failed
@@ -99,7 +163,12 @@ pub fn Model.shows_check(self, checked: Check, charity: Name, day: Date) -> Bool
   @shows(checked.volunteer, checked.issuer, charity, subject, day)
 }
 
-pub fn Model.session_counts(self, session: Session, role: Role, day: Date) -> Bool {
+pub fn Model.shows_session(self, session: Session, charity: Name, day: Date) -> Bool {
+  session.charity == charity
+    or (@sound.has(session) and @shows(session.volunteer, session.charity, charity, :sessions, day))
+}
+
+fn Model.session_counts(self, session: Session, role: Role, day: Date) -> Bool {
   place = RoleId { charity: session.charity, role: session.role }
   @sound.has(session)
     and session.on < day
