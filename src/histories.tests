@@ -147,9 +147,30 @@ fn head_start(edit rng: Rng, roles: [Name]) -> List<Record> {
   entries
 }
 
-// Returns the records that the register took. Each charity has up to three roles, and its porter
-// begins late. There are more records where there are more roles, so that they're still as busy.
+// Mostly a copy of the newest check or copy, made a little later, so that chains grow long.
+fn random_copy(edit rng: Rng, id: Name, taken: [Record]) -> Record {
+  lendable = taken.filter_map(entry => match entry {
+    :check_result(it) => (it.id, it.on)
+    :borrowing(it) => (it.id, it.on)
+    else => none
+  })
+
+  choices = if rng.chance(0.7) { lendable.last_items(1) } else { lendable }
+  (copy_of, lent_on) = rng.choice(choices) else (id, day(0))
+  on = lent_on.plus_days(rng.between(-1, 3)) else panic("the day is out of range")
+  :borrowing(Borrowing { id, copy_of, charity: pick(edit rng, charities), on })
+}
+
+data Attempt { entry: Record, was_taken: Bool }
+
+// Returns the records that the register took.
 fn random_history(seed: u32) -> List<Record> {
+  random_attempts(seed).filter(it => it.was_taken).map(it => it.entry)
+}
+
+// Each charity has up to three roles, and its porter begins late. There are more records where
+// there are more roles, so that they're still as busy.
+fn random_attempts(seed: u32) -> List<Attempt> {
   var rng = random.new(seed), entries = List<Record>(), check_ids = List<Name>()
   roles = role_names[..rng.between(1, 3)]
   for charity in charities {
@@ -168,20 +189,29 @@ fn random_history(seed: u32) -> List<Record> {
   }
 
   var filled = register_of(entries)
-  for number in 0..60 + 60 * roles.size {
+  var attempts = entries.map(entry => Attempt { entry, was_taken: true })
+  mixed = 60 + 60 * roles.size
+  for number in 0..mixed + 40 {
     id: Name = "id{number}"
-    entry = random_record(edit rng, id, check_ids, roles)
+    entry = if number < mixed {
+      random_record(edit rng, id, check_ids, roles)
+    } else {
+      random_copy(edit rng, id, entries)
+    }
+
     before = copy filled
     filled.add(entry) catch _ {
       expect filled == before
+      attempts.push(Attempt { entry, was_taken: false })
       continue
     }
 
+    attempts.push(Attempt { entry, was_taken: true })
     entries.push(entry)
     if entry is :check_result(_) | :borrowing(_) { check_ids.push(id) }
   }
 
-  entries
+  attempts
 }
 
 type Day = Int where 0 <= it <= last_day
@@ -226,6 +256,35 @@ test "a charity is told exactly what's shared with it, and the same stage" (
       })
 
       expect for_charity(reviewed, here, person, today) == expected
+    }
+  }
+}
+
+test "the register takes exactly the records that the model does" (seed: u32) {
+  set_time_limit(120s)
+  var plain = Model.new([], day(0), day(0))
+  for it in random_attempts(seed) {
+    expect (it.entry, it.was_taken) == (it.entry, plain.add(it.entry))
+  }
+}
+
+test "every id leads back to its issuer, as it does in the model" (seed: u32) {
+  set_time_limit(120s)
+  attempts = random_attempts(seed)
+  entries = attempts.filter(it => it.was_taken).map(it => it.entry)
+  filled = register_of(entries)
+  plain = Model.new(entries, day(0), day(0))
+  for it in attempts {
+    id = match it.entry {
+      :check_result(checked) => checked.id
+      :borrowing(borrowing) => borrowing.id
+      :session(session) => session.id
+      else => continue
+    }
+
+    match plain.trail(id) {
+      some(trail) => expect filled.trail(id) == trail
+      none => expect filled.trail(id) fails :unknown_check(_)
     }
   }
 }
@@ -295,4 +354,21 @@ test "the histories have sessions that would be judged wrongly if roles were mix
   expect wrong_supervisors >= 10
   expect carried >= 10
   expect kept_apart >= 10
+}
+
+test "the histories have long trails, and some that return to the issuer" {
+  var longest = 0, returns = 0
+  for seed in 0..10 {
+    entries = random_history(u32(seed))
+    filled = register_of(entries)
+    for entry in entries {
+      :borrowing(borrowing) = entry else continue
+      trail = filled.trail(borrowing.id)
+      longest = max(longest, trail.copies.size)
+      if borrowing.charity == trail.original.issuer { returns += 1 }
+    }
+  }
+
+  expect longest >= 4
+  expect returns > 0
 }

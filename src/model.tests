@@ -2,8 +2,10 @@
 // none of the library's functions.
 import time { Date }
 import ./records {
-  Check, CheckKind, Name, Need, Record, Role, RoleId, Session, SessionKind, Stage, Subject,
+  Borrowing, Check, CheckKind, Name, Need, Record, Role, RoleId, Session, SessionKind, Stage,
+  Subject,
 }
+import ./register { Trail }
 import ./stages { Step }
 
 pub type Model { entries: List<Record>, sound: List<Session> = [] }
@@ -28,6 +30,63 @@ pub fn Model.new(entries: [Record], first: Date, last: Date) -> Model {
   }
 
   model
+}
+
+// Adds a record unless it has to be refused, and says whether it did. It takes for granted that the
+// people and charities are known and that the ids are new, and it admits no session.
+pub fn Model.add(edit self, entry: Record) -> Bool {
+  is_taken = match entry {
+    :role(it) => @role(RoleId { charity: it.charity, role: it.name }, it.on)?.on != it.on
+    :session(it) => @role(RoleId { charity: it.charity, role: it.role }, it.on) is not none
+    :appointment(it) => @role(RoleId { charity: it.charity, role: it.role }, it.on) is not none
+    :borrowing(it) => @may_borrow(it)
+    :revocation(it) =>
+      @entries.any(other => other is :check_result(was) and was.id == it.id and was.on <= it.on)
+    :acceptance_ended(it) => @entries.any(
+      other => other is :acceptance(was)
+        and (was.charity, was.issuer, was.kind) == (it.charity, it.issuer, it.kind)
+    )
+    :consent_withdrawn(it) => @entries.any(
+      other => other is :consent(was)
+        and (was.volunteer, was.issuer, was.recipient, was.subject)
+          == (it.volunteer, it.issuer, it.recipient, it.subject)
+    )
+    :appointment_ended(it) => @entries.any(
+      other => other is :appointment(was)
+        and (was.volunteer, was.charity, was.role) == (it.volunteer, it.charity, it.role)
+    )
+    :returned(it) => @entries.any(
+      other => other is :away(was) and was.volunteer == it.volunteer and was.on < it.on
+    )
+    :charity(_) | :volunteer(_) | :acceptance(_) | :consent(_) | :check_result(_) | :away(_) => true
+  }
+
+  if is_taken { @entries.push(entry) }
+  is_taken
+}
+
+fn Model.may_borrow(self, wanted: Borrowing) -> Bool {
+  lent = @trail(wanted.copy_of) else return false
+  lender = lent.copies.last()?.charity else lent.original.issuer
+  lender != wanted.charity
+    and lent.original.on <= wanted.on
+    and lent.copies.all(link => link.on <= wanted.on)
+    and @shows_check(lent.original, wanted.charity, wanted.on)
+}
+
+pub fn Model.trail(self, id: Name) -> Trail? {
+  for entry in @entries {
+    if entry is :check_result(original) and original.id == id {
+      return Trail { original, copies: [] }
+    }
+
+    if entry is :borrowing(link) and link.id == id {
+      lent = try @trail(link.copy_of)
+      return Trail { original: lent.original, copies: lent.copies + [link] }
+    }
+  }
+
+  none
 }
 
 pub fn Model.stage(self, person: Name, id: RoleId, day: Date) -> Stage? {
