@@ -17,6 +17,11 @@ SPEC.md is silent on these. Each says what the program does until the owner deci
 5. **Does a session count if the volunteer wasn't ready for it?** No. They must have been allowed to
    observe, or to work supervised, in that role on that day.
 6. **Are periods away private?** No. They belong to the matching service and apply at every charity.
+7. **Does withdrawing consent undo a session that rested on a shared check?** No. Whether both people
+   were cleared is judged as on the session's own day, with the consents of that day. So if a
+   revocation or a failure is entered late and dated before the session, a charity that may see the
+   session sees it stop counting, though it isn't shown the check. This is the one exception to
+   rule 1, and the other choice would break rule 3.
 
 ## Rules that must always hold
 1. No charity sees or relies on another's check of me, or my sessions there, without my current

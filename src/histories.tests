@@ -1,5 +1,6 @@
 // Compares the library with the model, on random histories of a few people and charities.
 import random { Rng }
+import time { Date }
 import ./application { Verdict }
 import ./fixtures { day, register_of }
 import ./model { Model }
@@ -289,7 +290,7 @@ test "every id leads back to its issuer, as it does in the model" (seed: u32) {
   }
 }
 
-// Sessions are left out, since one that's shared may rest on a check that isn't.
+// This erases everyone's checks at once, so sessions are left out. The next test has them.
 test "erasing what a charity may not see changes nothing that it's told" (seed: u32) {
   entries = random_history(seed).filter(entry => entry is not (:session(_) | :borrowing(_)))
   today = day(last_day)
@@ -313,6 +314,77 @@ test "erasing what a charity may not see changes nothing that it's told" (seed: 
       expect for_charity(erased, here, person, today) == for_charity(reviewed, here, person, today)
     }
   }
+}
+
+// Leaves out one person's checks and sessions that a charity may not see, and all copies.
+fn erase_hidden(
+  entries: [Record],
+  plain: Model,
+  here: Name,
+  person: Name,
+  today: Date,
+) -> List<Record> {
+  hidden = entries.filter_map(entry => match entry {
+    :check_result(it) if it.volunteer == person and not plain.shows_check(it, here, today) => it.id
+    :session(it) if it.volunteer == person and not plain.shows_session(it, here, today) => it.id
+    else => none
+  })
+
+  entries.filter(entry => match entry {
+    :check_result(it) => not hidden.has(it.id)
+    :revocation(it) => not hidden.has(it.id)
+    :session(it) => not hidden.has(it.id)
+    :borrowing(_) => false
+    else => true
+  })
+}
+
+// Returns a history, with and without what's hidden. A session that the charity may see can rest on
+// a record that it may not (question 7 in NOTES.md), so just those sessions are left out of both.
+fn two_histories(seed: u32, here: Name, person: Name, today: Date) -> (List<Record>, List<Record>) {
+  var whole = random_history(seed)
+  loop {
+    plain = Model.new(whole, day(0), today)
+    erased = erase_hidden(whole, plain, here, person, today)
+    plain_erased = Model.new(erased, day(0), today)
+    resting = erased.filter(
+      entry => entry is :session(it)
+        and it.volunteer == person
+        and it.on <= today
+        and plain.who_was_cleared(it) != plain_erased.who_was_cleared(it)
+    )
+
+    if resting.is_empty() { return (whole, erased) }
+    whole.retain(entry => not resting.has(entry))
+  }
+}
+
+test "a session or a check that isn't shared leaves no mark on a charity's answer" (
+  seed: u32,
+  days_before_end: Day,
+) {
+  set_time_limit(120s)
+  today = day(last_day - days_before_end)
+  for here in charities {
+    (whole, erased) = two_histories(seed, here, "ann", today)
+    expect for_charity(Review.of(register_of(erased)), here, "ann", today)
+      == for_charity(Review.of(register_of(whole)), here, "ann", today)
+  }
+}
+
+test "the erased sessions include ones that would count with consent, beside ones that do" {
+  set_time_limit(120s)
+  var telling = 0
+  for seed in 0..30 {
+    (whole, _) = two_histories(u32(seed), "shelter", "ann", day(45))
+    telling += for_volunteer(Review.of(register_of(whole)), "ann", day(45)).count(
+      it => it.role.charity == "shelter"
+        and it.sessions.any(found => found.verdict is :no_consent)
+        and it.sessions.any(found => found.verdict is :counts)
+    )
+  }
+
+  expect telling >= 3
 }
 
 test "the histories reach every stage and every verdict" {

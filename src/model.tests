@@ -17,11 +17,7 @@ pub fn Model.new(entries: [Record], first: Date, last: Date) -> Model {
     var admitted = List<Session>()
     for entry in entries {
       :session(session) = entry else continue
-      if session.on != day { continue }
-      id = RoleId { charity: session.charity, role: session.role }
-      own = model.stage(session.volunteer, id, day)
-      is_ready = own is not none and (session.kind is :observation or own != :observing)
-      if is_ready and model.stage(session.supervisor, id, day) == :independent {
+      if session.on == day and model.who_was_cleared(session) == (true, true) {
         admitted.push(session)
       }
     }
@@ -30,6 +26,15 @@ pub fn Model.new(entries: [Record], first: Date, last: Date) -> Model {
   }
 
   model
+}
+
+// Says whether the supervisor was cleared for their part in a session, and whether the volunteer
+// was.
+pub fn Model.who_was_cleared(self, session: Session) -> (Bool, Bool) {
+  id = RoleId { charity: session.charity, role: session.role }
+  own = @stage(session.volunteer, id, session.on)
+  is_ready = own is not none and (session.kind is :observation or own != :observing)
+  (@stage(session.supervisor, id, session.on) == :independent, is_ready)
 }
 
 // Adds a record unless it has to be refused, and says whether it did. It takes for granted that the

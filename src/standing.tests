@@ -1,6 +1,6 @@
 import ./fixtures {
-  accepts, appointed, consents, day, driver, failed, observed, passed, register_of, withdraws,
-  worked,
+  accepts, appointed, consents, day, driver, failed, observed, passed, register_of, revoked,
+  withdraws, worked,
 }
 import ./records { Record, Role }
 
@@ -59,6 +59,32 @@ test "once consent is withdrawn, a volunteer looks like a newcomer" {
 test "a failure that isn't shared leaves no mark" {
   expect for_charity(sharing_and([failed("C1", "clinic", 5)]), "shelter", "ann", day(9))
     == for_charity(sharing_and([]), "shelter", "ann", day(9))
+}
+
+test "a session stays judged as on its own day, after consent for its check is withdrawn" {
+  at_shelter = Session {
+    id: "c",
+    volunteer: "ann",
+    supervisor: "bob",
+    charity: "shelter",
+    role: "driver",
+    kind: :observation,
+    on: day(4),
+  }
+
+  more: List<Record> = [
+    consents("pantry", "shelter", 3),
+    passed("S1", "shelter", 0, "bob"),
+    appointed("bob", "shelter", 0),
+    :session(at_shelter),
+    withdraws("pantry", "shelter", 5),
+  ]
+  for (revoked_on, verdict) in [(4, Verdict.not_ready), (5, :counts)] {
+    shelter =
+      for_charity(review_with(more + [revoked("P1", revoked_on)]), "shelter", "ann", day(9))[0]
+    expect shelter.checks.is_empty()
+    expect shelter.sessions == [SessionFinding { session: at_shelter, verdict }]
+  }
 }
 
 test "records from the future aren't shown" {
