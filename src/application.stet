@@ -119,6 +119,15 @@ pub fn Application.may_see_session(self, session: Session) -> Bool {
 }
 
 pub fn Application.is_appointed(self) -> Bool {
+  // It's to this very role at this charity, it's in force, and no long absence has followed it.
+  claim result
+    == (@volunteer.appointments.get(RoleId { charity: @charity.name, role: @role.name })
+        is some(timeline)
+      and timeline.is_in_force(@day)
+      and any latest in timeline.decisions {
+        timeline.was_last_decided(latest.on, @day) and @is_fresh(latest.on, none)
+      })
+
   id = RoleId { charity: @charity.name, role: @role.name }
   appointment = @volunteer.appointments.get(id) else return false
   appointment.granted_on(@day) is some(date) and not @was_away_too_long(date)

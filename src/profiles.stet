@@ -3,6 +3,7 @@ import time { Date }
 import ./absences { Absences }
 import ./records { Check, CheckKind, Name, Role, RoleId, Session, Subject }
 import ./timeline { Timeline }
+import ./versions { Versions }
 
 pub data Sharing { issuer: Name, recipient: Name, subject: Subject }
 
@@ -51,14 +52,23 @@ pub data Trust { issuer: Name, kind: CheckKind }
 
 pub data Charity {
   name: Name,
-  roles: Map<Name, List<Role>> = Map(),  // Every version of each role, oldest first.
+  roles: Map<Name, Versions> = Map(),
   acceptances: Map<Trust, Timeline> = Map(),
 }
 
 // Returns the version of the role that's in force on this day, if it has begun.
 pub fn Charity.role_on(self, name: Name, day: Date) -> read Role? {
+  claim (result is not none) == @has_begun(name, day)
+  claim if result is some(role) {
+    @roles.get(name) is some(versions) and versions.is_current(role, day)
+  }
+
   versions = try @roles.get(name)
-  versions.last_where(version => version.on <= day)
+  versions.on(day)
+}
+
+pub spec fn Charity.has_begun(self, role: Name, day: Date) -> Bool {
+  @roles.get(role) is some(versions) and versions.oldest_first.any(version => version.on <= day)
 }
 
 // Acceptance doesn't chain: this never asks whose checks a partner accepts in turn.

@@ -8,6 +8,7 @@ import ./records {
   ConsentWithdrawn, Name, Record, Returned, Revocation, Role, RoleId, Session,
 }
 import ./timeline { Timeline }
+import ./versions { Versions }
 
 pub type Problem =
   | unknown_charity(Name)
@@ -126,9 +127,8 @@ fn Register.add_role(edit self, role: Role) {
   // Only the charities have to exist yet, since two roles may accept each other's sessions.
   for other in role.sessions_from { _ = @charity(other.charity) }
   edit charity = @charities.get(role.charity) else fail Problem.unknown_charity(role.charity)
-  edit versions = charity.roles.get_or_insert(role.name, [])
-  if versions.any(version => version.on == role.on) { fail Problem.duplicate(role.name) }
-  versions.insert(versions.partition_point(version => version.on < role.on), role)
+  edit versions = charity.roles.get_or_insert(role.name, Versions.new())
+  if not versions.add(role) { fail Problem.duplicate(role.name) }
 }
 
 fn Register.verify_partners(self, one: Name, other: Name) {

@@ -17,6 +17,7 @@ pub fn Timeline.end(edit self, on: Date) { @decisions.push(Decision { on, ruling
 // stands. If several were made on the same date, they all have to allow it.
 pub fn Timeline.granted_on(self, day: Date) -> Date? {
   claim (result is not none) == @is_in_force(day)
+  claim if result is some(date) { @was_last_decided(date, day) }
 
   var latest: Date? = none
   for at, decision in @decisions {
@@ -50,6 +51,13 @@ pub spec fn Timeline.is_in_force(self, day: Date) -> Bool {
       if grant.on <= later.on <= day { later.ruling is :granted(until) and day <= (until else day) }
     }
   }
+}
+
+// The latest decision up to this day was made on this date.
+pub spec fn Timeline.was_last_decided(self, date: Date, day: Date) -> Bool {
+  date <= day
+    and @decisions.any(decision => decision.on == date)
+    and not @decisions.any(decision => date < decision.on <= day)
 }
 
 // From this date on, it's only in force if it has been granted again on a later one.
