@@ -64,6 +64,15 @@ pub fn Application.judge_check(self, checked: Check, need: Need) -> Verdict {
     result is :counts
   }
 
+  // These are the only reasons for a check to count or not.
+  claim (result is :counts)
+    == (checked.outcome is :passed
+      and @is_known(checked)
+      and @day <= (checked.until else @day)
+      and @is_fresh(checked.on, need.valid_months)
+      and (checked.issuer == @charity.name or @charity.trusts(checked.issuer, checked.kind, @day))
+      and not @volunteer.checks.any(failure => @bars(failure, checked)))
+
   if checked.on > @day { return :not_yet }
   if @volunteer.is_revoked(checked.id, @day) { return :revoked }
   if checked.outcome is :failed { return :failed }
@@ -151,6 +160,22 @@ spec fn Application.has_consent_for(self, checked: Check) -> Bool {
 
 spec fn Application.is_taken_back(self, checked: Check) -> Bool {
   @volunteer.revoked_from.get(checked.id) is some(date) and date <= @day
+}
+
+// The result is in, it hasn't been taken back, and this charity may see it.
+spec fn Application.is_known(self, checked: Check) -> Bool {
+  checked.on <= @day
+    and not @is_taken_back(checked)
+    and (checked.issuer == @charity.name or @has_consent_for(checked))
+}
+
+// A failure that the charity knows of bars passes up to its day. Its own bars all of its partners'.
+spec fn Application.bars(self, failure: Check, pass: Check) -> Bool {
+  failure.outcome is :failed
+    and failure.kind == pass.kind
+    and @is_known(failure)
+    and (pass.on <= failure.on
+      or (failure.issuer == @charity.name and pass.issuer != @charity.name))
 }
 
 spec fn Application.is_fresh(self, since: Date, valid_months: Positive?) -> Bool {

@@ -1,7 +1,7 @@
 // Works out which steps a volunteer is missing for a role, and so what they may do.
 import unicode
 import ./application { Application }
-import ./records { CheckKind, Need, Role, SessionKind, Stage }
+import ./records { Check, CheckKind, Need, Role, SessionKind, Stage }
 
 // How many sessions of each kind count toward the role. Any beyond its needs may be left out.
 pub data Experience { observations: Size, supervised_sessions: Size }
@@ -86,11 +86,39 @@ fn missing_sessions(role: Role, experience: Experience) -> List<Step> {
 
 // A referee who wrote to two charities has still given only one reference.
 fn sources_that_count(applying: Application, need: Need) -> Size {
-  spec counting = applying.volunteer.checks.count(
-    checked => checked.kind == need.kind and applying.judge_check(checked, need) is :counts
-  )
+  spec checks = applying.volunteer.checks
+  spec counting = checks.count(checked => meets(checked, need, applying))
 
   claim min(counting, 1) <= result <= counting
+  claim result == source_keys(applying, need).size
+
+  // One referee is never taken for two, nor two for one.
+  claim (result >= 2) == any one in checks {
+    any other in checks {
+      meets(one, need, applying)
+        and meets(other, need, applying)
+        and unicode.name_key(one.source) != unicode.name_key(other.source)
+    }
+  }
+
+  source_keys(applying, need).size
+}
+
+fn source_keys(applying: Application, need: Need) -> Set<Text> {
+  spec checks = applying.volunteer.checks
+
+  // It has the source of each check that counts, without regard to case, and no others.
+  claim every checked in checks {
+    if meets(checked, need, applying) { result.has(unicode.name_key(checked.source)) }
+  }
+
+  claim every key in result {
+    any checked in checks {
+      meets(checked, need, applying) and unicode.name_key(checked.source) == key
+    }
+  }
+
+  claim result.size <= checks.count(checked => meets(checked, need, applying))
 
   var sources = Set<Text>()
   for checked in applying.volunteer.checks {
@@ -99,10 +127,14 @@ fn sources_that_count(applying: Application, need: Need) -> Size {
     }
   }
 
-  sources.size
+  sources
 }
 
 // The terms that the claims use.
+
+spec fn meets(checked: Check, need: Need, applying: Application) -> Bool {
+  checked.kind == need.kind and applying.judge_check(checked, need) is :counts
+}
 
 pub spec fn reaches(reached: Stage?, stage: Stage) -> Bool {
   reached is some(furthest) and Int(furthest) >= Int(stage)
