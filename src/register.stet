@@ -1,5 +1,7 @@
 // Takes in records, and refuses those that make no sense. It's strict about names, because a
 // misspelled withdrawal or failure that was filed away silently would leave someone exposed.
+part filing
+
 import time { Date }
 import ./application { Application }
 import ./profiles { Charity, Sharing, Trust, Volunteer }
@@ -7,7 +9,7 @@ import ./records {
   Acceptance, AcceptanceEnded, Appointment, AppointmentEnded, Away, Borrowing, Check, Consent,
   ConsentWithdrawn, Name, Record, Returned, Revocation, Role, RoleId, Session,
 }
-import ./timeline { Timeline }
+import ./timeline { Decision, Timeline }
 import ./versions { Versions }
 
 pub type Problem =
@@ -64,6 +66,50 @@ pub fn Register.add(edit self, record: Record) {
     identical(@volunteers, old @volunteers)
       and identical(@charities, old @charities)
       and identical(@sessions, old @sessions)
+  }
+
+  claim if fails { identical(self, old self) }
+
+  // A decision is filed under the people, charities and kind that it names, and under no others. No
+  // other record adds one or takes one away.
+  claim if succeeds {
+    every person: Name {
+      every sharing: Sharing {
+        @consents_filed(person, sharing)
+          == (old self).consents_filed(person, sharing) + consents_in(record, person, sharing)
+      }
+    }
+  }
+
+  claim if succeeds {
+    every charity: Name {
+      every trust: Trust {
+        @acceptances_filed(charity, trust)
+          == (old self).acceptances_filed(charity, trust) + acceptances_in(record, charity, trust)
+      }
+    }
+  }
+
+  claim if succeeds {
+    every person: Name {
+      every id: RoleId {
+        @appointments_filed(person, id)
+          == (old self).appointments_filed(person, id) + appointments_in(record, person, id)
+      }
+    }
+  }
+
+  // A revocation takes back just the check that it names, from its own day, and for good.
+  claim if succeeds {
+    every person: Name {
+      every id: Name {
+        every day: Date {
+          @is_revoked(person, id, day)
+            == ((old self).is_revoked(person, id, day)
+              or (old self).revokes(record, person, id, day))
+        }
+      }
+    }
   }
 
   match record {

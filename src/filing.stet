@@ -1,0 +1,69 @@
+// The terms for the register's claims: what's on file in each place, and what a record adds there.
+part of register
+
+spec fn decisions_in(timeline: read Timeline?) -> [Decision] {
+  if timeline is some(found) { found.decisions } else { [] }
+}
+
+pub spec fn Register.consents_filed(self, person: Name, sharing: Sharing) -> [Decision] {
+  if @volunteers.get(person) is some(it) { decisions_in(it.consents.get(sharing)) } else { [] }
+}
+
+spec fn consents_in(record: Record, person: Name, sharing: Sharing) -> [Decision] {
+  place = (person, sharing.issuer, sharing.recipient, sharing.subject)
+  match record {
+    :consent(it) if (it.volunteer, it.issuer, it.recipient, it.subject) == place => [
+      Decision { on: it.on, ruling: :granted(it.until) },
+    ]
+    :consent_withdrawn(it) if (it.volunteer, it.issuer, it.recipient, it.subject) == place => [
+      Decision { on: it.on, ruling: :ended },
+    ]
+    else => []
+  }
+}
+
+pub spec fn Register.acceptances_filed(self, charity: Name, trust: Trust) -> [Decision] {
+  if @charities.get(charity) is some(it) { decisions_in(it.acceptances.get(trust)) } else { [] }
+}
+
+spec fn acceptances_in(record: Record, charity: Name, trust: Trust) -> [Decision] {
+  place = (charity, trust.issuer, trust.kind)
+  match record {
+    :acceptance(it) if (it.charity, it.issuer, it.kind) == place => [
+      Decision { on: it.on, ruling: :granted(it.until) },
+    ]
+    :acceptance_ended(it) if (it.charity, it.issuer, it.kind) == place => [
+      Decision { on: it.on, ruling: :ended },
+    ]
+    else => []
+  }
+}
+
+pub spec fn Register.appointments_filed(self, person: Name, id: RoleId) -> [Decision] {
+  if @volunteers.get(person) is some(it) { decisions_in(it.appointments.get(id)) } else { [] }
+}
+
+spec fn appointments_in(record: Record, person: Name, id: RoleId) -> [Decision] {
+  place = (person, id.charity, id.role)
+  match record {
+    :appointment(it) if (it.volunteer, it.charity, it.role) == place => [
+      Decision { on: it.on, ruling: :granted(it.until) },
+    ]
+    :appointment_ended(it) if (it.volunteer, it.charity, it.role) == place => [
+      Decision { on: it.on, ruling: :ended },
+    ]
+    else => []
+  }
+}
+
+pub spec fn Register.is_revoked(self, person: Name, id: Name, day: Date) -> Bool {
+  @volunteers.get(person) is some(it) and it.revoked_from.get(id) is some(date) and date <= day
+}
+
+spec fn Register.revokes(self, record: Record, person: Name, id: Name, day: Date) -> Bool {
+  record is :revocation(it)
+    and it.id == id
+    and it.on <= day
+    and @checks.get(id) is some(checked)
+    and checked.volunteer == person
+}
