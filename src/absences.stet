@@ -15,6 +15,12 @@ pub type Absences {
 pub fn Absences.new() -> Absences { Absences {} }
 
 pub fn Absences.add(edit self, from: Date, until: Date?) {
+  claim every day: DayNumber {
+    @covers(day) == ((old self).covers(day) or (old self).would_cover(from, until, day))
+  }
+
+  claim @returns == old @returns
+
   var period = Period { first: from.day_number(), last: until.map(date => date.day_number()) }
   for back in @returns { period.cut_short(back) }
   @periods.insert(@periods.partition_point(other => other.first <= period.first), period)
@@ -22,6 +28,15 @@ pub fn Absences.add(edit self, from: Date, until: Date?) {
 
 // Ends every period that began before this day. Returns false, and does nothing, if none did.
 pub fn Absences.come_back(edit self, on: Date) -> Bool {
+  claim result == (old self).began_before(on)
+  claim if result {
+    @returns == old @returns + [on.day_number()]
+  } else {
+    identical(self, old self)
+  }
+
+  claim every day: DayNumber { @covers(day) == (old self).covers_despite(on, day) }
+
   back = on.day_number()
   if not @periods.any(period => period.first < back) { return false }
   for edit period in @periods { period.cut_short(back) }
@@ -88,8 +103,24 @@ spec fn Period.covers(self, day: Int) -> Bool {
   @first <= day and not (@last is some(last) and last < day)
 }
 
-spec fn Absences.covers(self, day: Int) -> Bool { @periods.any(period => period.covers(day)) }
+pub spec fn Absences.covers(self, day: Int) -> Bool { @periods.any(period => period.covers(day)) }
 
 spec fn Absences.covers_all(self, first: Int, past: Int) -> Bool {
   every day in first..past { @covers(day) }
+}
+
+pub spec fn Absences.began_before(self, day: Date) -> Bool {
+  @periods.any(period => period.first < day.day_number())
+}
+
+// A new period has this day in it, and no return on record has ended it by then.
+pub spec fn Absences.would_cover(self, from: Date, until: Date?, day: Int) -> Bool {
+  from.day_number() <= day
+    and not (until is some(last) and last.day_number() < day)
+    and not @returns.any(back => from.day_number() < back <= day)
+}
+
+// Some period has this day in it, and a return on `back` wouldn't have ended it by then.
+pub spec fn Absences.covers_despite(self, back: Date, day: Int) -> Bool {
+  @periods.any(period => period.covers(day) and not (period.first < back.day_number() <= day))
 }

@@ -67,3 +67,45 @@ spec fn Register.revokes(self, record: Record, person: Name, id: Name, day: Date
     and @checks.get(id) is some(checked)
     and checked.volunteer == person
 }
+
+spec fn Register.checks_filed(self, person: Name) -> [Check] {
+  if @volunteers.get(person) is some(it) { it.checks } else { [] }
+}
+
+spec fn checks_in(record: Record, person: Name) -> [Check] {
+  if record is :check_result(it) and it.volunteer == person { [it] } else { [] }
+}
+
+spec fn Register.sessions_filed(self, person: Name) -> [Session] {
+  if @volunteers.get(person) is some(it) { it.sessions } else { [] }
+}
+
+spec fn sessions_in(record: Record, person: Name) -> [Session] {
+  if record is :session(it) and it.volunteer == person { [it] } else { [] }
+}
+
+spec fn Register.has_version(self, id: RoleId, role: Role) -> Bool {
+  @charities.get(id.charity) is some(charity)
+    and charity.roles.get(id.role) is some(versions)
+    and versions.oldest_first.has(role)
+}
+
+spec fn defines(record: Record, id: RoleId, role: Role) -> Bool {
+  record is :role(it) and it == role and it.charity == id.charity and it.name == id.role
+}
+
+spec fn Register.was_away(self, person: Name, day: Date) -> Bool {
+  @volunteers.get(person) is some(it) and it.absences.covers(day.day_number())
+}
+
+// Whether the person is away on this day, once the record has been added.
+spec fn Register.is_away_after(self, record: Record, person: Name, day: Date) -> Bool {
+  filed = @volunteers.get(person) else return false
+  number = day.day_number()
+  match record {
+    :away(it) if it.volunteer == person =>
+      filed.absences.covers(number) or filed.absences.would_cover(it.on, it.until, number)
+    :returned(it) if it.volunteer == person => filed.absences.covers_despite(it.on, number)
+    else => filed.absences.covers(number)
+  }
+}

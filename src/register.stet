@@ -112,6 +112,31 @@ pub fn Register.add(edit self, record: Record) {
     }
   }
 
+  // The same goes for checks, sessions, roles and time away.
+  claim if succeeds {
+    every person: Name {
+      @checks_filed(person) == (old self).checks_filed(person) + checks_in(record, person)
+        and @sessions_filed(person)
+          == (old self).sessions_filed(person) + sessions_in(record, person)
+    }
+  }
+
+  claim if succeeds {
+    every id: RoleId {
+      every role: Role {
+        @has_version(id, role) == ((old self).has_version(id, role) or defines(record, id, role))
+      }
+    }
+  }
+
+  claim if succeeds {
+    every person: Name {
+      every day: Date {
+        @was_away(person, day) == (old self).is_away_after(record, person, day)
+      }
+    }
+  }
+
   match record {
     :charity(member) => @add_charity(member.name)
     :volunteer(member) => @add_volunteer(member.name)
