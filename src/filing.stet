@@ -109,3 +109,29 @@ spec fn Register.is_away_after(self, record: Record, person: Name, day: Date) ->
     else => filed.absences.covers(number)
   }
 }
+
+pub spec fn Register.check_with(self, id: Name) -> Check? { @checks.get(id) }
+pub spec fn Register.copy_with(self, id: Name) -> Borrowing? { @copies.get(id)?.borrowing }
+pub spec fn Register.can_trace(self, id: Name) -> Bool { @checks.has(id) or @copies.has(id) }
+spec fn Register.original_id(self, id: Name) -> Name { @copies.get(id)?.original else id }
+
+// It starts at an issuer's own check and ends at this id. Each link is on file, and is a copy of
+// the one before it.
+pub spec fn Register.leads_to(self, trail: Trail, id: Name) -> Bool {
+  Trail { original, copies } = trail
+  @check_with(original.id) == original
+    and (if copies.is_empty() { original.id } else { copies[copies.size - 1].id }) == id
+    and every i in 0..copies.size {
+      @copy_with(copies[i].id) == copies[i]
+        and copies[i].copy_of == if i == 0 { original.id } else { copies[i - 1].id }
+    }
+}
+
+spec fn depth_of(id: Name, copies: Map<Name, FiledCopy>) -> Int { copies.get(id)?.depth else 0 }
+
+// A copy has the same original as what it's a copy of, and is one link further from it.
+spec fn follows_its_source(filed: FiledCopy, copies: Map<Name, FiledCopy>) -> Bool {
+  source = filed.borrowing.copy_of
+  filed.original == (copies.get(source)?.original else source)
+    and filed.depth == depth_of(source, copies) + 1
+}

@@ -7,7 +7,7 @@ import ./application { Application }
 import ./profiles { Charity, Sharing, Trust, Volunteer }
 import ./records {
   Acceptance, AcceptanceEnded, Appointment, AppointmentEnded, Away, Borrowing, Check, Consent,
-  ConsentWithdrawn, Name, Record, Returned, Revocation, Role, RoleId, Session,
+  ConsentWithdrawn, Name, Positive, Record, Returned, Revocation, Role, RoleId, Session,
 }
 import ./timeline { Decision, Timeline }
 import ./versions { Versions }
@@ -49,9 +49,19 @@ pub type Register {
   checks: Map<Name, Check> = Map(),
   copies: Map<Name, FiledCopy> = Map(),
 }
+  claim every id, checked in @checks { checked.id == id and @volunteers.has(checked.volunteer) }
+
+  // No copy passes for an original, and each leads back to one.
+  claim every id, filed in @copies {
+    filed.borrowing.id == id
+      and not @checks.has(id)
+      and @checks.has(filed.original)
+      and follows_its_source(filed, @copies)
+  }
 
 // `original` is the id at the start of the chain, so that adding a copy doesn't have to walk it.
-type FiledCopy { borrowing: Borrowing, original: Name }
+// `depth` is the number of links in the chain, which shows that walking it comes to an end.
+type FiledCopy { borrowing: Borrowing, original: Name, depth: Positive }
 
 // A check as its issuer recorded it, and the copies that lead from it to the id that was asked for.
 pub data Trail { original: Check, copies: List<Borrowing> }
@@ -137,6 +147,26 @@ pub fn Register.add(edit self, record: Record) {
     }
   }
 
+  // An id stands for the check or the copy that was filed under it, for good.
+  claim if succeeds {
+    every id: Name {
+      @check_with(id)
+          == (if record is :check_result(it) and it.id == id {
+            it
+          } else {
+            (old self).check_with(id)
+          })
+        and @copy_with(id)
+          == (if record is :borrowing(it) and it.id == id { it } else { (old self).copy_with(id) })
+    }
+  }
+
+  claim every id: Name {
+    if (old self).can_trace(id) {
+      @check_with(id) == (old self).check_with(id) and @copy_with(id) == (old self).copy_with(id)
+    }
+  }
+
   match record {
     :charity(member) => @add_charity(member.name)
     :volunteer(member) => @add_volunteer(member.name)
@@ -172,9 +202,24 @@ pub fn Register.application(self, volunteer: Name, id: RoleId, day: Date) -> App
 
 // Follows a check, or any copy of one, back to its issuer.
 pub fn Register.trail(self, id: Name) -> Trail {
-  // This ends, because a copy is only added after what it's a copy of.
+  claim terminates
+  claim succeeds == @can_trace(id)
+  claim if succeeds { @leads_to(result, id) }
+
+  // It ends at the check that was named when the copy was filed, and so whose consent was tested.
+  claim if succeeds { result.original.id == @original_id(id) }
+
   var copies = List<Borrowing>(), at = id
   while @copies.get(at) is some(filed) {
+    invariant @original_id(at) == @original_id(id) and @can_trace(at) == @can_trace(id)
+    invariant every link in copies { @copy_with(link.id) == link }
+    invariant every i in 0..copies.size {
+      copies[i].id == if i == 0 { id } else { copies[i - 1].copy_of }
+    }
+
+    invariant at == if copies.is_empty() { id } else { copies[copies.size - 1].copy_of }
+    decreases depth_of(at, @copies)
+
     copies.push(filed.borrowing)
     at = filed.borrowing.copy_of
   }
@@ -297,7 +342,8 @@ fn Register.borrow(edit self, borrowing: Borrowing) {
     fail Problem.no_consent(original.issuer, charity)
   }
 
-  @copies[id] = FiledCopy { borrowing, original: original_id }
+  depth = (lent?.depth else 0) + 1
+  @copies[id] = FiledCopy { borrowing, original: original_id, depth }
 }
 
 fn Register.add_session(edit self, session: Session) {
