@@ -1,6 +1,61 @@
 // The terms for the register's claims: what's on file in each place, and what a record adds there.
 part of register
 
+spec fn Register.takes(self, record: Record) -> Bool {
+  match record {
+    :charity(it) => not @charities.has(it.name)
+    :volunteer(it) => not @volunteers.has(it.name)
+    :role(it) => @charities.get(it.charity) is some(charity)
+      and it.sessions_from.all(other => @charities.has(other.charity))
+      and not (charity.roles.get(it.name) is some(versions)
+        and versions.oldest_first.any(version => version.on == it.on))
+    :acceptance(it) => @are_partners(it.charity, it.issuer)
+    :acceptance_ended(it) => @are_partners(it.charity, it.issuer)
+      and @charities[it.charity].acceptances.has(Trust { issuer: it.issuer, kind: it.kind })
+    :consent(it) => @are_partners(it.issuer, it.recipient) and @volunteers.has(it.volunteer)
+    :consent_withdrawn(it) => @are_partners(it.issuer, it.recipient)
+      and @volunteers.get(it.volunteer) is some(person)
+      and person.consents.has(Sharing {
+        issuer: it.issuer,
+        recipient: it.recipient,
+        subject: it.subject,
+      })
+    :check_result(it) =>
+      not @can_trace(it.id) and @charities.has(it.issuer) and @volunteers.has(it.volunteer)
+    :revocation(it) => @checks.get(it.id) is some(checked) and checked.on <= it.on
+    :borrowing(it) => not @can_trace(it.id) and @may_borrow(it)
+    :session(it) => not @sessions.has(it.id)
+      and @volunteers.has(it.volunteer)
+      and @volunteers.has(it.supervisor)
+      and @has_role(it.charity, it.role, it.on)
+    :away(it) => @volunteers.has(it.volunteer)
+    :returned(it) =>
+      @volunteers.get(it.volunteer) is some(person) and person.absences.began_before(it.on)
+    :appointment(it) => @volunteers.has(it.volunteer) and @has_role(it.charity, it.role, it.on)
+    :appointment_ended(it) => @volunteers.get(it.volunteer) is some(person)
+      and person.appointments.has(RoleId { charity: it.charity, role: it.role })
+  }
+}
+
+spec fn Register.are_partners(self, one: Name, other: Name) -> Bool {
+  one != other and @charities.has(one) and @charities.has(other)
+}
+
+pub spec fn Register.has_role(self, charity: Name, role: Name, day: Date) -> Bool {
+  @charities.get(charity) is some(it) and it.has_begun(role, day)
+}
+
+// The lender has it by then, and the volunteer lets the borrower see the issuer's checks.
+spec fn Register.may_borrow(self, wanted: Borrowing) -> Bool {
+  issued = @check_with(@original_id(wanted.copy_of)) else return false
+  lent = @copy_with(wanted.copy_of)
+  @are_partners(lent?.charity else issued.issuer, wanted.charity)
+    and (lent?.on else issued.on) <= wanted.on
+    and @volunteers.get(issued.volunteer) is some(person)
+    and (issued.issuer == wanted.charity
+      or person.consents_to_check(issued, wanted.charity, wanted.on))
+}
+
 spec fn decisions_in(timeline: read Timeline?) -> [Decision] {
   if timeline is some(found) { found.decisions } else { [] }
 }

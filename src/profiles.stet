@@ -67,6 +67,13 @@ pub fn Charity.role_on(self, name: Name, day: Date) -> read Role? {
   versions.on(day)
 }
 
+// Each version of a role is this charity's, and is filed under that role's name.
+pub spec fn Charity.has_own_roles(self) -> Bool {
+  every name, versions in @roles {
+    every role in versions.oldest_first { role.charity == @name and role.name == name }
+  }
+}
+
 pub spec fn Charity.has_begun(self, role: Name, day: Date) -> Bool {
   @roles.get(role) is some(versions) and versions.oldest_first.any(version => version.on <= day)
 }

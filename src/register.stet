@@ -49,6 +49,17 @@ pub type Register {
   checks: Map<Name, Check> = Map(),
   copies: Map<Name, FiledCopy> = Map(),
 }
+  // Everyone is filed under their own name, with their own records and nobody else's.
+  claim every name, volunteer in @volunteers {
+    volunteer.name == name
+      and volunteer.checks.all(checked => checked.volunteer == name)
+      and volunteer.sessions.all(
+        session => session.volunteer == name and @sessions.get(session.id) == session
+      )
+  }
+
+  claim every name, charity in @charities { charity.name == name and charity.has_own_roles() }
+  claim every id, session in @sessions { session.id == id }
   claim every id, checked in @checks { checked.id == id and @volunteers.has(checked.volunteer) }
 
   // No copy passes for an original, and each leads back to one.
@@ -78,6 +89,8 @@ pub fn Register.add(edit self, record: Record) {
       and identical(@sessions, old @sessions)
   }
 
+  // A record is refused exactly if it makes no sense.
+  claim succeeds == (old self).takes(record)
   claim if fails { identical(self, old self) }
 
   // A decision is filed under the people, charities and kind that it names, and under no others. No
