@@ -14,7 +14,13 @@ pub type Review {
   // Every session that can move someone up was theirs, and had a supervisor who was cleared.
   claim all_sound(@register, @sound)
   claim every _, session in @register.sessions { is_judged(@sound, @flaws, session) }
-  claim every _, verdict in @flaws { verdict is not :counts }
+  claim every _, verdict in @flaws { verdict is :supervisor_not_cleared | :not_ready }
+
+  // No session is made up or counted twice, and no good one is turned down.
+  claim each_once(@register, @sound)
+  claim every id, session in @register.sessions {
+    if @flaws.has(id) { not is_sound(@register, @sound, session) }
+  }
 
 // By volunteer. A session is sound if both people were cleared for their part in it that day.
 type SoundSessions = Map<Name, List<Session>>
@@ -22,10 +28,21 @@ type SoundSessions = Map<Name, List<Session>>
 pub fn Review.of(take register: Register) -> Review {
   var sound = SoundSessions(), flaws = Map<Name, Verdict>()
   oldest_first = register.sessions.values().sorted_by(session => session.on)
+  prove register.sessions.values().all_distinct(session => session.id)
+  prove oldest_first.all_distinct(session => session.id)
+  prove every session in oldest_first { register.sessions.get(session.id) == session }
   for at, session in oldest_first {
     invariant all_sound(register, sound)
     invariant every done in oldest_first[..at] { is_judged(sound, flaws, done) }
-    invariant every _, verdict in flaws { verdict is not :counts }
+    invariant every _, verdict in flaws { verdict is :supervisor_not_cleared | :not_ready }
+    invariant each_once(register, sound)
+    invariant every waiting in oldest_first[at..] {
+      not flaws.has(waiting.id) and not sessions_of(sound, waiting.volunteer).has(waiting)
+    }
+
+    invariant every done in oldest_first[..at] {
+      if flaws.has(done.id) { not is_sound(register, sound, done) }
+    }
 
     match flaw(register, sound, session) {
       some(verdict) => flaws[session.id] = verdict
@@ -33,6 +50,11 @@ pub fn Review.of(take register: Register) -> Review {
         spec before = sound
         sound.get_or_insert(session.volunteer, []).push(session)
         proof stays_sound(register, before, sound, session)
+        prove every done in oldest_first[..at] {
+          is_sound(register, sound, done) == is_sound(register, before, done)
+        } by {
+          leaves_the_past_alone(register, before, sound, session, done)
+        }
       }
     }
   }
@@ -54,9 +76,9 @@ pub fn Review.judge_session(self, applying: Application, session: Session) -> Ve
   // A session from anywhere else has no flaw on record, and would pass for a sound one.
   require @register.sessions.get(session.id) == session
 
-  claim if result is :counts {
-    is_sound(@register, @sound, session) and applying.judge_sound_session(session) is :counts
-  }
+  claim (result is :counts)
+    == (@finds_sound(session) and applying.judge_sound_session(session) is :counts)
+  claim (result is :supervisor_not_cleared | :not_ready) == not @finds_sound(session)
 
   @flaws.get(session.id) else applying.judge_sound_session(session)
 }
@@ -64,7 +86,7 @@ pub fn Review.judge_session(self, applying: Application, session: Session) -> Ve
 // This reads only sessions from before the session's day, so two people can't qualify each other.
 fn flaw(register: Register, sound: SoundSessions, session: Session) -> Verdict? {
   claim (result is none) == is_sound(register, sound, session)
-  claim result != :counts
+  claim if result is some(verdict) { verdict is :supervisor_not_cleared | :not_ready }
 
   if stage_during(register, sound, session, session.supervisor) != :independent {
     return :supervisor_not_cleared
@@ -144,6 +166,10 @@ pub spec fn Review.lacks(self, applying: Application, step: Step) -> Bool {
   )
 }
 
+pub spec fn Review.finds_sound(self, session: Session) -> Bool {
+  is_sound(@register, @sound, session)
+}
+
 spec fn counted(sessions: [Session], kind: SessionKind, applying: Application) -> Int {
   sessions.count(
     session => session.kind == kind and applying.judge_sound_session(session) is :counts
@@ -193,8 +219,41 @@ spec fn all_sound(register: Register, sound: SoundSessions) -> Bool {
   }
 }
 
+spec fn each_once(register: Register, sound: SoundSessions) -> Bool {
+  every person: Name {
+    sessions_of(sound, person).all_distinct(session => session.id)
+      and every session in sessions_of(sound, person) {
+        register.sessions.get(session.id) == session
+      }
+  }
+}
+
 spec fn is_judged(sound: SoundSessions, flaws: Map<Name, Verdict>, session: Session) -> Bool {
   flaws.has(session.id) or sessions_of(sound, session.volunteer).has(session)
+}
+
+spec fn has_one_more(before: SoundSessions, after: SoundSessions, added: Session) -> Bool {
+  every person: Name {
+    sessions_of(after, person)
+      == if person == added.volunteer {
+        sessions_of(before, person) + [added]
+      } else {
+        sessions_of(before, person)
+      }
+  }
+}
+
+// A session has no bearing on those of its own day or before.
+proof fn leaves_the_past_alone(
+  register: Register,
+  before: SoundSessions,
+  after: SoundSessions,
+  added: Session,
+  earlier: Session,
+) {
+  require has_one_more(before, after, added), earlier.on <= added.on
+
+  claim is_sound(register, after, earlier) == is_sound(register, before, earlier)
 }
 
 // One more sound session never takes anyone's clearance away, so the earlier ones stay sound.
@@ -205,14 +264,7 @@ proof fn stays_sound(
   added: Session,
 ) {
   require all_sound(register, before), is_sound(register, before, added)
-  require every person: Name {
-    sessions_of(after, person)
-      == if person == added.volunteer {
-        sessions_of(before, person) + [added]
-      } else {
-        sessions_of(before, person)
-      }
-  }
+  require has_one_more(before, after, added)
 
   claim all_sound(register, after)
 }
