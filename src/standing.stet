@@ -20,15 +20,53 @@ pub data SessionFinding { session: Session, verdict: Verdict }
 // Returns the volunteer's standing in every role at every charity. It has all of their records,
 // shared or not, so it's for their eyes alone.
 pub fn for_volunteer(reviewed: Review, volunteer: Name, today: Date) -> List<Standing> {
-  person = reviewed.register.volunteer(volunteer)
-  var standings = List<Standing>()
-  for _, charity in reviewed.register.charities {
-    for applying in applications(person, charity, today) {
-      standings.push(assess(reviewed, applying))
+  claim succeeds == reviewed.register.volunteers.has(volunteer)
+
+  // There's one standing for each role that has begun, and it's right.
+  claim if succeeds {
+    result.all_distinct(standing => standing.role) and every id: RoleId {
+      result.any(standing => standing.role == id)
+        == reviewed.register.has_role(id.charity, id.role, today)
     }
   }
 
+  claim if succeeds {
+    every standing in result { is_right(standing, reviewed, volunteer, today, :volunteer) }
+  }
+
+  person = reviewed.register.volunteer(volunteer)
+  var standings = List<Standing>()
+  for _, charity in reviewed.register.charities {
+    invariant standings.all_distinct(standing => standing.role)
+    invariant every id: RoleId {
+      standings.any(standing => standing.role == id)
+        == (not _rest.has(id.charity) and reviewed.register.has_role(id.charity, id.role, today))
+    }
+
+    invariant every standing in standings {
+      is_right(standing, reviewed, volunteer, today, :volunteer)
+    }
+
+    standings.append(assess_roles(reviewed, person, charity, today))
+  }
+
   standings
+}
+
+fn assess_roles(
+  reviewed: Review,
+  person: Volunteer,
+  charity: Charity,
+  day: Date,
+) -> List<Standing> {
+  proved require reviewed.register.volunteers.get(person.name) is some(filed)
+    and identical(filed, person)
+  proved require reviewed.register.charities.get(charity.name) is some(filed)
+    and identical(filed, charity)
+  claim covers_roles(result, reviewed, charity.name, day)
+  claim every standing in result { is_right(standing, reviewed, person.name, day, :volunteer) }
+
+  applications(person, charity, day).map(applying => assess(reviewed, applying))
 }
 
 // Returns what a charity may be told about the volunteer, for each of its roles. Consent is judged
@@ -39,6 +77,15 @@ pub fn for_charity(
   volunteer: Name,
   today: Date,
 ) -> List<Standing> {
+  claim succeeds
+    == (reviewed.register.volunteers.has(volunteer) and reviewed.register.charities.has(charity))
+
+  // There's one standing for each of its own roles that has begun, and it's right.
+  claim if succeeds { covers_roles(result, reviewed, charity, today) }
+  claim if succeeds {
+    every standing in result { is_right(standing, reviewed, volunteer, today, :charity) }
+  }
+
   // Whatever it's shown of a partner's records, the volunteer consents to today.
   claim if succeeds {
     every standing in result {
@@ -48,19 +95,43 @@ pub fn for_charity(
   }
 
   person = reviewed.register.volunteer(volunteer)
-  applications(person, reviewed.register.charity(charity), today)
-    .map(applying => redact(assess(reviewed, applying), applying))
+  open = applications(person, reviewed.register.charity(charity), today)
+  prove every applying in open {
+    is_on_file(applying, reviewed, volunteer, RoleId { charity, role: applying.role.name }, today)
+  }
+
+  open.map(applying => assess_for_charity(reviewed, applying))
+}
+
+fn assess_for_charity(reviewed: Review, applying: Application) -> Standing {
+  claim result.role == RoleId { charity: applying.charity.name, role: applying.role.name }
+  claim gives_progress(result, reviewed, applying)
+  claim lists_findings(result, reviewed, applying, :charity)
+  claim shows_only_shared(result, applying.volunteer, applying.day)
+
+  redact(assess(reviewed, applying), applying)
 }
 
 fn applications(volunteer: Volunteer, charity: Charity, day: Date) -> List<Application> {
+  proved require charity.has_own_roles()
+  claim result.all_distinct(applying => applying.role.name)
+  claim every name: Name {
+    result.any(applying => applying.role.name == name) == charity.has_begun(name, day)
+  }
+
   claim every applying in result {
-    identical(applying.volunteer, volunteer)
-      and identical(applying.charity, charity)
-      and applying.day == day
+    charity.role_on(applying.role.name, day) is some(role)
+      and identical(applying, Application { volunteer, charity, role, day })
   }
 
   var open = List<Application>()
   for name, _ in charity.roles {
+    invariant open.all_distinct(applying => applying.role.name)
+    invariant every done: Name {
+      open.any(applying => applying.role.name == done)
+        == (not _rest.has(done) and charity.has_begun(done, day))
+    }
+
     if charity.role_on(name, day) is some(role) {
       open.push(Application { volunteer, charity, role, day })
     }
@@ -70,26 +141,43 @@ fn applications(volunteer: Volunteer, charity: Charity, day: Date) -> List<Appli
 }
 
 fn assess(reviewed: Review, applying: Application) -> Standing {
-  claim result.role.charity == applying.charity.name
-  claim every step: Step { result.missing.has(step) == reviewed.lacks(applying, step) }
-  claim every stage: Stage {
-    reaches(result.stage, stage) == reviewed.clears(applying, stage)
-  }
+  claim result.role == RoleId { charity: applying.charity.name, role: applying.role.name }
+  claim lists_findings(result, reviewed, applying, :volunteer)
+  claim gives_progress(result, reviewed, applying)
 
-  var checks = List<CheckFinding>()
-  for need in applying.role.checks {
-    for checked in applying.volunteer.checks {
-      if checked.kind != need.kind or checked.on > applying.day { continue }
-      checks.push(CheckFinding { need, checked, verdict: applying.judge_check(checked, need) })
-    }
-  }
-
+  checks = check_findings(applying)
   sessions = applying.volunteer.sessions
     .filter(session => session.on <= applying.day)
     .map(session => SessionFinding { session, verdict: reviewed.judge_session(applying, session) })
   missing = reviewed.missing_steps(applying)
   role = RoleId { charity: applying.charity.name, role: applying.role.name }
   Standing { role, stage: stage_reached(missing), missing, checks, sessions }
+}
+
+fn check_findings(applying: Application) -> List<CheckFinding> {
+  claim every found: CheckFinding { result.has(found) == is_check_finding(found, applying) }
+
+  var findings = List<CheckFinding>()
+  for done, need in applying.role.checks {
+    invariant every found: CheckFinding {
+      findings.has(found)
+        == (is_check_finding(found, applying) and applying.role.checks[..done].has(found.need))
+    }
+
+    for at, checked in applying.volunteer.checks {
+      invariant every found: CheckFinding {
+        findings.has(found)
+          == (is_check_finding(found, applying)
+            and (applying.role.checks[..done].has(found.need)
+              or (found.need == need and applying.volunteer.checks[..at].has(found.checked))))
+      }
+
+      if checked.kind != need.kind or checked.on > applying.day { continue }
+      findings.push(CheckFinding { need, checked, verdict: applying.judge_check(checked, need) })
+    }
+  }
+
+  findings
 }
 
 // The stage and the steps need no change, since they rest only on what the charity may see.
@@ -110,6 +198,103 @@ fn may_tell(finding: SessionFinding, applying: Application) -> Bool {
   if finding.session.charity == applying.charity.name { return true }
   applying.may_see_session(finding.session)
     and finding.verdict is not (:supervisor_not_cleared | :not_ready)
+}
+
+// The terms that the claims use.
+
+spec type Reader = volunteer | charity
+
+// There's one standing for each of this charity's roles that has begun, and no others.
+spec fn covers_roles(standings: [Standing], reviewed: Review, charity: Name, day: Date) -> Bool {
+  standings.all_distinct(standing => standing.role) and every id: RoleId {
+    standings.any(standing => standing.role == id)
+      == (id.charity == charity and reviewed.register.has_role(charity, id.role, day))
+  }
+}
+
+// It's this person's standing on this day, by the version of the role that's in force then.
+spec fn is_right(
+  standing: Standing,
+  reviewed: Review,
+  person: Name,
+  day: Date,
+  reader: Reader,
+) -> Bool {
+  any applying: Application {
+    is_on_file(applying, reviewed, person, standing.role, day)
+      and gives_progress(standing, reviewed, applying)
+      and lists_findings(standing, reviewed, applying, reader)
+  }
+}
+
+spec fn is_on_file(
+  applying: Application,
+  reviewed: Review,
+  person: Name,
+  id: RoleId,
+  day: Date,
+) -> Bool {
+  reviewed.register.volunteers.get(person) is some(volunteer)
+    and reviewed.register.charities.get(id.charity) is some(charity)
+    and charity.role_on(id.role, day) is some(role)
+    and identical(applying, Application { volunteer, charity, role, day })
+}
+
+spec fn gives_progress(standing: Standing, reviewed: Review, applying: Application) -> Bool {
+  opaque
+  has_stage = every stage: Stage {
+    reaches(standing.stage, stage) == reviewed.clears(applying, stage)
+  }
+
+  has_stage and every step: Step { standing.missing.has(step) == reviewed.lacks(applying, step) }
+}
+
+// It has each record so far that the reader may be shown, with its verdict, and no others.
+spec fn lists_findings(
+  standing: Standing,
+  reviewed: Review,
+  applying: Application,
+  reader: Reader,
+) -> Bool {
+  opaque
+  has_checks = every found: CheckFinding {
+    standing.checks.has(found)
+      == (is_check_finding(found, applying)
+        and (reader is :volunteer or is_shared_check(found.checked, applying)))
+  }
+
+  has_checks and every found: SessionFinding {
+    standing.sessions.has(found)
+      == (is_session_finding(found, reviewed, applying)
+        and (reader is :volunteer or is_shared_session(found.session, reviewed, applying)))
+  }
+}
+
+spec fn is_check_finding(found: CheckFinding, applying: Application) -> Bool {
+  applying.role.checks.has(found.need)
+    and applying.volunteer.checks.has(found.checked)
+    and found.checked.kind == found.need.kind
+    and found.checked.on <= applying.day
+    and found.verdict == applying.judge_check(found.checked, found.need)
+}
+
+spec fn is_session_finding(found: SessionFinding, reviewed: Review, applying: Application) -> Bool {
+  applying.volunteer.sessions.has(found.session)
+    and found.session.on <= applying.day
+    and reviewed.register.sessions.get(found.session.id) == found.session
+    and found.verdict == reviewed.judge_session(applying, found.session)
+}
+
+spec fn is_shared_check(checked: Check, applying: Application) -> Bool {
+  here = applying.charity.name
+  checked.issuer == here or applying.volunteer.consents_to_check(checked, here, applying.day)
+}
+
+spec fn is_shared_session(session: Session, reviewed: Review, applying: Application) -> Bool {
+  here = applying.charity.name
+  session.charity == here
+    or (reviewed.finds_sound(session)
+      and applying.volunteer.consents_to(session.charity, here, :sessions, applying.day))
 }
 
 spec fn shows_only_shared(standing: Standing, person: Volunteer, day: Date) -> Bool {
