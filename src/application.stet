@@ -73,6 +73,22 @@ pub fn Application.judge_check(self, checked: Check, need: Need) -> Verdict {
       and (checked.issuer == @charity.name or @charity.trusts(checked.issuer, checked.kind, @day))
       and not @volunteer.checks.any(failure => @bars(failure, checked)))
 
+  // The reason that's given is true, and never tells a charity of a failure that it may not see.
+  claim match result {
+    :not_yet => checked.on > @day
+    :revoked => @is_taken_back(checked)
+    :failed => checked.outcome is :failed
+    :overruled =>
+      not @is_known(checked) or @volunteer.checks.any(failure => @bars(failure, checked))
+    :expired => @day > (checked.until else @day) or @has_aged(checked.on, need.valid_months)
+    :lapsed_away => not @is_fresh(checked.on, none)
+    :not_accepted =>
+      checked.issuer != @charity.name and not @charity.trusts(checked.issuer, checked.kind, @day)
+    :no_consent => checked.issuer != @charity.name and not @has_consent_for(checked)
+    :counts => true
+    :supervisor_not_cleared | :not_ready => false
+  }
+
   if checked.on > @day { return :not_yet }
   if @volunteer.is_revoked(checked.id, @day) { return :revoked }
   if checked.outcome is :failed { return :failed }
@@ -164,9 +180,7 @@ spec fn Application.is_taken_back(self, checked: Check) -> Bool {
 
 // The result is in, it hasn't been taken back, and this charity may see it.
 spec fn Application.is_known(self, checked: Check) -> Bool {
-  checked.on <= @day
-    and not @is_taken_back(checked)
-    and (checked.issuer == @charity.name or @has_consent_for(checked))
+  checked.on <= @day and not @is_taken_back(checked) and @is_shared(checked)
 }
 
 // A failure that the charity knows of bars passes up to its day. Its own bars all of its partners'.
@@ -178,8 +192,46 @@ spec fn Application.bars(self, failure: Check, pass: Check) -> Bool {
       or (failure.issuer == @charity.name and pass.issuer != @charity.name))
 }
 
+spec fn Application.has_aged(self, since: Date, valid_months: Positive?) -> Bool {
+  valid_months is some(months) and since.plus_months(months) is some(end) and end <= @day
+}
+
 spec fn Application.is_fresh(self, since: Date, valid_months: Positive?) -> Bool {
-  is_old = valid_months is some(months) and since.plus_months(months) is some(end) and end <= @day
   was_away = @role.max_days_away is some(limit) and @volunteer.absences.longest(since, @day) > limit
-  not is_old and not was_away
+  not @has_aged(since, valid_months) and not was_away
+}
+
+spec fn Application.is_shared(self, checked: Check) -> Bool {
+  checked.issuer == @charity.name or @has_consent_for(checked)
+}
+
+// The two differ only in checks that the charity may not see, and in those checks' revocations.
+spec fn look_alike(one: Application, other: Application) -> Bool {
+  identical(one.charity, other.charity)
+    and identical(one.role, other.role)
+    and one.day == other.day
+    and identical(one.volunteer.consents, other.volunteer.consents)
+    and identical(one.volunteer.absences, other.volunteer.absences)
+    and one.has_shared_checks_of(other)
+    and other.has_shared_checks_of(one)
+}
+
+spec fn Application.has_shared_checks_of(self, other: Application) -> Bool {
+  every checked in other.volunteer.checks {
+    if other.is_shared(checked) {
+      @volunteer.checks.has(checked) and @is_taken_back(checked) == other.is_taken_back(checked)
+    }
+  }
+}
+
+// A check that a charity may not see has no bearing on the verdict on one that it may.
+pub proof fn hidden_checks_are_ignored(
+  one: Application,
+  other: Application,
+  checked: Check,
+  need: Need,
+) {
+  require look_alike(one, other), one.volunteer.checks.has(checked), one.is_shared(checked)
+
+  claim one.judge_check(checked, need) == other.judge_check(checked, need)
 }

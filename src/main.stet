@@ -31,6 +31,15 @@ fn Options.day(self) -> Date {
 }
 
 fn answer(options: Options) -> Text {
+  // Only `status` asks for the volunteer's own view, and each question is about who was named.
+  claim before for_volunteer(_, person, _) {
+    options.command is :status(_, volunteer) and person == volunteer
+  }
+
+  claim before for_charity(_, reader, person, _) {
+    options.command is :share(_, volunteer, charity) and reader == charity and person == volunteer
+  }
+
   match options.command {
     :status(file, volunteer) => {
       today = options.day()
