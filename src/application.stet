@@ -159,12 +159,16 @@ pub fn Application.is_appointed(self) -> Bool {
 }
 
 fn Application.is_too_old(self, since: Date, valid_months: Positive?) -> Bool {
+  claim result == @has_aged(since, valid_months)
+
   months = valid_months else return false
   lapses_on = since.plus_months(months) else return false  // It outlasts the calendar.
   @day >= lapses_on
 }
 
 fn Application.was_away_too_long(self, since: Date) -> Bool {
+  claim result == not @is_fresh(since, none)
+
   @role.max_days_away is some(limit) and @volunteer.absences.longest(since, @day) > limit
 }
 

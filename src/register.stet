@@ -77,7 +77,12 @@ type FiledCopy { borrowing: Borrowing, original: Name, depth: Positive }
 // A check as its issuer recorded it, and the copies that lead from it to the id that was asked for.
 pub data Trail { original: Check, copies: List<Borrowing> }
 
-pub fn Register.new() -> Register { Register {} }
+pub fn Register.new() -> Register {
+  claim result.charities.is_empty() and result.volunteers.is_empty() and result.sessions.is_empty()
+  claim every id: Name { not result.can_trace(id) }
+
+  Register {}
+}
 
 // Adds a record, or fails and changes nothing. Dates may come in any order, but a record has to be
 // added after those that it names.

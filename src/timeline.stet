@@ -35,7 +35,11 @@ pub fn Timeline.granted_on(self, day: Date) -> Date? {
   if @decisions.all(decision => decision.on != date or decision.allows(day)) { date } else { none }
 }
 
-pub fn Timeline.holds(self, day: Date) -> Bool { @granted_on(day) is not none }
+pub fn Timeline.holds(self, day: Date) -> Bool {
+  claim result == @is_in_force(day)
+
+  @granted_on(day) is not none
+}
 
 fn Decision.allows(self, day: Date) -> Bool {
   match @ruling {
