@@ -104,3 +104,77 @@ test "each mistake has its exit code" with scenarios {
     expect run_command("trace demo").exit_code == 2
   })
 }
+
+// Returns Ann's status on 1 June 2026, once a line has been added to the demo's records.
+fn status_with(line: Str) -> Text {
+  write_file("more", demo.utf8_lossy() + line)
+  run_command("status more ann --today 2026-06-01").stdout
+}
+
+test "a withdrawal or an ending is read, and its effect is put into words" with scenarios {
+  with_tool(() => {
+    withdrawn = status_with(
+      `{"type":"consent_withdrawn","volunteer":"ann","issuer":"pantry","recipient":"shelter",`
+        + `"subject":"background","on":"2026-06-01"}`
+    )
+    expect withdrawn.contains("driver at shelter: may not take part\n")
+    expect withdrawn.contains("2026-02-10: needs the volunteer's consent\n")
+
+    unaccepted = status_with(
+      `{"type":"acceptance_ended","charity":"shelter","issuer":"pantry","kind":"reference",`
+        + `"on":"2026-06-01"}`
+    )
+    expect unaccepted.contains("2026-02-12: not accepted from there\n")
+
+    unappointed = status_with(
+      `{"type":"appointment_ended","volunteer":"bob","charity":"pantry","role":"driver",`
+        + `"on":"2026-03-02"}`
+    )
+    expect unappointed.contains("driver at pantry: may observe\n")
+    expect unappointed.contains("2026-03-02: the supervisor wasn't cleared that day\n")
+  })
+}
+
+test "each reason for not counting has its own words" with scenarios {
+  with_tool(() => {
+    revoked = status_with(`{"type":"revocation","id":"P2","on":"2026-03-23"}`)
+    expect revoked.contains("2026-02-10: revoked\n")
+    expect revoked.contains("2026-03-23: the volunteer wasn't cleared for it that day\n")
+
+    failed = status_with(
+      `{"type":"check","id":"P4","volunteer":"ann","issuer":"pantry","kind":"background",`
+        + `"source":"Records Office","outcome":"failed","on":"2026-05-01"}`
+    )
+    expect failed.contains("2026-02-10: overruled by a failed check\n")
+    expect failed.contains("2026-05-01: failed\n")
+
+    away = status_with(`{"type":"away","volunteer":"ann","on":"2026-03-01"}`)
+    expect away.contains("  missing to observe: a return from time away\n")
+    expect away.contains("2026-02-10: lapsed after time away\n")
+
+    expect run_command("status demo ann --today 2026-03-02").stdout
+      .contains("2026-03-02: too recent to count today\n")
+    expect run_command("status demo ann --today 2025-12-31").stdout
+      == "ann on 2025-12-31\n\nThere are no roles yet.\n"
+  })
+}
+
+test "trace prints a chain of copies from the newest back to the issuer" with scenarios {
+  with_tool(() => {
+    consent = `{"type":"consent","volunteer":"ann","issuer":"pantry","recipient":"clinic",`
+      + `"subject":"background","on":"2026-05-01"}`
+    borrowing = `{"type":"borrowing","id":"C1","copy_of":"S1","charity":"clinic","on":"2026-05-02"}`
+    write_file("chain", "{demo.utf8_lossy()}{consent}\n{borrowing}")
+    expect run_command("trace chain C1").stdout == """
+      C1: a copy of S1, borrowed by clinic on 2026-05-02
+      S1: a copy of P2, borrowed by shelter on 2026-04-02
+      P2: ann's background check, issued by pantry on 2026-02-10
+
+      """
+    write_file("unshared", "{demo.utf8_lossy()}{borrowing}")
+    expect run_command("trace unshared C1") == refusal(
+      1,
+      "line 30: the volunteer doesn't consent on that day to share this from 'pantry' with 'clinic'",
+    )
+  })
+}
