@@ -159,11 +159,6 @@ fn check_findings(applying: Application) -> List<CheckFinding> {
 
   var findings = List<CheckFinding>()
   for done, need in applying.role.checks {
-    invariant every found: CheckFinding {
-      findings.has(found)
-        == (is_check_finding(found, applying) and applying.role.checks[..done].has(found.need))
-    }
-
     for at, checked in applying.volunteer.checks {
       invariant every found: CheckFinding {
         findings.has(found)
