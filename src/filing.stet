@@ -170,6 +170,14 @@ pub spec fn Register.copy_with(self, id: Name) -> Borrowing? { @copies.get(id)?.
 pub spec fn Register.can_trace(self, id: Name) -> Bool { @checks.has(id) or @copies.has(id) }
 spec fn Register.original_id(self, id: Name) -> Name { @copies.get(id)?.original else id }
 
+spec fn check_in(record: Record, id: Name) -> Check? {
+  if record is :check_result(it) and it.id == id { it } else { none }
+}
+
+spec fn copy_in(record: Record, id: Name) -> Borrowing? {
+  if record is :borrowing(it) and it.id == id { it } else { none }
+}
+
 // It starts at an issuer's own check and ends at this id. Each link is on file, and is a copy of
 // the one before it.
 pub spec fn Register.leads_to(self, trail: Trail, id: Name) -> Bool {

@@ -7,7 +7,7 @@ import ./application { Application }
 import ./profiles { Charity, Sharing, Trust, Volunteer }
 import ./records {
   Acceptance, AcceptanceEnded, Appointment, AppointmentEnded, Away, Borrowing, Check, Consent,
-  ConsentWithdrawn, Name, Positive, Record, Returned, Revocation, Role, RoleId, Session,
+  ConsentWithdrawn, Member, Name, Positive, Record, Returned, Revocation, Role, RoleId, Session,
 }
 import ./timeline { Decision, Timeline }
 import ./versions { Versions }
@@ -59,7 +59,12 @@ pub type Register {
   }
 
   claim every name, charity in @charities { charity.name == name and charity.has_own_roles() }
-  claim every id, session in @sessions { session.id == id }
+  claim every id, session in @sessions {
+    session.id == id
+      and @volunteers.get(session.volunteer) is some(person)
+      and person.sessions.has(session)
+  }
+
   claim every id, checked in @checks { checked.id == id and @volunteers.has(checked.volunteer) }
 
   // No copy passes for an original, and each leads back to one.
@@ -97,6 +102,15 @@ pub fn Register.add(edit self, record: Record) {
   // A record is refused exactly if it makes no sense.
   claim succeeds == (old self).takes(record)
   claim if fails { identical(self, old self) }
+
+  // Nobody joins but by their own record, and nobody is lost.
+  claim if succeeds {
+    every name: Name {
+      @charities.has(name) == ((old @charities).has(name) or record == :charity(Member { name }))
+        and @volunteers.has(name)
+          == ((old @volunteers).has(name) or record == :volunteer(Member { name }))
+    }
+  }
 
   // A decision is filed under the people, charities and kind that it names, and under no others. No
   // other record adds one or takes one away.
@@ -168,14 +182,8 @@ pub fn Register.add(edit self, record: Record) {
   // An id stands for the check or the copy that was filed under it, for good.
   claim if succeeds {
     every id: Name {
-      @check_with(id)
-          == (if record is :check_result(it) and it.id == id {
-            it
-          } else {
-            (old self).check_with(id)
-          })
-        and @copy_with(id)
-          == (if record is :borrowing(it) and it.id == id { it } else { (old self).copy_with(id) })
+      @check_with(id) == (check_in(record, id) else (old self).check_with(id))
+        and @copy_with(id) == (copy_in(record, id) else (old self).copy_with(id))
     }
   }
 
@@ -328,6 +336,19 @@ fn Register.add_check(edit self, checked: Check) {
 }
 
 fn Register.revoke(edit self, revocation: Revocation) {
+  // The claim of `add` on revocations is slow to prove without this one.
+  claim if succeeds {
+    every person: Name {
+      every id: Name {
+        every day: Date {
+          @is_revoked(person, id, day)
+            == ((old self).is_revoked(person, id, day)
+              or (old self).revokes(:revocation(revocation), person, id, day))
+        }
+      }
+    }
+  }
+
   Revocation { id, on } = revocation
   if @copies.has(id) { fail Problem.only_a_copy(id) }
   checked = @checks.get(id) else fail Problem.unknown_check(id)
