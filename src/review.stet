@@ -267,4 +267,23 @@ proof fn stays_sound(
   require has_one_more(before, after, added)
 
   claim all_sound(register, after)
+
+  // Without this step, the proof takes a long search.
+  prove every session: Session {
+    if is_sound(register, before, session) { is_sound(register, after, session) }
+  } by {
+    keeps_clearance(register, before, after, added, session)
+  }
+}
+
+proof fn keeps_clearance(
+  register: Register,
+  before: SoundSessions,
+  after: SoundSessions,
+  added: Session,
+  session: Session,
+) {
+  require has_one_more(before, after, added), is_sound(register, before, session)
+
+  claim is_sound(register, after, session)
 }
