@@ -17,11 +17,11 @@ SPEC.md is silent on these. Each says what the program does until the owner deci
 5. **Does a session count if the volunteer wasn't ready for it?** No. They must have been allowed to
    observe, or to work supervised, in that role on that day.
 6. **Are periods away private?** No. They belong to the matching service and apply at every charity.
-7. **Does withdrawing consent undo a session that rested on a shared check?** No. Whether both people
-   were cleared is judged as on the session's own day, with the consents of that day. So if a
-   revocation or a failure is entered late and dated before the session, a charity that may see the
-   session sees it stop counting, though it isn't shown the check. This is the one exception to
-   rule 1, and the other choice would break rule 3.
+7. **May a session rest on a record that the charity can't see today?** Yes. Whether both people
+   were cleared is judged where it took place, with the consents of its own day, so a later
+   withdrawal doesn't undo it. But if a revocation or a failure is entered late and dated before the
+   session, a charity that may see the session sees it stop counting, though it isn't shown the
+   check. Rules 1 and 3 pull against each other there, and rule 3 wins.
 
 ## Rules that must always hold
 1. No charity sees or relies on another's check of me, or my sessions there, without my current
@@ -47,6 +47,8 @@ SPEC.md is silent on these. Each says what the program does until the owner deci
   appointment count toward its lapse.
 - Where a role needs several checks of a kind, they must come from different sources, so one referee
   who wrote to two charities counts once. Sources are compared without regard to case.
+- A role may accept the sessions of a role that isn't on record yet, so only the charity's name is
+  checked there. A misspelled role is taken, and no session carries over from it.
 - Revoking a pass leaves earlier passes standing. Bad news should be recorded as a failed check.
 - A copy stays on file after consent is withdrawn, and can still be traced, but it never counts for
   anything itself.
