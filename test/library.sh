@@ -5,3 +5,41 @@ set -eu
 project=$(dirname "$0")/..
 stet new . tool empty
 stet add "$project" org/travelchecks
+
+# The README's example, and then each of the library's calls, with nothing but its public names.
+sed -n '/^```stet$/,/^```$/p' "$project/README.md" | grep -v '^```' > src/example.stet
+cp "$project/demo/records.jsonl" src/demo.jsonl
+cat > src/example.tests <<'END'
+import org/travelchecks { BadLine, Member, Problem, Register, Revocation, for_volunteer }
+
+const demo: [u8] = embed "demo.jsonl"
+
+fn march(day: Int) -> Date { Date { year: 2026, month: 3, day } }
+
+test "the example says who may drive alone" {
+  expect may_drive_alone(demo.utf8_lossy(), "ann", march(24))
+  expect not may_drive_alone(demo.utf8_lossy(), "ann", march(23))
+}
+
+test "a caller can add records, ask questions and tell the failures apart" {
+  expect read_register("[]") fails BadLine { number: 1, .. }
+  var empty = Register.new()
+  empty.add(:volunteer(Member { name: "ann" }))
+  expect for_charity(Review.of(empty), "zoo", "ann", march(1)) fails Problem.unknown_charity("zoo")
+
+  var filled = read_register(demo.utf8_lossy())
+  filled.add(:revocation(Revocation { id: "P2", on: march(24) }))
+  expect filled.trail("S1").original.issuer == "pantry"
+  pantry = for_volunteer(Review.of(filled), "ann", march(24))[0]
+  expect pantry.checks.map(found => found.verdict) == [:revoked]
+  expect pantry.missing.map(step => step.task) == [:get_checks(:background, 1)]
+}
+END
+stet test src/example.tests
+
+# The calls that judge one record trust that it's the applicant's own, so a user can't reach them.
+for misuse in 'register.application' 'register.volunteer' 'judge_session' 'missing_steps'; do
+  printf 'import org/travelchecks { Review }\npub fn f(it: Review) { _ = it.%s() }\n' "$misuse" \
+    > src/misuse.stet
+  stet check src/misuse.stet 2>&1 | grep 'error: private'
+done
