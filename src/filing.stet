@@ -41,7 +41,7 @@ spec fn Register.are_partners(self, one: Name, other: Name) -> Bool {
   one != other and @charities.has(one) and @charities.has(other)
 }
 
-pub spec fn Register.has_role(self, charity: Name, role: Name, day: Date) -> Bool {
+internal spec fn Register.has_role(self, charity: Name, role: Name, day: Date) -> Bool {
   @charities.get(charity) is some(it) and it.has_begun(role, day)
 }
 
@@ -60,7 +60,7 @@ spec fn decisions_in(timeline: read Timeline?) -> [Decision] {
   if timeline is some(found) { found.decisions } else { [] }
 }
 
-pub spec fn Register.consents_filed(self, person: Name, sharing: Sharing) -> [Decision] {
+internal spec fn Register.consents_filed(self, person: Name, sharing: Sharing) -> [Decision] {
   if @volunteers.get(person) is some(it) { decisions_in(it.consents.get(sharing)) } else { [] }
 }
 
@@ -77,7 +77,7 @@ spec fn consents_in(record: Record, person: Name, sharing: Sharing) -> [Decision
   }
 }
 
-pub spec fn Register.acceptances_filed(self, charity: Name, trust: Trust) -> [Decision] {
+internal spec fn Register.acceptances_filed(self, charity: Name, trust: Trust) -> [Decision] {
   if @charities.get(charity) is some(it) { decisions_in(it.acceptances.get(trust)) } else { [] }
 }
 
@@ -94,7 +94,7 @@ spec fn acceptances_in(record: Record, charity: Name, trust: Trust) -> [Decision
   }
 }
 
-pub spec fn Register.appointments_filed(self, person: Name, id: RoleId) -> [Decision] {
+internal spec fn Register.appointments_filed(self, person: Name, id: RoleId) -> [Decision] {
   if @volunteers.get(person) is some(it) { decisions_in(it.appointments.get(id)) } else { [] }
 }
 
@@ -111,7 +111,7 @@ spec fn appointments_in(record: Record, person: Name, id: RoleId) -> [Decision] 
   }
 }
 
-pub spec fn Register.is_revoked(self, person: Name, id: Name, day: Date) -> Bool {
+internal spec fn Register.is_revoked(self, person: Name, id: Name, day: Date) -> Bool {
   @volunteers.get(person) is some(it) and it.revoked_from.get(id) is some(date) and date <= day
 }
 
@@ -165,9 +165,9 @@ spec fn Register.is_away_after(self, record: Record, person: Name, day: Date) ->
   }
 }
 
-pub spec fn Register.check_with(self, id: Name) -> Check? { @checks.get(id) }
-pub spec fn Register.copy_with(self, id: Name) -> Borrowing? { @copies.get(id)?.borrowing }
-pub spec fn Register.can_trace(self, id: Name) -> Bool { @checks.has(id) or @copies.has(id) }
+internal spec fn Register.check_with(self, id: Name) -> Check? { @checks.get(id) }
+internal spec fn Register.copy_with(self, id: Name) -> Borrowing? { @copies.get(id)?.borrowing }
+internal spec fn Register.can_trace(self, id: Name) -> Bool { @checks.has(id) or @copies.has(id) }
 spec fn Register.original_id(self, id: Name) -> Name { @copies.get(id)?.original else id }
 
 spec fn check_in(record: Record, id: Name) -> Check? {
@@ -180,7 +180,7 @@ spec fn copy_in(record: Record, id: Name) -> Borrowing? {
 
 // It starts at an issuer's own check and ends at this id. Each link is on file, and is a copy of
 // the one before it.
-pub spec fn Register.leads_to(self, trail: Trail, id: Name) -> Bool {
+internal spec fn Register.leads_to(self, trail: Trail, id: Name) -> Bool {
   Trail { original, copies } = trail
   @check_with(original.id) == original
     and (if copies.is_empty() { original.id } else { copies[copies.size - 1].id }) == id

@@ -43,9 +43,9 @@ Problem is Shown {
 }
 
 pub type Register {
-  pub readonly charities: Map<Name, Charity> = Map(),
-  pub readonly volunteers: Map<Name, Volunteer> = Map(),
-  pub readonly sessions: Map<Name, Session> = Map(),
+  internal readonly charities: Map<Name, Charity> = Map(),
+  internal readonly volunteers: Map<Name, Volunteer> = Map(),
+  internal readonly sessions: Map<Name, Session> = Map(),
   checks: Map<Name, Check> = Map(),
   copies: Map<Name, FiledCopy> = Map(),
 }
@@ -91,7 +91,7 @@ pub fn Register.new() -> Register {
 
 // Adds a record, or fails and changes nothing. Dates may come in any order, but a record has to be
 // added after those that it names.
-pub fn Register.add(edit self, record: Record) {
+pub fn Register.add(edit self, record: Record) fails Problem {
   // Every answer about a volunteer is worked out from these, so a copy can't change one.
   claim if record is :borrowing(_) {
     identical(@volunteers, old @volunteers)
@@ -212,22 +212,22 @@ pub fn Register.add(edit self, record: Record) {
   }
 }
 
-pub fn Register.charity(self, name: Name) -> read Charity {
+internal fn Register.charity(self, name: Name) -> read Charity {
   @charities.get(name) else fail Problem.unknown_charity(name)
 }
 
-pub fn Register.volunteer(self, name: Name) -> read Volunteer {
+internal fn Register.volunteer(self, name: Name) -> read Volunteer {
   @volunteers.get(name) else fail Problem.unknown_volunteer(name)
 }
 
-pub fn Register.application(self, volunteer: Name, id: RoleId, day: Date) -> Application {
+internal fn Register.application(self, volunteer: Name, id: RoleId, day: Date) -> Application {
   charity = @charity(id.charity)
   role = charity.role_on(id.role, day) else fail Problem.unknown_role(id.charity, id.role)
   Application { volunteer: @volunteer(volunteer), charity, role, day }
 }
 
 // Follows a check, or any copy of one, back to its issuer.
-pub fn Register.trail(self, id: Name) -> Trail {
+pub fn Register.trail(self, id: Name) -> Trail fails Problem {
   claim terminates
   claim succeeds == @can_trace(id)
   claim if succeeds { @leads_to(result, id) }

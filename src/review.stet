@@ -62,7 +62,7 @@ pub fn Review.of(take register: Register) -> Review {
   Review { register, sound, flaws }
 }
 
-pub fn Review.missing_steps(self, applying: Application) -> List<Step> {
+internal fn Review.missing_steps(self, applying: Application) -> List<Step> {
   claim every step: Step { result.has(step) == @lacks(applying, step) }
   claim every stage: Stage {
     result.all(step => Int(step.needed_for) > Int(stage)) == @clears(applying, stage)
@@ -72,7 +72,7 @@ pub fn Review.missing_steps(self, applying: Application) -> List<Step> {
 }
 
 // A session has to be sound where it took place, and then has to carry over to this role.
-pub fn Review.judge_session(self, applying: Application, session: Session) -> Verdict {
+internal fn Review.judge_session(self, applying: Application, session: Session) -> Verdict {
   // A session from anywhere else has no flaw on record, and would pass for a sound one.
   require @register.sessions.get(session.id) == session
 
@@ -152,11 +152,11 @@ fn count_up_to(
 
 // The terms that the claims use.
 
-pub spec fn Review.clears(self, applying: Application, stage: Stage) -> Bool {
+internal spec fn Review.clears(self, applying: Application, stage: Stage) -> Bool {
   is_cleared_by(@sound, applying, stage)
 }
 
-pub spec fn Review.lacks(self, applying: Application, step: Step) -> Bool {
+internal spec fn Review.lacks(self, applying: Application, step: Step) -> Bool {
   own = sessions_of(@sound, applying.volunteer.name)
   is_missing(
     step,
@@ -166,7 +166,7 @@ pub spec fn Review.lacks(self, applying: Application, step: Step) -> Bool {
   )
 }
 
-pub spec fn Review.finds_sound(self, session: Session) -> Bool {
+internal spec fn Review.finds_sound(self, session: Session) -> Bool {
   is_sound(@register, @sound, session)
 }
 

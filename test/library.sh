@@ -41,5 +41,6 @@ stet test src/example.tests
 for misuse in 'register.application' 'register.volunteer' 'judge_session' 'missing_steps'; do
   printf 'import org/travelchecks { Review }\npub fn f(it: Review) { _ = it.%s() }\n' "$misuse" \
     > src/misuse.stet
-  stet check src/misuse.stet 2>&1 | grep 'error: private'
+  stet check src/misuse.stet 2>&1 | grep -q 'error: not-public' \
+    || { echo "a user can call $misuse"; exit 1; }
 done
