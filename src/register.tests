@@ -1,6 +1,6 @@
 import ./fixtures {
-  accepts, away, background, borrows, consents, day, driver, passed, register_of, revoked,
-  stops_accepting, withdraws,
+  accepts, appointed, away, background, borrows, consents, day, driver, passed, register_of,
+  revoked, stops_accepting, withdraws,
 }
 import ./records { Member, Returned }
 
@@ -49,6 +49,29 @@ test "a record that makes no sense is refused" {
   expect filled.add(revoked("P2", 4)) fails :unknown_check("P2")
   expect filled.add(revoked("P1", 2)) fails :before_check("P1")
   expect filled == register_of([passed("P1", "pantry", 3)])
+}
+
+test "an ending that's dated before what it ends is refused, and not filed to no effect" {
+  var filled = register_of([
+    :role(driver("shelter")),
+    consents("pantry", "shelter", 5),
+    accepts("shelter", "pantry", 5),
+    appointed("ann", "shelter", 5),
+  ])
+  on = each(4, 5)
+  unappointed = AppointmentEnded {
+    volunteer: "ann",
+    charity: "shelter",
+    role: "driver",
+    on: day(on),
+  }
+
+  ending = each(
+    withdraws("pantry", "shelter", on),
+    stops_accepting("shelter", "pantry", on),
+    Record.appointment_ended(unappointed),
+  )
+  if on == 4 { expect filled.add(ending) fails :nothing_to_end } else { filled.add(ending) }
 }
 
 fn with_shelter_copy() -> Register {
