@@ -11,15 +11,20 @@ spec fn Register.takes(self, record: Record) -> Bool {
         and versions.oldest_first.any(version => version.on == it.on))
     :acceptance(it) => @are_partners(it.charity, it.issuer)
     :acceptance_ended(it) => @are_partners(it.charity, it.issuer)
-      and @charities[it.charity].acceptances.has(Trust { issuer: it.issuer, kind: it.kind })
+      and was_granted_by(
+        @acceptances_filed(it.charity, Trust { issuer: it.issuer, kind: it.kind }),
+        it.on,
+      )
     :consent(it) => @are_partners(it.issuer, it.recipient) and @volunteers.has(it.volunteer)
     :consent_withdrawn(it) => @are_partners(it.issuer, it.recipient)
-      and @volunteers.get(it.volunteer) is some(person)
-      and person.consents.has(Sharing {
-        issuer: it.issuer,
-        recipient: it.recipient,
-        subject: it.subject,
-      })
+      and was_granted_by(
+        @consents_filed(it.volunteer, Sharing {
+          issuer: it.issuer,
+          recipient: it.recipient,
+          subject: it.subject,
+        }),
+        it.on,
+      )
     :check_result(it) =>
       not @can_trace(it.id) and @charities.has(it.issuer) and @volunteers.has(it.volunteer)
     :revocation(it) => @checks.get(it.id) is some(checked) and checked.on <= it.on
@@ -32,9 +37,15 @@ spec fn Register.takes(self, record: Record) -> Bool {
     :returned(it) =>
       @volunteers.get(it.volunteer) is some(person) and person.absences.began_before(it.on)
     :appointment(it) => @volunteers.has(it.volunteer) and @has_role(it.charity, it.role, it.on)
-    :appointment_ended(it) => @volunteers.get(it.volunteer) is some(person)
-      and person.appointments.has(RoleId { charity: it.charity, role: it.role })
+    :appointment_ended(it) => was_granted_by(
+      @appointments_filed(it.volunteer, RoleId { charity: it.charity, role: it.role }),
+      it.on,
+    )
   }
+}
+
+spec fn was_granted_by(decisions: [Decision], day: Date) -> Bool {
+  decisions.any(decision => decision.ruling is :granted(_) and decision.on <= day)
 }
 
 spec fn Register.are_partners(self, one: Name, other: Name) -> Bool {

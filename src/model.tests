@@ -50,15 +50,18 @@ pub fn Model.add(edit self, entry: Record) -> Bool {
     :acceptance_ended(it) => @entries.any(
       other => other is :acceptance(was)
         and (was.charity, was.issuer, was.kind) == (it.charity, it.issuer, it.kind)
+        and was.on <= it.on
     )
     :consent_withdrawn(it) => @entries.any(
       other => other is :consent(was)
         and (was.volunteer, was.issuer, was.recipient, was.subject)
           == (it.volunteer, it.issuer, it.recipient, it.subject)
+        and was.on <= it.on
     )
     :appointment_ended(it) => @entries.any(
       other => other is :appointment(was)
         and (was.volunteer, was.charity, was.role) == (it.volunteer, it.charity, it.role)
+        and was.on <= it.on
     )
     :returned(it) => @entries.any(
       other => other is :away(was) and was.volunteer == it.volunteer and was.on < it.on
