@@ -54,5 +54,6 @@ SPEC.md is silent on these. Each says what the program does until the owner deci
   anything itself.
 - A charity isn't shown a partner's session that didn't count there, even with consent, since that
   would give away something about the checks of the people in it.
-- A withdrawal, a return or another ending is refused if nothing on record matches it. The command
-  gives no answer from a file that has a refused record.
+- A withdrawal, a return or another ending is refused if nothing on record that matches it had begun
+  by its date. To cancel a consent that hasn't begun, withdraw it on its first day.
+- The command gives no answer from a file that has a refused record.

@@ -291,7 +291,7 @@ fn Register.end_acceptance(edit self, ended: AcceptanceEnded) {
   @verify_partners(name, issuer)
   edit charity = @charities[name]
   edit acceptance = charity.acceptances.get(Trust { issuer, kind }) else fail Problem.nothing_to_end
-  acceptance.end(on)
+  if not acceptance.end(on) { fail Problem.nothing_to_end }
 }
 
 fn Register.give_consent(edit self, consent: Consent) {
@@ -319,7 +319,7 @@ fn Register.withdraw_consent(edit self, withdrawn: ConsentWithdrawn) {
   edit volunteer = @volunteers.get(name) else fail Problem.unknown_volunteer(name)
   sharing = Sharing { issuer, recipient, subject }
   edit consent = volunteer.consents.get(sharing) else fail Problem.nothing_to_end
-  consent.end(on)
+  if not consent.end(on) { fail Problem.nothing_to_end }
 }
 
 fn Register.verify_new_check_id(self, id: Name) {
@@ -417,5 +417,5 @@ fn Register.end_appointment(edit self, ended: AppointmentEnded) {
   edit volunteer = @volunteers.get(name) else fail Problem.unknown_volunteer(name)
   edit appointment =
     volunteer.appointments.get(RoleId { charity, role }) else fail Problem.nothing_to_end
-  appointment.end(on)
+  if not appointment.end(on) { fail Problem.nothing_to_end }
 }

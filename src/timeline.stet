@@ -11,7 +11,16 @@ pub fn Timeline.grant(edit self, on: Date, until: Date?) {
   @decisions.push(Decision { on, ruling: :granted(until) })
 }
 
-pub fn Timeline.end(edit self, on: Date) { @decisions.push(Decision { on, ruling: :ended }) }
+// Returns false, and does nothing, if it hadn't been granted by that date. Such an ending would
+// have no effect, and whoever asked for it wouldn't know.
+pub fn Timeline.end(edit self, on: Date) -> Bool {
+  if not @decisions.any(decision => decision.ruling is :granted(_) and decision.on <= on) {
+    return false
+  }
+
+  @decisions.push(Decision { on, ruling: :ended })
+  true
+}
 
 // Returns the date of the grant that's in force on this day, if there is one. The latest decision
 // stands. If several were made on the same date, they all have to allow it.

@@ -18,8 +18,8 @@ test "a grant includes its last day" {
 test "the latest decision stands, in whatever order they were entered" {
   var timeline = Timeline {}
   timeline.grant(day(20), none)
-  timeline.end(day(10))
   timeline.grant(day(0), none)
+  expect timeline.end(day(10))
   expect [9, 10, 19, 20].map(number => timeline.holds(day(number))) == [true, false, false, true]
 }
 
@@ -33,7 +33,7 @@ test "a shorter grant replaces an open one" {
 test "of decisions on the same day, the strictest stands" {
   var timeline = Timeline {}
   timeline.grant(day(5), none)
-  timeline.end(day(5))
+  expect timeline.end(day(5))
   timeline.grant(day(5), none)
   expect not timeline.holds(day(each(5, 6)))
 }
