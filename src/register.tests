@@ -122,6 +122,16 @@ test "a return cuts a period away short" {
   expect filled.add(:returned(Returned { volunteer: "bob", on: day(5) })) fails :nothing_to_end
 }
 
+test "a return that's later than the period's last day is refused, and not filed to no effect" {
+  var filled = register_of([away(1, 9)])
+  expect filled.add(:returned(Returned {
+    volunteer: "ann",
+    on: day(each(11, 150)),
+  })) fails :nothing_to_end
+
+  filled.add(:returned(Returned { volunteer: "ann", on: day(10) }))
+}
+
 test "the latest version of a role is in force" {
   later = Role { ..driver("pantry"), on: day(10), checks: [] }
   var filled = register_of([:role(later), :role(driver("pantry"))])
