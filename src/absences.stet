@@ -28,7 +28,8 @@ pub fn Absences.add(edit self, from: Date, until: Date?) {
 
 // Ends every period that began before this day. Returns false, and does nothing, if none did.
 pub fn Absences.come_back(edit self, on: Date) -> Bool {
-  claim result == (old self).began_before(on)
+  // A first day back follows a day away, so no return is taken that the periods contradict.
+  claim result == (old self).covers(on.day_number() - 1)
   claim if result {
     @returns == old @returns + [on.day_number()]
   } else {
@@ -107,10 +108,6 @@ pub spec fn Absences.covers(self, day: Int) -> Bool { @periods.any(period => per
 
 spec fn Absences.covers_all(self, first: Int, past: Int) -> Bool {
   every day in first..past { @covers(day) }
-}
-
-pub spec fn Absences.began_before(self, day: Date) -> Bool {
-  @periods.any(period => period.first < day.day_number())
 }
 
 // A new period has this day in it, and no return on record has ended it by then.

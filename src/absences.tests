@@ -23,6 +23,12 @@ test "an open period lasts until the return" {
 type Small = Int where 0 <= it <= 12
 type Entry = leaves(from: Small, more_days: Small?) | returns(on: Small)
 
+fn is_away_on(number: Int, periods: [(Int, Int)], backs: [Int]) -> Bool {
+  periods.any(
+    ((from, last)) => from <= number <= last and not backs.any(back => from < back <= number)
+  )
+}
+
 test "absences agree with counting day by day" (
   entries: List<Entry>,
   after: Small,
@@ -36,18 +42,16 @@ test "absences agree with counting day by day" (
         periods.push((from, from + (more_days else 999)))
       }
       :returns(on) => {
-        has_left = periods.any(period => period.0 < on)
-        expect away.come_back(day(on)) == has_left
-        if has_left { backs.push(on) }
+        was_away = is_away_on(on - 1, periods, backs)
+        expect away.come_back(day(on)) == was_away
+        if was_away { backs.push(on) }
       }
     }
   }
 
   var run = 0, longest = 0
   for number in 0..=2 * through {
-    is_away = periods.any(
-      ((from, last)) => from <= number <= last and not backs.any(back => from < back <= number)
-    )
+    is_away = is_away_on(number, periods, backs)
     expect away.is_away(day(number)) == is_away
     run = if is_away and number > after { run + 1 } else { 0 }
     longest = max(longest, run)

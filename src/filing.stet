@@ -34,8 +34,8 @@ spec fn Register.takes(self, record: Record) -> Bool {
       and @volunteers.has(it.supervisor)
       and @has_role(it.charity, it.role, it.on)
     :away(it) => @volunteers.has(it.volunteer)
-    :returned(it) =>
-      @volunteers.get(it.volunteer) is some(person) and person.absences.began_before(it.on)
+    :returned(it) => @volunteers.get(it.volunteer) is some(person)
+      and person.absences.covers(it.on.day_number() - 1)
     :appointment(it) => @volunteers.has(it.volunteer) and @has_role(it.charity, it.role, it.on)
     :appointment_ended(it) => was_granted_by(
       @appointments_filed(it.volunteer, RoleId { charity: it.charity, role: it.role }),

@@ -63,9 +63,7 @@ pub fn Model.add(edit self, entry: Record) -> Bool {
         and (was.volunteer, was.charity, was.role) == (it.volunteer, it.charity, it.role)
         and was.on <= it.on
     )
-    :returned(it) => @entries.any(
-      other => other is :away(was) and was.volunteer == it.volunteer and was.on < it.on
-    )
+    :returned(it) => it.on.plus_days(-1) is some(eve) and @is_away(it.volunteer, eve)
     :charity(_) | :volunteer(_) | :acceptance(_) | :consent(_) | :check_result(_) | :away(_) => true
   }
 
