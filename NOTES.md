@@ -56,4 +56,6 @@ SPEC.md is silent on these. Each says what the program does until the owner deci
   would give away something about the checks of the people in it.
 - A withdrawal, a return or another ending is refused if nothing on record that matches it had begun
   by its date. To cancel a consent that hasn't begun, withdraw it on its first day.
+- A return is refused unless the day before it is on record as a day away. If someone stays away past
+  their `until`, record the extra days as another period.
 - The command gives no answer from a file that has a refused record.

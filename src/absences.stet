@@ -26,7 +26,8 @@ pub fn Absences.add(edit self, from: Date, until: Date?) {
   @periods.insert(@periods.partition_point(other => other.first <= period.first), period)
 }
 
-// Ends every period that began before this day. Returns false, and does nothing, if none did.
+// Ends every period that began before this day. Returns false, and does nothing, if the day before
+// it isn't in one.
 pub fn Absences.come_back(edit self, on: Date) -> Bool {
   // A first day back follows a day away, so no return is taken that the periods contradict.
   claim result == (old self).covers(on.day_number() - 1)
@@ -39,7 +40,7 @@ pub fn Absences.come_back(edit self, on: Date) -> Bool {
   claim every day: DayNumber { @covers(day) == (old self).covers_despite(on, day) }
 
   back = on.day_number()
-  if not @periods.any(period => period.first < back) { return false }
+  if not @periods.any(period => period.first < back <= (period.last else back) + 1) { return false }
   for edit period in @periods { period.cut_short(back) }
   @returns.push(back)
   true

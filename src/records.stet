@@ -151,7 +151,8 @@ pub fn Session.role_id(self) -> RoleId { RoleId { charity: @charity, role: @role
 pub data Away { volunteer: Name, on: Date, until: Date? = none }
   where on <= (until else on), "ends before it begins"
 
-// The first day back, which ends every period away that began before it.
+// The first day back, which ends every period away that began before it. It can't lengthen one, so
+// the day before it has to be on record as a day away.
 pub data Returned { volunteer: Name, on: Date }
 
 // A charity vouches for someone's experience in a role, which is how it gets its first supervisor.
