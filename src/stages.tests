@@ -33,6 +33,10 @@ fn checked_and(more: List<Record>) -> List<Record> {
   entries + more
 }
 
+fn two_references(one: Name, other: Name) -> List<Record> {
+  [passed("S1", "shelter", 0), reference("S2", "shelter", one), reference("S3", "shelter", other)]
+}
+
 test "a newcomer is told every step" {
   expect steps(0, 0, []) == [
     Step { needed_for: :observing, task: :get_checks(:background, 1) },
@@ -61,6 +65,12 @@ test "one referee who wrote to two charities counts once" {
   expect steps(1, 2, entries)
     == [Step { needed_for: :independent, task: :get_checks(:reference, 1) }]
   expect steps(1, 2, entries + [reference("P2", "pantry", "Mo")]).is_empty()
+}
+
+test "a referee whose name was pasted with other spacing still counts once" {
+  pasted = each("Dr  Rao", "Dr\u{a0}Rao", "Dr Rao\u{200b}")
+  expect steps(1, 2, two_references("Dr Rao", pasted))
+    == [Step { needed_for: :independent, task: :get_checks(:reference, 1) }]
 }
 
 test "someone who is away may do nothing" {
