@@ -73,6 +73,25 @@ test "a referee whose name was pasted with other spacing still counts once" {
     == [Step { needed_for: :independent, task: :get_checks(:reference, 1) }]
 }
 
+// The characters up to U+FFFF that show as a space or as nothing, and that a name may have in it.
+fn blank_chars() -> List<Char> {
+  List
+    .filled_by(0x10000, code => u32(code))
+    .filter_map(code => Char.of(code))
+    .filter(c => (c.is_space() or unicode.is_default_ignorable(c)) and Name.of("a{c}b") is not none)
+}
+
+const blanks: List<Char> = blank_chars()
+
+test "referees are told apart by their letters, and never by what can't be seen" (
+  picks: List<u16>,
+  is_same: Bool,
+) {
+  padding = picks.map(pick => "{blanks[Int(pick) % blanks.size]}").join("")
+  other: Name = "DR{padding} {padding}{if is_same { "Rao" } else { "Roa" }}"
+  expect steps(1, 2, two_references("Dr Rao", other)).is_empty() == not is_same
+}
+
 test "someone who is away may do nothing" {
   expect steps(1, 2, checked_and([away(50, 50)]))
     == [Step { needed_for: :observing, task: :come_back }]
