@@ -46,7 +46,8 @@ SPEC.md is silent on these. Each says what the program does until the owner deci
 - Periods away that touch or overlap are one absence. Only the days after a check, a session or an
   appointment count toward its lapse.
 - Where a role needs several checks of a kind, they must come from different sources, so one referee
-  who wrote to two charities counts once. Sources are compared without regard to case.
+  who wrote to two charities counts once. Sources are compared without regard to case, to the kind
+  or number of spaces between words, or to invisible characters.
 - A role may accept the sessions of a role that isn't on record yet, so only the charity's name is
   checked there. A misspelled role is taken, and no session carries over from it.
 - Revoking a pass leaves earlier passes standing. Bad news should be recorded as a failed check.

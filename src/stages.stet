@@ -92,12 +92,12 @@ fn sources_that_count(applying: Application, need: Need) -> Size {
   claim min(counting, 1) <= result <= counting
   claim result == source_keys(applying, need).size
 
-  // One referee is never taken for two, nor two for one.
+  // One name is never taken for two, nor two for one.
   claim (result >= 2) == any one in checks {
     any other in checks {
       meets(one, need, applying)
         and meets(other, need, applying)
-        and unicode.name_key(one.source) != unicode.name_key(other.source)
+        and source_key(one.source) != source_key(other.source)
     }
   }
 
@@ -107,14 +107,14 @@ fn sources_that_count(applying: Application, need: Need) -> Size {
 fn source_keys(applying: Application, need: Need) -> Set<Text> {
   spec checks = applying.volunteer.checks
 
-  // It has the source of each check that counts, without regard to case, and no others.
+  // It has the source of each check that counts, as its key, and no others.
   claim every checked in checks {
-    if meets(checked, need, applying) { result.has(unicode.name_key(checked.source)) }
+    if meets(checked, need, applying) { result.has(source_key(checked.source)) }
   }
 
   claim every key in result {
     any checked in checks {
-      meets(checked, need, applying) and unicode.name_key(checked.source) == key
+      meets(checked, need, applying) and source_key(checked.source) == key
     }
   }
 
@@ -123,11 +123,21 @@ fn source_keys(applying: Application, need: Need) -> Set<Text> {
   var sources = Set<Text>()
   for checked in applying.volunteer.checks {
     if checked.kind == need.kind and applying.judge_check(checked, need) is :counts {
-      sources.add(unicode.name_key(checked.source))
+      sources.add(source_key(checked.source))
     }
   }
 
   sources
+}
+
+// Names that differ only in case, in spacing or in characters that can't be seen have the same key.
+fn source_key(source: Str) -> Text {
+  var visible = ""
+  for c in source.chars {
+    if not unicode.is_default_ignorable(c) { visible.push_char(c) }
+  }
+
+  unicode.name_key(unicode.words(visible).join(" "))
 }
 
 // The terms that the claims use.
