@@ -23,6 +23,11 @@ test "a record with a mistake is refused, with its line" {
   expect refusal(`"returned"`, `"back"`).starts_with("line 17: type: must be charity, ")
 }
 
+test "a role that lists a need twice is refused, since one reference would meet both" {
+  twice = `"count":1},{"kind":"reference","needed_for":"independent"}`
+  expect refusal(`"count":2}`, twice) == "line 8: lists a check twice. To ask for two, use count"
+}
+
 test "every record reads back as it was written" (record: Record) {
   expect json.decode_strict<Record>(json.encode(record)) == record
 }

@@ -92,6 +92,23 @@ test "a check that's needed at two stages is judged for each" with scenarios {
   })
 }
 
+test "two age limits at one stage give one step, and verdicts that can be told apart"
+    with scenarios {
+  with_tool(() => {
+    one_recent = `"count":2},{"kind":"reference","needed_for":"independent","valid_months":3}`
+    write_file(
+      "recent",
+      demo.utf8_lossy().replace(`"count":2}`, one_recent)
+        + `{"type":"consent","volunteer":"ann","issuer":"pantry","recipient":"shelter",`
+        + `"subject":"reference","on":"2026-04-01"}`,
+    )
+    text = run_command("share recent ann shelter --today 2026-06-01").stdout
+    expect text.count("missing to work independently: 1 reference\n") == 1
+    expect text.contains("2026-02-12, to work independently (of any age): counts\n")
+    expect text.contains("2026-02-12, to work independently (within 3 months): lapsed with age\n")
+  })
+}
+
 test "each mistake has its exit code" with scenarios {
   with_tool(() => {
     write_file("bad", `{"type":"charity","name":"a"}` + "\n\n" + `{"type":"charity","name":"a"}`)
