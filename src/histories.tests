@@ -9,6 +9,7 @@ import ./records {
   Consent, ConsentWithdrawn, Name, Need, Record, Returned, Revocation, Role, RoleId, Session,
   SessionKind, Stage, Subject,
 }
+import ./report
 import ./review { Review }
 import ./standing { Standing, for_charity, for_volunteer }
 
@@ -258,6 +259,21 @@ test "a charity is told exactly what's shared with it, and the same stage" (
 
       expect for_charity(reviewed, here, person, today) == expected
     }
+  }
+}
+
+test "nothing is listed twice, and no two lines about a role's checks differ only in their verdict" (
+  seed: u32,
+  days_before_end: Day,
+) {
+  today = day(last_day - days_before_end)
+  for it in for_volunteer(Review.of(register_of(random_history(seed))), "ann", today) {
+    expect Set.of(it.missing).size == it.missing.size
+    expect Set.of(it.sessions.map(found => found.session.id)).size == it.sessions.size
+    text = report.standings_text("ann", today, [it])
+    labels =
+      text.lines().filter(line => line.contains("), 2026-")).map(line => line.cut_last(':').0)
+    expect (labels.size, Set.of(labels).size) == (it.checks.size, it.checks.size)
   }
 }
 

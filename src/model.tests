@@ -127,7 +127,7 @@ pub fn Model.missing(self, person: Name, role: Role, day: Date) -> List<Step> {
   for need in role.checks {
     more = need.count - @sources(person, role, need, day)
     if more > 0 {
-      steps.push(Step { needed_for: need.needed_for, task: :get_checks(need.kind, more) })
+      steps.push_unique(Step { needed_for: need.needed_for, task: :get_checks(need.kind, more) })
     }
   }
 

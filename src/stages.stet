@@ -32,6 +32,8 @@ pub fn missing_steps(applying: Application, experience: Experience) -> List<Step
       == is_missing(step, applying, experience.observations, experience.supervised_sessions)
   }
 
+  claim result.all_distinct(step => step)
+
   // No step stands before a stage exactly if the volunteer has all that the stage needs.
   claim every stage: Stage {
     result.all(step => Int(step.needed_for) > Int(stage))
