@@ -48,6 +48,9 @@ SPEC.md is silent on these. Each says what the program does until the owner deci
 - Where a role needs several checks of a kind, they must come from different sources, so one referee
   who wrote to two charities counts once. Sources are compared without regard to case, to the kind
   or number of spaces between words, or to invisible characters.
+- Each of a role's needs is a total, and one check can meet several. One reference to observe and two
+  to work independently make two in all, and the missing steps don't add up either. A role that
+  repeats a need's kind, stage and age limit is refused.
 - A role may accept the sessions of a role that isn't on record yet, so only the charity's name is
   checked there. A misspelled role is taken, and no session carries over from it.
 - Revoking a pass leaves earlier passes standing. Bad news should be recorded as a failed check.

@@ -48,6 +48,9 @@ fn random_role(edit rng: Rng, charity: Name, name: Name, on: Int) -> Record {
     })
   }
 
+  // There are at most two, and a role can't repeat one.
+  checks.dedup_by(need => (need.kind, need.needed_for, need.valid_months))
+
   :role(Role {
     charity,
     name,

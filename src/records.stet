@@ -74,6 +74,11 @@ pub data Role {
   sessions_from: List<RoleId> = [],  // Other roles whose sessions count, here or at a partner.
   sessions_valid_months: Positive? = none,
   max_days_away: Count? = none,  // A longer absence makes all that came before it lapse.
+} where not repeats_a_need(checks), "lists a check twice. To ask for two, use count"
+
+// One check can meet several needs, so a need that's repeated would ask for nothing more.
+fn repeats_a_need(needs: [Need]) -> Bool {
+  Set.of(needs.map(need => (need.kind, need.needed_for, need.valid_months))).size < needs.size
 }
 
 // Only where the session took place matters, and not which other roles accept it.

@@ -90,11 +90,21 @@ fn task_text(task: Task) -> Text {
 fn check_text(found: CheckFinding, standing: Standing) -> Text {
   Check { id, kind, issuer, source, on, .. } = found.checked
 
-  // A role may need one kind of check at two stages, with a different age limit for each.
-  is_judged_twice =
-    standing.checks.any(other => other.checked.id == id and other.need != found.need)
-  purpose = if is_judged_twice { ", {goal(found.need.needed_for)}" } else { "" }
+  purpose = purpose_text(found, standing)
   "{check_noun(kind)} {id} from {issuer} ({source}), {on}{purpose}: {explanation(found.verdict)}"
+}
+
+// A role may need one kind of check more than once, at different stages or with different age
+// limits. This says which need the verdict is for.
+fn purpose_text(found: CheckFinding, standing: Standing) -> Text {
+  need = found.need
+  others =
+    standing.checks.filter(other => other.checked.id == found.checked.id and other.need != need)
+  if others.is_empty() { return "" }
+  purpose = ", {goal(need.needed_for)}"
+  if others.all(other => other.need.needed_for != need.needed_for) { return purpose }
+  months = need.valid_months else return "{purpose} (of any age)"
+  "{purpose} (within {months.with_noun("month", "months")})"
 }
 
 fn session_text(found: SessionFinding) -> Text {

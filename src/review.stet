@@ -63,6 +63,7 @@ pub fn Review.of(take register: Register) -> Review {
 }
 
 internal fn Review.missing_steps(self, applying: Application) -> List<Step> {
+  claim result.all_distinct(step => step)
   claim every step: Step { result.has(step) == @lacks(applying, step) }
   claim every stage: Stage {
     result.all(step => Int(step.needed_for) > Int(stage)) == @clears(applying, stage)

@@ -51,6 +51,7 @@ pub fn missing_steps(applying: Application, experience: Experience) -> List<Step
 }
 
 fn missing_checks(applying: Application) -> List<Step> {
+  claim result.all_distinct(step => step)
   claim every step in result {
     any need in applying.role.checks { is_shortfall(step, applying, need) }
   }
@@ -64,7 +65,7 @@ fn missing_checks(applying: Application) -> List<Step> {
   for need in applying.role.checks {
     more = need.count - sources_that_count(applying, need)
     if more > 0 {
-      missing.push(Step { needed_for: need.needed_for, task: :get_checks(need.kind, more) })
+      missing.push_unique(Step { needed_for: need.needed_for, task: :get_checks(need.kind, more) })
     }
   }
 

@@ -241,7 +241,9 @@ spec fn gives_progress(standing: Standing, reviewed: Review, applying: Applicati
     reaches(standing.stage, stage) == reviewed.clears(applying, stage)
   }
 
-  has_stage and every step: Step { standing.missing.has(step) == reviewed.lacks(applying, step) }
+  has_stage
+    and standing.missing.all_distinct(step => step)
+    and every step: Step { standing.missing.has(step) == reviewed.lacks(applying, step) }
 }
 
 // It has each record so far that the reader may be shown, with its verdict, and no others.
