@@ -1,0 +1,52 @@
+#!/usr/bin/env python3
+# Times a supervisor who has many sessions that don't count, and is away every weekend.
+import datetime
+import json
+import os
+import subprocess
+
+SESSIONS = 8_000
+
+
+def day(number):
+    return str(datetime.date(2000, 1, 3) + datetime.timedelta(number))
+
+
+def workday(number):
+    return day(number // 5 * 7 + number % 5)
+
+
+# Ann drives at the pantry, and later supervises Bob, who is learning to cook at the shelter.
+def run(is_accepted=True, has_consent=True, max_days_away=90):
+    with open("records", "w") as out:
+        def add(type, **fields):
+            print(json.dumps({"type": type, **fields}), file=out)
+
+        for name in ("pantry", "shelter"):
+            add("charity", name=name)
+        for name in ("ann", "bob", "cy"):
+            add("volunteer", name=name)
+        add("role", charity="pantry", name="driver", on=day(0), checks=[], observations=0,
+            supervised_sessions=0)
+        add("role", charity="shelter", name="cook", on=day(0), checks=[], observations=0,
+            supervised_sessions=3, max_days_away=max_days_away,
+            sessions_from=[{"charity": "pantry", "role": "driver"}] if is_accepted else [])
+        if has_consent:
+            add("consent", volunteer="ann", issuer="pantry", recipient="shelter",
+                subject="sessions", on=day(0))
+        for week in range(SESSIONS // 5):
+            add("away", volunteer="ann", on=day(7 * week + 5), until=day(7 * week + 6))
+        last = workday(SESSIONS)
+        add("appointment", volunteer="ann", charity="shelter", role="cook", on=last)
+        for s in range(SESSIONS):
+            add("session", id=f"a{s}", volunteer="ann", supervisor="cy", charity="pantry",
+                role="driver", kind="supervised", on=workday(s))
+            add("session", id=f"b{s}", volunteer="bob", supervisor="ann", charity="shelter",
+                role="cook", kind="supervised", on=last)
+
+    command = [os.environ["PROGRAM"], "share", "records", "bob", "shelter", "--today", day(20_000)]
+    answer = subprocess.run(command, check=True, stdout=subprocess.PIPE, text=True, timeout=30)
+    assert "cook at shelter: may work independently" in answer.stdout
+
+
+run(is_accepted=False)
