@@ -50,3 +50,6 @@ def run(is_accepted=True, has_consent=True, max_days_away=90):
 
 
 run(is_accepted=False)
+run(has_consent=False)
+run(max_days_away=1)
+run()
