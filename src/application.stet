@@ -131,6 +131,9 @@ pub fn Application.judge_sound_session(self, session: Session) -> Verdict {
       and (session.charity == @charity.name
         or @volunteer.consents_to(session.charity, @charity.name, :sessions, @day)))
 
+  // An absence that makes one session lapse does the same to all those before it.
+  claim if result is :lapsed_away { @has_lapsed_through(session.on) }
+
   if session.on >= @day { return :not_yet }
   if @is_too_old(session.on, @role.sessions_valid_months) { return :expired }
   if @was_away_too_long(session.on) { return :lapsed_away }
@@ -203,6 +206,12 @@ spec fn Application.has_aged(self, since: Date, valid_months: Positive?) -> Bool
 spec fn Application.is_fresh(self, since: Date, valid_months: Positive?) -> Bool {
   was_away = @role.max_days_away is some(limit) and @volunteer.absences.longest(since, @day) > limit
   not @has_aged(since, valid_months) and not was_away
+}
+
+pub spec fn Application.has_lapsed_through(self, date: Date) -> Bool {
+  every since: Date {
+    if since <= date { not @is_fresh(since, none) }
+  }
 }
 
 spec fn Application.is_shared(self, checked: Check) -> Bool {

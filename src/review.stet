@@ -1,5 +1,6 @@
 // Decides which sessions were sound. That depends on the supervisor's own sessions, and so on back
 // to someone who was appointed, so a review goes through all of them once, oldest first.
+import time { Date }
 import ./application { Application, Verdict }
 import ./records { Count, Name, RoleId, Session, SessionKind, Stage }
 import ./register { Register }
@@ -133,7 +134,8 @@ fn experience(applying: Application, sound: SoundSessions) -> Experience {
 }
 
 // This runs twice for every session on record, so it stops once it has found enough. It starts with
-// the newest, which are the least likely to have lapsed.
+// the newest, which are the least likely to have lapsed. Measuring absences is the slow part, so it
+// only judges a session that could still count.
 fn count_up_to(
   enough: Count,
   kind: SessionKind,
@@ -142,10 +144,19 @@ fn count_up_to(
 ) -> Size {
   claim result == min(enough, counted(sessions, kind, applying))
 
-  var found: Size = 0
+  var found: Size = 0, lapsed_through: Date? = none
   for session in reverse sessions {
+    invariant if lapsed_through is some(date) { applying.has_lapsed_through(date) }
+
     if found == enough { break }
-    if session.kind == kind and applying.judge_sound_session(session) is :counts { found += 1 }
+    if session.kind != kind or (lapsed_through is some(date) and session.on <= date) { continue }
+    if not applying.role.accepts_session(session) or not applying.may_see_session(session) {
+      continue
+    }
+
+    verdict = applying.judge_sound_session(session)
+    if verdict is :counts { found += 1 }
+    if verdict is :lapsed_away { lapsed_through = session.on }
   }
 
   found
