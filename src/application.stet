@@ -131,6 +131,19 @@ pub fn Application.judge_sound_session(self, session: Session) -> Verdict {
       and (session.charity == @charity.name
         or @volunteer.consents_to(session.charity, @charity.name, :sessions, @day)))
 
+  // The reason that's given is true.
+  claim match result {
+    :not_yet => session.on >= @day
+    :expired => @has_aged(session.on, @role.sessions_valid_months)
+    :lapsed_away => not @is_fresh(session.on, none)
+    :not_accepted => place != RoleId { charity: @role.charity, role: @role.name }
+      and not @role.sessions_from.has(place)
+    :no_consent => session.charity != @charity.name
+      and not @volunteer.consents_to(session.charity, @charity.name, :sessions, @day)
+    :counts => true
+    :supervisor_not_cleared | :not_ready | :revoked | :failed | :overruled => false
+  }
+
   // An absence that makes one session lapse does the same to all those before it.
   claim if result is :lapsed_away { @has_lapsed_through(session.on) }
 

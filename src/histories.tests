@@ -238,6 +238,15 @@ test "every standing agrees with the model" (seed: u32, days_before_end: Day) {
         == plain.check_findings(person, role, today)
       expect it.sessions.map(found => (found.session, found.verdict is :counts))
         == plain.session_findings(person, role, today)
+      for found in it.sessions {
+        if found.verdict is :supervisor_not_cleared {
+          expect not plain.who_was_cleared(found.session).0
+        }
+
+        if found.verdict is :not_ready {
+          expect plain.who_was_cleared(found.session) == (true, false)
+        }
+      }
     }
   }
 }

@@ -27,6 +27,8 @@ pub type Review {
 type SoundSessions = Map<Name, List<Session>>
 
 pub fn Review.of(take register: Register) -> Review {
+  claim identical(result.register, old register)
+
   var sound = SoundSessions(), flaws = Map<Name, Verdict>()
   oldest_first = register.sessions.values().sorted_by(session => session.on)
   prove register.sessions.values().all_distinct(session => session.id)
@@ -81,6 +83,7 @@ internal fn Review.judge_session(self, applying: Application, session: Session) 
   claim (result is :counts)
     == (@finds_sound(session) and applying.judge_sound_session(session) is :counts)
   claim (result is :supervisor_not_cleared | :not_ready) == not @finds_sound(session)
+  claim if @finds_sound(session) { result == applying.judge_sound_session(session) }
 
   @flaws.get(session.id) else applying.judge_sound_session(session)
 }
