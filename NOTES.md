@@ -5,11 +5,13 @@ SPEC.md is silent on these. Each says what the program does until the owner deci
 
 1. **May a volunteer hide a failed check by withholding consent?** Yes, from other charities, since
    the spec allows no sharing without consent. But consent covers all of an issuer's results of one
-   kind, so nobody can share an issuer's old pass and hide its later failure.
+   kind, so nobody can share an issuer's old pass and hide its later failure. Withdrawing consent
+   also undoes a failure that a charity has already seen, so its own older pass counts again. The
+   alternative is that a failure, once shared, goes on barring them there.
 2. **What does a failed check do?** At each charity that may see it, even one that doesn't accept
    the issuer, it cancels every pass of that kind from the same day or before. Once a charity has
    failed someone itself, only its own later passes of that kind count there. A failure stands until
-   it's revoked.
+   it's revoked, even if it has an `until`.
 3. **Who supervises the first volunteer?** A charity may appoint someone to a role. That stands in
    for the sessions, never for the checks, and doesn't carry over to another role.
 4. **What is "cleared" for a supervisor?** Allowed to work independently in that role, at that
@@ -22,6 +24,28 @@ SPEC.md is silent on these. Each says what the program does until the owner deci
    withdrawal doesn't undo it. But if a revocation or a failure is entered late and dated before the
    session, a charity that may see the session sees it stop counting, though it isn't shown the
    check. Rules 1 and 3 pull against each other there, and rule 3 wins.
+8. **Does a withdrawal cancel a renewal that's already on file for a later day?** No. A consent has
+   one date, so the renewal looks like a fresh decision, and sharing starts again on its day unless
+   it's withdrawn on that day too. The alternative is to record when each consent was signed.
+9. **What if someone returns later than their `until`?** The return is refused until the extra days
+   are recorded as another period away. The alternative is to let the return lengthen the period.
+10. **Should a misspelled role in `sessions_from` be refused?** It's taken, since a role may accept
+    the sessions of one that isn't on record yet. No session carries over from it, so volunteers are
+    asked to repeat them. The alternative is to refuse a file in which that role never appears.
+11. **What of a copy that turns out to have lacked consent?** A copy is tested against the records
+    entered before it. If a withdrawal of the same day or earlier is entered later, the copy stays
+    and `trace` doesn't mark it. If the withdrawal comes first, the copy is refused. The alternative
+    is to file every copy, and mark those that lacked consent.
+12. **How are referees and sessions told apart?** Referees by name, so "Dr. Rao" and "Dr Rao" are
+    two, two people of one name are one, and a volunteer may be named as their own referee. Sessions
+    by id, so one that's entered twice under two ids counts twice. The alternatives are an id for
+    each referee, and counting one session a day.
+13. **Is consent a missing step?** No. Where a partner's check lacks only consent, the step asks for
+    a check, and a line in the volunteer's own answer says that consent is needed. The alternative
+    is a step of its own, which the charity couldn't be shown.
+14. **May a charity learn who supervised a partner's session?** The command doesn't print it, but
+    `for_charity` returns the whole session. That shows that the supervisor was cleared there, on
+    the volunteer's consent alone. The alternative is to leave the name out.
 
 ## Rules that must always hold
 1. No charity sees or relies on another's check of me, or my sessions there, without my current
@@ -34,8 +58,8 @@ SPEC.md is silent on these. Each says what the program does until the owner deci
 6. I'm never asked to repeat a check that still counts, and I'm told every step that I'm missing.
 
 ## Other rules
-- A record takes effect on its own date, whenever it was entered. So a late revocation also undoes
-  the sessions that its holder supervised from that date on.
+- A record takes effect on its own date, whenever it was entered, except on copies (question 11).
+  So a late revocation also undoes the sessions that its holder supervised from that date on.
 - Of the decisions about one consent, acceptance or appointment, the latest stands. If several share
   a day, the strictest does, so a consent that's withdrawn can be given again from the next day.
 - Consent and acceptance are judged on the day that's asked about, not the day of the check.
@@ -48,11 +72,9 @@ SPEC.md is silent on these. Each says what the program does until the owner deci
 - Where a role needs several checks of a kind, they must come from different sources, so one referee
   who wrote to two charities counts once. Sources are compared without regard to case, to the kind
   or number of spaces between words, or to invisible characters.
-- Each of a role's needs is a total, and one check can meet several. One reference to observe and two
-  to work independently make two in all, and the missing steps don't add up either. A role that
+- Each of a role's needs is a total, and one check can meet several. One reference to observe and
+  two to work independently make two in all, and the missing steps don't add up either. A role that
   repeats a need's kind, stage and age limit is refused.
-- A role may accept the sessions of a role that isn't on record yet, so only the charity's name is
-  checked there. A misspelled role is taken, and no session carries over from it.
 - Revoking a pass leaves earlier passes standing. Bad news should be recorded as a failed check.
 - A copy stays on file after consent is withdrawn, and can still be traced, but it never counts for
   anything itself.
@@ -60,6 +82,5 @@ SPEC.md is silent on these. Each says what the program does until the owner deci
   would give away something about the checks of the people in it.
 - A withdrawal, a return or another ending is refused if nothing on record that matches it had begun
   by its date. To cancel a consent that hasn't begun, withdraw it on its first day.
-- A return is refused unless the day before it is on record as a day away. If someone stays away past
-  their `until`, record the extra days as another period.
+- A return is refused unless the day before it is on record as a day away.
 - The command gives no answer from a file that has a refused record.
