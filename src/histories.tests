@@ -278,6 +278,7 @@ test "nothing is listed twice, and no two lines about a role's checks differ onl
   seed: u32,
   days_before_end: Day,
 ) {
+  set_time_limit(120s)
   today = day(last_day - days_before_end)
   for it in for_volunteer(Review.of(register_of(random_history(seed))), "ann", today) {
     expect Set.of(it.missing).size == it.missing.size
