@@ -195,3 +195,67 @@ test "trace prints a chain of copies from the newest back to the issuer" with sc
     )
   })
 }
+
+// Runs a command on 1 June 2026, with these records in the file "records".
+fn run_on(records: [u8], command: Str) -> CommandResult {
+  write_file("records", records.utf8_lossy())
+  run_command("{command} --today 2026-06-01")
+}
+
+const one_shift: [u8] = embed "../test/records/one_shift.jsonl"
+
+test "a shift that's entered under three ids counts once" with scenarios {
+  with_tool(() => {
+    expected = """
+      ann on 2026-06-01
+
+      driver at pantry: may work under supervision
+        missing to work independently: 2 supervised sessions
+        observation O1 as driver at pantry, 2026-03-02: counts
+        supervised session S9 as driver at pantry, 2026-03-09: counts
+        supervised session S2 as driver at pantry, 2026-03-09: counts as one with S9
+        supervised session S5 as driver at pantry, 2026-03-09: counts as one with S9
+
+      """
+    expect run_on(one_shift, "status records ann") == CommandResult { stdout: expected }
+  })
+}
+
+const shifts_at_two_charities: [u8] = embed "../test/records/shifts_at_two_charities.jsonl"
+
+test "a day's sessions count once for each kind and charity, whoever supervised" with scenarios {
+  with_tool(() => {
+    expected = """
+      ann on 2026-06-01
+
+      driver at shelter: may work under supervision
+        missing to work independently: 1 supervised session
+        supervised session S1 as driver at shelter, 2026-03-09: the supervisor wasn't cleared that day
+        observation O1 as driver at shelter, 2026-03-09: counts
+        supervised session S2 as driver at shelter, 2026-03-09: counts
+        supervised session P1 as driver at pantry, 2026-03-09: counts
+        supervised session P2 as driver at pantry, 2026-03-09: counts as one with P1
+
+      """
+    expect run_on(shifts_at_two_charities, "share records ann shelter")
+      == CommandResult { stdout: expected }
+  })
+}
+
+const supervisor_with_one_shift: [u8] = embed "../test/records/supervisor_with_one_shift.jsonl"
+
+test "a shift that's entered twice doesn't clear someone to supervise" with scenarios {
+  with_tool(() => {
+    expected = """
+      cy on 2026-06-01
+
+      driver at pantry: may work under supervision
+        missing to work independently: 1 supervised session
+        supervised session C1 as driver at pantry, 2026-03-09: the supervisor wasn't cleared that day
+        supervised session C2 as driver at pantry, 2026-03-23: counts
+
+      """
+    expect run_on(supervisor_with_one_shift, "status records cy")
+      == CommandResult { stdout: expected }
+  })
+}
