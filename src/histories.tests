@@ -290,6 +290,39 @@ test "nothing is listed twice, and no two lines about a role's checks differ onl
   }
 }
 
+// Enters some of the sessions again under new ids, either just before the original or at the end.
+fn with_repeats(entries: [Record], seed: u32) -> List<Record> {
+  var rng = random.new(seed), repeated = List<Record>(), late = List<Record>()
+  for entry in entries {
+    if entry is :session(it) {
+      if rng.chance(0.4) {
+        repeated.push(:session(Session { ..it, id: "early {it.id}" }))
+      }
+
+      if rng.chance(0.4) { late.push(:session(Session { ..it, id: "late {it.id}" })) }
+    }
+
+    repeated.push(entry)
+  }
+
+  repeated + late
+}
+
+test "entering sessions again under other ids changes nobody's stage or steps" (
+  seed: u32,
+  days_before_end: Day,
+) {
+  set_time_limit(120s)
+  entries = random_history(seed)
+  today = day(last_day - days_before_end)
+  once = Review.of(register_of(entries))
+  again = Review.of(register_of(with_repeats(entries, seed)))
+  for person in people {
+    expect for_volunteer(again, person, today).map(it => (it.role, it.stage, it.missing))
+      == for_volunteer(once, person, today).map(it => (it.role, it.stage, it.missing))
+  }
+}
+
 test "the register takes exactly the records that the model does" (seed: u32) {
   set_time_limit(120s)
   var plain = Model.new([], day(0), day(0))

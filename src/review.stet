@@ -23,6 +23,9 @@ pub type Review {
     if @flaws.has(id) { not is_sound(@register, @sound, session) }
   }
 
+  // However often a shift is entered, just one of its sessions can move someone up.
+  claim one_for_each_shift(@sound)
+
 // By volunteer. A session is sound if both people were cleared for their part in it that day.
 type SoundSessions = Map<Name, List<Session>>
 
@@ -240,6 +243,12 @@ spec fn each_once(register: Register, sound: SoundSessions) -> Bool {
       and every session in sessions_of(sound, person) {
         register.sessions.get(session.id) == session
       }
+  }
+}
+
+spec fn one_for_each_shift(sound: SoundSessions) -> Bool {
+  every person: Name {
+    sessions_of(sound, person).all_distinct(it => (it.charity, it.role, it.kind, it.on))
   }
 }
 
