@@ -36,10 +36,9 @@ SPEC.md is silent on these. Each says what the program does until the owner deci
     entered before it. If a withdrawal of the same day or earlier is entered later, the copy stays
     and `trace` doesn't mark it. If the withdrawal comes first, the copy is refused. The alternative
     is to file every copy, and mark those that lacked consent.
-12. **How are referees and sessions told apart?** Referees by name, so "Dr. Rao" and "Dr Rao" are
-    two, two people of one name are one, and a volunteer may be named as their own referee. Sessions
-    by id, so one that's entered twice under two ids counts twice. The alternatives are an id for
-    each referee, and counting one session a day.
+12. **How are referees told apart?** By name, so "Dr. Rao" and "Dr Rao" are two, two people of one
+    name are one, and a volunteer may be named as their own referee. The alternative is an id for
+    each referee.
 13. **Is consent a missing step?** No. Where a partner's check lacks only consent, the step asks for
     a check, and a line in the volunteer's own answer says that consent is needed. The alternative
     is a step of its own, which the charity couldn't be shown.
@@ -56,6 +55,7 @@ SPEC.md is silent on these. Each says what the program does until the owner deci
 4. A check that failed, was revoked or has lapsed clears nobody.
 5. Nobody works at a stage before they have all that it and the earlier stages need.
 6. I'm never asked to repeat a check that still counts, and I'm told every step that I'm missing.
+7. Entering a session again under another id never moves anyone up a stage.
 
 ## Other rules
 - A record takes effect on its own date, whenever it was entered, except on copies (question 11).
@@ -64,6 +64,10 @@ SPEC.md is silent on these. Each says what the program does until the owner deci
   a day, the strictest does, so a consent that's withdrawn can be given again from the next day.
 - Consent and acceptance are judged on the day that's asked about, not the day of the check.
 - A session counts from the day after it took place.
+- A volunteer's sessions of one kind, in one role at one charity on one day, count as one, whoever
+  supervised them. That holds wherever they carry over, and for a supervisor's own clearance. Of
+  those that would count, the first in the file `counts`, and each later one `counts as one with`
+  it. One that doesn't count keeps its reason, and takes nothing from the others.
 - An `until` day is included. A check of 15 January that's valid for 12 months lapses on the next
   15 January. If that month is too short, it lapses on the month's last day.
 - Someone who is away may do nothing, and can't supervise.

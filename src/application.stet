@@ -1,7 +1,7 @@
 // Decides which of a volunteer's checks and sessions carry over to a role, and which have lapsed.
 import time { Date }
 import ./profiles { Charity, Volunteer }
-import ./records { Check, Need, Positive, Role, RoleId, Session }
+import ./records { Check, Name, Need, Positive, Role, RoleId, Session }
 
 // One volunteer, considered for one role on one day. `role` is the version that's in force then.
 pub data Application {
@@ -23,6 +23,7 @@ pub type Verdict =
   | lapsed_away
   | not_accepted
   | no_consent
+  | counts_as_one_with(Name)  // The id of the session that counts for this one's shift.
   | counts
 
 // `need` says how old the check may be, and has to be for its kind.
@@ -86,7 +87,7 @@ pub fn Application.judge_check(self, checked: Check, need: Need) -> Verdict {
       checked.issuer != @charity.name and not @charity.trusts(checked.issuer, checked.kind, @day)
     :no_consent => checked.issuer != @charity.name and not @has_consent_for(checked)
     :counts => true
-    :supervisor_not_cleared | :not_ready => false
+    :supervisor_not_cleared | :not_ready | :counts_as_one_with(_) => false
   }
 
   if checked.on > @day { return :not_yet }
@@ -142,6 +143,7 @@ pub fn Application.judge_sound_session(self, session: Session) -> Verdict {
       and not @volunteer.consents_to(session.charity, @charity.name, :sessions, @day)
     :counts => true
     :supervisor_not_cleared | :not_ready | :revoked | :failed | :overruled => false
+    :counts_as_one_with(_) => false
   }
 
   // An absence that makes one session lapse does the same to all those before it.

@@ -1,7 +1,6 @@
 // Compares the library with the model, on random histories of a few people and charities.
 import random { Rng }
 import time { Date }
-import ./application { Verdict }
 import ./fixtures { day, register_of }
 import ./model { Model }
 import ./records {
@@ -11,7 +10,7 @@ import ./records {
 }
 import ./report
 import ./review { Review }
-import ./standing { Standing, for_charity, for_volunteer }
+import ./standing { SessionFinding, Standing, for_charity, for_volunteer }
 
 const charities: List<Name> = ["pantry", "shelter", "clinic"]
 const people: List<Name> = ["ann", "bob", "cy"]
@@ -106,6 +105,14 @@ fn random_record(edit rng: Rng, id: Name, earlier: [Name], roles: [Name]) -> Rec
       on,
     })
   }
+}
+
+// Returns an earlier session again under a new id, with either of the others as its supervisor.
+fn random_repeat(edit rng: Rng, id: Name, taken: [Record]) -> Record? {
+  sessions = taken.filter_map(entry => if entry is :session(it) { it } else { none })
+  earlier = try rng.choice(sessions)
+  supervisor = pick(edit rng, people.filter(person => person != earlier.volunteer))
+  :session(Session { ..earlier, id, supervisor })
 }
 
 // The passes, consents, acceptances and appointments that a network could have on its first day.
@@ -216,10 +223,23 @@ fn random_attempts(seed: u32) -> List<Attempt> {
     if entry is :check_result(_) | :borrowing(_) { check_ids.push(id) }
   }
 
+  for number in 0..10 {
+    entry = random_repeat(edit rng, "again{number}", entries) else break
+    attempts.push(Attempt { entry, was_taken: true })
+  }
+
   attempts
 }
 
 type Day = Int where 0 <= it <= last_day
+
+fn counted_under(found: SessionFinding) -> Name? {
+  match found.verdict {
+    :counts => found.session.id
+    :counts_as_one_with(id) => id
+    else => none
+  }
+}
 
 test "every standing agrees with the model" (seed: u32, days_before_end: Day) {
   set_time_limit(120s)
@@ -236,7 +256,7 @@ test "every standing agrees with the model" (seed: u32, days_before_end: Day) {
       expect it.missing == plain.missing(person, role, today)
       expect it.checks.map(found => (found.need, found.checked, found.verdict is :counts))
         == plain.check_findings(person, role, today)
-      expect it.sessions.map(found => (found.session, found.verdict is :counts))
+      expect it.sessions.map(found => (found.session, counted_under(found)))
         == plain.session_findings(person, role, today)
       for found in it.sessions {
         if found.verdict is :supervisor_not_cleared {
@@ -450,19 +470,18 @@ test "the erased sessions include ones that would count with consent, beside one
 }
 
 test "the histories reach every stage and every verdict" {
-  var stages = Set<Stage?>(), verdicts = Set<Verdict>()
+  var stages = Set<Stage?>(), verdicts = Set<Text>()
   for seed in 0..40 {
     reviewed = Review.of(register_of(random_history(u32(seed))))
     for it in for_volunteer(reviewed, "ann", day(45)) {
       stages.add(it.stage)
-      verdicts.extend(
-        it.checks.map(found => found.verdict) + it.sessions.map(found => found.verdict)
-      )
+      given = it.checks.map(found => found.verdict) + it.sessions.map(found => found.verdict)
+      for verdict in given { verdicts.add("{verdict}".cut('(').0) }
     }
   }
 
   expect stages.size == 4
-  expect verdicts == Set.of(Verdict.all)
+  expect verdicts.size == 12
 }
 
 test "the histories have sessions that would be judged wrongly if roles were mixed up" {

@@ -160,12 +160,21 @@ pub fn Model.check_findings(
   )
 }
 
-// Each session so far, and whether it counts.
-pub fn Model.session_findings(self, person: Name, role: Role, day: Date) -> List<(Session, Bool)> {
-  @entries
+// Each session so far, and the id that it counts under, if it would count. That's the first in the
+// file of those of its kind, role, charity and day that would.
+pub fn Model.session_findings(self, person: Name, role: Role, day: Date) -> List<(Session, Name?)> {
+  so_far = @entries
     .filter_map(entry => if entry is :session(session) { session } else { none })
     .filter(session => session.volunteer == person and session.on <= day)
-    .map(session => (session, @session_counts(session, role, day)))
+  counting = so_far.filter(session => @session_counts(session, role, day))
+  so_far.map(session => {
+    first = counting.first_where(
+      it => (it.kind, it.role, it.charity, it.on)
+        == (session.kind, session.role, session.charity, session.on)
+    )
+
+    (session, if counting.has(session) { first?.id } else { none })
+  })
 }
 
 // The roles that have begun, in alphabetical order.
@@ -244,11 +253,13 @@ fn Model.session_counts(self, session: Session, role: Role, day: Date) -> Bool {
 }
 
 fn Model.sessions(self, person: Name, role: Role, kind: SessionKind, day: Date) -> Int {
-  @sound.count(
+  counting = @sound.filter(
     session => session.volunteer == person
       and session.kind == kind
       and @session_counts(session, role, day)
   )
+
+  Set.of(counting.map(session => (session.role, session.charity, session.on))).size
 }
 
 // Each decision is its date, and whether it allows this day. The strictest of the latest comes

@@ -152,6 +152,14 @@ pub data Session {
 
 pub fn Session.role_id(self) -> RoleId { RoleId { charity: @charity, role: @role } }
 
+// One volunteer's sessions of one kind, in one role at one charity on one day. They count as one,
+// whoever supervised them.
+internal data Shift { volunteer: Name, charity: Name, role: Name, kind: SessionKind, on: Date }
+
+internal fn Session.shift(self) -> Shift {
+  Shift { volunteer: @volunteer, charity: @charity, role: @role, kind: @kind, on: @on }
+}
+
 // With no `until`, the volunteer is away until they're recorded as having returned.
 pub data Away { volunteer: Name, on: Date, until: Date? = none }
   where on <= (until else on), "ends before it begins"

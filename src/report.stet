@@ -41,7 +41,7 @@ table session_noun(kind: SessionKind) -> Str {
   :supervised  => "supervised session"
 }
 
-table explanation(verdict: Verdict) -> Str {
+table explanation(verdict: Verdict) -> Text {
   :supervisor_not_cleared => "the supervisor wasn't cleared that day"
   :not_ready              => "the volunteer wasn't cleared for it that day"
   :not_yet                => "too recent to count today"
@@ -52,6 +52,7 @@ table explanation(verdict: Verdict) -> Str {
   :lapsed_away            => "lapsed after time away"
   :not_accepted           => "not accepted from there"
   :no_consent             => "needs the volunteer's consent"
+  :counts_as_one_with(id) => "counts as one with {id}"
   :counts                 => "counts"
 }
 

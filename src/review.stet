@@ -2,7 +2,7 @@
 // to someone who was appointed, so a review goes through all of them once, oldest first.
 import time { Date }
 import ./application { Application, Verdict }
-import ./records { Count, Name, RoleId, Session, SessionKind, Stage }
+import ./records { Count, Name, RoleId, Session, SessionKind, Shift, Stage }
 import ./register { Register }
 import ./stages { Experience, Step, is_cleared, is_missing, missing_steps, reaches, stage_reached }
 
@@ -10,11 +10,14 @@ import ./stages { Experience, Step, is_cleared, is_missing, missing_steps, reach
 pub type Review {
   pub readonly register: Register,
   sound: SoundSessions,
-  flaws: Map<Name, Verdict>,  // Why each of the other sessions wasn't sound, by its id.
+  firsts: Map<Shift, Name>,   // The id of the session in `sound` that stands for each shift.
+  flaws: Map<Name, Verdict>,  // Why a session wasn't sound, by its id.
 }
   // Every session that can move someone up was theirs, and had a supervisor who was cleared.
   claim all_sound(@register, @sound)
-  claim every _, session in @register.sessions { is_judged(@sound, @flaws, session) }
+  claim every _, session in @register.sessions {
+    is_judged(@register, @sound, @firsts, @flaws, session)
+  }
   claim every _, verdict in @flaws { verdict is :supervisor_not_cleared | :not_ready }
 
   // No session is made up or counted twice, and no good one is turned down.
@@ -25,23 +28,29 @@ pub type Review {
 
   // However often a shift is entered, just one of its sessions can move someone up.
   claim one_for_each_shift(@sound)
+  claim lists_firsts(@register, @sound, @firsts)
 
-// By volunteer. A session is sound if both people were cleared for their part in it that day.
+// By volunteer, the first sound session of each shift. A session is sound if both people were
+// cleared for their part in it that day.
 type SoundSessions = Map<Name, List<Session>>
 
 pub fn Review.of(take register: Register) -> Review {
   claim identical(result.register, old register)
 
-  var sound = SoundSessions(), flaws = Map<Name, Verdict>()
+  var sound = SoundSessions(), firsts = Map<Shift, Name>(), flaws = Map<Name, Verdict>()
+
+  // The sort is stable, so each day's sessions stay in the order in which they were entered.
   oldest_first = register.sessions.values().sorted_by(session => session.on)
   prove register.sessions.values().all_distinct(session => session.id)
   prove oldest_first.all_distinct(session => session.id)
   prove every session in oldest_first { register.sessions.get(session.id) == session }
   for at, session in oldest_first {
     invariant all_sound(register, sound)
-    invariant every done in oldest_first[..at] { is_judged(sound, flaws, done) }
+    invariant every done in oldest_first[..at] { is_judged(register, sound, firsts, flaws, done) }
     invariant every _, verdict in flaws { verdict is :supervisor_not_cleared | :not_ready }
     invariant each_once(register, sound)
+    invariant one_for_each_shift(sound)
+    invariant lists_firsts(register, sound, firsts)
     invariant every waiting in oldest_first[at..] {
       not flaws.has(waiting.id) and not sessions_of(sound, waiting.volunteer).has(waiting)
     }
@@ -53,6 +62,9 @@ pub fn Review.of(take register: Register) -> Review {
     match flaw(register, sound, session) {
       some(verdict) => flaws[session.id] = verdict
       none => {
+        shift = session.shift()
+        if firsts.has(shift) { continue }
+        firsts[shift] = session.id
         spec before = sound
         sound.get_or_insert(session.volunteer, []).push(session)
         proof stays_sound(register, before, sound, session)
@@ -65,7 +77,7 @@ pub fn Review.of(take register: Register) -> Review {
     }
   }
 
-  Review { register, sound, flaws }
+  Review { register, sound, firsts, flaws }
 }
 
 internal fn Review.missing_steps(self, applying: Application) -> List<Step> {
@@ -83,12 +95,29 @@ internal fn Review.judge_session(self, applying: Application, session: Session) 
   // A session from anywhere else has no flaw on record, and would pass for a sound one.
   require @register.sessions.get(session.id) == session
 
-  claim (result is :counts)
-    == (@finds_sound(session) and applying.judge_sound_session(session) is :counts)
-  claim (result is :supervisor_not_cleared | :not_ready) == not @finds_sound(session)
-  claim if @finds_sound(session) { result == applying.judge_sound_session(session) }
+  spec carried = applying.judge_sound_session(session)
 
-  @flaws.get(session.id) else applying.judge_sound_session(session)
+  claim (result is :counts | :counts_as_one_with(_))
+    == (@finds_sound(session) and carried is :counts)
+  claim (result is :supervisor_not_cleared | :not_ready) == not @finds_sound(session)
+  claim if @finds_sound(session) and carried is not :counts { result == carried }
+
+  // It says `counts` exactly if it's one of those that the stage and the steps are worked out from.
+  claim (result is :counts) == @is_counted(session, applying)
+
+  // Any other that would count names the one that does, which is of the same shift.
+  claim if result is :counts_as_one_with(id) {
+    @register.sessions.get(id) is some(first)
+      and first.volunteer == session.volunteer
+      and (first.charity, first.role, first.kind, first.on)
+        == (session.charity, session.role, session.kind, session.on)
+      and @is_counted(first, applying)
+  }
+
+  verdict = @flaws.get(session.id) else applying.judge_sound_session(session)
+  if verdict is not :counts { return verdict }
+  first = @firsts[session.shift()]
+  if first == session.id { :counts } else { :counts_as_one_with(first) }
 }
 
 // This reads only sessions from before the session's day, so two people can't qualify each other.
@@ -188,6 +217,11 @@ internal spec fn Review.finds_sound(self, session: Session) -> Bool {
   is_sound(@register, @sound, session)
 }
 
+spec fn Review.is_counted(self, session: Session, applying: Application) -> Bool {
+  sessions_of(@sound, session.volunteer).has(session)
+    and applying.judge_sound_session(session) is :counts
+}
+
 spec fn counted(sessions: [Session], kind: SessionKind, applying: Application) -> Int {
   sessions.count(
     session => session.kind == kind and applying.judge_sound_session(session) is :counts
@@ -252,8 +286,27 @@ spec fn one_for_each_shift(sound: SoundSessions) -> Bool {
   }
 }
 
-spec fn is_judged(sound: SoundSessions, flaws: Map<Name, Verdict>, session: Session) -> Bool {
-  flaws.has(session.id) or sessions_of(sound, session.volunteer).has(session)
+// `firsts` has the shift and the id of each session in `sound`, and nothing else.
+spec fn lists_firsts(register: Register, sound: SoundSessions, firsts: Map<Shift, Name>) -> Bool {
+  has_all = every person: Name {
+    every session in sessions_of(sound, person) { firsts.get(session.shift()) == session.id }
+  }
+
+  has_all and every shift, id in firsts {
+    register.sessions.get(id) is some(first)
+      and first.shift() == shift
+      and sessions_of(sound, first.volunteer).has(first)
+  }
+}
+
+spec fn is_judged(
+  register: Register,
+  sound: SoundSessions,
+  firsts: Map<Shift, Name>,
+  flaws: Map<Name, Verdict>,
+  session: Session,
+) -> Bool {
+  flaws.has(session.id) or (is_sound(register, sound, session) and firsts.has(session.shift()))
 }
 
 spec fn has_one_more(before: SoundSessions, after: SoundSessions, added: Session) -> Bool {

@@ -154,6 +154,15 @@ test "sessions lapse with age, or after a long absence" {
   expect trained_and([consent, away(10, 40)]).verdict("b", "shelter", 50) == :lapsed_away
 }
 
+test "a repeat counts as one with the first only where both would count" {
+  trained = trained_and([worked("a2", 2), consents("pantry", "shelter", 5, :sessions)])
+  expect trained.verdict("b", each("pantry", "shelter"), 9) == :counts
+  expect trained.verdict("a2", each("pantry", "shelter"), 9) == :counts_as_one_with("b")
+  expect trained.verdict("a2", "pantry", 2) == :not_yet
+  expect trained.verdict("a2", "shelter", 4) == :no_consent
+  expect trained.verdict("a2", "shelter", 367) == :expired
+}
+
 test "a session that makes no sense is refused" {
   expect trained_and([worked("b", 5)]) fails :duplicate("b")
   expect trained_and([worked("d", -1)]) fails :unknown_role("pantry", "driver")

@@ -36,9 +36,9 @@ def write_records(path, *more):
             add("check", id=f"b{v}", volunteer=f"v{v}", issuer="c0", kind="background",
                 source="agency", outcome="passed", on=day(0))
             if v > 0:
-                session(f"o{v}", f"v{v}", f"v{v - 1}", "observation", 2 * v)
+                session(f"o{v}", f"v{v}", f"v{v - 1}", "observation", 5 * v)
                 for s in range(4):
-                    session(f"s{v}.{s}", f"v{v}", f"v{v - 1}", "supervised", 2 * v + 1)
+                    session(f"s{v}.{s}", f"v{v}", f"v{v - 1}", "supervised", 5 * v + 1 + s)
         add("appointment", volunteer="v0", charity="c0", role="driver", on=day(0))
 
         # One of them goes on to many more sessions, with a holiday every year.
@@ -59,7 +59,7 @@ def write_records(path, *more):
 
 
 def run(*arguments):
-    command = [os.environ["PROGRAM"], *arguments, "--today", day(2 * VOLUNTEERS)]
+    command = [os.environ["PROGRAM"], *arguments, "--today", day(5 * VOLUNTEERS)]
     return subprocess.run(command, check=True, stdout=subprocess.PIPE, text=True).stdout
 
 

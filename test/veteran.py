@@ -36,13 +36,12 @@ def run(is_accepted=True, has_consent=True, max_days_away=90):
                 subject="sessions", on=day(0))
         for week in range(SESSIONS // 5):
             add("away", volunteer="ann", on=day(7 * week + 5), until=day(7 * week + 6))
-        last = workday(SESSIONS)
-        add("appointment", volunteer="ann", charity="shelter", role="cook", on=last)
+        add("appointment", volunteer="ann", charity="shelter", role="cook", on=workday(SESSIONS))
         for s in range(SESSIONS):
             add("session", id=f"a{s}", volunteer="ann", supervisor="cy", charity="pantry",
                 role="driver", kind="supervised", on=workday(s))
             add("session", id=f"b{s}", volunteer="bob", supervisor="ann", charity="shelter",
-                role="cook", kind="supervised", on=last)
+                role="cook", kind="supervised", on=workday(SESSIONS + s % 3))
 
     command = [os.environ["PROGRAM"], "share", "records", "bob", "shelter", "--today", day(20_000)]
     answer = subprocess.run(command, check=True, stdout=subprocess.PIPE, text=True, timeout=30)
