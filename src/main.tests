@@ -259,3 +259,12 @@ test "a shift that's entered twice doesn't clear someone to supervise" with scen
       == CommandResult { stdout: expected }
   })
 }
+
+const own_referee: [u8] = embed "../test/records/own_referee.jsonl"
+
+test "a volunteer can't be their own referee" with scenarios {
+  with_tool(() => {
+    expect run_on(own_referee, "status records ann")
+      == refusal(1, "line 4: 'ann' can't be the source of their own check")
+  })
+}
