@@ -1,6 +1,7 @@
 // The facts that the matching service and the charities record.
 import json { Json }
 import time { Date }
+import unicode
 
 // Names a charity, a volunteer, a role or a record. Names are compared exactly.
 pub type Name = Text where is_name(it), "must be one line, with no space at either end"
@@ -131,6 +132,16 @@ pub data Check {
   on: Date,
   until: Date? = none,  // The last day on which the issuer stands by a pass.
 } where on <= (until else on), "ends before it begins"
+
+// Names that differ only in case, in spacing or in characters that can't be seen have the same key.
+internal fn source_key(source: Str) -> Text {
+  var visible = ""
+  for c in source.chars {
+    if not unicode.is_default_ignorable(c) { visible.push_char(c) }
+  }
+
+  unicode.name_key(unicode.words(visible).join(" "))
+}
 
 // The issuer takes back the result that has this id.
 pub data Revocation { id: Name, on: Date }

@@ -8,6 +8,7 @@ import ./profiles { Charity, Sharing, Trust, Volunteer }
 import ./records {
   Acceptance, AcceptanceEnded, Appointment, AppointmentEnded, Away, Borrowing, Check, Consent,
   ConsentWithdrawn, Member, Name, Positive, Record, Returned, Revocation, Role, RoleId, Session,
+  source_key,
 }
 import ./timeline { Decision, Timeline }
 import ./versions { Versions }
@@ -56,6 +57,11 @@ pub type Register {
       and volunteer.sessions.all(
         session => session.volunteer == name and @sessions.get(session.id) == session
       )
+  }
+
+  // Nobody vouches for themselves.
+  claim every name, volunteer in @volunteers {
+    every checked in volunteer.checks { source_key(checked.source) != source_key(name) }
   }
 
   claim every name, charity in @charities { charity.name == name and charity.has_own_roles() }

@@ -1,7 +1,6 @@
 // Works out which steps a volunteer is missing for a role, and so what they may do.
-import unicode
 import ./application { Application }
-import ./records { Check, CheckKind, Need, Role, SessionKind, Stage }
+import ./records { Check, CheckKind, Need, Role, SessionKind, Stage, source_key }
 
 // How many sessions of each kind count toward the role. Any beyond its needs may be left out.
 pub data Experience { observations: Size, supervised_sessions: Size }
@@ -131,16 +130,6 @@ fn source_keys(applying: Application, need: Need) -> Set<Text> {
   }
 
   sources
-}
-
-// Names that differ only in case, in spacing or in characters that can't be seen have the same key.
-fn source_key(source: Str) -> Text {
-  var visible = ""
-  for c in source.chars {
-    if not unicode.is_default_ignorable(c) { visible.push_char(c) }
-  }
-
-  unicode.name_key(unicode.words(visible).join(" "))
 }
 
 // The terms that the claims use.

@@ -1,3 +1,4 @@
+import unicode
 import ./fixtures {
   accepts, appointed, away, background, consents, day, driver, needs_background, passed,
   register_of,
