@@ -36,9 +36,8 @@ SPEC.md is silent on these. Each says what the program does until the owner deci
     entered before it. If a withdrawal of the same day or earlier is entered later, the copy stays
     and `trace` doesn't mark it. If the withdrawal comes first, the copy is refused. The alternative
     is to file every copy, and mark those that lacked consent.
-12. **How are referees told apart?** By name, so "Dr. Rao" and "Dr Rao" are two, two people of one
-    name are one, and a volunteer may be named as their own referee. The alternative is an id for
-    each referee.
+12. **How are referees told apart?** By name, so "Dr. Rao" and "Dr Rao" are two, and two people of
+    one name are one. The alternative is an id for each referee.
 13. **Is consent a missing step?** No. Where a partner's check lacks only consent, the step asks for
     a check, and a line in the volunteer's own answer says that consent is needed. The alternative
     is a step of its own, which the charity couldn't be shown.
@@ -76,6 +75,8 @@ SPEC.md is silent on these. Each says what the program does until the owner deci
 - Where a role needs several checks of a kind, they must come from different sources, so one referee
   who wrote to two charities counts once. Sources are compared without regard to case, to the kind
   or number of spaces between words, or to invisible characters.
+- A check is refused if its source is its own volunteer's name, compared as sources are, whatever
+  its kind or outcome.
 - Each of a role's needs is a total, and one check can meet several. One reference to observe and
   two to work independently make two in all, and the missing steps don't add up either. A role that
   repeats a need's kind, stage and age limit is refused.

@@ -25,8 +25,10 @@ spec fn Register.takes(self, record: Record) -> Bool {
         }),
         it.on,
       )
-    :check_result(it) =>
-      not @can_trace(it.id) and @charities.has(it.issuer) and @volunteers.has(it.volunteer)
+    :check_result(it) => not @can_trace(it.id)
+      and @charities.has(it.issuer)
+      and @volunteers.has(it.volunteer)
+      and source_key(it.source) != source_key(it.volunteer)
     :revocation(it) => @checks.get(it.id) is some(checked) and checked.on <= it.on
     :borrowing(it) => not @can_trace(it.id) and @may_borrow(it)
     :session(it) => not @sessions.has(it.id)

@@ -72,7 +72,7 @@ fn random_record(edit rng: Rng, id: Name, earlier: [Name], roles: [Name]) -> Rec
   [charity, issuer] = rng.sample(charities, 2) else panic("there are three charities")
   kind = pick(edit rng, CheckKind.all)
   subject = pick(edit rng, Subject.all)
-  source = pick(edit rng, sources)
+  source = if rng.chance(0.1) { "Ann" } else { pick(edit rng, sources) }
   target = rng.choice(earlier) else id
   role = pick(edit rng, roles)
   match rng.below(50) {

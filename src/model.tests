@@ -64,7 +64,8 @@ pub fn Model.add(edit self, entry: Record) -> Bool {
         and was.on <= it.on
     )
     :returned(it) => it.on.plus_days(-1) is some(eve) and @is_away(it.volunteer, eve)
-    :charity(_) | :volunteer(_) | :acceptance(_) | :consent(_) | :check_result(_) | :away(_) => true
+    :check_result(it) => it.source.lower_ascii() != it.volunteer.lower_ascii()
+    :charity(_) | :volunteer(_) | :acceptance(_) | :consent(_) | :away(_) => true
   }
 
   if is_taken { @entries.push(entry) }

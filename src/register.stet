@@ -20,6 +20,7 @@ pub type Problem =
   | unknown_check(Name)
   | duplicate(Name)
   | own_partner(Name)
+  | own_source(Name)
   | before_check(Name)
   | only_a_copy(Name)
   | no_consent(issuer: Name, recipient: Name)
@@ -34,6 +35,7 @@ Problem is Shown {
       :unknown_check(id) => "there's no check '{id}'"
       :duplicate(name) => "'{name}' is already on record"
       :own_partner(name) => "'{name}' can't be its own partner"
+      :own_source(name) => "'{name}' can't be the source of their own check"
       :before_check(id) => "it's dated before check '{id}'"
       :only_a_copy(id) => "'{id}' is a copy, and only the issuer's original can be revoked"
       :no_consent(issuer, recipient) =>
@@ -333,10 +335,14 @@ fn Register.verify_new_check_id(self, id: Name) {
 }
 
 fn Register.add_check(edit self, checked: Check) {
+  // The claim of `add` on refusals is slow to prove without this one.
+  claim succeeds == (old self).takes(:check_result(checked))
+
   @verify_new_check_id(checked.id)
   _ = @charity(checked.issuer)
   name = checked.volunteer
   edit volunteer = @volunteers.get(name) else fail Problem.unknown_volunteer(name)
+  if source_key(checked.source) == source_key(name) { fail Problem.own_source(name) }
   volunteer.checks.push(checked)
   @checks[checked.id] = checked
 }

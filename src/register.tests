@@ -67,7 +67,7 @@ test "a check is refused exactly if its source is a spelling of its own voluntee
 
   var filled = register_of([:volunteer(Member { name: volunteer })])
   checked = Check { ..background("P1", "pantry", 0, volunteer), kind, outcome, source }
-  filled.add(:check_result(checked)) catch _ {}
+  filled.add(:check_result(checked)) catch :own_source(_) {}
   expect filled.volunteer(volunteer).checks.is_empty() == is_own
 }
 
