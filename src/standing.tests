@@ -2,6 +2,7 @@ import ./fixtures {
   accepts, appointed, consents, day, driver, failed, observed, passed, register_of, revoked,
   withdraws, worked,
 }
+import ./json_lines { read_register }
 import ./records { Record, Role }
 
 // Ann has been checked at the pantry and has observed there. She also worked under Cy, who isn't
@@ -96,4 +97,26 @@ test "records from the future aren't shown" {
 test "a name that isn't on record is refused" {
   expect for_volunteer(review_with([]), "dee", day(0)) fails :unknown_volunteer("dee")
   expect for_charity(review_with([]), "zoo", "ann", day(0)) fails :unknown_charity("zoo")
+}
+
+const demo: [u8] = embed "../demo/records.jsonl"
+
+fn demo_review() -> Review { Review.of(read_register(demo.utf8_lossy())) }
+
+const june = Date { year: 2026, month: 6, day: 1 }
+
+test "a charity isn't told who supervised a partner's sessions" {
+  answer = for_charity(demo_review(), "shelter", "ann", june)
+  expect answer[0].sessions.map(found => (found.session.id, found.verdict))
+    == [("1", :counts), ("2", :counts), ("4", :counts)]
+  expect not "{answer}".contains("bob")
+}
+
+test "a charity is told who supervised its own sessions, and the volunteer is told them all" {
+  own = for_charity(demo_review(), "pantry", "ann", june)
+  expect "{own}".contains("bob")
+  for standing in own + for_volunteer(demo_review(), "ann", june) {
+    expect standing.sessions.map(found => found.session.id) == ["1", "2", "3", "4"]
+    expect standing.sessions.all(found => found.session.supervisor == "bob")
+  }
 }
