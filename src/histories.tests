@@ -294,6 +294,23 @@ test "a charity is told exactly what's shared with it, and the same stage" (
   }
 }
 
+// This searches the whole printed value, so it also covers any field that's added later.
+test "outside its own sessions, a charity's answer names no other volunteer" (seed: u32) {
+  set_time_limit(120s)
+  reviewed = Review.of(register_of(random_history(seed)))
+  for here in charities {
+    for person in people {
+      rest = for_charity(reviewed, here, person, day(last_day)).map(it => Standing {
+        ..it,
+        sessions: it.sessions.filter(found => found.session.charity != here),
+      })
+
+      text = "{rest}"
+      expect people.filter(other => other != person and text.contains("\"{other}\"")) == []
+    }
+  }
+}
+
 test "nothing is listed twice, and no two lines about a role's checks differ only in their verdict" (
   seed: u32,
   days_before_end: Day,
