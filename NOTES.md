@@ -41,9 +41,6 @@ SPEC.md is silent on these. Each says what the program does until the owner deci
 13. **Is consent a missing step?** No. Where a partner's check lacks only consent, the step asks for
     a check, and a line in the volunteer's own answer says that consent is needed. The alternative
     is a step of its own, which the charity couldn't be shown.
-14. **May a charity learn who supervised a partner's session?** The command doesn't print it, but
-    `for_charity` returns the whole session. That shows that the supervisor was cleared there, on
-    the volunteer's consent alone. The alternative is to leave the name out.
 
 ## Rules that must always hold
 1. No charity sees or relies on another's check of me, or my sessions there, without my current
@@ -55,6 +52,7 @@ SPEC.md is silent on these. Each says what the program does until the owner deci
 5. Nobody works at a stage before they have all that it and the earlier stages need.
 6. I'm never asked to repeat a check that still counts, and I'm told every step that I'm missing.
 7. Entering a session again under another id never moves anyone up a stage.
+8. No charity's answer says who supervised a session at another charity.
 
 ## Other rules
 - A record takes effect on its own date, whenever it was entered, except on copies (question 11).
@@ -85,6 +83,8 @@ SPEC.md is silent on these. Each says what the program does until the owner deci
   anything itself.
 - A charity isn't shown a partner's session that didn't count there, even with consent, since that
   would give away something about the checks of the people in it.
+- A charity is told who supervised its own sessions, and never a partner's. The volunteer's own
+  answer has every supervisor.
 - A withdrawal, a return or another ending is refused if nothing on record that matches it had begun
   by its date. To cancel a consent that hasn't begun, withdraw it on its first day.
 - A return is refused unless the day before it is on record as a day away.

@@ -43,6 +43,7 @@ pub type Problem = register.Problem
 pub type Standing = standing.Standing
 pub type CheckFinding = standing.CheckFinding
 pub type SessionFinding = standing.SessionFinding
+pub type ShownSession = standing.ShownSession
 pub type Verdict = application.Verdict
 pub type Step = stages.Step
 pub type Task = stages.Task

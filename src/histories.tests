@@ -10,7 +10,7 @@ import ./records {
 }
 import ./report
 import ./review { Review }
-import ./standing { SessionFinding, Standing, for_charity, for_volunteer }
+import ./standing { SessionFinding, ShownSession, Standing, for_charity, for_volunteer }
 
 const charities: List<Name> = ["pantry", "shelter", "clinic"]
 const people: List<Name> = ["ann", "bob", "cy"]
@@ -259,16 +259,17 @@ test "every standing agrees with the model" (seed: u32, days_before_end: Day) {
       expect it.sessions.map(found => (found.session, counted_under(found)))
         == plain.session_findings(person, role, today)
       for found in it.sessions {
-        if found.verdict is :supervisor_not_cleared {
-          expect not plain.who_was_cleared(found.session).0
-        }
-
-        if found.verdict is :not_ready {
-          expect plain.who_was_cleared(found.session) == (true, false)
-        }
+        session = reviewed.register.sessions[found.session.id]
+        if found.verdict is :supervisor_not_cleared { expect not plain.who_was_cleared(session).0 }
+        if found.verdict is :not_ready { expect plain.who_was_cleared(session) == (true, false) }
       }
     }
   }
+}
+
+fn as_told_to(here: Name, found: SessionFinding) -> SessionFinding {
+  if found.session.charity == here { return found }
+  SessionFinding { ..found, session: ShownSession { ..found.session, supervisor: none } }
 }
 
 test "a charity is told exactly what's shared with it, and the same stage" (
@@ -286,7 +287,11 @@ test "a charity is told exactly what's shared with it, and the same stage" (
       expected = standings.filter(full => full.role.charity == here).map(full => Standing {
         ..full,
         checks: full.checks.filter(found => plain.shows_check(found.checked, here, today)),
-        sessions: full.sessions.filter(found => plain.shows_session(found.session, here, today)),
+        sessions: full.sessions
+          .filter(
+            found => plain.shows_session(reviewed.register.sessions[found.session.id], here, today)
+          )
+          .map(found => as_told_to(here, found)),
       })
 
       expect for_charity(reviewed, here, person, today) == expected
@@ -508,7 +513,7 @@ test "the histories have sessions that would be judged wrongly if roles were mix
     reviewed = Review.of(register_of(random_history(u32(seed))))
     for it in for_volunteer(reviewed, "ann", day(45)) {
       for found in it.sessions {
-        Session { charity, role, supervisor, on, .. } = found.session
+        Session { charity, role, supervisor, on, .. } = reviewed.register.sessions[found.session.id]
         if charity != it.role.charity or role == it.role.role { continue }
         if found.verdict is :counts { carried += 1 }
         if found.verdict is :not_accepted { kept_apart += 1 }

@@ -7,6 +7,7 @@ import ./records {
 }
 import ./register { Trail }
 import ./stages { Step }
+import ./standing { ShownSession }
 
 pub type Model { entries: List<Record>, sound: List<Session> = [] }
 
@@ -163,7 +164,12 @@ pub fn Model.check_findings(
 
 // Each session so far, and the id that it counts under, if it would count. That's the first in the
 // file of those of its kind, role, charity and day that would.
-pub fn Model.session_findings(self, person: Name, role: Role, day: Date) -> List<(Session, Name?)> {
+pub fn Model.session_findings(
+  self,
+  person: Name,
+  role: Role,
+  day: Date,
+) -> List<(ShownSession, Name?)> {
   so_far = @entries
     .filter_map(entry => if entry is :session(session) { session } else { none })
     .filter(session => session.volunteer == person and session.on <= day)
@@ -174,7 +180,9 @@ pub fn Model.session_findings(self, person: Name, role: Role, day: Date) -> List
         == (session.kind, session.role, session.charity, session.on)
     )
 
-    (session, if counting.has(session) { first?.id } else { none })
+    Session { id, volunteer, supervisor, charity, role: name, kind, on } = session
+    shown = ShownSession { id, volunteer, supervisor, charity, role: name, kind, on }
+    (shown, if counting.has(session) { first?.id } else { none })
   })
 }
 

@@ -1,10 +1,10 @@
 // Puts the library's answers into words, for the command.
 import time { Date }
 import ./application { Verdict }
-import ./records { Check, CheckKind, Name, Session, SessionKind, Stage }
+import ./records { Check, CheckKind, Name, SessionKind, Stage }
 import ./register { Trail }
 import ./stages { Task }
-import ./standing { CheckFinding, SessionFinding, Standing }
+import ./standing { CheckFinding, SessionFinding, ShownSession, Standing }
 
 table check_noun(kind: CheckKind) -> Str {
   :reference  => "reference"
@@ -109,6 +109,6 @@ fn purpose_text(found: CheckFinding, standing: Standing) -> Text {
 }
 
 fn session_text(found: SessionFinding) -> Text {
-  Session { id, kind, role, charity, on, .. } = found.session
+  ShownSession { id, kind, role, charity, on, .. } = found.session
   "{session_noun(kind)} {id} as {role} at {charity}, {on}: {explanation(found.verdict)}"
 }

@@ -2,7 +2,7 @@
 import time { Date }
 import ./application { Application, Verdict }
 import ./profiles { Charity, Volunteer }
-import ./records { Check, Name, Need, RoleId, Session, Stage }
+import ./records { Check, Name, Need, RoleId, Session, SessionKind, Stage }
 import ./review { Review }
 import ./stages { Step, reaches, stage_reached }
 
@@ -15,7 +15,21 @@ pub data Standing {
 }
 
 pub data CheckFinding { need: Need, checked: Check, verdict: Verdict }
-pub data SessionFinding { session: Session, verdict: Verdict }
+pub data SessionFinding { session: ShownSession, verdict: Verdict }
+
+// A session as an answer gives it.
+pub data ShownSession {
+  id: Name,
+  volunteer: Name,
+  supervisor: Name?,  // None if a charity is told of a partner's session.
+  charity: Name,
+  role: Name,
+  kind: SessionKind,
+  on: Date,
+}
+
+// Who an answer is for.
+type Reader = volunteer | charity
 
 // Returns the volunteer's standing in every role at every charity. It has all of their records,
 // shared or not, so it's for their eyes alone.
@@ -47,7 +61,7 @@ pub fn for_volunteer(reviewed: Review, volunteer: Name, today: Date) -> List<Sta
       is_right(standing, reviewed, volunteer, today, :volunteer)
     }
 
-    standings.append(assess_roles(reviewed, person, charity, today))
+    standings.append(assess_roles(reviewed, person, charity, today, :volunteer))
   }
 
   standings
@@ -58,15 +72,21 @@ fn assess_roles(
   person: Volunteer,
   charity: Charity,
   day: Date,
+  reader: Reader,
 ) -> List<Standing> {
   proved require reviewed.register.volunteers.get(person.name) is some(filed)
     and identical(filed, person)
   proved require reviewed.register.charities.get(charity.name) is some(filed)
     and identical(filed, charity)
   claim covers_roles(result, reviewed, charity.name, day)
-  claim every standing in result { is_right(standing, reviewed, person.name, day, :volunteer) }
+  claim every standing in result { is_right(standing, reviewed, person.name, day, reader) }
+  claim if reader is :charity {
+    every standing in result {
+      shows_only_shared(standing, person, day) and names_only_own_supervisors(standing)
+    }
+  }
 
-  applications(person, charity, day).map(applying => assess(reviewed, applying))
+  applications(person, charity, day).map(applying => assess(reviewed, applying, reader))
 }
 
 // Returns what a charity may be told about the volunteer, for each of its roles. Consent is judged
@@ -94,22 +114,13 @@ pub fn for_charity(
     }
   }
 
-  person = reviewed.register.volunteer(volunteer)
-  open = applications(person, reviewed.register.charity(charity), today)
-  prove every applying in open {
-    is_on_file(applying, reviewed, volunteer, RoleId { charity, role: applying.role.name }, today)
+  // It's never told who supervised a session at another charity.
+  claim if succeeds {
+    every standing in result { names_only_own_supervisors(standing) }
   }
 
-  open.map(applying => assess_for_charity(reviewed, applying))
-}
-
-fn assess_for_charity(reviewed: Review, applying: Application) -> Standing {
-  claim result.role == RoleId { charity: applying.charity.name, role: applying.role.name }
-  claim gives_progress(result, reviewed, applying)
-  claim lists_findings(result, reviewed, applying, :charity)
-  claim shows_only_shared(result, applying.volunteer, applying.day)
-
-  redact(assess(reviewed, applying), applying)
+  person = reviewed.register.volunteer(volunteer)
+  assess_roles(reviewed, person, reviewed.register.charity(charity), today, :charity)
 }
 
 fn applications(volunteer: Volunteer, charity: Charity, day: Date) -> List<Application> {
@@ -140,15 +151,23 @@ fn applications(volunteer: Volunteer, charity: Charity, day: Date) -> List<Appli
   open
 }
 
-fn assess(reviewed: Review, applying: Application) -> Standing {
+// The stage and the steps are the same for both readers, since they rest only on what the charity
+// may see.
+fn assess(reviewed: Review, applying: Application, reader: Reader) -> Standing {
   claim result.role == RoleId { charity: applying.charity.name, role: applying.role.name }
-  claim lists_findings(result, reviewed, applying, :volunteer)
+  claim lists_findings(result, reviewed, applying, reader)
   claim gives_progress(result, reviewed, applying)
+  claim if reader is :charity {
+    shows_only_shared(result, applying.volunteer, applying.day)
+      and names_only_own_supervisors(result)
+  }
 
-  checks = check_findings(applying)
-  sessions = applying.volunteer.sessions
-    .filter(session => session.on <= applying.day)
-    .map(session => SessionFinding { session, verdict: reviewed.judge_session(applying, session) })
+  var checks = check_findings(applying)
+  if reader is :charity {
+    checks.retain(finding => applying.may_see_check(finding.checked))
+  }
+
+  sessions = session_findings(reviewed, applying, reader)
   missing = reviewed.missing_steps(applying)
   role = RoleId { charity: applying.charity.name, role: applying.role.name }
   Standing { role, stage: stage_reached(missing), missing, checks, sessions }
@@ -175,29 +194,46 @@ fn check_findings(applying: Application) -> List<CheckFinding> {
   findings
 }
 
-// The stage and the steps need no change, since they rest only on what the charity may see.
-fn redact(take full: Standing, applying: Application) -> Standing {
-  require full.role.charity == applying.charity.name
+fn session_findings(
+  reviewed: Review,
+  applying: Application,
+  reader: Reader,
+) -> List<SessionFinding> {
+  claim lists_sessions(result, applying.volunteer.sessions, reviewed, applying, reader)
 
-  claim result.role == old full.role
-  claim result.stage == old full.stage and result.missing == old full.missing
-  claim shows_only_shared(result, applying.volunteer, applying.day)
+  var findings = List<SessionFinding>()
+  for at, session in applying.volunteer.sessions {
+    invariant lists_sessions(
+      findings,
+      applying.volunteer.sessions[..at],
+      reviewed,
+      applying,
+      reader,
+    )
 
-  full.checks.retain(finding => applying.may_see_check(finding.checked))
-  full.sessions.retain(finding => may_tell(finding, applying))
-  full
+    if session.on > applying.day { continue }
+    verdict = reviewed.judge_session(applying, session)
+    if reader is :volunteer or session.charity == applying.charity.name {
+      findings.push(SessionFinding { session: shown(session, session.supervisor), verdict })
+    } else if may_tell_partner(session, verdict, applying) {
+      findings.push(SessionFinding { session: shown(session, none), verdict })
+    }
+  }
+
+  findings
 }
 
 // A partner's unsound session is left out, because it would tell on someone's checks there.
-fn may_tell(finding: SessionFinding, applying: Application) -> Bool {
-  if finding.session.charity == applying.charity.name { return true }
-  applying.may_see_session(finding.session)
-    and finding.verdict is not (:supervisor_not_cleared | :not_ready)
+fn may_tell_partner(session: Session, verdict: Verdict, applying: Application) -> Bool {
+  applying.may_see_session(session) and verdict is not (:supervisor_not_cleared | :not_ready)
+}
+
+fn shown(session: Session, take supervisor: Name?) -> ShownSession {
+  Session { id, volunteer, charity, role, kind, on, .. } = session
+  ShownSession { id, volunteer, supervisor, charity, role, kind, on }
 }
 
 // The terms that the claims use.
-
-spec type Reader = volunteer | charity
 
 // There's one standing for each of this charity's roles that has begun, and no others.
 spec fn covers_roles(standings: [Standing], reviewed: Review, charity: Name, day: Date) -> Bool {
@@ -260,11 +296,8 @@ spec fn lists_findings(
         and (reader is :volunteer or is_shared_check(found.checked, applying)))
   }
 
-  has_checks and every found: SessionFinding {
-    standing.sessions.has(found)
-      == (is_session_finding(found, reviewed, applying)
-        and (reader is :volunteer or is_shared_session(found.session, reviewed, applying)))
-  }
+  has_checks
+    and lists_sessions(standing.sessions, applying.volunteer.sessions, reviewed, applying, reader)
 }
 
 spec fn is_check_finding(found: CheckFinding, applying: Application) -> Bool {
@@ -275,11 +308,53 @@ spec fn is_check_finding(found: CheckFinding, applying: Application) -> Bool {
     and found.verdict == applying.judge_check(found.checked, found.need)
 }
 
-spec fn is_session_finding(found: SessionFinding, reviewed: Review, applying: Application) -> Bool {
-  applying.volunteer.sessions.has(found.session)
-    and found.session.on <= applying.day
-    and reviewed.register.sessions.get(found.session.id) == found.session
-    and found.verdict == reviewed.judge_session(applying, found.session)
+// There's a finding for each of these sessions that the reader may be shown, and for no other.
+spec fn lists_sessions(
+  findings: [SessionFinding],
+  sessions: [Session],
+  reviewed: Review,
+  applying: Application,
+  reader: Reader,
+) -> Bool {
+  has_all = every session in sessions {
+    if is_listed(session, reviewed, applying, reader) {
+      any found in findings { found.session.id == session.id }
+    }
+  }
+
+  has_all and every found in findings {
+    any session in sessions {
+      is_listed(session, reviewed, applying, reader)
+        and is_finding_on(session, found, reviewed, applying, reader)
+    }
+  }
+}
+
+spec fn is_listed(
+  session: Session,
+  reviewed: Review,
+  applying: Application,
+  reader: Reader,
+) -> Bool {
+  session.on <= applying.day
+    and (reader is :volunteer or is_shared_session(session, reviewed, applying))
+}
+
+// It has the session's verdict and all of its fields, but for the supervisor of a partner's.
+spec fn is_finding_on(
+  session: Session,
+  found: SessionFinding,
+  reviewed: Review,
+  applying: Application,
+  reader: Reader,
+) -> Bool {
+  ShownSession { id, volunteer, supervisor, charity, role, kind, on } = found.session
+  is_named = reader is :volunteer or charity == applying.charity.name
+  (id, volunteer, charity, role, kind, on)
+      == (session.id, session.volunteer, session.charity, session.role, session.kind, session.on)
+    and (if is_named { supervisor == session.supervisor } else { supervisor is none })
+    and reviewed.register.sessions.get(session.id) == session
+    and found.verdict == reviewed.judge_session(applying, session)
 }
 
 spec fn is_shared_check(checked: Check, applying: Application) -> Bool {
@@ -302,5 +377,11 @@ spec fn shows_only_shared(standing: Standing, person: Volunteer, day: Date) -> B
 
   checks_are_shared and every found in standing.sessions {
     found.session.charity == here or person.consents_to(found.session.charity, here, :sessions, day)
+  }
+}
+
+spec fn names_only_own_supervisors(standing: Standing) -> Bool {
+  every found in standing.sessions {
+    found.session.charity == standing.role.charity or found.session.supervisor is none
   }
 }

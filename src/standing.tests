@@ -84,7 +84,7 @@ test "a session stays judged as on its own day, after consent for its check is w
     shelter =
       for_charity(review_with(more + [revoked("P1", revoked_on)]), "shelter", "ann", day(9))[0]
     expect shelter.checks.is_empty()
-    expect shelter.sessions == [SessionFinding { session: at_shelter, verdict }]
+    expect shelter.sessions == [SessionFinding { session: shown(at_shelter, "bob"), verdict }]
   }
 }
 
