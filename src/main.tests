@@ -268,3 +268,28 @@ test "a volunteer can't be their own referee" with scenarios {
       == refusal(1, "line 4: 'ann' can't be the source of their own check")
   })
 }
+
+const misspelled_role: [u8] = embed "../test/records/misspelled_role.jsonl"
+
+test "every command refuses a role in sessions_from that its charity never has" with scenarios {
+  with_tool(() => {
+    command = each("status records ann", "share records ann shelter", "trace records P1")
+    expect run_on(misspelled_role, command)
+      == refusal(1, "line 4: sessions_from: 'pantry' has no role 'drivr'")
+  })
+}
+
+const role_defined_later: [u8] = embed "../test/records/role_defined_later.jsonl"
+
+test "a role in sessions_from may come on a later line, and begin on a later day" with scenarios {
+  with_tool(() => {
+    expected = """
+      ann on 2026-06-01
+
+      driver at shelter: may work independently
+        reference R1 from shelter (Bob), 2026-01-05: counts
+
+      """
+    expect run_on(role_defined_later, "status records ann") == CommandResult { stdout: expected }
+  })
+}
