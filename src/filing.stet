@@ -152,7 +152,7 @@ spec fn sessions_in(record: Record, person: Name) -> [Session] {
   if record is :session(it) and it.volunteer == person { [it] } else { [] }
 }
 
-spec fn Register.has_version(self, id: RoleId, role: Role) -> Bool {
+internal spec fn Register.has_version(self, id: RoleId, role: Role) -> Bool {
   @charities.get(id.charity) is some(charity)
     and charity.roles.get(id.role) is some(versions)
     and versions.oldest_first.has(role)

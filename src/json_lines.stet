@@ -1,6 +1,6 @@
 // Reads records from text that has one JSON object on each line.
 import json
-import ./records { Record }
+import ./records { Record, Role, RoleId }
 import ./register { Register }
 
 pub data BadLine { number: Int, reason: Text }
@@ -12,6 +12,19 @@ BadLine is Shown {
 // Blank lines are skipped. Any other line has to be right, down to the names of its fields, since a
 // misspelled `until` would otherwise make a consent last forever.
 pub fn read_register(text: Str) -> Register {
+  // Every role whose sessions are said to carry over is a real one.
+  claim if succeeds {
+    every id: RoleId {
+      every role: Role {
+        if result.has_version(id, role) {
+          every other in role.sessions_from {
+            result.charities.get(other.charity) is some(charity) and charity.roles.has(other.role)
+          }
+        }
+      }
+    }
+  }
+
   var filled = Register.new()
   for index, line in text.lines() {
     if line.is_blank() { continue }

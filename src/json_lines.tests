@@ -1,3 +1,6 @@
+import ./fixtures { day, driver }
+import ./records { Member }
+
 const demo: [u8] = embed "../demo/records.jsonl"
 
 // Returns why the demo's records are refused, once some text in them has been replaced.
@@ -26,6 +29,58 @@ test "a record with a mistake is refused, with its line" {
 test "a role that lists a need twice is refused, since one reference would meet both" {
   twice = `"count":1},{"kind":"reference","needed_for":"independent"}`
   expect refusal(`"count":2}`, twice) == "line 8: lists a check twice. To ask for two, use count"
+}
+
+type Place = pantry | shelter
+type Job = driver | cook
+type RoleLine { place: Place, job: Job, takes_from: List<(Place, Job)> }
+
+fn role_id(place: Place, job: Job) -> RoleId { RoleId { charity: place.name, role: job.name } }
+
+// The charities take two lines, and each role then takes two, since it follows a blank one. The
+// dates run backward.
+fn file_of(lines: [RoleLine]) -> Text {
+  var text = ""
+  for place in Place.all {
+    text.add(json.encode(Record.charity(Member { name: place.name })) + "\n")
+  }
+
+  for at, line in lines {
+    sessions_from = line.takes_from.map(((place, job)) => role_id(place, job))
+    role = Role { ..driver(line.place.name), name: line.job.name, on: day(-at), sessions_from }
+    text.add("\n{json.encode(Record.role(role))}\n")
+  }
+
+  text
+}
+
+test "a file is refused at the first line that names a role that's on no line" (
+  lines: List<RoleLine>,
+) {
+  text = file_of(lines)
+  for at, line in lines {
+    for (place, job) in line.takes_from {
+      if lines.any(other => other.place == place and other.job == job) { continue }
+      _ = read_register(text) catch e {
+        expect "{e}" == "line {4 + 2 * at}: sessions_from: '{place}' has no role '{job}'"
+        return
+      }
+
+      panic("the file was taken")
+    }
+  }
+
+  _ = read_register(text)
+}
+
+test "any other bad line is reported before a role that's on no line" (lines: List<RoleLine>) {
+  bad = each("[]", `{"type":"charity","name":"pantry"}`)
+  _ = read_register(file_of(lines) + bad) catch e {
+    expect e.number == 3 + 2 * lines.size
+    return
+  }
+
+  panic("the file was taken")
 }
 
 test "every record reads back as it was written" (record: Record) {
