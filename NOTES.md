@@ -29,9 +29,6 @@ SPEC.md is silent on these. Each says what the program does until the owner deci
    it's withdrawn on that day too. The alternative is to record when each consent was signed.
 9. **What if someone returns later than their `until`?** The return is refused until the extra days
    are recorded as another period away. The alternative is to let the return lengthen the period.
-10. **Should a misspelled role in `sessions_from` be refused?** It's taken, since a role may accept
-    the sessions of one that isn't on record yet. No session carries over from it, so volunteers are
-    asked to repeat them. The alternative is to refuse a file in which that role never appears.
 11. **What of a copy that turns out to have lacked consent?** A copy is tested against the records
     entered before it. If a withdrawal of the same day or earlier is entered later, the copy stays
     and `trace` doesn't mark it. If the withdrawal comes first, the copy is refused. The alternative
@@ -88,4 +85,7 @@ SPEC.md is silent on these. Each says what the program does until the owner deci
 - A withdrawal, a return or another ending is refused if nothing on record that matches it had begun
   by its date. To cancel a consent that hasn't begun, withdraw it on its first day.
 - A return is refused unless the day before it is on record as a day away.
+- A file is refused if a role's `sessions_from` names a role that its charity has on no line, earlier
+  or later, whatever its date. The error gives the first such line, the charity and the role. Any
+  other bad line is reported first. `Register.add` takes such a record.
 - The command gives no answer from a file that has a refused record.

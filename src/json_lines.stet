@@ -25,18 +25,38 @@ pub fn read_register(text: Str) -> Register {
     }
   }
 
-  var filled = Register.new()
+  var filled = Register.new(), named = List<NamedRole>()
   for index, line in text.lines() {
+    invariant every id: RoleId {
+      every role: Role {
+        if filled.has_version(id, role) {
+          every other in role.sessions_from { named.any(it => it.id == other) }
+        }
+      }
+    }
+
     if line.is_blank() { continue }
     record = json.decode_strict<Record>(line) catch e {
       fail BadLine { number: index + 1, reason: explain(e) }
     }
 
     filled.add(record) catch problem { fail BadLine { number: index + 1, reason: "{problem}" } }
+    if record is :role(role) {
+      named.append(role.sessions_from.map(id => NamedRole { id, line_number: index + 1 }))
+    }
+  }
+
+  // This waits for the end of the file, since two roles may accept each other's sessions.
+  if named.first_where(it => not filled.knows_role(it.id)) is some(unknown) {
+    reason = "sessions_from: '{unknown.id.charity}' has no role '{unknown.id.role}'"
+    fail BadLine { number: unknown.line_number, reason }
   }
 
   filled
 }
+
+// A role that a line has in its `sessions_from`.
+type NamedRole { id: RoleId, line_number: Int }
 
 // Some errors name a line themselves. That's always 1, as each line is decoded alone.
 fn explain(e: json.Error) -> Text {

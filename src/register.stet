@@ -228,6 +228,11 @@ internal fn Register.volunteer(self, name: Name) -> read Volunteer {
   @volunteers.get(name) else fail Problem.unknown_volunteer(name)
 }
 
+// Says whether the charity has a role of this name, whenever it begins.
+internal fn Register.knows_role(self, id: RoleId) -> Bool {
+  @charities.get(id.charity) is some(charity) and charity.roles.has(id.role)
+}
+
 internal fn Register.application(self, volunteer: Name, id: RoleId, day: Date) -> Application {
   charity = @charity(id.charity)
   role = charity.role_on(id.role, day) else fail Problem.unknown_role(id.charity, id.role)
