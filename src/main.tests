@@ -293,3 +293,18 @@ test "a role in sessions_from may come on a later line, and begin on a later day
     expect run_on(role_defined_later, "status records ann") == CommandResult { stdout: expected }
   })
 }
+
+const copy_without_consent: [u8] = embed "../test/records/copy_without_consent.jsonl"
+
+test "trace marks just the copy that a late withdrawal left without consent" with scenarios {
+  with_tool(() => {
+    expected = """
+      P2: a copy of C1, borrowed by pantry on 2026-04-01
+      C1: a copy of S1, borrowed by clinic on 2026-03-05
+      S1: a copy of P1, borrowed by shelter on 2026-03-01, without consent that day
+      P1: ann's background check, issued by pantry on 2026-01-05
+
+      """
+    expect run_on(copy_without_consent, "trace records P2") == CommandResult { stdout: expected }
+  })
+}
