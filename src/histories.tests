@@ -394,6 +394,52 @@ test "every id leads back to its issuer, as it does in the model" (seed: u32) {
   }
 }
 
+// Returns withdrawals and short consents that are dated around the days of a history's copies. Each
+// would be taken straight after that history, so they can be entered in any order.
+fn late_decisions(edit rng: Rng, entries: [Record], plain: Model) -> List<Record> {
+  var late = List<Record>()
+  for entry in entries {
+    :borrowing(link) = entry else continue
+    Check { volunteer, issuer, kind, .. } =
+      plain.trail(link.id)?.original else panic("it was taken")
+    if issuer == link.charity or rng.chance(0.5) { continue }
+    on = link.on.plus_days(rng.between(-2, 1)) else panic("the day is out of range")
+    consent = Consent { volunteer, issuer, recipient: link.charity, subject: kind.subject, on }
+    if rng.chance(0.5) {
+      late.push(:consent(Consent { ..consent, until: on.plus_days(rng.below(4)) }))
+    } else if plain.shows(volunteer, issuer, link.charity, kind.subject, on) {
+      late.push(:consent_withdrawn(ConsentWithdrawn {
+        volunteer,
+        issuer,
+        recipient: link.charity,
+        subject: kind.subject,
+        on,
+      }))
+    }
+  }
+
+  late
+}
+
+test "a copy is marked exactly if it lacked consent on its day, whenever that was entered" (
+  seed: u32,
+) {
+  set_time_limit(120s)
+  var rng = random.new(seed)
+  entries = random_history(seed)
+  var late = late_decisions(edit rng, entries, Model.new(entries, day(0), day(0)))
+  plain = Model.new(entries + late, day(0), day(0))
+  rng.shuffle(edit late)
+  filled = register_of(entries + late)
+  for entry in entries {
+    :borrowing(link) = entry else continue
+    original = plain.trail(link.id)?.original else panic("it was taken")
+    line = report.trail_text(filled.trail(link.id)).lines()[0]
+    expect line.ends_with(", without consent that day")
+      == not plain.shows_check(original, link.charity, link.on)
+  }
+}
+
 // This erases everyone's checks at once, so sessions are left out. The next test has them.
 test "erasing what a charity may not see changes nothing that it's told" (seed: u32) {
   entries = random_history(seed).filter(entry => entry is not (:session(_) | :borrowing(_)))
