@@ -29,10 +29,6 @@ SPEC.md is silent on these. Each says what the program does until the owner deci
    it's withdrawn on that day too. The alternative is to record when each consent was signed.
 9. **What if someone returns later than their `until`?** The return is refused until the extra days
    are recorded as another period away. The alternative is to let the return lengthen the period.
-11. **What of a copy that turns out to have lacked consent?** A copy is tested against the records
-    entered before it. If a withdrawal of the same day or earlier is entered later, the copy stays
-    and `trace` doesn't mark it. If the withdrawal comes first, the copy is refused. The alternative
-    is to file every copy, and mark those that lacked consent.
 12. **How are referees told apart?** By name, so "Dr. Rao" and "Dr Rao" are two, and two people of
     one name are one. The alternative is an id for each referee.
 13. **Is consent a missing step?** No. Where a partner's check lacks only consent, the step asks for
@@ -50,10 +46,12 @@ SPEC.md is silent on these. Each says what the program does until the owner deci
 6. I'm never asked to repeat a check that still counts, and I'm told every step that I'm missing.
 7. Entering a session again under another id never moves anyone up a stage.
 8. No charity's answer says who supervised a session at another charity.
+9. A copy is marked exactly if it lacked consent on its day, in whatever order the records were
+   entered.
 
 ## Other rules
-- A record takes effect on its own date, whenever it was entered, except on copies (question 11).
-  So a late revocation also undoes the sessions that its holder supervised from that date on.
+- A record takes effect on its own date, whenever it was entered. So a late revocation also undoes
+  the sessions that its holder supervised from that date on.
 - Of the decisions about one consent, acceptance or appointment, the latest stands. If several share
   a day, the strictest does, so a consent that's withdrawn can be given again from the next day.
 - Consent and acceptance are judged on the day that's asked about, not the day of the check.
@@ -78,6 +76,10 @@ SPEC.md is silent on these. Each says what the program does until the owner deci
 - Revoking a pass leaves earlier passes standing. Bad news should be recorded as a failed check.
 - A copy stays on file after consent is withdrawn, and can still be traced, but it never counts for
   anything itself.
+- A copy is refused if it lacks consent by the records before it. One that was taken stays on file,
+  and its trail marks it `without consent that day` if, by the whole file, the borrower had no
+  consent on that date to see the issuer's checks of that kind. Each link is judged alone, and the
+  issuer needs no consent.
 - A charity isn't shown a partner's session that didn't count there, even with consent, since that
   would give away something about the checks of the people in it.
 - A charity is told who supervised its own sessions, and never a partner's. The volunteer's own

@@ -48,6 +48,7 @@ pub type Verdict = application.Verdict
 pub type Step = stages.Step
 pub type Task = stages.Task
 pub type Trail = register.Trail
+pub type Link = register.Link
 
 // The records, and their parts.
 pub type Acceptance = records.Acceptance

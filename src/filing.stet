@@ -194,7 +194,8 @@ spec fn copy_in(record: Record, id: Name) -> Borrowing? {
 // It starts at an issuer's own check and ends at this id. Each link is on file, and is a copy of
 // the one before it.
 internal spec fn Register.leads_to(self, trail: Trail, id: Name) -> Bool {
-  Trail { original, copies } = trail
+  original = trail.original
+  copies = trail.copies.map(link => link.borrowing)
   @check_with(original.id) == original
     and (if copies.is_empty() { original.id } else { copies[copies.size - 1].id }) == id
     and every i in 0..copies.size {

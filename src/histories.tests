@@ -434,6 +434,7 @@ test "a copy is marked exactly if it lacked consent on its day, whenever that wa
   for entry in entries {
     :borrowing(link) = entry else continue
     original = plain.trail(link.id)?.original else panic("it was taken")
+    expect filled.trail(link.id) == plain.trail(link.id)
     line = report.trail_text(filled.trail(link.id)).lines()[0]
     expect line.ends_with(", without consent that day")
       == not plain.shows_check(original, link.charity, link.on)

@@ -5,7 +5,7 @@ import ./records {
   Borrowing, Check, CheckKind, Name, Need, Record, Role, RoleId, Session, SessionKind, Stage,
   Subject,
 }
-import ./register { Trail }
+import ./register { Link, Trail }
 import ./stages { Step }
 import ./standing { ShownSession }
 
@@ -75,10 +75,10 @@ pub fn Model.add(edit self, entry: Record) -> Bool {
 
 fn Model.may_borrow(self, wanted: Borrowing) -> Bool {
   lent = @trail(wanted.copy_of) else return false
-  lender = lent.copies.last()?.charity else lent.original.issuer
+  lender = lent.copies.last()?.borrowing.charity else lent.original.issuer
   lender != wanted.charity
     and lent.original.on <= wanted.on
-    and lent.copies.all(link => link.on <= wanted.on)
+    and lent.copies.all(link => link.borrowing.on <= wanted.on)
     and @shows_check(lent.original, wanted.charity, wanted.on)
 }
 
@@ -88,8 +88,10 @@ pub fn Model.trail(self, id: Name) -> Trail? {
       return Trail { original, copies: [] }
     }
 
-    if entry is :borrowing(link) and link.id == id {
-      lent = try @trail(link.copy_of)
+    if entry is :borrowing(borrowing) and borrowing.id == id {
+      lent = try @trail(borrowing.copy_of)
+      lacked_consent = not @shows_check(lent.original, borrowing.charity, borrowing.on)
+      link = Link { borrowing, lacked_consent }
       return Trail { original: lent.original, copies: lent.copies + [link] }
     }
   }

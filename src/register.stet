@@ -88,7 +88,10 @@ pub type Register {
 type FiledCopy { borrowing: Borrowing, original: Name, depth: Positive }
 
 // A check as its issuer recorded it, and the copies that lead from it to the id that was asked for.
-pub data Trail { original: Check, copies: List<Borrowing> }
+pub data Trail { original: Check, copies: List<Link> }
+
+// `lacked_consent` goes by all that's on file now, so a late record can change it.
+pub data Link { borrowing: Borrowing, lacked_consent: Bool }
 
 pub fn Register.new() -> Register {
   claim result.charities.is_empty() and result.volunteers.is_empty() and result.sessions.is_empty()
@@ -248,6 +251,16 @@ pub fn Register.trail(self, id: Name) -> Trail fails Problem {
   // It ends at the check that was named when the copy was filed, and so whose consent was tested.
   claim if succeeds { result.original.id == @original_id(id) }
 
+  // A copy is marked exactly if its borrower had no consent that day to see the issuer's checks.
+  claim if succeeds {
+    @volunteers.get(result.original.volunteer) is some(person) and every link in result.copies {
+      Borrowing { charity, on, .. } = link.borrowing
+      link.lacked_consent
+        == (charity != result.original.issuer
+          and not person.consents_to_check(result.original, charity, on))
+    }
+  }
+
   var copies = List<Borrowing>(), at = id
   while @copies.get(at) is some(filed) {
     invariant @original_id(at) == @original_id(id) and @can_trace(at) == @can_trace(id)
@@ -264,8 +277,15 @@ pub fn Register.trail(self, id: Name) -> Trail fails Problem {
   }
 
   original = @checks.get(at) else fail Problem.unknown_check(at)
+  volunteer = @volunteers[original.volunteer]
   copies.reverse()
-  Trail { original, copies }
+  links = copies.map(borrowing => {
+    Borrowing { charity, on, .. } = borrowing
+    is_allowed = volunteer.lets_see(charity, original.issuer, original.kind.subject, on)
+    Link { borrowing, lacked_consent: not is_allowed }
+  })
+
+  Trail { original, copies: links }
 }
 
 fn Register.add_charity(edit self, name: Name) {

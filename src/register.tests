@@ -107,7 +107,7 @@ test "a copy of a copy leads back to the issuer" {
   filled.add(consents("pantry", "clinic", 0))
   filled.add(borrows("C1", "clinic", "S1", 3))
   expect filled.trail(each("P1", "S1", "C1")).original == background("P1", "pantry", 0)
-  expect filled.trail("C1").copies.map(link => link.id) == ["S1", "C1"]
+  expect filled.trail("C1").copies.map(link => link.borrowing.id) == ["S1", "C1"]
   expect filled.trail("P1").copies.is_empty()
   expect filled.trail("X") fails :unknown_check("X")
 }
@@ -122,6 +122,18 @@ test "nothing is borrowed once consent is withdrawn" {
   var filled = with_shelter_copy()
   filled.add(withdraws("pantry", "shelter", 4))
   expect filled.add(borrows("S2", "shelter", "P1", 4)) fails :no_consent("pantry", "shelter")
+}
+
+test "a copy's mark follows the decisions that are entered after it" {
+  var filled = with_shelter_copy()
+  filled.add(withdraws("pantry", "shelter", 3))
+  expect not filled.trail("S1").copies[0].lacked_consent
+  filled.add(withdraws("pantry", "shelter", 1))
+  expect filled.trail("S1").copies[0].lacked_consent
+  filled.add(consents("pantry", "shelter", 2))
+  expect not filled.trail("S1").copies[0].lacked_consent
+  filled.add(withdraws("pantry", "shelter", 2))
+  expect filled.trail("S1").copies[0].lacked_consent
 }
 
 test "a copy can't pose as an original" {

@@ -1,7 +1,7 @@
 // Puts the library's answers into words, for the command.
 import time { Date }
 import ./application { Verdict }
-import ./records { Check, CheckKind, Name, SessionKind, Stage }
+import ./records { Borrowing, Check, CheckKind, Name, SessionKind, Stage }
 import ./register { Trail }
 import ./stages { Task }
 import ./standing { CheckFinding, SessionFinding, ShownSession, Standing }
@@ -14,7 +14,9 @@ table check_noun(kind: CheckKind) -> Str {
 pub fn trail_text(trail: Trail) -> Text {
   var text = ""
   for link in reverse trail.copies {
-    text.add("{link.id}: a copy of {link.copy_of}, borrowed by {link.charity} on {link.on}\n")
+    Borrowing { id, copy_of, charity, on } = link.borrowing
+    mark = if link.lacked_consent { ", without consent that day" } else { "" }
+    text.add("{id}: a copy of {copy_of}, borrowed by {charity} on {on}{mark}\n")
   }
 
   issued = trail.original

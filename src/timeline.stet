@@ -81,3 +81,10 @@ pub spec fn Timeline.is_ended_from(self, date: Date) -> Bool {
     }
   }
 }
+
+// The order in which decisions were entered has no bearing on what's in force.
+pub proof fn order_is_ignored(one: Timeline, other: Timeline, day: Date) {
+  require every decision: Decision { one.decisions.has(decision) == other.decisions.has(decision) }
+
+  claim one.is_in_force(day) == other.is_in_force(day)
+}

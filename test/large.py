@@ -73,3 +73,8 @@ assert len(run("trace", "records", f"k{COPIES - 1}").splitlines()) == COPIES + 1
 # If the first supervisor's check is revoked from the start, nobody's training was sound.
 write_records("revoked", {"type": "revocation", "id": "b0", "on": day(0)})
 assert "driver at c0: may observe" in run("share", "revoked", last, "c0")
+
+# A withdrawal that's entered last leaves every other copy without consent.
+write_records("withdrawn", {"type": "consent_withdrawn", "volunteer": "v0", "issuer": "c0",
+                            "recipient": "c1", "subject": "background", "on": day(0)})
+assert run("trace", "withdrawn", f"k{COPIES - 1}").count("without consent") == COPIES // 2
