@@ -1,39 +1,7 @@
 # Notes
 
 ## Open questions
-SPEC.md is silent on these. Each says what the program does until the owner decides.
-
-1. **May a volunteer hide a failed check by withholding consent?** Yes, from other charities, since
-   the spec allows no sharing without consent. But consent covers all of an issuer's results of one
-   kind, so nobody can share an issuer's old pass and hide its later failure. Withdrawing consent
-   also undoes a failure that a charity has already seen, so its own older pass counts again. The
-   alternative is that a failure, once shared, goes on barring them there.
-2. **What does a failed check do?** At each charity that may see it, even one that doesn't accept
-   the issuer, it cancels every pass of that kind from the same day or before. Once a charity has
-   failed someone itself, only its own later passes of that kind count there. A failure stands until
-   it's revoked, even if it has an `until`.
-3. **Who supervises the first volunteer?** A charity may appoint someone to a role. That stands in
-   for the sessions, never for the checks, and doesn't carry over to another role.
-4. **What is "cleared" for a supervisor?** Allowed to work independently in that role, at that
-   charity, on that day. Sessions spent observing need such a supervisor too.
-5. **Does a session count if the volunteer wasn't ready for it?** No. They must have been allowed to
-   observe, or to work supervised, in that role on that day.
-6. **Are periods away private?** No. They belong to the matching service and apply at every charity.
-7. **May a session rest on a record that the charity can't see today?** Yes. Whether both people
-   were cleared is judged where it took place, with the consents of its own day, so a later
-   withdrawal doesn't undo it. But if a revocation or a failure is entered late and dated before the
-   session, a charity that may see the session sees it stop counting, though it isn't shown the
-   check. Rules 1 and 3 pull against each other there, and rule 3 wins.
-8. **Does a withdrawal cancel a renewal that's already on file for a later day?** No. A consent has
-   one date, so the renewal looks like a fresh decision, and sharing starts again on its day unless
-   it's withdrawn on that day too. The alternative is to record when each consent was signed.
-9. **What if someone returns later than their `until`?** The return is refused until the extra days
-   are recorded as another period away. The alternative is to let the return lengthen the period.
-12. **How are referees told apart?** By name, so "Dr. Rao" and "Dr Rao" are two, and two people of
-    one name are one. The alternative is an id for each referee.
-13. **Is consent a missing step?** No. Where a partner's check lacks only consent, the step asks for
-    a check, and a line in the volunteer's own answer says that consent is needed. The alternative
-    is a step of its own, which the charity couldn't be shown.
+None.
 
 ## Rules that must always hold
 1. No charity sees or relies on another's check of me, or my sessions there, without my current
@@ -50,44 +18,81 @@ SPEC.md is silent on these. Each says what the program does until the owner deci
    entered.
 
 ## Other rules
+**Records**
 - A record takes effect on its own date, whenever it was entered. So a late revocation also undoes
   the sessions that its holder supervised from that date on.
 - Of the decisions about one consent, acceptance or appointment, the latest stands. If several share
   a day, the strictest does, so a consent that's withdrawn can be given again from the next day.
-- Consent and acceptance are judged on the day that's asked about, not the day of the check.
-- A session counts from the day after it took place.
-- A volunteer's sessions of one kind, in one role at one charity on one day, count as one, whoever
-  supervised them. That holds wherever they carry over, and for a supervisor's own clearance. Of
-  those that would count, the first in the file `counts`, and each later one `counts as one with`
-  it. One that doesn't count keeps its reason, and takes nothing from the others.
 - An `until` day is included. A check of 15 January that's valid for 12 months lapses on the next
   15 January. If that month is too short, it lapses on the month's last day.
-- Someone who is away may do nothing, and can't supervise.
-- Periods away that touch or overlap are one absence. Only the days after a check, a session or an
-  appointment count toward its lapse.
+- A withdrawal, a return or another ending is refused if nothing on record that matches it had begun
+  by its date. To cancel a consent that hasn't begun, withdraw it on its first day.
+- A file is refused if a role's `sessions_from` names a role that its charity has on no line,
+  earlier or later, whatever its date. The error gives the first such line, the charity and the
+  role. Any other bad line is reported first. `Register.add` takes such a record.
+- The command gives no answer from a file that has a refused record.
+
+**Consent**
+- Consent and acceptance are judged on the day that's asked about, not the day of the check.
+- Consent covers all of an issuer's results of one kind, so nobody can share an issuer's old pass
+  and hide its later failure.
+- A volunteer may hide a failed check from other charities by withholding consent. Withdrawing
+  consent also undoes a failure that a charity has already seen, so its own older pass counts again.
+- A withdrawal doesn't cancel a consent that has a later date. Sharing starts again on that day,
+  unless it's withdrawn on that day too.
+- Consent is never a missing step. Where a partner's check lacks only consent, the step asks for a
+  check, and a line in the volunteer's own answer says that consent is needed.
+
+**Checks**
+- At each charity that may see a failed check, even one that doesn't accept the issuer, it cancels
+  every pass of that kind from the same day or before. Once a charity has failed someone itself,
+  only its own later passes of that kind count there. A failure stands until it's revoked, even if
+  it has an `until`.
+- Revoking a pass leaves earlier passes standing. Bad news should be recorded as a failed check.
 - Where a role needs several checks of a kind, they must come from different sources, so one referee
-  who wrote to two charities counts once. Sources are compared without regard to case, to the kind
-  or number of spaces between words, or to invisible characters.
+  who wrote to two charities counts once.
+- Sources are told apart by name, without regard to case, to the kind or number of spaces between
+  words, or to invisible characters. So "Dr. Rao" and "Dr Rao" are two, and two people of one name
+  are one.
 - A check is refused if its source is its own volunteer's name, compared as sources are, whatever
   its kind or outcome.
 - Each of a role's needs is a total, and one check can meet several. One reference to observe and
   two to work independently make two in all, and the missing steps don't add up either. A role that
   repeats a need's kind, stage and age limit is refused.
-- Revoking a pass leaves earlier passes standing. Bad news should be recorded as a failed check.
+
+**Copies**
 - A copy stays on file after consent is withdrawn, and can still be traced, but it never counts for
   anything itself.
 - A copy is refused if it lacks consent by the records before it. One that was taken stays on file,
   and its trail marks it `without consent that day` if, by the whole file, the borrower had no
   consent on that date to see the issuer's checks of that kind. Each link is judged alone, and the
   issuer needs no consent.
-- A charity isn't shown a partner's session that didn't count there, even with consent, since that
-  would give away something about the checks of the people in it.
+
+**Sessions**
+- A supervisor is cleared if they may work independently in that role, at that charity, on that day.
+  Sessions spent observing need such a supervisor too.
+- A charity may appoint someone to a role, which is how it gets its first supervisor. That stands in
+  for the sessions, never for the checks, and doesn't carry over to another role.
+- A session counts only if the volunteer was allowed to observe, or to work supervised, in that role
+  on that day. It counts from the day after.
+- A volunteer's sessions of one kind, in one role at one charity on one day, count as one, whoever
+  supervised them. That holds wherever they carry over, and for a supervisor's own clearance. Of
+  those that would count, the first in the file `counts`, and each later one `counts as one with`
+  it. One that doesn't count keeps its reason, and takes nothing from the others.
+- A session may rest on a record that a charity can't see today. Whether both people were cleared is
+  judged where it took place, with the consents of its own day, so a later withdrawal doesn't undo
+  it. But if a revocation or a failure is entered late and dated before the session, a charity that
+  may see the session sees it stop counting, though it isn't shown the check. Rules 1 and 3 pull
+  against each other there, and rule 3 wins.
+- A charity isn't shown a partner's session at which someone wasn't cleared, even with consent,
+  since that would give away something about the checks of the people in it.
 - A charity is told who supervised its own sessions, and never a partner's. The volunteer's own
   answer has every supervisor.
-- A withdrawal, a return or another ending is refused if nothing on record that matches it had begun
-  by its date. To cancel a consent that hasn't begun, withdraw it on its first day.
-- A return is refused unless the day before it is on record as a day away.
-- A file is refused if a role's `sessions_from` names a role that its charity has on no line, earlier
-  or later, whatever its date. The error gives the first such line, the charity and the role. Any
-  other bad line is reported first. `Register.add` takes such a record.
-- The command gives no answer from a file that has a refused record.
+
+**Time away**
+- Periods away aren't private. They belong to the matching service, and apply at every charity.
+- Someone who is away may do nothing, and can't supervise.
+- Periods away that touch or overlap are one absence. Only the days after a check, a session or an
+  appointment count toward its lapse.
+- A return is refused unless the day before it is on record as a day away. So for someone who comes
+  back later than their `until`, the extra days have to be recorded as another period first.

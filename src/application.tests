@@ -95,6 +95,18 @@ test "a failure elsewhere has an effect only if it's shared" {
     == :overruled
 }
 
+test "a partner's failure stops barring once consent is withdrawn, but a charity's own doesn't" {
+  entries: List<Record> = [
+    passed("S1", "shelter", 10),
+    failed("P1", "pantry", 15),
+    consents("pantry", "shelter", 0),
+    withdraws("pantry", "shelter", 20),
+  ]
+  expect verdict(19, entries) == :overruled
+  expect verdict(20, entries) == :counts
+  expect verdict(20, entries + [failed("S2", "shelter", 16)]) == :overruled
+}
+
 test "only a charity itself can clear someone that it failed" {
   expect verdict(20, shared_and([failed("S1", "shelter", 5)])) == :overruled
   expect verdict(20, [passed("S2", "shelter", 10), failed("S1", "shelter", 5)]) == :counts

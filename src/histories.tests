@@ -491,7 +491,7 @@ fn erase_hidden(
 }
 
 // Returns a history, with and without what's hidden. A session that the charity may see can rest on
-// a record that it may not (question 7 in NOTES.md), so just those sessions are left out of both.
+// a record that it may not (see NOTES.md), so just those sessions are left out of both.
 fn two_histories(seed: u32, here: Name, person: Name, today: Date) -> (List<Record>, List<Record>) {
   var whole = random_history(seed)
   loop {

@@ -30,6 +30,16 @@ test "a shorter grant replaces an open one" {
   expect not timeline.holds(day(10))
 }
 
+test "an ending cancels a renewal that's dated when it was signed, but not one dated later" {
+  (renewed_on, outlasts_ending) = each((5, false), (11, true))
+  var timeline = Timeline {}
+  timeline.grant(day(0), day(10))
+  timeline.grant(day(renewed_on), day(20))
+  expect timeline.holds(day(15))
+  expect timeline.end(day(8))
+  expect timeline.holds(day(15)) == outlasts_ending
+}
+
 test "of decisions on the same day, the strictest stands" {
   var timeline = Timeline {}
   timeline.grant(day(5), none)
