@@ -16,6 +16,12 @@ None.
 8. No charity's answer says who supervised a session at another charity.
 9. A copy is marked exactly if it lacked consent on its day, in whatever order the records were
    entered.
+10. Nothing lapses unannounced. If no check or session is dated after today, my outlook gives, for
+    each of its roles and days, the stage and steps that `status` gives on that day.
+11. A roster names nobody who has no check, session or appointment at that charity, and no current
+    consent to it.
+12. Looking ahead tells a charity nothing about a partner's check or session that it may not see
+    today, beyond what `share` tells it today.
 
 ## Other rules
 **Records**
@@ -86,8 +92,8 @@ None.
   against each other there, and rule 3 wins.
 - A charity isn't shown a partner's session at which someone wasn't cleared, even with consent,
   since that would give away something about the checks of the people in it.
-- A charity is told who supervised its own sessions, and never a partner's. The volunteer's own
-  answer has every supervisor.
+- `for_charity` tells a charity who supervised its own sessions, and never a partner's.
+  `for_volunteer` has every supervisor. A roster or an outlook has none.
 
 **Time away**
 - Periods away aren't private. They belong to the matching service, and apply at every charity.
@@ -96,3 +102,26 @@ None.
   appointment count toward its lapse.
 - A return is refused unless the day before it is on record as a day away. So for someone who comes
   back later than their `until`, the extra days have to be recorded as another period first.
+
+**Looking ahead**
+- The window runs from today through 0 to 366 days later, 90 by default, or to the calendar's end.
+- Later days go by the same rules and every record on file, except that checks and sessions dated
+  after today are left out, even a failed check. They don't put anyone on a roster either.
+- In a roster, a partner's check or session that the charity may not see today stays unshared, even
+  if a consent begins later. One that it may see today follows its consent from day to day. An
+  outlook uses every consent.
+- An entry gives today's stage and missing steps, and then each later day whose steps differ from
+  the day before's in more than order, with its stage, all of its steps and the causes.
+- If a version of the role begins that day, that's the only cause. Otherwise the causes are the
+  appointment, if it held the day before and now doesn't, and then each check or session line that
+  said `counts` the day before and now doesn't, as in `status`. There may be none.
+- A roster has each of the charity's roles that has begun by today, in `share`'s order.
+- A role lists everyone who has had a session in it, counting or not, or has an appointment to it of
+  any date, even an ended one. Supervising a session isn't having one, and nor is a session in
+  another role that carries over.
+- It also lists anyone who may at least observe on some day in the window, and either has a check
+  that this charity issued, of any kind or outcome, or consents today to share something with it.
+- People come by today's stage, highest first, then by name, in character-code order. Then comes
+  each unbroken run of days in the window on which none of them may work independently.
+- An outlook has each role whose roster lists the volunteer for the same window, in `status`'s
+  order. So it leaves out a role that only a later consent would open to them.
