@@ -90,6 +90,11 @@ internal fn Review.missing_steps(self, applying: Application) -> List<Step> {
   steps_with(applying, @sound)
 }
 
+// Returns the first sound session of each of the person's shifts, oldest first.
+internal fn Review.sound_sessions(self, person: Name) -> [Session] {
+  if @sound.get(person) is some(sessions) { sessions } else { [] }
+}
+
 // A session has to be sound where it took place, and then has to carry over to this role.
 internal fn Review.judge_session(self, applying: Application, session: Session) -> Verdict {
   // A session from anywhere else has no flaw on record, and would pass for a sound one.
@@ -155,17 +160,17 @@ fn steps_with(applying: Application, sound: SoundSessions) -> List<Step> {
     result.all(step => Int(step.needed_for) > Int(stage)) == is_cleared_by(sound, applying, stage)
   }
 
-  missing_steps(applying, experience(applying, sound))
+  sessions = sound.get(applying.volunteer.name) else return steps_given(applying, [])
+  steps_given(applying, sessions)
 }
 
-fn experience(applying: Application, sound: SoundSessions) -> Experience {
-  sessions = sound.get(applying.volunteer.name)
-    else return Experience { observations: 0, supervised_sessions: 0 }
+// `sessions` are some or all of the volunteer's sound ones.
+internal fn steps_given(applying: Application, sessions: [Session]) -> List<Step> {
   role = applying.role
-  Experience {
+  missing_steps(applying, Experience {
     observations: count_up_to(role.observations, :observation, sessions, applying),
     supervised_sessions: count_up_to(role.supervised_sessions, :supervised, sessions, applying),
-  }
+  })
 }
 
 // This runs twice for every session on record, so it stops once it has found enough. It starts with

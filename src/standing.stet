@@ -21,7 +21,7 @@ pub data SessionFinding { session: ShownSession, verdict: Verdict }
 pub data ShownSession {
   id: Name,
   volunteer: Name,
-  supervisor: Name?,  // None if a charity is told of a partner's session.
+  supervisor: Name?,  // None in a roster or an outlook, or if a charity is told of a partner's.
   charity: Name,
   role: Name,
   kind: SessionKind,
@@ -228,7 +228,7 @@ fn may_tell_partner(session: Session, verdict: Verdict, applying: Application) -
   applying.may_see_session(session) and verdict is not (:supervisor_not_cleared | :not_ready)
 }
 
-fn shown(session: Session, take supervisor: Name?) -> ShownSession {
+internal fn shown(session: Session, take supervisor: Name?) -> ShownSession {
   Session { id, volunteer, charity, role, kind, on, .. } = session
   ShownSession { id, volunteer, supervisor, charity, role, kind, on }
 }
