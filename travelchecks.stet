@@ -4,10 +4,12 @@ pub module
 
 import time { Date }
 import ./src/application
+import ./src/forecast
 import ./src/json_lines
 import ./src/records
 import ./src/register
 import ./src/review
+import ./src/roster as rosters
 import ./src/stages
 import ./src/standing
 
@@ -32,6 +34,14 @@ pub fn for_charity(reviewed: Review, charity: Name, volunteer: Name, today: Date
   standing.for_charity(reviewed, charity, volunteer, today)
 }
 
+// Returns who may work in each of the charity's roles, today and for `days` more. Consent is judged
+// on `today`, so never let the charity choose that date.
+pub fn roster(reviewed: Review, charity: Name, today: Date, days: Days) -> Roster fails Problem {
+  claim same as rosters.roster
+
+  rosters.roster(reviewed, charity, today, days)
+}
+
 pub type Register = register.Register
 pub type Review = review.Review
 
@@ -49,6 +59,15 @@ pub type Step = stages.Step
 pub type Task = stages.Task
 pub type Trail = register.Trail
 pub type Link = register.Link
+
+// The answers about the coming days.
+pub type Roster = rosters.Roster
+pub type RoleRoster = rosters.RoleRoster
+pub type Entry = forecast.Entry
+pub type Change = forecast.Change
+pub type Cause = forecast.Cause
+pub type Span = forecast.Span
+pub type Days = forecast.Days
 
 // The records, and their parts.
 pub type Acceptance = records.Acceptance

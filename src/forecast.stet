@@ -22,6 +22,15 @@ pub data Entry {
   changes: List<Change>,  // In order of their days.
 }
 
+// `day` has to be in the entry's window.
+internal fn Entry.stage_on(self, day: Date) -> Stage? {
+  if @changes.last_where(change => change.on <= day) is some(change) {
+    change.stage
+  } else {
+    @stage
+  }
+}
+
 // A day whose missing steps aren't those of the day before. `missing` has all of them.
 pub data Change { on: Date, stage: Stage?, missing: List<Step>, causes: List<Cause> }
 

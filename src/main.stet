@@ -4,25 +4,33 @@ import io
 import system
 import time { Date }
 import zone
+import ./forecast { Days }
 import ./json_lines { read_register }
 import ./records { Name }
 import ./register { Register }
 import ./report
 import ./review { Review }
+import ./roster { roster }
 import ./standing { for_charity, for_volunteer }
 
 // Says what a volunteer may do at each charity, and which checks carry over.
 data Options {
   command: Command,
   today: Date?,  // answer for this day, and not the clock's
-}
+  days: Days?,   // how many days a roster looks ahead, from 0 to 366, and 90 by default
+} where days is none or command is :roster(_, _), "--days is only for roster"
+
+const default_days = 90
 
 type Command =
   | status(records: cli.File, volunteer: Name)  // show a volunteer where they stand in every role
   | share(records: cli.File, volunteer: Name, charity: Name)  // show what one charity may be told
   | trace(records: cli.File, id: Name)  // follow a check or a copy back to its issuer
+  | roster(records: cli.File, charity: Name)  // show a charity who may work, and what will change
 
-Options is cli.Cli { command as "COMMAND", today as "--today DATE" }
+Options is cli.Cli {
+  command as "COMMAND", today as "--today DATE", days as "--days N"
+}
 
 fn load(file: cli.File) -> Register { read_register(io.read_text(file.path())) }
 
@@ -55,6 +63,11 @@ fn answer(options: Options) -> Text {
       report.standings_text(volunteer, today, standings)
     }
     :trace(file, id) => report.trail_text(load(file).trail(id))
+    :roster(file, charity) => {
+      today = options.day()
+      days = options.days else default_days
+      report.roster_text(roster(Review.of(load(file)), charity, today, days))
+    }
   }
 }
 

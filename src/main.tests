@@ -308,3 +308,128 @@ test "trace marks just the copy that a late withdrawal left without consent" wit
     expect run_on(copy_without_consent, "trace records P2") == CommandResult { stdout: expected }
   })
 }
+
+const shelter_roster: [u8] = embed "../test/records/shelter_roster.jsonl"
+
+test "a roster lists each role's people by stage and name, and the days with no supervisor"
+    with scenarios {
+  with_tool(() => {
+    expected = """
+      shelter on 2026-06-01, looking ahead to 2026-08-30
+
+      driver at shelter
+        zoe: may work independently
+          from 2026-07-15: may not take part
+            missing to observe: 1 background check
+            background check S1 from shelter (agency), 2025-07-15: lapsed with age
+        bob: may work under supervision
+          missing to work independently: 1 supervised session
+        ann: may observe
+          missing to work under supervision: 1 observation
+          missing to work independently: 1 supervised session
+        cy: may observe
+          missing to work under supervision: 1 observation
+          missing to work independently: 1 supervised session
+        dan: may not take part
+          missing to observe: 1 background check
+          missing to work independently: 1 supervised session
+        no supervisor from 2026-07-15 to 2026-08-30
+
+      cook at shelter
+        no supervisor from 2026-06-01 to 2026-08-30
+
+      """
+    expect run_on(shelter_roster, "roster records shelter") == CommandResult { stdout: expected }
+  })
+}
+
+const two_holidays: [u8] = embed "../test/records/two_holidays.jsonl"
+
+test "a roster follows a short holiday, and a long one that makes everything lapse" with scenarios {
+  with_tool(() => {
+    expected = """
+      pantry on 2026-06-01, looking ahead to 2026-07-31
+
+      driver at pantry
+        bob: may work independently
+          from 2026-06-10: may not take part
+            missing to observe: a return from time away
+          from 2026-06-24: may work independently
+          from 2026-07-01: may not take part
+            missing to observe: a return from time away
+          from 2026-07-15: may not take part
+            missing to observe: a return from time away
+            missing to observe: 1 background check
+            missing to work under supervision: 1 observation
+            missing to work independently: 2 supervised sessions
+            the appointment no longer holds
+            background check P1 from pantry (agency), 2026-01-05: lapsed after time away
+          from 2026-07-21: may not take part
+            missing to observe: 1 background check
+            missing to work under supervision: 1 observation
+            missing to work independently: 2 supervised sessions
+        no supervisor from 2026-06-10 to 2026-06-23
+        no supervisor from 2026-07-01 to 2026-07-31
+
+      """
+    expect run_on(two_holidays, "roster records pantry --days 60")
+      == CommandResult { stdout: expected }
+  })
+}
+
+const consent_gap: [u8] = embed "../test/records/consent_gap.jsonl"
+
+test "a roster follows a gap in consent, and ignores a failure that will be shared later"
+    with scenarios {
+  with_tool(() => {
+    expected = """
+      shelter on 2026-06-01, looking ahead to 2026-08-30
+
+      driver at shelter
+        ann: may work independently
+          from 2026-07-01: may not take part
+            missing to observe: 1 background check
+            background check P1 from pantry (agency), 2026-01-05: needs the volunteer's consent
+          from 2026-07-10: may work independently
+        no supervisor from 2026-07-01 to 2026-07-09
+
+      """
+    expect run_on(consent_gap, "roster records shelter") == CommandResult { stdout: expected }
+  })
+}
+
+const consent_ran_out: [u8] = embed "../test/records/consent_ran_out.jsonl"
+
+test "--days has to be from 0 to 366, and is refused by the commands that don't look ahead"
+    with scenarios {
+  with_tool(() => {
+    command = each(
+      "roster records shelter --days 367",
+      "roster records shelter --days -1",
+      "roster records shelter --days 1.5",
+      "roster records shelter --days soon",
+      "status records ann --days 90",
+      "share records ann shelter --days 0",
+      "trace records P1 --days 1",
+    )
+    refused = run_on(consent_ran_out, command)
+    expect (refused.exit_code, refused.stdout) == (2, "")
+    expect refused.stderr.lines()[0].contains("--days")
+  })
+}
+
+test "a roster needs a known charity, and may have no roles or reach the calendar's end"
+    with scenarios {
+  with_tool(() => {
+    expect run_command("roster demo zoo") == refusal(1, "there's no charity 'zoo'")
+    expect run_command("roster demo clinic --today 2025-12-31 --days 366").stdout
+      == "clinic on 2025-12-31, looking ahead to 2027-01-01\n\nThere are no roles yet.\n"
+    expect run_command("roster demo clinic --today 9999-12-30").stdout == """
+      clinic on 9999-12-30, looking ahead to 9999-12-31
+
+      greeter at clinic
+        no supervisor from 9999-12-30 to 9999-12-31
+
+      """
+  })
+}

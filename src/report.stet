@@ -1,9 +1,11 @@
 // Puts the library's answers into words, for the command.
 import time { Date }
 import ./application { Verdict }
-import ./records { Borrowing, Check, CheckKind, Name, SessionKind, Stage }
+import ./forecast { Cause, Entry, Span }
+import ./records { Borrowing, Check, CheckKind, Name, Need, SessionKind, Stage }
 import ./register { Trail }
-import ./stages { Task }
+import ./roster { Roster }
+import ./stages { Step, Task }
 import ./standing { CheckFinding, SessionFinding, ShownSession, Standing }
 
 table check_noun(kind: CheckKind) -> Str {
@@ -63,11 +65,11 @@ pub fn standings_text(volunteer: Name, today: Date, standings: [Standing]) -> Te
   if standings.is_empty() { text.add("\nThere are no roles yet.\n") }
   for standing in standings {
     text.add("\n{standing.role.role} at {standing.role.charity}: {permission(standing.stage)}\n")
-    for step in standing.missing.sorted_by(step => Int(step.needed_for)) {
-      text.add("  missing {goal(step.needed_for)}: {task_text(step.task)}\n")
+    text.add(steps_text(standing.missing, "  "))
+    for found in standing.checks {
+      text.add("  {check_text(found, other_needs(found, standing))}\n")
     }
 
-    for found in standing.checks { text.add("  {check_text(found, standing)}\n") }
     for found in standing.sessions.sorted_by(found => found.session.on) {
       if found.verdict is not :not_accepted { text.add("  {session_text(found)}\n") }
     }
@@ -82,6 +84,52 @@ pub fn standings_text(volunteer: Name, today: Date, standings: [Standing]) -> Te
   text
 }
 
+pub fn roster_text(roster: Roster) -> Text {
+  var text = heading(roster.charity, roster.window)
+  if roster.roles.is_empty() { text.add("\nThere are no roles yet.\n") }
+  for listed in roster.roles {
+    text.add("\n{listed.role.role} at {listed.role.charity}\n")
+    for entry in listed.entries { text.add(entry_text(entry.volunteer, entry, "  ")) }
+    for run in listed.no_supervisor { text.add("  no supervisor from {run.first} to {run.last}\n") }
+  }
+
+  text
+}
+
+fn heading(name: Name, window: Span) -> Text {
+  "{name} on {window.first}, looking ahead to {window.last}\n"
+}
+
+fn entry_text(label: Str, entry: Entry, indent: Str) -> Text {
+  var text = "{indent}{label}: {permission(entry.stage)}\n"
+  text.add(steps_text(entry.missing, "{indent}  "))
+  for change in entry.changes {
+    text.add("{indent}  from {change.on}: {permission(change.stage)}\n")
+    text.add(steps_text(change.missing, "{indent}    "))
+    for cause in change.causes { text.add("{indent}    {cause_text(cause)}\n") }
+  }
+
+  text
+}
+
+fn cause_text(cause: Cause) -> Text {
+  match cause {
+    :role_changes => "the role changes"
+    :appointment_stops => "the appointment no longer holds"
+    :check_stops(found, others) => check_text(found, others)
+    :session_stops(found) => session_text(found)
+  }
+}
+
+fn steps_text(missing: [Step], indent: Str) -> Text {
+  var text = ""
+  for step in missing.sorted_by(step => Int(step.needed_for)) {
+    text.add("{indent}missing {goal(step.needed_for)}: {task_text(step.task)}\n")
+  }
+
+  text
+}
+
 fn task_text(task: Task) -> Text {
   match task {
     :come_back => "a return from time away"
@@ -90,22 +138,26 @@ fn task_text(task: Task) -> Text {
   }
 }
 
-fn check_text(found: CheckFinding, standing: Standing) -> Text {
+// Returns the role's other needs that this check is judged for.
+fn other_needs(found: CheckFinding, standing: Standing) -> List<Need> {
+  standing.checks
+    .filter(other => other.checked.id == found.checked.id and other.need != found.need)
+    .map(other => other.need)
+}
+
+fn check_text(found: CheckFinding, others: [Need]) -> Text {
   Check { id, kind, issuer, source, on, .. } = found.checked
 
-  purpose = purpose_text(found, standing)
+  purpose = purpose_text(found.need, others)
   "{check_noun(kind)} {id} from {issuer} ({source}), {on}{purpose}: {explanation(found.verdict)}"
 }
 
 // A role may need one kind of check more than once, at different stages or with different age
 // limits. This says which need the verdict is for.
-fn purpose_text(found: CheckFinding, standing: Standing) -> Text {
-  need = found.need
-  others =
-    standing.checks.filter(other => other.checked.id == found.checked.id and other.need != need)
+fn purpose_text(need: Need, others: [Need]) -> Text {
   if others.is_empty() { return "" }
   purpose = ", {goal(need.needed_for)}"
-  if others.all(other => other.need.needed_for != need.needed_for) { return purpose }
+  if others.all(other => other.needed_for != need.needed_for) { return purpose }
   months = need.valid_months else return "{purpose} (of any age)"
   "{purpose} (within {months.with_noun("month", "months")})"
 }
