@@ -42,6 +42,15 @@ pub fn roster(reviewed: Review, charity: Name, today: Date, days: Days) -> Roste
   rosters.roster(reviewed, charity, today, days)
 }
 
+// Returns the volunteer's entry in each role whose roster lists them. It uses consents that haven't
+// begun, so it's for their eyes alone.
+pub fn outlook(reviewed: Review, volunteer: Name, today: Date, days: Days) -> Outlook
+    fails Problem {
+  claim same as rosters.outlook
+
+  rosters.outlook(reviewed, volunteer, today, days)
+}
+
 pub type Register = register.Register
 pub type Review = review.Review
 
@@ -63,6 +72,7 @@ pub type Link = register.Link
 // The answers about the coming days.
 pub type Roster = rosters.Roster
 pub type RoleRoster = rosters.RoleRoster
+pub type Outlook = rosters.Outlook
 pub type Entry = forecast.Entry
 pub type Change = forecast.Change
 pub type Cause = forecast.Cause

@@ -10,15 +10,17 @@ import ./records { Name }
 import ./register { Register }
 import ./report
 import ./review { Review }
-import ./roster { roster }
+import ./roster { outlook, roster }
 import ./standing { for_charity, for_volunteer }
 
 // Says what a volunteer may do at each charity, and which checks carry over.
 data Options {
   command: Command,
   today: Date?,  // answer for this day, and not the clock's
-  days: Days?,   // how many days a roster looks ahead, from 0 to 366, and 90 by default
-} where days is none or command is :roster(_, _), "--days is only for roster"
+  days: Days?,   // days that roster and outlook look ahead, 90 by default
+}
+  where days is none or command is :roster(_, _) | :outlook(_, _),
+    "--days is only for roster and outlook"
 
 const default_days = 90
 
@@ -27,6 +29,7 @@ type Command =
   | share(records: cli.File, volunteer: Name, charity: Name)  // show what one charity may be told
   | trace(records: cli.File, id: Name)  // follow a check or a copy back to its issuer
   | roster(records: cli.File, charity: Name)  // show a charity who may work, and what will change
+  | outlook(records: cli.File, volunteer: Name)  // show a volunteer what will lapse, and when
 
 Options is cli.Cli {
   command as "COMMAND", today as "--today DATE", days as "--days N"
@@ -39,13 +42,22 @@ fn Options.day(self) -> Date {
 }
 
 fn answer(options: Options) -> Text {
-  // Only `status` asks for the volunteer's own view, and each question is about who was named.
+  // Only `status` and `outlook` ask for the volunteer's own view, and each question is about who
+  // was named.
   claim before for_volunteer(_, person, _) {
     options.command is :status(_, volunteer) and person == volunteer
   }
 
   claim before for_charity(_, reader, person, _) {
     options.command is :share(_, volunteer, charity) and reader == charity and person == volunteer
+  }
+
+  claim before outlook(_, person, _, _) {
+    options.command is :outlook(_, volunteer) and person == volunteer
+  }
+
+  claim before roster(_, reader, _, _) {
+    options.command is :roster(_, charity) and reader == charity
   }
 
   match options.command {
@@ -67,6 +79,11 @@ fn answer(options: Options) -> Text {
       today = options.day()
       days = options.days else default_days
       report.roster_text(roster(Review.of(load(file)), charity, today, days))
+    }
+    :outlook(file, volunteer) => {
+      today = options.day()
+      days = options.days else default_days
+      report.outlook_text(outlook(Review.of(load(file)), volunteer, today, days))
     }
   }
 }

@@ -115,6 +115,7 @@ test "each mistake has its exit code" with scenarios {
     expect run_command("trace bad P1") == refusal(1, "line 3: 'a' is already on record")
     expect run_command("trace demo X") == refusal(1, "there's no check 'X'")
     expect run_command("status demo dee") == refusal(1, "there's no volunteer 'dee'")
+    expect run_command("outlook demo dee") == refusal(1, "there's no volunteer 'dee'")
     expect run_command("share demo ann zoo") == refusal(1, "there's no charity 'zoo'")
     expect run_command("status demo ann --today 2026-02-30").exit_code == 2
     expect run_command("trace x P1") == refusal(2, `"x": no such file or folder`)
@@ -405,6 +406,7 @@ test "--days has to be from 0 to 366, and is refused by the commands that don't 
   with_tool(() => {
     command = each(
       "roster records shelter --days 367",
+      "outlook records ann --days 367",
       "roster records shelter --days -1",
       "roster records shelter --days 1.5",
       "roster records shelter --days soon",
@@ -431,5 +433,109 @@ test "a roster needs a known charity, and may have no roles or reach the calenda
         no supervisor from 9999-12-30 to 9999-12-31
 
       """
+  })
+}
+
+const check_runs_out: [u8] = embed "../test/records/check_runs_out.jsonl"
+
+test "an outlook warns of a check that lapses at one charity and not at another" with scenarios {
+  with_tool(() => {
+    expected = """
+      ann on 2026-06-01, looking ahead to 2026-08-30
+
+      driver at pantry: may work independently
+
+      driver at shelter: may work independently
+        from 2026-08-30: may not take part
+          missing to observe: 1 background check
+          background check P1 from pantry (agency), 2025-08-30: lapsed with age
+
+      """
+    expect run_on(check_runs_out, "outlook records ann") == CommandResult { stdout: expected }
+  })
+}
+
+test "an outlook uses a consent that begins later" with scenarios {
+  with_tool(() => {
+    expected = """
+      ann on 2026-06-01, looking ahead to 2026-08-30
+
+      driver at shelter: may work independently
+        from 2026-07-01: may not take part
+          missing to observe: 1 background check
+          background check P1 from pantry (agency), 2026-01-05: needs the volunteer's consent
+        from 2026-07-10: may work independently
+        from 2026-08-01: may not take part
+          missing to observe: 1 background check
+          background check P1 from pantry (agency), 2026-01-05: overruled by a failed check
+
+      """
+    expect run_on(consent_gap, "outlook records ann") == CommandResult { stdout: expected }
+  })
+}
+
+const role_changes: [u8] = embed "../test/records/role_changes.jsonl"
+
+test "an outlook follows today's session and a new version, but no later check or session"
+    with scenarios {
+  with_tool(() => {
+    expected = """
+      ann on 2026-06-01, looking ahead to 2026-08-30
+
+      driver at pantry: may work under supervision
+        missing to work independently: 1 supervised session
+        from 2026-06-02: may work independently
+        from 2026-07-10: may observe
+          missing to work under supervision: 1 observation
+          observation 1 as driver at pantry, 2026-01-10: lapsed with age
+        from 2026-08-01: may observe
+          missing to work under supervision: 1 observation
+          missing to work independently: 1 reference
+          the role changes
+
+      """
+    expect run_on(role_changes, "outlook records ann") == CommandResult { stdout: expected }
+  })
+}
+
+test "someone whose consent has run out is on no roster" with scenarios {
+  with_tool(() => {
+    expected = """
+      ann on 2026-06-01, looking ahead to 2026-06-01
+
+      Not on any roster.
+
+      """
+    expect run_on(consent_ran_out, "outlook records ann --days 0")
+      == CommandResult { stdout: expected }
+  })
+}
+
+test "the demo warns Ann of the day that she may no longer drive for the shelter" with scenarios {
+  with_tool(() => {
+    expect run_command("outlook demo ann --today 2027-01-09").stdout == """
+      ann on 2027-01-09, looking ahead to 2027-04-09
+
+      driver at pantry: may work independently
+
+      driver at shelter: may work under supervision
+        missing to work independently: 2 references
+        missing to work independently: 1 supervised session
+        from 2027-02-10: may not take part
+          missing to observe: 1 background check
+          missing to work independently: 2 references
+          missing to work independently: 1 supervised session
+          background check P2 from pantry (Records Office), 2026-02-10: lapsed with age
+
+      """
+  })
+}
+
+test "a cause says which need a check no longer meets, as status does" with scenarios {
+  with_tool(() => {
+    yearly = `36},{"kind":"background","needed_for":"independent","valid_months":12}`
+    write_file("strict", demo.utf8_lossy().replace("36}", yearly))
+    expect run_command("outlook strict ann --today 2027-02-09 --days 1").stdout
+      .contains("2026-02-10, to work independently: lapsed with age\n")
   })
 }

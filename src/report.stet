@@ -4,7 +4,7 @@ import ./application { Verdict }
 import ./forecast { Cause, Entry, Span }
 import ./records { Borrowing, Check, CheckKind, Name, Need, SessionKind, Stage }
 import ./register { Trail }
-import ./roster { Roster }
+import ./roster { Outlook, Roster }
 import ./stages { Step, Task }
 import ./standing { CheckFinding, SessionFinding, ShownSession, Standing }
 
@@ -91,6 +91,16 @@ pub fn roster_text(roster: Roster) -> Text {
     text.add("\n{listed.role.role} at {listed.role.charity}\n")
     for entry in listed.entries { text.add(entry_text(entry.volunteer, entry, "  ")) }
     for run in listed.no_supervisor { text.add("  no supervisor from {run.first} to {run.last}\n") }
+  }
+
+  text
+}
+
+pub fn outlook_text(outlook: Outlook) -> Text {
+  var text = heading(outlook.volunteer, outlook.window)
+  if outlook.entries.is_empty() { text.add("\nNot on any roster.\n") }
+  for entry in outlook.entries {
+    text.add("\n{entry_text("{entry.role.role} at {entry.role.charity}", entry, "")}")
   }
 
   text

@@ -13,6 +13,8 @@ pub data RoleRoster {
   no_supervisor: List<Span>,  // The runs of days on which none of them may work independently.
 }
 
+pub data Outlook { volunteer: Name, window: Span, entries: List<Entry> }
+
 // Returns who may work in each of the charity's roles, today and on the days that follow. Consent
 // is judged on `today`, so never let the charity choose that date.
 pub fn roster(reviewed: Review, charity: Name, today: Date, days: Days) -> Roster {
@@ -20,6 +22,24 @@ pub fn roster(reviewed: Review, charity: Name, today: Date, days: Days) -> Roste
   window = window_from(today, days)
   roles = begun_roles(here, today).map(role => role_roster(reviewed, here, role, window))
   Roster { charity, window, roles }
+}
+
+// Returns the volunteer's entry in each role whose roster lists them. It uses consents that haven't
+// begun, so it's for their eyes alone.
+pub fn outlook(reviewed: Review, volunteer: Name, today: Date, days: Days) -> Outlook {
+  person = reviewed.register.volunteer(volunteer)
+  known = known_today(reviewed, person, today)
+  window = window_from(today, days)
+  var entries = List<Entry>()
+  for _, charity in reviewed.register.charities {
+    for role in begun_roles(charity, today) {
+      if listed_entry(reviewed, person, charity, role, window) is not none {
+        entries.push(forecast(known, charity, role, window))
+      }
+    }
+  }
+
+  Outlook { volunteer, window, entries }
 }
 
 fn begun_roles(charity: Charity, day: Date) -> List<Name> {

@@ -10,7 +10,9 @@ stet add "$project" org/travelchecks
 sed -n '/^```stet$/,/^```$/p' "$project/README.md" | grep -v '^```' > src/example.stet
 cp "$project/demo/records.jsonl" src/demo.jsonl
 cat > src/example.tests <<'END'
-import org/travelchecks { BadLine, Member, Problem, Register, Revocation, for_volunteer }
+import org/travelchecks {
+  BadLine, Member, Problem, Register, Revocation, for_volunteer, outlook, roster,
+}
 
 const demo: [u8] = embed "demo.jsonl"
 
@@ -34,11 +36,21 @@ test "a caller can add records, ask questions and tell the failures apart" {
   expect pantry.checks.map(found => found.verdict) == [:revoked]
   expect pantry.missing.map(step => step.task) == [:get_checks(:background, 1)]
 }
+
+test "a caller can look ahead, for a charity and for a volunteer" {
+  reviewed = Review.of(read_register(demo.utf8_lossy()))
+  drivers = roster(reviewed, "pantry", march(10), 30).roles[0]
+  expect drivers.entries.map(entry => entry.volunteer) == ["bob", "ann"]
+  expect drivers.no_supervisor.map(run => (run.first, run.last)) == [(march(15), march(19))]
+  changes = outlook(reviewed, "bob", march(10), 30).entries[0].changes
+  expect changes.map(it => (it.on, it.stage)) == [(march(15), none), (march(20), :independent)]
+}
 END
 stet test src/example.tests
 
 # The calls that judge one record trust that it's the applicant's own, so a user can't reach them.
-for misuse in 'register.application' 'register.volunteer' 'judge_session' 'missing_steps'; do
+for misuse in 'register.application' 'register.volunteer' 'judge_session' 'missing_steps' \
+  'sound_sessions'; do
   printf 'import org/travelchecks { Review }\npub fn f(it: Review) { _ = it.%s() }\n' "$misuse" \
     > src/misuse.stet
   stet check src/misuse.stet 2>&1 | grep -q 'error: not-public' \
