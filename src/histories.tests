@@ -12,11 +12,11 @@ import ./report
 import ./review { Review }
 import ./standing { SessionFinding, ShownSession, Standing, for_charity, for_volunteer }
 
-const charities: List<Name> = ["pantry", "shelter", "clinic"]
-const people: List<Name> = ["ann", "bob", "cy"]
+pub const charities: List<Name> = ["pantry", "shelter", "clinic"]
+pub const people: List<Name> = ["ann", "bob", "cy"]
 const role_names: List<Name> = ["driver", "cook", "porter"]
 const sources: List<Name> = ["Rao", "rao", "Mo"]
-const last_day = 60
+pub const last_day = 60
 
 fn pick<T: Copy>(edit rng: Rng, items: [T]) -> T {
   rng.choice(items) else panic("no list is empty")
@@ -176,7 +176,7 @@ fn random_copy(edit rng: Rng, id: Name, taken: [Record]) -> Record {
 data Attempt { entry: Record, was_taken: Bool }
 
 // Returns the records that the register took.
-fn random_history(seed: u32) -> List<Record> {
+pub fn random_history(seed: u32) -> List<Record> {
   random_attempts(seed).filter(it => it.was_taken).map(it => it.entry)
 }
 
@@ -231,7 +231,7 @@ fn random_attempts(seed: u32) -> List<Attempt> {
   attempts
 }
 
-type Day = Int where 0 <= it <= last_day
+pub type Day = Int where 0 <= it <= last_day
 
 fn counted_under(found: SessionFinding) -> Name? {
   match found.verdict {
@@ -492,7 +492,12 @@ fn erase_hidden(
 
 // Returns a history, with and without what's hidden. A session that the charity may see can rest on
 // a record that it may not (see NOTES.md), so just those sessions are left out of both.
-fn two_histories(seed: u32, here: Name, person: Name, today: Date) -> (List<Record>, List<Record>) {
+pub fn two_histories(
+  seed: u32,
+  here: Name,
+  person: Name,
+  today: Date,
+) -> (List<Record>, List<Record>) {
   var whole = random_history(seed)
   loop {
     plain = Model.new(whole, day(0), today)

@@ -205,6 +205,97 @@ pub fn Model.role(self, id: RoleId, day: Date) -> Role? {
     .max_by(role => role.on)
 }
 
+// Leaves out the checks and sessions that are dated after today.
+pub fn up_to(entries: [Record], today: Date) -> List<Record> {
+  later = entries.filter_map(entry => match entry {
+    :check_result(it) if it.on > today => it.id
+    else => none
+  })
+
+  entries.filter(entry => match entry {
+    :check_result(it) => it.on <= today
+    :session(it) => it.on <= today
+    :revocation(it) => not later.has(it.id)
+    :borrowing(_) => false
+    else => true
+  })
+}
+
+// Leaves out every consent to this charity, past or future, unless its like is in force today.
+pub fn Model.for_roster(self, charity: Name, today: Date) -> Model {
+  entries = @entries.filter(
+    entry => not (entry is :consent(it)
+      and it.recipient == charity
+      and not @shows(it.volunteer, it.issuer, charity, it.subject, today))
+  )
+
+  Model { entries, sound: @sound }
+}
+
+// A day's stage and steps, and what stopped counting: the appointment, or an id and its need.
+pub data Line { on: Date, stage: Stage?, missing: List<Step>, causes: List<(Text, Need?)> = [] }
+
+// Returns the first day, and each later one whose steps aren't those of the day before.
+pub fn Model.entry(self, person: Name, id: RoleId, days: [Date]) -> List<Line> {
+  var lines = List<Line>(), before = List<Step>()
+  for at, on in days {
+    role = @role(id, on) else panic("the role has begun")
+    missing = @missing(person, role, on)
+    if at == 0 or Set.of(missing) != Set.of(before) {
+      var line = Line { on, stage: @stage(person, id, on), missing }
+      if at > 0 and role.on == on {
+        line.causes = [("the role", none)]
+      } else if at > 0 {
+        still = @what_counts(person, role, on)
+        line.causes = @what_counts(person, role, days[at - 1]).filter(it => not still.has(it))
+      }
+
+      lines.push(line)
+    }
+
+    before = missing
+  }
+
+  lines
+}
+
+fn Model.what_counts(self, person: Name, role: Role, day: Date) -> List<(Text, Need?)> {
+  var counting = List<(Text, Need?)>()
+  if @is_appointed(person, role, day) { counting.push(("the appointment", none)) }
+  for (need, checked, counts) in @check_findings(person, role, day) {
+    if counts { counting.push((checked.id, need)) }
+  }
+
+  for (session, id) in @session_findings(person, role, day).sorted_by(it => it.0.on) {
+    if id == session.id { counting.push((session.id, none)) }
+  }
+
+  counting
+}
+
+// The model has to be the one that `for_roster` returns.
+pub fn Model.lists(self, person: Name, id: RoleId, days: [Date]) -> Bool {
+  key = (person, id.charity, id.role)
+  @entries.any(entry => match entry {
+    :session(it) => (it.volunteer, it.charity, it.role) == key
+    :appointment(it) => (it.volunteer, it.charity, it.role) == key
+    else => false
+  })
+    or (@is_known_to(person, id.charity, days[0])
+      and days.any(day => @stage(person, id, day) is not none))
+}
+
+// They have a check that this charity issued, or consent today to share something with it.
+pub fn Model.is_known_to(self, person: Name, charity: Name, today: Date) -> Bool {
+  @entries.any(entry => match entry {
+    :check_result(it) => it.volunteer == person and it.issuer == charity
+    :consent(it) => it.volunteer == person
+      and it.recipient == charity
+      and @shows(person, it.issuer, charity, it.subject, today)
+    else => false
+  })
+}
+
 fn Model.checks(self, person: Name) -> List<Check> {
   @entries
     .filter_map(entry => if entry is :check_result(checked) { checked } else { none })

@@ -1,0 +1,200 @@
+// Compares rosters and outlooks with the model and with `status`, on random histories.
+import ./fixtures { day, register_of }
+import ./forecast { Cause }
+import ./histories { Day, charities, people, random_history, two_histories }
+import ./model { Line, Model, up_to }
+import ./records { ConsentWithdrawn, Need, Record }
+import ./report
+import ./standing { for_volunteer }
+
+// The model is slow, so its windows are short.
+type FewDays = Int where 0 <= it <= 20
+type Place = Int where 0 <= it < 3
+
+fn label(cause: Cause) -> (Text, Need?) {
+  match cause {
+    :role_changes => ("the role", none)
+    :appointment_stops => ("the appointment", none)
+    :check_stops(found, _) => (found.checked.id, found.need)
+    :session_stops(found) => (found.session.id, none)
+  }
+}
+
+fn lines_of(entry: Entry, today: Date) -> List<Line> {
+  [Line { on: today, stage: entry.stage, missing: entry.missing }] + entry.changes.map(it => Line {
+    on: it.on,
+    stage: it.stage,
+    missing: it.missing,
+    causes: it.causes.map(label),
+  })
+}
+
+test "every roster agrees with the model" (seed: u32, start: Day, days: FewDays, place: Place) {
+  set_time_limit(120s)
+  entries = random_history(seed)
+  (here, today) = (charities[place], day(start))
+  window = today.through(day(start + days))
+  plain = Model.new(up_to(entries, today), day(0), today).for_roster(here, today)
+  answer = roster(Review.of(register_of(entries)), here, today, days)
+  expect answer.roles.map(it => it.role).sorted_by(id => id.role)
+    == plain.roles(today).filter(id => id.charity == here)
+  for it in answer.roles {
+    listed = people.filter(person => plain.lists(person, it.role, window))
+    stages: List<Stage?> = [:independent, :supervised, :observing, none]
+    in_order = stages.flat_map(
+      stage => listed.filter(person => plain.stage(person, it.role, today) == stage)
+    )
+
+    expect it.entries.map(entry => (entry.volunteer, entry.role, lines_of(entry, today)))
+      == in_order.map(person => (person, it.role, plain.entry(person, it.role, window)))
+    expect it.no_supervisor.flat_map(run => run.first.through(run.last))
+      == window.filter(on => listed.all(person => plain.stage(person, it.role, on) != :independent))
+    for at in 1..it.no_supervisor.size {
+      expect time.days_between(it.no_supervisor[at - 1].last, it.no_supervisor[at].first) > 1
+    }
+  }
+}
+
+test "every outlook agrees with the model" (seed: u32, start: Day, days: FewDays) {
+  set_time_limit(120s)
+  entries = random_history(seed)
+  today = day(start)
+  plain = Model.new(up_to(entries, today), day(0), today)
+  for entry in outlook(Review.of(register_of(entries)), "ann", today, days).entries {
+    expect lines_of(entry, today)
+      == plain.entry("ann", entry.role, today.through(day(start + days)))
+  }
+}
+
+test "an outlook has the roles whose rosters list its volunteer, in the order of status" (
+  seed: u32,
+  start: Day,
+  days: Days,
+) {
+  set_time_limit(120s)
+  reviewed = Review.of(register_of(random_history(seed)))
+  roles = charities.flat_map(here => roster(reviewed, here, day(start), days).roles)
+  expect roles.map(it => it.role) == for_volunteer(reviewed, "ann", day(start)).map(it => it.role)
+  for person in people {
+    expect outlook(reviewed, person, day(start), days).entries.map(entry => entry.role)
+      == roles.filter(it => it.entries.any(entry => entry.volunteer == person)).map(it => it.role)
+  }
+}
+
+// Nothing in a history runs out more than two months after its last day.
+test "nothing lapses unannounced, and each cause is a line of that day's status" (
+  seed: u32,
+  start: Day,
+) {
+  set_time_limit(120s)
+  today = day(start)
+  reviewed = Review.of(register_of(up_to(random_history(seed), today)))
+  answer = outlook(reviewed, "ann", today, 125 - start)
+  for on in today.through(day(125)) {
+    standings = for_volunteer(reviewed, "ann", on)
+    for entry in answer.entries {
+      standing = standings.first_where(it => it.role == entry.role) else panic("it has begun")
+      line = lines_of(entry, today).last_where(it => it.on <= on) else panic("today has one")
+      expect (on, line.stage, Set.of(line.missing))
+        == (on, standing.stage, Set.of(standing.missing))
+
+      change = entry.changes.first_where(it => it.on == on) else continue
+      alone = Outlook { ..answer, entries: [Entry { ..entry, missing: [], changes: [change] }] }
+      printed = report.outlook_text(alone)
+        .lines()[4..]
+        .map(it => it.trim())
+        .filter(it => not it.starts_with("the "))
+      expect printed
+        == report.standings_text("ann", on, [standing])
+          .lines()
+          .map(it => it.trim())
+          .filter(it => it.starts_with("missing") or printed.has(it))
+    }
+  }
+}
+
+// This searches the whole printed value, so it also covers any field that's added later.
+test "a roster names nobody who has no record at the charity and no current consent to it" (
+  seed: u32,
+  start: Day,
+  place: Place,
+) {
+  set_time_limit(120s)
+  (here, today) = (charities[place], day(start))
+
+  // Cy keeps only what he has elsewhere, and the sessions that he supervised.
+  history = random_history(seed)
+  plain = Model.new(history, today, today)
+  own = history.filter_map(entry => match entry {
+    :check_result(it) if (it.volunteer, it.issuer) == ("cy", here) and it.on <= today => it.id
+    else => none
+  })
+
+  entries = history.filter(entry => match entry {
+    :check_result(it) => not own.has(it.id)
+    :revocation(it) => not own.has(it.id)
+    :borrowing(_) => false
+    :session(it) => (it.volunteer, it.charity) != ("cy", here) or it.on > today
+    :appointment(it) => (it.volunteer, it.charity) != ("cy", here)
+    :appointment_ended(it) => (it.volunteer, it.charity) != ("cy", here)
+    else => true
+  })
+
+  withdrawals = history.filter_map(entry => match entry {
+    :consent(it)
+      if it.volunteer == "cy"
+        and it.recipient == here
+        and plain.shows("cy", it.issuer, here, it.subject, today) => Record.consent_withdrawn(
+          ConsentWithdrawn {
+            volunteer: "cy",
+            issuer: it.issuer,
+            recipient: here,
+            subject: it.subject,
+            on: today,
+          }
+        )
+    else => none
+  })
+
+  answer = roster(Review.of(register_of(entries + withdrawals)), here, today, 90)
+  expect not "{answer}".contains("\"cy\"")
+}
+
+test "a session or a check that isn't shared today leaves no mark on someone's roster entries" (
+  seed: u32,
+  start: Day,
+  place: Place,
+) {
+  set_time_limit(120s)
+  (here, today) = (charities[place], day(start))
+  (whole, erased) = two_histories(seed, here, "ann", today)
+  [one, other] = [whole, erased].map(
+    entries => roster(Review.of(register_of(entries)), here, today, 90).roles
+      .flat_map(it => it.entries.filter(entry => entry.volunteer == "ann"))
+  ) else panic("there are two")
+  expect one == other
+}
+
+test "the histories reach every cause, and entries that a later consent would change" {
+  set_time_limit(120s)
+  var causes = Set<Text>(), differing = 0
+  for seed in 0..100 {
+    reviewed = Review.of(register_of(random_history(u32(seed))))
+    seen = charities
+      .flat_map(here => roster(reviewed, here, day(30), 20).roles)
+      .flat_map(it => it.entries)
+    for entry in outlook(reviewed, "ann", day(30), 20).entries {
+      if not seen.has(entry) { differing += 1 }
+      for cause in entry.changes.flat_map(it => it.causes) {
+        causes.add(match cause {
+          :check_stops(found, _) => "check {found.verdict}"
+          :session_stops(found) => "session {found.verdict}"
+          else => "{cause}"
+        })
+      }
+    }
+  }
+
+  expect differing >= 5
+  expect causes.size == 11
+}
