@@ -1,5 +1,7 @@
 // A volunteer's periods away, and how long they add up to when they run into each other.
 import time { Date, DayNumber }
+import ./records { Count }
+import ./turns { coming_turn, no_turn }
 
 // Both days are included. `last` is none while there's no end in sight.
 type Period { first: DayNumber, last: DayNumber? }
@@ -99,6 +101,18 @@ pub fn Absences.longest(self, after: Date, through: Date) -> Int {
   }
 
   longest
+}
+
+// Returns the first later day on which a period begins, is over, or is `limit` days past its first.
+pub fn Absences.next_turn(self, day: Date, limit: Count?) -> Int {
+  var next = no_turn
+  for period in @periods {
+    next = min(next, coming_turn(day, period.first))
+    if period.last is some(last) { next = min(next, coming_turn(day, last, 1)) }
+    if limit is some(days) { next = min(next, coming_turn(day, period.first, days)) }
+  }
+
+  next
 }
 
 spec fn Period.covers(self, day: Int) -> Bool {

@@ -1,7 +1,10 @@
 // Decides which of a volunteer's checks and sessions carry over to a role, and which have lapsed.
+part lapses
+
 import time { Date }
-import ./profiles { Charity, Volunteer }
+import ./profiles { Charity, Trust, Volunteer }
 import ./records { Check, Name, Need, Positive, Role, RoleId, Session }
+import ./turns { coming_turn, no_turn }
 
 // One volunteer, considered for one role on one day. `role` is the version that's in force then.
 pub data Application {

@@ -61,21 +61,26 @@ internal fn known_today(reviewed: Review, person: Volunteer, today: Date) -> Vol
 // `known` is what `known_today` returns, or a part of it. The role has to have begun.
 internal fn forecast(known: Volunteer, charity: Charity, role: Name, window: Span) -> Entry {
   missing = steps_on(application_on(known, charity, role, window.first))
-  var changes = List<Change>(), latest = copy missing, eve = window.first
-  for day in window.first.through(window.last)[1..] {
+  var changes = List<Change>(), latest = copy missing, day = window.first
+  loop {
+    turn = next_turn(known, charity, role, day)
+    if turn > window.last.day_number() { break }
+    day = Date.from_day_number(turn)
     applying = application_on(known, charity, role, day)
     steps = steps_on(applying)
     if not have_same_steps(steps, latest) {
-      causes = causes_of_change(applying, eve)
+      causes = causes_of_change(applying, Date.from_day_number(turn - 1))
       changes.push(Change { on: day, stage: stage_reached(steps), missing: steps, causes })
       latest = steps
     }
-
-    eve = day
   }
 
   id = RoleId { charity: charity.name, role }
   Entry { volunteer: known.name, role: id, stage: stage_reached(missing), missing, changes }
+}
+
+fn next_turn(known: Volunteer, charity: Charity, role: Name, day: Date) -> Int {
+  min(application_on(known, charity, role, day).next_turn(), charity.roles[role].next_turn(day))
 }
 
 fn application_on(volunteer: Volunteer, charity: Charity, name: Name, day: Date) -> Application {

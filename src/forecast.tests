@@ -119,3 +119,14 @@ test "limits that outlast the calendar never run out" {
   expect entry_with(role, [:check_result(lasting), observed("a", 1), away(20, 30)]).summary()
     == [(day(20), none, ""), (day(31), :supervised, "")]
 }
+
+test "an absence is measured from its first period, or from a record that's dated during it" {
+  entry = entry_with(Role { ..driver("pantry"), max_days_away: 8 }, [
+    passed("P1", "pantry", 0),
+    appointed("ann", "pantry", 7),
+    away(5, 11),
+    away(12, 30),
+  ])
+  expect entry.summary()
+    == [(day(13), none, "P1 lapsed_away"), (day(16), none, "appointment"), (day(31), none, "")]
+}

@@ -1,5 +1,6 @@
 // Something that can be granted, ended and granted again, such as a consent.
 import time { Date }
+import ./turns { coming_turn, no_turn }
 
 pub data Decision { on: Date, ruling: Ruling }
 pub type Ruling = granted(until: Date?) | ended
@@ -48,6 +49,19 @@ pub fn Timeline.holds(self, day: Date) -> Bool {
   claim result == @is_in_force(day)
 
   @granted_on(day) is not none
+}
+
+// Returns the first later day on which a decision is made or runs out.
+pub fn Timeline.next_turn(self, day: Date) -> Int {
+  var next = no_turn
+  for decision in @decisions {
+    next = min(next, coming_turn(day, decision.on.day_number()))
+    if decision.ruling is :granted(some(until)) {
+      next = min(next, coming_turn(day, until.day_number(), 1))
+    }
+  }
+
+  next
 }
 
 fn Decision.allows(self, day: Date) -> Bool {

@@ -1,6 +1,7 @@
 // The versions of one role's requirements.
 import time { Date }
 import ./records { Role }
+import ./turns { no_turn }
 
 pub type Versions { pub readonly oldest_first: List<Role> = [] }
   claim every i in 0..@oldest_first.size {
@@ -28,6 +29,12 @@ pub fn Versions.on(self, day: Date) -> read Role? {
   claim if result is some(role) { @is_current(role, day) }
 
   @oldest_first.last_where(version => version.on <= day)
+}
+
+// Returns the first later day on which a version begins.
+pub fn Versions.next_turn(self, day: Date) -> Int {
+  next = @oldest_first.first_where(version => version.on > day) else return no_turn
+  next.on.day_number()
 }
 
 // It has begun by this day, and no other has replaced it.

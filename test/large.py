@@ -69,6 +69,8 @@ assert "driver at c0: may work independently" in run("status", "records", last)
 assert run("status", "records", "v1").count("driver at c199: may not take part") == 1
 assert "c0" not in run("share", "records", last, "c1")
 assert len(run("trace", "records", f"k{COPIES - 1}").splitlines()) == COPIES + 1
+assert run("roster", "records", "c0", "--days", "366").count("independently\n") == VOLUNTEERS
+assert run("outlook", "records", "v1", "--days", "366").count("driver at") == 1
 
 # If the first supervisor's check is revoked from the start, nobody's training was sound.
 write_records("revoked", {"type": "revocation", "id": "b0", "on": day(0)})
