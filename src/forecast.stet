@@ -122,7 +122,7 @@ fn stopped_checks(before: Application, now: Application) -> List<Cause> {
 // Even a charity's own supervisor is left out, since a roster may have no right to name them.
 fn stopped_sessions(before: Application, now: Application) -> List<Cause> {
   var causes = List<Cause>()
-  for session in now.volunteer.sessions {
+  for session in now.sessions_at_risk(before) {
     verdict = now.judge_sound_session(session)
     if verdict is not :counts and before.judge_sound_session(session) is :counts {
       causes.push(:session_stops(SessionFinding { session: shown(session, none), verdict }))

@@ -1,4 +1,4 @@
-// Finds the next day on which an application has to be judged again.
+// Finds the next day on which an application has to be judged again, and what may have lapsed by then.
 part of application
 
 // Returns the first later day on which anything may start or stop counting, under this version of
@@ -55,4 +55,16 @@ fn Application.away_turn(self, since: Date) -> Int {
   limit = @role.max_days_away else return no_turn
   days = limit.checked_add(1) else return no_turn
   coming_turn(@day, since.day_number(), days)
+}
+
+// Returns the sessions that may have stopped counting since an earlier day. They have to be filed
+// oldest first. Measuring absences is slow, so it searches for the last that one has made lapse.
+pub fn Application.sessions_at_risk(self, before: Application) -> List<Session> {
+  sessions = @volunteer.sessions
+  left = sessions[sessions.partition_point(session => before.was_away_too_long(session.on))..]
+  lapsing = left.partition_point(session => @was_away_too_long(session.on))
+  left[..lapsing] + left[lapsing..].filter(
+    session => @is_too_old(session.on, @role.sessions_valid_months)
+      or (before.may_see_session(session) and not @may_see_session(session))
+  )
 }

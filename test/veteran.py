@@ -47,6 +47,12 @@ def run(is_accepted=True, has_consent=True, max_days_away=90):
     answer = subprocess.run(command, check=True, stdout=subprocess.PIPE, text=True, timeout=30)
     assert "cook at shelter: may work independently" in answer.stdout
 
+    # A year before Ann's last session, her entry changes twice for each weekend that's left.
+    command = [os.environ["PROGRAM"], "outlook", "records", "ann", "--days", "366",
+               "--today", workday(SESSIONS - 5 * 52)]
+    answer = subprocess.run(command, check=True, stdout=subprocess.PIPE, text=True, timeout=30)
+    assert answer.stdout.split("\n\n")[1].count("  from ") == 2 * 52
+
 
 run(is_accepted=False)
 run(has_consent=False)
