@@ -1,7 +1,7 @@
 // A volunteer's periods away, and how long they add up to when they run into each other.
 import time { Date, DayNumber }
 import ./records { Count }
-import ./turns { coming_turn, no_turn }
+import ./turns { coming_turn, falls_within, no_turn }
 
 // Both days are included. `last` is none while there's no end in sight.
 type Period { first: DayNumber, last: DayNumber? }
@@ -105,6 +105,11 @@ pub fn Absences.longest(self, after: Date, through: Date) -> Int {
 
 // Returns the first later day on which a period begins, is over, or is `limit` days past its first.
 pub fn Absences.next_turn(self, day: Date, limit: Count?) -> Int {
+  claim result > day.day_number()
+  claim every later: Date {
+    if later.day_number() < result { @is_quiet(day, later, limit) }
+  }
+
   var next = no_turn
   for period in @periods {
     next = min(next, coming_turn(day, period.first))
@@ -135,4 +140,63 @@ pub spec fn Absences.would_cover(self, from: Date, until: Date?, day: Int) -> Bo
 // Some period has this day in it, and a return on `back` wouldn't have ended it by then.
 pub spec fn Absences.covers_despite(self, back: Date, day: Int) -> Bool {
   @periods.any(period => period.covers(day) and not (period.first < back.day_number() <= day))
+}
+
+// No period begins, is over or passes the limit after one day and up to another.
+pub spec fn Absences.is_quiet(self, day: Date, later: Date, limit: Count?) -> Bool {
+  every period in @periods {
+    not falls_within(period.first, day, later)
+      and not (period.last is some(last) and falls_within(last + 1, day, later))
+      and not (limit is some(days) and falls_within(period.first + days, day, later))
+  }
+}
+
+pub proof fn quiet_absences_are_steady(absences: Absences, day: Date, later: Date, limit: Count?) {
+  require day <= later, absences.is_quiet(day, later, limit)
+
+  claim absences.is_away(later) == absences.is_away(day)
+}
+
+pub proof fn nothing_lapses_while_quiet(
+  absences: Absences,
+  since: Date,
+  day: Date,
+  later: Date,
+  limit: Count,
+) {
+  require day <= later, absences.is_quiet(day, later, limit)
+  require not falls_within(since.day_number() + limit + 1, day, later)
+
+  claim (absences.longest(since, later) > limit) == (absences.longest(since, day) > limit)
+
+  prove every first: Int {
+    if since.day_number() < first
+        and first + limit <= later.day_number()
+        and absences.covers_all(first, first + limit + 1) {
+      absences.longest(since, day) > limit
+    }
+  } by {
+    was_already_too_long(absences, since, day, later, limit, first)
+  }
+}
+
+// The period that has an absence's first day in it had passed the limit by `day`.
+proof fn was_already_too_long(
+  absences: Absences,
+  since: Date,
+  day: Date,
+  later: Date,
+  limit: Count,
+  first: Int,
+) {
+  require day <= later, absences.is_quiet(day, later, limit)
+  require not falls_within(since.day_number() + limit + 1, day, later)
+  require since.day_number() < first, first + limit <= later.day_number()
+  require absences.covers_all(first, first + limit + 1)
+
+  claim absences.longest(since, day) > limit
+
+  start = min(first, day.day_number() - limit)
+  prove absences.covers(first)
+  prove absences.covers_all(start, start + limit + 1)
 }

@@ -2,9 +2,11 @@
 part lapses
 
 import time { Date }
-import ./profiles { Charity, Trust, Volunteer }
-import ./records { Check, Name, Need, Positive, Role, RoleId, Session }
-import ./turns { coming_turn, no_turn }
+import ./absences { nothing_lapses_while_quiet, quiet_absences_are_steady }
+import ./profiles { Charity, Sharing, Trust, Volunteer }
+import ./records { Check, Name, Need, Positive, Role, RoleId, Session, Subject }
+import ./timeline { quiet_timeline_is_steady }
+import ./turns { coming_turn, falls_within, no_turn }
 
 // One volunteer, considered for one role on one day. `role` is the version that's in force then.
 pub data Application {

@@ -1,9 +1,15 @@
-// Finds the next day on which an application has to be judged again, and what may have lapsed by then.
+// Finds the next day on which an application has to be judged again, and what may have lapsed by
+// then.
 part of application
 
 // Returns the first later day on which anything may start or stop counting, under this version of
 // the role. It may name a day on which nothing does.
 pub fn Application.next_turn(self) -> Int {
+  claim result > @day.day_number()
+  claim every later: Date {
+    if later.day_number() < result { @is_quiet(later) }
+  }
+
   var next = min(@volunteer.absences.next_turn(@day, @role.max_days_away), @appointment_turn())
   for sharing, consent in @volunteer.consents {
     if sharing.recipient == @charity.name { next = min(next, consent.next_turn(@day)) }
@@ -15,6 +21,11 @@ pub fn Application.next_turn(self) -> Int {
 }
 
 fn Application.appointment_turn(self) -> Int {
+  claim result > @day.day_number()
+  claim every later: Date {
+    if later.day_number() < result { @appointment_is_quiet(later) }
+  }
+
   id = RoleId { charity: @charity.name, role: @role.name }
   appointment = @volunteer.appointments.get(id) else return no_turn
   since = appointment.granted_on(@day) else return appointment.next_turn(@day)
@@ -22,6 +33,11 @@ fn Application.appointment_turn(self) -> Int {
 }
 
 fn Application.check_turn(self, checked: Check) -> Int {
+  claim result > @day.day_number()
+  claim every later: Date {
+    if later.day_number() < result { @check_is_quiet(checked, later) }
+  }
+
   var next = min(coming_turn(@day, checked.on.day_number()), @away_turn(checked.on))
   if checked.until is some(until) { next = min(next, coming_turn(@day, until.day_number(), 1)) }
   if @volunteer.revoked_from.get(checked.id) is some(revoked) {
@@ -40,6 +56,11 @@ fn Application.check_turn(self, checked: Check) -> Int {
 }
 
 fn Application.session_turn(self, session: Session) -> Int {
+  claim result > @day.day_number()
+  claim every later: Date {
+    if later.day_number() < result { @session_is_quiet(session, later) }
+  }
+
   lapse = min(@age_turn(session.on, @role.sessions_valid_months), @away_turn(session.on))
   min(coming_turn(@day, session.on.day_number(), 1), lapse)
 }
@@ -67,4 +88,164 @@ pub fn Application.sessions_at_risk(self, before: Application) -> List<Session> 
     session => @is_too_old(session.on, @role.sessions_valid_months)
       or (before.may_see_session(session) and not @may_see_session(session))
   )
+}
+
+// The terms that the claims use.
+
+pub spec fn Application.on_day(self, day: Date) -> Application { Application { ..self, day } }
+
+// No turn comes after its day and up to the later one.
+pub spec fn Application.is_quiet(self, later: Date) -> Bool {
+  consents_are_quiet = every sharing, consent in @volunteer.consents {
+    if sharing.recipient == @charity.name { consent.is_quiet(@day, later) }
+  }
+
+  consents_are_quiet
+    and @volunteer.absences.is_quiet(@day, later, @role.max_days_away)
+    and @appointment_is_quiet(later)
+    and @volunteer.checks.all(checked => @check_is_quiet(checked, later))
+    and @volunteer.sessions.all(session => @session_is_quiet(session, later))
+}
+
+spec fn Application.appointment_is_quiet(self, later: Date) -> Bool {
+  id = RoleId { charity: @charity.name, role: @role.name }
+  appointment = @volunteer.appointments.get(id) else return true
+  appointment.is_quiet(@day, later)
+    and not (appointment.granted_on(@day) is some(since) and @may_lapse_away(since, later))
+}
+
+spec fn Application.check_is_quiet(self, checked: Check, later: Date) -> Bool {
+  trust = Trust { issuer: checked.issuer, kind: checked.kind }
+  not (@day < checked.on <= later)
+    and not (checked.until is some(until) and @day <= until < later)
+    and not (@volunteer.revoked_from.get(checked.id) is some(date) and @day < date <= later)
+    and not (@charity.acceptances.get(trust) is some(it) and not it.is_quiet(@day, later))
+    and not @may_lapse_away(checked.on, later)
+    and every need in @role.checks {
+      if need.kind == checked.kind { not @ages(checked.on, need.valid_months, later) }
+    }
+}
+
+spec fn Application.session_is_quiet(self, session: Session, later: Date) -> Bool {
+  not (@day <= session.on < later)
+    and not @may_lapse_away(session.on, later)
+    and not @ages(session.on, @role.sessions_valid_months, later)
+}
+
+spec fn Application.ages(self, since: Date, valid_months: Positive?, later: Date) -> Bool {
+  valid_months is some(months) and since.plus_months(months) is some(end) and @day < end <= later
+}
+
+spec fn Application.may_lapse_away(self, since: Date, later: Date) -> Bool {
+  @role.max_days_away is some(limit) and falls_within(since.day_number() + limit + 1, @day, later)
+}
+
+// The same checks count for both, and so do the same ones of these sessions. They agree on time
+// away and on the appointment.
+pub spec fn count_alike(one: Application, other: Application, sessions: [Session]) -> Bool {
+  checks_agree = every need in one.role.checks {
+    every checked in one.volunteer.checks {
+      if checked.kind == need.kind {
+        (one.judge_check(checked, need) is :counts) == (other.judge_check(checked, need) is :counts)
+      }
+    }
+  }
+
+  sessions_agree = every session in sessions {
+    (one.judge_sound_session(session) is :counts) == (other.judge_sound_session(session) is :counts)
+  }
+
+  identical(one.role, other.role)
+    and one.volunteer.checks == other.volunteer.checks
+    and checks_agree
+    and sessions_agree
+    and one.volunteer.absences.is_away(one.day) == other.volunteer.absences.is_away(other.day)
+    and one.is_appointed() == other.is_appointed()
+}
+
+// Nothing starts or stops counting before the next turn.
+pub proof fn quiet_days_count_alike(applying: Application, later: Date) {
+  require applying.day <= later, applying.is_quiet(later)
+
+  claim count_alike(applying, applying.on_day(later), applying.volunteer.sessions)
+
+  Application { volunteer, role, day, .. } = applying
+  quiet_absences_are_steady(volunteer.absences, day, later, role.max_days_away)
+  appointment_is_steady(applying, later)
+  prove every need in role.checks {
+    every checked in volunteer.checks {
+      if checked.kind == need.kind {
+        (applying.judge_check(checked, need) is :counts)
+          == (applying.on_day(later).judge_check(checked, need) is :counts)
+      }
+    }
+  } by {
+    check_is_steady(applying, later, checked, need)
+  }
+
+  prove every session in volunteer.sessions {
+    (applying.judge_sound_session(session) is :counts)
+      == (applying.on_day(later).judge_sound_session(session) is :counts)
+  } by {
+    freshness_is_steady(applying, later, session.on)
+    consent_is_steady(applying, later, session.charity, :sessions)
+  }
+}
+
+proof fn freshness_is_steady(applying: Application, later: Date, since: Date) {
+  require applying.day <= later, not applying.may_lapse_away(since, later)
+  require applying.volunteer.absences.is_quiet(applying.day, later, applying.role.max_days_away)
+
+  claim applying.on_day(later).is_fresh(since, none) == applying.is_fresh(since, none)
+
+  if applying.role.max_days_away is some(limit) {
+    nothing_lapses_while_quiet(applying.volunteer.absences, since, applying.day, later, limit)
+  }
+}
+
+proof fn consent_is_steady(applying: Application, later: Date, issuer: Name, subject: Subject) {
+  require applying.day <= later, applying.is_quiet(later)
+
+  claim applying.volunteer.consents_to(issuer, applying.charity.name, subject, later)
+    == applying.volunteer.consents_to(issuer, applying.charity.name, subject, applying.day)
+
+  sharing = Sharing { issuer, recipient: applying.charity.name, subject }
+  if applying.volunteer.consents.get(sharing) is some(consent) {
+    quiet_timeline_is_steady(consent, applying.day, later)
+  }
+}
+
+proof fn appointment_is_steady(applying: Application, later: Date) {
+  require applying.day <= later, applying.is_quiet(later)
+
+  claim applying.on_day(later).is_appointed() == applying.is_appointed()
+
+  id = RoleId { charity: applying.charity.name, role: applying.role.name }
+  if applying.volunteer.appointments.get(id) is some(appointment) {
+    quiet_timeline_is_steady(appointment, applying.day, later)
+    if appointment.granted_on(applying.day) is some(since) {
+      freshness_is_steady(applying, later, since)
+    }
+  }
+}
+
+proof fn check_is_steady(applying: Application, later: Date, checked: Check, need: Need) {
+  require applying.day <= later, applying.is_quiet(later)
+  require applying.volunteer.checks.has(checked), applying.role.checks.has(need)
+  require checked.kind == need.kind
+
+  claim (applying.judge_check(checked, need) is :counts)
+    == (applying.on_day(later).judge_check(checked, need) is :counts)
+
+  prove every other in applying.volunteer.checks {
+    applying.on_day(later).is_known(other) == applying.is_known(other)
+  } by {
+    consent_is_steady(applying, later, other.issuer, other.kind.subject)
+  }
+
+  freshness_is_steady(applying, later, checked.on)
+  trust = Trust { issuer: checked.issuer, kind: checked.kind }
+  if applying.charity.acceptances.get(trust) is some(acceptance) {
+    quiet_timeline_is_steady(acceptance, applying.day, later)
+  }
 }

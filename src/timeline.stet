@@ -53,6 +53,11 @@ pub fn Timeline.holds(self, day: Date) -> Bool {
 
 // Returns the first later day on which a decision is made or runs out.
 pub fn Timeline.next_turn(self, day: Date) -> Int {
+  claim result > day.day_number()
+  claim every later: Date {
+    if later.day_number() < result { @is_quiet(day, later) }
+  }
+
   var next = no_turn
   for decision in @decisions {
     next = min(next, coming_turn(day, decision.on.day_number()))
@@ -94,6 +99,21 @@ pub spec fn Timeline.is_ended_from(self, date: Date) -> Bool {
       any grant in @decisions { grant.ruling is :granted(_) and date < grant.on <= day }
     }
   }
+}
+
+// No decision is made or runs out after one day and up to another.
+pub spec fn Timeline.is_quiet(self, day: Date, later: Date) -> Bool {
+  every decision in @decisions {
+    not (day < decision.on <= later)
+      and not (decision.ruling is :granted(some(until)) and day <= until < later)
+  }
+}
+
+pub proof fn quiet_timeline_is_steady(timeline: Timeline, day: Date, later: Date) {
+  require day <= later, timeline.is_quiet(day, later)
+
+  claim timeline.is_in_force(later) == timeline.is_in_force(day)
+  claim timeline.granted_on(later) == timeline.granted_on(day)
 }
 
 // The order in which decisions were entered has no bearing on what's in force.

@@ -10,3 +10,8 @@ pub fn coming_turn(day: Date, start: DayNumber, days: Count = 0) -> Int {
   turn = start.checked_add(days) else return no_turn
   if turn > day.day_number() { turn } else { no_turn }
 }
+
+// The turn is after one day, and no later than another.
+pub spec fn falls_within(turn: Int, day: Date, later: Date) -> Bool {
+  day.day_number() < turn <= later.day_number()
+}

@@ -33,6 +33,11 @@ pub fn Versions.on(self, day: Date) -> read Role? {
 
 // Returns the first later day on which a version begins.
 pub fn Versions.next_turn(self, day: Date) -> Int {
+  claim result > day.day_number()
+  claim every later: Date {
+    if day <= later and later.day_number() < result { @on(later) == @on(day) }
+  }
+
   next = @oldest_first.first_where(version => version.on > day) else return no_turn
   next.on.day_number()
 }
