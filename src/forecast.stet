@@ -1,9 +1,9 @@
 // Follows one person in one role through the coming days, from the records that there are today.
 import time { Date }
-import ./application { Application }
+import ./application { Application, quiet_days_count_alike }
 import ./profiles { Charity, Volunteer }
 import ./records { Name, Need, RoleId, Stage }
-import ./review { Review, steps_given }
+import ./review { Review, alike_has_same_steps, are_the_steps, order_is_ignored, steps_given }
 import ./stages { Step, stage_reached }
 import ./standing { CheckFinding, SessionFinding, shown }
 
@@ -60,26 +60,67 @@ internal fn known_today(reviewed: Review, person: Volunteer, today: Date) -> Vol
 
 // `known` is what `known_today` returns, or a part of it. The role has to have begun.
 internal fn forecast(known: Volunteer, charity: Charity, role: Name, window: Span) -> Entry {
-  missing = steps_on(application_on(known, charity, role, window.first))
-  var changes = List<Change>(), latest = copy missing, day = window.first
+  claim result.volunteer == known.name and result.role == RoleId { charity: charity.name, role }
+  claim result.follows(known, charity, role, window.first, window.last)
+  claim result.lists_only_changes(window.first, window.last)
+
+  var day = window.first, latest = steps_on(application_on(known, charity, role, day))
+  var entry = Entry {
+    volunteer: known.name,
+    role: RoleId { charity: charity.name, role },
+    stage: stage_reached(latest),
+    missing: latest,
+    changes: [],
+  }
+
   loop {
+    invariant window.first <= day <= window.last
+    invariant entry.follows(known, charity, role, window.first, day)
+    invariant entry.lists_only_changes(window.first, day)
+    invariant latest == entry.steps_on(day)
+    invariant latest.all_distinct(step => step)
+    decreases window.last.day_number() - day.day_number()
+
     turn = next_turn(known, charity, role, day)
+    spec quiet_through = Date.from_day_number(min(turn - 1, window.last.day_number()))
+    proof stays_right(entry, known, charity, role, window.first, day, quiet_through)
     if turn > window.last.day_number() { break }
     day = Date.from_day_number(turn)
     applying = application_on(known, charity, role, day)
     steps = steps_on(applying)
+    spec before = entry
     if not have_same_steps(steps, latest) {
       causes = causes_of_change(applying, Date.from_day_number(turn - 1))
-      changes.push(Change { on: day, stage: stage_reached(steps), missing: steps, causes })
+      entry.changes.push(Change { on: day, stage: stage_reached(steps), missing: steps, causes })
       latest = steps
+    } else {
+      proof order_is_ignored(steps, latest, applying, known.sessions)
+    }
+
+    prove every earlier: Date {
+      if earlier < day { entry.steps_on(earlier) == before.steps_on(earlier) }
+    }
+
+    prove latest == entry.steps_on(day)
+    prove are_steps_on(latest, known, charity, role, day)
+    prove entry.is_right_on(known, charity, role, day)
+    prove every earlier: Date {
+      if window.first <= earlier < day { entry.is_right_on(known, charity, role, earlier) }
+    } by {
+      prove earlier <= quiet_through
+      prove before.is_right_on(known, charity, role, earlier)
     }
   }
 
-  id = RoleId { charity: charity.name, role }
-  Entry { volunteer: known.name, role: id, stage: stage_reached(missing), missing, changes }
+  entry
 }
 
 fn next_turn(known: Volunteer, charity: Charity, role: Name, day: Date) -> Int {
+  claim result > day.day_number()
+  claim every later: Date {
+    if day <= later and later.day_number() < result { is_quiet(known, charity, role, day, later) }
+  }
+
   min(application_on(known, charity, role, day).next_turn(), charity.roles[role].next_turn(day))
 }
 
@@ -89,6 +130,8 @@ fn application_on(volunteer: Volunteer, charity: Charity, name: Name, day: Date)
 }
 
 fn steps_on(applying: Application) -> List<Step> {
+  claim are_the_steps(result, applying, applying.volunteer.sessions)
+
   steps_given(applying, applying.volunteer.sessions)
 }
 
@@ -130,4 +173,117 @@ fn stopped_sessions(before: Application, now: Application) -> List<Cause> {
   }
 
   causes
+}
+
+// The terms that the claims use.
+
+internal spec fn Entry.steps_on(self, day: Date) -> [Step] {
+  if @changes.last_where(change => change.on <= day) is some(it) { it.missing } else { @missing }
+}
+
+// Its steps are right on each of these days, by the version of the role that's in force then.
+internal spec fn Entry.follows(
+  self,
+  volunteer: Volunteer,
+  charity: Charity,
+  name: Name,
+  first: Date,
+  last: Date,
+) -> Bool {
+  every day: Date {
+    if first <= day <= last { @is_right_on(volunteer, charity, name, day) }
+  }
+}
+
+spec fn Entry.is_right_on(
+  self,
+  volunteer: Volunteer,
+  charity: Charity,
+  name: Name,
+  day: Date,
+) -> Bool {
+  are_steps_on(@steps_on(day), volunteer, charity, name, day)
+}
+
+spec fn are_steps_on(
+  steps: [Step],
+  volunteer: Volunteer,
+  charity: Charity,
+  name: Name,
+  day: Date,
+) -> Bool {
+  opaque
+  charity.role_on(name, day) is some(role)
+    and are_the_steps(steps, Application { volunteer, charity, role, day }, volunteer.sessions)
+}
+
+// The changes are on later days of the window, in order, and each has other steps than the last.
+internal spec fn Entry.lists_only_changes(self, first: Date, last: Date) -> Bool {
+  @stage == stage_reached(@missing) and every at, change in @changes {
+    (if at == 0 { first } else { @changes[at - 1].on }) < change.on
+      and first < change.on <= last
+      and change.stage == stage_reached(change.missing)
+      and not have_same_steps(
+        change.missing,
+        if at == 0 { @missing } else { @changes[at - 1].missing },
+      )
+  }
+}
+
+spec fn is_quiet(
+  volunteer: Volunteer,
+  charity: Charity,
+  name: Name,
+  day: Date,
+  later: Date,
+) -> Bool {
+  charity.role_on(name, day) is some(role)
+    and identical(charity.role_on(name, later), charity.role_on(name, day))
+    and Application { volunteer, charity, role, day }.is_quiet(later)
+}
+
+// An entry with no further change is right for as long as no turn comes.
+proof fn stays_right(
+  entry: Entry,
+  known: Volunteer,
+  charity: Charity,
+  name: Name,
+  first: Date,
+  day: Date,
+  last: Date,
+) {
+  require first <= day, entry.follows(known, charity, name, first, day)
+  require entry.changes.all(change => change.on <= day)
+  require every later: Date {
+    if day <= later <= last { is_quiet(known, charity, name, day, later) }
+  }
+
+  claim entry.follows(known, charity, name, first, last)
+
+  prove every later: Date {
+    if day <= later <= last { entry.is_right_on(known, charity, name, later) }
+  } by {
+    prove entry.steps_on(later) == entry.steps_on(day)
+    steps_stay(entry.steps_on(day), known, charity, name, day, later)
+  }
+}
+
+proof fn steps_stay(
+  steps: [Step],
+  known: Volunteer,
+  charity: Charity,
+  name: Name,
+  day: Date,
+  later: Date,
+) {
+  require day <= later, is_quiet(known, charity, name, day, later)
+  require are_steps_on(steps, known, charity, name, day)
+
+  claim are_steps_on(steps, known, charity, name, later)
+
+  if charity.role_on(name, day) is some(role) {
+    applying = Application { volunteer: known, charity, role, day }
+    quiet_days_count_alike(applying, later)
+    alike_has_same_steps(steps, applying, applying.on_day(later), known.sessions)
+  }
 }

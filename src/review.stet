@@ -1,10 +1,13 @@
 // Decides which sessions were sound. That depends on the supervisor's own sessions, and so on back
 // to someone who was appointed, so a review goes through all of them once, oldest first.
 import time { Date }
-import ./application { Application, Verdict }
+import ./application { Application, Verdict, count_alike }
 import ./records { Count, Name, RoleId, Session, SessionKind, Shift, Stage }
 import ./register { Register }
-import ./stages { Experience, Step, is_cleared, is_missing, missing_steps, reaches, stage_reached }
+import ./stages {
+  Experience, Step, is_cleared, is_missing, missing_steps, reaches, stage_reached,
+  alike_lacks_the_same,
+}
 
 // It holds its own register, so that no record can be added behind its back.
 pub type Review {
@@ -166,6 +169,8 @@ fn steps_with(applying: Application, sound: SoundSessions) -> List<Step> {
 
 // `sessions` are some or all of the volunteer's sound ones.
 internal fn steps_given(applying: Application, sessions: [Session]) -> List<Step> {
+  claim are_the_steps(result, applying, sessions)
+
   role = applying.role
   missing_steps(applying, Experience {
     observations: count_up_to(role.observations, :observation, sessions, applying),
@@ -216,6 +221,21 @@ internal spec fn Review.lacks(self, applying: Application, step: Step) -> Bool {
     counted(own, :observation, applying),
     counted(own, :supervised, applying),
   )
+}
+
+// These are exactly the missing steps, and they stand before just the stages that aren't reached.
+internal spec fn are_the_steps(steps: [Step], applying: Application, sessions: [Session]) -> Bool {
+  opaque
+  observed = counted(sessions, :observation, applying)
+  worked = counted(sessions, :supervised, applying)
+  has_steps = every step: Step {
+    steps.has(step) == is_missing(step, applying, observed, worked)
+  }
+
+  has_steps and steps.all_distinct(step => step) and every stage: Stage {
+    steps.all(step => Int(step.needed_for) > Int(stage))
+      == is_cleared(applying, observed, worked, stage)
+  }
 }
 
 internal spec fn Review.finds_sound(self, session: Session) -> Bool {
@@ -368,4 +388,34 @@ proof fn keeps_clearance(
   require has_one_more(before, after, added), is_sound(register, before, session)
 
   claim is_sound(register, after, session)
+}
+
+// The stage and the steps depend only on what counts.
+internal proof fn alike_has_same_steps(
+  steps: [Step],
+  one: Application,
+  other: Application,
+  sessions: [Session],
+) {
+  require count_alike(one, other, sessions), are_the_steps(steps, one, sessions)
+
+  claim are_the_steps(steps, other, sessions)
+
+  observed = counted(sessions, :observation, one)
+  worked = counted(sessions, :supervised, one)
+  prove observed == counted(sessions, :observation, other)
+  prove worked == counted(sessions, :supervised, other)
+  alike_lacks_the_same(one, other, observed, worked)
+}
+
+internal proof fn order_is_ignored(
+  one: [Step],
+  other: [Step],
+  applying: Application,
+  sessions: [Session],
+) {
+  require are_the_steps(one, applying, sessions), other.all_distinct(step => step)
+  require one.all(step => other.has(step)), other.all(step => one.has(step))
+
+  claim are_the_steps(other, applying, sessions)
 }

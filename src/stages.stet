@@ -1,5 +1,5 @@
 // Works out which steps a volunteer is missing for a role, and so what they may do.
-import ./application { Application }
+import ./application { Application, count_alike }
 import ./records { Check, CheckKind, Need, Role, SessionKind, Stage, source_key }
 
 // How many sessions of each kind count toward the role. Any beyond its needs may be left out.
@@ -56,7 +56,7 @@ fn missing_checks(applying: Application) -> List<Step> {
   }
 
   claim every need in applying.role.checks {
-    sources_that_count(applying, need) >= need.count
+    source_count(applying, need) >= need.count
       or any step in result { is_shortfall(step, applying, need) }
   }
 
@@ -93,6 +93,7 @@ fn sources_that_count(applying: Application, need: Need) -> Size {
 
   claim min(counting, 1) <= result <= counting
   claim result == source_keys(applying, need).size
+  claim result == source_count(applying, need)
 
   // One name is never taken for two, nor two for one.
   claim (result >= 2) == any one in checks {
@@ -121,9 +122,18 @@ fn source_keys(applying: Application, need: Need) -> Set<Text> {
   }
 
   claim result.size <= checks.count(checked => meets(checked, need, applying))
+  claim result.size == source_count(applying, need)
 
   var sources = Set<Text>()
-  for checked in applying.volunteer.checks {
+  for at, checked in applying.volunteer.checks {
+    invariant every done in checks[..at] {
+      if meets(done, need, applying) { sources.has(source_key(done.source)) }
+    }
+
+    invariant every key in sources { has_source(checks[..at], key, applying, need) }
+    invariant sources.size <= checks[..at].count(done => meets(done, need, applying))
+    invariant sources.size == sources_among(checks[..at], applying, need)
+
     if checked.kind == need.kind and applying.judge_check(checked, need) is :counts {
       sources.add(source_key(checked.source))
     }
@@ -138,6 +148,25 @@ spec fn meets(checked: Check, need: Need, applying: Application) -> Bool {
   checked.kind == need.kind and applying.judge_check(checked, need) is :counts
 }
 
+// The number of different sources among the checks that count.
+spec fn source_count(applying: Application, need: Need) -> Int {
+  sources_among(applying.volunteer.checks, applying, need)
+}
+
+spec fn sources_among(checks: [Check], applying: Application, need: Need) -> Int {
+  last = checks.last() else return 0
+  earlier = checks[..checks.size - 1]
+  is_new =
+    meets(last, need, applying) and not has_source(earlier, source_key(last.source), applying, need)
+  sources_among(earlier, applying, need) + if is_new { 1 } else { 0 }
+}
+
+spec fn has_source(checks: [Check], key: Text, applying: Application, need: Need) -> Bool {
+  any checked in checks {
+    meets(checked, need, applying) and source_key(checked.source) == key
+  }
+}
+
 pub spec fn reaches(reached: Stage?, stage: Stage) -> Bool {
   reached is some(furthest) and Int(furthest) >= Int(stage)
 }
@@ -146,7 +175,7 @@ pub spec fn reaches(reached: Stage?, stage: Stage) -> Bool {
 pub spec fn is_cleared(applying: Application, observed: Int, worked: Int, stage: Stage) -> Bool {
   role = applying.role
   has_checks = every need in role.checks {
-    if Int(need.needed_for) <= Int(stage) { sources_that_count(applying, need) >= need.count }
+    if Int(need.needed_for) <= Int(stage) { source_count(applying, need) >= need.count }
   }
 
   has_sessions = match stage {
@@ -178,5 +207,36 @@ spec fn is_shortfall(step: Step, applying: Application, need: Need) -> Bool {
     and step.task is :get_checks(kind, more)
     and kind == need.kind
     and more > 0
-    and sources_that_count(applying, need) + more == need.count
+    and source_count(applying, need) + more == need.count
+}
+
+pub proof fn alike_lacks_the_same(
+  one: Application,
+  other: Application,
+  observed: Int,
+  worked: Int,
+) {
+  require count_alike(one, other, [])
+
+  claim every step: Step {
+    is_missing(step, one, observed, worked) == is_missing(step, other, observed, worked)
+  }
+
+  claim every stage: Stage {
+    is_cleared(one, observed, worked, stage) == is_cleared(other, observed, worked, stage)
+  }
+
+  prove every need in one.role.checks { source_count(one, need) == source_count(other, need) } by {
+    has_same_sources(one.volunteer.checks, one, other, need)
+  }
+}
+
+proof fn has_same_sources(checks: [Check], one: Application, other: Application, need: Need) {
+  require every checked in checks { meets(checked, need, one) == meets(checked, need, other) }
+
+  claim sources_among(checks, one, need) == sources_among(checks, other, need)
+
+  if not checks.is_empty() {
+    has_same_sources(checks[..checks.size - 1], one, other, need)
+  }
 }

@@ -35,7 +35,7 @@ pub fn Versions.on(self, day: Date) -> read Role? {
 pub fn Versions.next_turn(self, day: Date) -> Int {
   claim result > day.day_number()
   claim every later: Date {
-    if day <= later and later.day_number() < result { @on(later) == @on(day) }
+    if day <= later and later.day_number() < result { identical(@on(later), @on(day)) }
   }
 
   next = @oldest_first.first_where(version => version.on > day) else return no_turn
