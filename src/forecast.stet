@@ -5,7 +5,7 @@ import ./profiles { Charity, Volunteer }
 import ./records { Name, Need, RoleId, Stage }
 import ./review { Review, alike_has_same_steps, are_the_steps, order_is_ignored, steps_given }
 import ./stages { Step, stage_reached }
-import ./standing { CheckFinding, SessionFinding, shown }
+import ./standing { CheckFinding, SessionFinding, ShownSession, shown }
 
 // How far to look beyond today.
 pub type Days = Int where 0 <= it <= 366
@@ -45,12 +45,20 @@ pub type Cause =
 const last_date = Date { year: 9999, month: 12, day: 31 }
 
 internal fn window_from(today: Date, days: Days) -> Span {
+  claim result.first == today
+  claim result.last.day_number() == min(today.day_number() + days, last_date.day_number())
+
   Span { first: today, last: today.plus_days(days) else last_date }
 }
 
 // Returns the person without the checks and sessions that are still to come. Of their other
 // sessions, it keeps only those that can count, oldest first.
 internal fn known_today(reviewed: Review, person: Volunteer, today: Date) -> Volunteer {
+  claim identical(result, Volunteer { ..person, checks: result.checks, sessions: result.sessions })
+  claim result.checks == person.checks.filter(checked => checked.on <= today)
+  claim result.sessions
+    == reviewed.sound_sessions(person.name).filter(session => session.on <= today)
+
   Volunteer {
     ..person,
     checks: person.checks.filter(checked => checked.on <= today),
@@ -63,6 +71,7 @@ internal fn forecast(known: Volunteer, charity: Charity, role: Name, window: Spa
   claim result.volunteer == known.name and result.role == RoleId { charity: charity.name, role }
   claim result.follows(known, charity, role, window.first, window.last)
   claim result.lists_only_changes(window.first, window.last)
+  claim result.cites_only(known)
 
   var day = window.first, latest = steps_on(application_on(known, charity, role, day))
   var entry = Entry {
@@ -77,6 +86,7 @@ internal fn forecast(known: Volunteer, charity: Charity, role: Name, window: Spa
     invariant window.first <= day <= window.last
     invariant entry.follows(known, charity, role, window.first, day)
     invariant entry.lists_only_changes(window.first, day)
+    invariant entry.cites_only(known)
     invariant latest == entry.steps_on(day)
     invariant latest.all_distinct(step => step)
     decreases window.last.day_number() - day.day_number()
@@ -140,6 +150,8 @@ fn have_same_steps(one: [Step], other: [Step]) -> Bool {
 }
 
 fn causes_of_change(now: Application, eve: Date) -> List<Cause> {
+  claim result.all(cause => cause.is_about(now.volunteer))
+
   if now.role.on == now.day { return [:role_changes] }
   before = Application { ..now, day: eve }
   var causes = List<Cause>()
@@ -148,6 +160,8 @@ fn causes_of_change(now: Application, eve: Date) -> List<Cause> {
 }
 
 fn stopped_checks(before: Application, now: Application) -> List<Cause> {
+  claim result.all(cause => cause.is_about(now.volunteer))
+
   var causes = List<Cause>()
   for need in now.role.checks {
     for checked in now.volunteer.checks {
@@ -164,6 +178,8 @@ fn stopped_checks(before: Application, now: Application) -> List<Cause> {
 
 // Even a charity's own supervisor is left out, since a roster may have no right to name them.
 fn stopped_sessions(before: Application, now: Application) -> List<Cause> {
+  claim result.all(cause => cause.is_about(now.volunteer))
+
   var causes = List<Cause>()
   for session in now.sessions_at_risk(before) {
     verdict = now.judge_sound_session(session)
@@ -227,6 +243,23 @@ internal spec fn Entry.lists_only_changes(self, first: Date, last: Date) -> Bool
         change.missing,
         if at == 0 { @missing } else { @changes[at - 1].missing },
       )
+  }
+}
+
+// Each check or session among its causes is one of these records, and no supervisor is named.
+internal spec fn Entry.cites_only(self, known: Volunteer) -> Bool {
+  every change in @changes { change.causes.all(cause => cause.is_about(known)) }
+}
+
+internal spec fn Cause.is_about(self, known: Volunteer) -> Bool {
+  match self {
+    :role_changes | :appointment_stops => true
+    :check_stops(found, _) => known.checks.has(found.checked)
+    :session_stops(found) => found.session.supervisor is none and any session in known.sessions {
+      ShownSession { id, volunteer, charity, role, kind, on, .. } = found.session
+      (id, volunteer, charity, role, kind, on)
+        == (session.id, session.volunteer, session.charity, session.role, session.kind, session.on)
+    }
   }
 }
 

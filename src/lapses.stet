@@ -81,6 +81,8 @@ fn Application.away_turn(self, since: Date) -> Int {
 // Returns the sessions that may have stopped counting since an earlier day. They have to be filed
 // oldest first. Measuring absences is slow, so it searches for the last that one has made lapse.
 pub fn Application.sessions_at_risk(self, before: Application) -> List<Session> {
+  claim result.all(session => @volunteer.sessions.has(session))
+
   sessions = @volunteer.sessions
   left = sessions[sessions.partition_point(session => before.was_away_too_long(session.on))..]
   lapsing = left.partition_point(session => @was_away_too_long(session.on))

@@ -2,7 +2,7 @@
 import time { Date }
 import ./forecast { Days, Entry, Span, forecast, known_today, window_from }
 import ./profiles { Charity, Volunteer }
-import ./records { Name, RoleId, Stage }
+import ./records { Check, Name, RoleId, Session, Stage }
 import ./review { Review }
 
 pub data Roster { charity: Name, window: Span, roles: List<RoleRoster> }
@@ -18,6 +18,25 @@ pub data Outlook { volunteer: Name, window: Span, entries: List<Entry> }
 // Returns who may work in each of the charity's roles, today and on the days that follow. Consent
 // is judged on `today`, so never let the charity choose that date.
 pub fn roster(reviewed: Review, charity: Name, today: Date, days: Days) -> Roster {
+  claim succeeds == reviewed.register.charities.has(charity)
+  claim if succeeds {
+    result.charity == charity and result.window == window_from(today, days)
+  }
+
+  // It has each of the charity's roles that has begun, and no others.
+  claim if succeeds {
+    every id: RoleId {
+      result.roles.any(it => it.role == id)
+        == (id.charity == charity and reviewed.register.has_role(charity, id.role, today))
+    }
+  }
+
+  claim if succeeds {
+    every it in result.roles {
+      is_right(it, reviewed, reviewed.register.charities[charity], result.window)
+    }
+  }
+
   here = reviewed.register.charity(charity)
   window = window_from(today, days)
   roles = begun_roles(here, today).map(role => role_roster(reviewed, here, role, window))
@@ -47,8 +66,13 @@ fn begun_roles(charity: Charity, day: Date) -> List<Name> {
 }
 
 fn role_roster(reviewed: Review, charity: Charity, role: Name, window: Span) -> RoleRoster {
+  claim result.role == RoleId { charity: charity.name, role }
+  claim is_right(result, reviewed, charity, window)
+
   var entries = List<Entry>()
   for _, person in reviewed.register.volunteers {
+    invariant every entry in entries { is_on_file(entry, reviewed, charity, role, window) }
+
     if listed_entry(reviewed, person, charity, role, window) is some(entry) { entries.push(entry) }
   }
 
@@ -72,6 +96,8 @@ fn listed_entry(
   role: Name,
   window: Span,
 ) -> Entry? {
+  claim if result is some(entry) { is_fair(entry, reviewed, person, charity, role, window) }
+
   today = window.first
   has_joined = has_joined_role(person, RoleId { charity: charity.name, role }, today)
   if not has_joined and not is_known_to(person, charity.name, today) { return none }
@@ -96,17 +122,37 @@ fn is_known_to(person: Volunteer, charity: Name, today: Date) -> Bool {
 
 // What the charity may not see today is taken out, so that no later consent can bring it in.
 fn shared_today(reviewed: Review, person: Volunteer, charity: Name, today: Date) -> Volunteer {
+  claim is_shared_part(result, reviewed, person, charity, today)
+
   var known = known_today(reviewed, person, today)
   known.checks.retain(
     checked => person.lets_see(charity, checked.issuer, checked.kind.subject, today)
   )
+  prove every checked: Check {
+    known.checks.has(checked)
+      == (person.checks.has(checked)
+        and checked.on <= today
+        and person.lets_see(charity, checked.issuer, checked.kind.subject, today))
+  }
+
   known.sessions.retain(session => person.lets_see(charity, session.charity, :sessions, today))
+  prove every checked: Check {
+    person.lets_see(charity, checked.issuer, checked.kind.subject, today)
+      == (checked.issuer == charity or person.consents_to_check(checked, charity, today))
+  }
+
   known
 }
 
 fn unsupervised_runs(entries: [Entry], window: Span) -> List<Span> {
+  claim are_unsupervised(result, entries, window.first, window.last.day_number() + 1)
+
   var runs = List<Span>(), is_in_run = false
-  for day in window.first.through(window.last) {
+  for at, day in window.first.through(window.last) {
+    invariant are_unsupervised(runs, entries, window.first, window.first.day_number() + at)
+    invariant is_in_run
+      == (runs.last() is some(run) and run.last.day_number() + 1 == window.first.day_number() + at)
+
     if entries.any(entry => entry.stage_on(day) == :independent) {
       is_in_run = false
     } else if is_in_run {
@@ -118,4 +164,106 @@ fn unsupervised_runs(entries: [Entry], window: Span) -> List<Span> {
   }
 
   runs
+}
+
+// The terms that the claims use.
+
+spec fn is_right(listed: RoleRoster, reviewed: Review, charity: Charity, window: Span) -> Bool {
+  opaque
+  listed.entries.all(entry => is_on_file(entry, reviewed, charity, listed.role.role, window))
+    and are_unsupervised(
+      listed.no_supervisor,
+      listed.entries,
+      window.first,
+      window.last.day_number() + 1,
+    )
+}
+
+spec fn is_on_file(
+  entry: Entry,
+  reviewed: Review,
+  charity: Charity,
+  role: Name,
+  window: Span,
+) -> Bool {
+  reviewed.register.volunteers.get(entry.volunteer) is some(person)
+    and is_fair(entry, reviewed, person, charity, role, window)
+}
+
+// The charity may be told of this person. Their entry is right on every day by the records that it
+// may see today, and cites no others.
+spec fn is_fair(
+  entry: Entry,
+  reviewed: Review,
+  person: Volunteer,
+  charity: Charity,
+  role: Name,
+  window: Span,
+) -> Bool {
+  opaque
+  entry.volunteer == person.name
+    and entry.role == RoleId { charity: charity.name, role }
+    and has_ties(person, charity.name, window.first)
+    and entry.lists_only_changes(window.first, window.last)
+    and any known: Volunteer {
+      is_shared_part(known, reviewed, person, charity.name, window.first)
+        and entry.follows(known, charity, role, window.first, window.last)
+        and entry.cites_only(known)
+    }
+}
+
+// They have a check, a session or an appointment at this charity, or a current consent to it.
+spec fn has_ties(person: Volunteer, charity: Name, today: Date) -> Bool {
+  person.checks.any(checked => checked.issuer == charity and checked.on <= today)
+    or person.sessions.any(session => session.charity == charity and session.on <= today)
+    or (any id, _ in person.appointments { id.charity == charity })
+    or any sharing, consent in person.consents {
+      sharing.recipient == charity and consent.is_in_force(today)
+    }
+}
+
+// It's the person, with just those checks and sound sessions so far that the charity may see today.
+spec fn is_shared_part(
+  known: Volunteer,
+  reviewed: Review,
+  person: Volunteer,
+  charity: Name,
+  today: Date,
+) -> Bool {
+  opaque
+  has_checks = every checked: Check {
+    known.checks.has(checked)
+      == (person.checks.has(checked)
+        and checked.on <= today
+        and (checked.issuer == charity or person.consents_to_check(checked, charity, today)))
+  }
+
+  has_sessions = every session: Session {
+    known.sessions.has(session)
+      == (reviewed.sound_sessions(person.name).has(session)
+        and session.on <= today
+        and (session.charity == charity
+          or person.consents_to(session.charity, charity, :sessions, today)))
+  }
+
+  has_checks
+    and has_sessions
+    and known.sessions.all_distinct(session => session.id)
+    and identical(known, Volunteer { ..person, checks: known.checks, sessions: known.sessions })
+}
+
+// From `first` up to the day numbered `past`, the runs have exactly the days on which nobody may
+// work independently. They're in order, and no two touch.
+spec fn are_unsupervised(runs: [Span], entries: [Entry], first: Date, past: Int) -> Bool {
+  are_apart = every at, run in runs {
+    run.last.day_number() < past
+      and every earlier in runs[..at] { earlier.last.day_number() + 1 < run.first.day_number() }
+  }
+
+  are_apart and every day: Date {
+    runs.any(run => run.first <= day <= run.last)
+      == (first <= day
+        and day.day_number() < past
+        and entries.all(entry => entry.stage_on(day) != :independent))
+  }
 }
