@@ -1,10 +1,12 @@
 // Follows one person in one role through the coming days, from the records that there are today.
 import time { Date }
-import ./application { Application, quiet_days_count_alike }
+import ./application { Application, count_alike, quiet_days_count_alike }
 import ./profiles { Charity, Volunteer }
 import ./records { Name, Need, RoleId, Stage }
-import ./review { Review, alike_has_same_steps, are_the_steps, order_is_ignored, steps_given }
-import ./stages { Step, stage_reached }
+import ./review {
+  Review, alike_has_same_steps, are_the_steps, order_is_ignored, steps_given, steps_of_review,
+}
+import ./stages { Step, reaches, stage_reached }
 import ./standing { CheckFinding, SessionFinding, ShownSession, shown }
 
 // How far to look beyond today.
@@ -233,6 +235,24 @@ spec fn are_steps_on(
     and are_the_steps(steps, Application { volunteer, charity, role, day }, volunteer.sessions)
 }
 
+// It gives the stage and the steps that `for_volunteer` is proved to give on this day.
+internal spec fn Entry.gives_status(
+  self,
+  reviewed: Review,
+  volunteer: Volunteer,
+  charity: Charity,
+  day: Date,
+) -> Bool {
+  opaque
+  role = charity.role_on(@role.role, day) else return false
+  applying = Application { volunteer, charity, role, day }
+  has_stage = every stage: Stage {
+    reaches(@stage_on(day), stage) == reviewed.clears(applying, stage)
+  }
+
+  has_stage and every step: Step { @steps_on(day).has(step) == reviewed.lacks(applying, step) }
+}
+
 // The changes are on later days of the window, in order, and each has other steps than the last.
 internal spec fn Entry.lists_only_changes(self, first: Date, last: Date) -> Bool {
   @stage == stage_reached(@missing) and every at, change in @changes {
@@ -318,5 +338,37 @@ proof fn steps_stay(
     applying = Application { volunteer: known, charity, role, day }
     quiet_days_count_alike(applying, later)
     alike_has_same_steps(steps, applying, applying.on_day(later), known.sessions)
+  }
+}
+
+// If none of the person's records was left out, then the entry is right by the whole review.
+internal proof fn matches_status(
+  entry: Entry,
+  reviewed: Review,
+  person: Volunteer,
+  known: Volunteer,
+  charity: Charity,
+  window: Span,
+  day: Date,
+) {
+  require identical(known, Volunteer { ..person, sessions: known.sessions })
+  require known.sessions == reviewed.sound_sessions(person.name)
+  require entry.follows(known, charity, entry.role.role, window.first, window.last)
+  require entry.lists_only_changes(window.first, window.last), window.first <= day <= window.last
+
+  claim entry.gives_status(reviewed, person, charity, day)
+
+  prove are_steps_on(entry.steps_on(day), known, charity, entry.role.role, day)
+  prove every stage: Stage {
+    reaches(entry.stage_on(day), stage)
+      == entry.steps_on(day).all(step => Int(step.needed_for) > Int(stage))
+  }
+
+  if charity.role_on(entry.role.role, day) is some(role) {
+    partial = Application { volunteer: known, charity, role, day }
+    whole = Application { volunteer: person, charity, role, day }
+    prove count_alike(partial, whole, known.sessions)
+    alike_has_same_steps(entry.steps_on(day), partial, whole, known.sessions)
+    steps_of_review(reviewed, entry.steps_on(day), whole)
   }
 }

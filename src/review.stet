@@ -419,3 +419,12 @@ internal proof fn order_is_ignored(
 
   claim are_the_steps(other, applying, sessions)
 }
+
+internal proof fn steps_of_review(reviewed: Review, steps: [Step], applying: Application) {
+  require are_the_steps(steps, applying, reviewed.sound_sessions(applying.volunteer.name))
+
+  claim every step: Step { steps.has(step) == reviewed.lacks(applying, step) }
+  claim every stage: Stage {
+    steps.all(step => Int(step.needed_for) > Int(stage)) == reviewed.clears(applying, stage)
+  }
+}

@@ -1,6 +1,6 @@
 // The library's answers about the coming days: who is on a charity's roster, and what will change.
 import time { Date }
-import ./forecast { Days, Entry, Span, forecast, known_today, window_from }
+import ./forecast { Days, Entry, Span, forecast, known_today, matches_status, window_from }
 import ./profiles { Charity, Volunteer }
 import ./records { Check, Name, RoleId, Session, Stage }
 import ./review { Review }
@@ -46,14 +46,48 @@ pub fn roster(reviewed: Review, charity: Name, today: Date, days: Days) -> Roste
 // Returns the volunteer's entry in each role whose roster lists them. It uses consents that haven't
 // begun, so it's for their eyes alone.
 pub fn outlook(reviewed: Review, volunteer: Name, today: Date, days: Days) -> Outlook {
+  claim succeeds == reviewed.register.volunteers.has(volunteer)
+  claim if succeeds {
+    result.volunteer == volunteer and result.window == window_from(today, days)
+  }
+
+  // Nothing lapses unannounced.
+  claim if succeeds and has_nothing_after(reviewed.register.volunteers[volunteer], today) {
+    every entry in result.entries { foretells_status(entry, reviewed, volunteer, result.window) }
+  }
+
   person = reviewed.register.volunteer(volunteer)
   known = known_today(reviewed, person, today)
   window = window_from(today, days)
   var entries = List<Entry>()
   for _, charity in reviewed.register.charities {
+    invariant if has_nothing_after(person, today) {
+      every entry in entries { foretells_status(entry, reviewed, volunteer, window) }
+    }
+
     for role in begun_roles(charity, today) {
+      invariant if has_nothing_after(person, today) {
+        every entry in entries { foretells_status(entry, reviewed, volunteer, window) }
+      }
+
       if listed_entry(reviewed, person, charity, role, window) is not none {
-        entries.push(forecast(known, charity, role, window))
+        entry = forecast(known, charity, role, window)
+        prove if has_nothing_after(person, today) {
+          foretells_status(entry, reviewed, volunteer, window)
+        } by {
+          prove known.checks == person.checks
+          prove every session in reviewed.sound_sessions(volunteer) { person.sessions.has(session) }
+          prove known.sessions == reviewed.sound_sessions(volunteer)
+          prove every day: Date {
+            if window.first <= day <= window.last {
+              entry.gives_status(reviewed, person, charity, day)
+            }
+          } by {
+            matches_status(entry, reviewed, person, known, charity, window, day)
+          }
+        }
+
+        entries.push(entry)
       }
     }
   }
@@ -167,6 +201,22 @@ fn unsupervised_runs(entries: [Entry], window: Span) -> List<Span> {
 }
 
 // The terms that the claims use.
+
+spec fn has_nothing_after(person: Volunteer, today: Date) -> Bool {
+  person.checks.all(checked => checked.on <= today)
+    and person.sessions.all(session => session.on <= today)
+}
+
+spec fn foretells_status(entry: Entry, reviewed: Review, volunteer: Name, window: Span) -> Bool {
+  opaque
+  entry.volunteer == volunteer
+    and entry.lists_only_changes(window.first, window.last)
+    and reviewed.register.volunteers.get(volunteer) is some(person)
+    and reviewed.register.charities.get(entry.role.charity) is some(charity)
+    and every day: Date {
+      if window.first <= day <= window.last { entry.gives_status(reviewed, person, charity, day) }
+    }
+}
 
 spec fn is_right(listed: RoleRoster, reviewed: Review, charity: Charity, window: Span) -> Bool {
   opaque
