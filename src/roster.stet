@@ -106,6 +106,11 @@ fn role_roster(reviewed: Review, charity: Charity, role: Name, window: Span) -> 
   var entries = List<Entry>()
   for _, person in reviewed.register.volunteers {
     invariant every entry in entries { is_on_file(entry, reviewed, charity, role, window) }
+    invariant every name, done in reviewed.register.volunteers {
+      _rest.has(name)
+        or entries.any(entry => entry.volunteer == name)
+        or is_left_out(reviewed, done, charity, role, window)
+    }
 
     if listed_entry(reviewed, person, charity, role, window) is some(entry) { entries.push(entry) }
   }
@@ -130,13 +135,21 @@ fn listed_entry(
   role: Name,
   window: Span,
 ) -> Entry? {
-  claim if result is some(entry) { is_fair(entry, reviewed, person, charity, role, window) }
+  claim match result {
+    some(entry) => is_fair(entry, reviewed, person, charity, role, window)
+    none => is_left_out(reviewed, person, charity, role, window)
+  }
 
   today = window.first
   has_joined = has_joined_role(person, RoleId { charity: charity.name, role }, today)
   if not has_joined and not is_known_to(person, charity.name, today) { return none }
   entry = forecast(shared_today(reviewed, person, charity.name, today), charity, role, window)
   may_take_part = entry.stage is not none or entry.changes.any(change => change.stage is not none)
+  prove is_fair(entry, reviewed, person, charity, role, window)
+  prove if not may_take_part {
+    every day: Date { entry.stage_on(day) is none }
+  }
+
   if has_joined or may_take_part { entry } else { none }
 }
 
@@ -220,7 +233,13 @@ spec fn foretells_status(entry: Entry, reviewed: Review, volunteer: Name, window
 
 spec fn is_right(listed: RoleRoster, reviewed: Review, charity: Charity, window: Span) -> Bool {
   opaque
-  listed.entries.all(entry => is_on_file(entry, reviewed, charity, listed.role.role, window))
+  has_everyone = every name, person in reviewed.register.volunteers {
+    listed.entries.any(entry => entry.volunteer == name)
+      or is_left_out(reviewed, person, charity, listed.role.role, window)
+  }
+
+  has_everyone
+    and listed.entries.all(entry => is_on_file(entry, reviewed, charity, listed.role.role, window))
     and are_unsupervised(
       listed.no_supervisor,
       listed.entries,
@@ -262,11 +281,36 @@ spec fn is_fair(
     }
 }
 
+// They have no session or appointment in the role. Nor have they a check from the charity or a
+// current consent to it, or else they may not take part on any day.
+spec fn is_left_out(
+  reviewed: Review,
+  person: Volunteer,
+  charity: Charity,
+  role: Name,
+  window: Span,
+) -> Bool {
+  opaque
+  id = RoleId { charity: charity.name, role }
+  is_never_cleared = any entry: Entry {
+    is_fair(entry, reviewed, person, charity, role, window)
+      and every day: Date { entry.stage_on(day) is none }
+  }
+
+  not person.appointments.has(id)
+    and not person.sessions.any(session => session.role_id() == id and session.on <= window.first)
+    and (is_never_cleared or not has_check_or_consent(person, charity.name, window.first))
+}
+
 // They have a check, a session or an appointment at this charity, or a current consent to it.
 spec fn has_ties(person: Volunteer, charity: Name, today: Date) -> Bool {
-  person.checks.any(checked => checked.issuer == charity and checked.on <= today)
+  has_check_or_consent(person, charity, today)
     or person.sessions.any(session => session.charity == charity and session.on <= today)
-    or (any id, _ in person.appointments { id.charity == charity })
+    or any id, _ in person.appointments { id.charity == charity }
+}
+
+spec fn has_check_or_consent(person: Volunteer, charity: Name, today: Date) -> Bool {
+  person.checks.any(checked => checked.issuer == charity and checked.on <= today)
     or any sharing, consent in person.consents {
       sharing.recipient == charity and consent.is_in_force(today)
     }
