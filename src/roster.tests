@@ -1,11 +1,32 @@
 // Compares rosters and outlooks with the model and with `status`, on random histories.
-import ./fixtures { day, register_of }
+import ./fixtures { appointed, day, driver, observed, register_of }
 import ./forecast { Cause }
 import ./histories { Day, charities, people, random_history, two_histories }
 import ./model { Line, Model, up_to }
-import ./records { ConsentWithdrawn, Need, Record }
+import ./records { ConsentWithdrawn, Member, Need, Record, Role }
 import ./report
 import ./standing { for_volunteer }
+
+test "people at one stage come in character-code order, even if their appointment is years away" {
+  names: List<Name> = ["Zoe", "v10", "v9", "zoe", "Émile", "Ｚ", "𠮷"]
+  var entries: List<Record> = [:role(driver("pantry"))]
+  for name in reverse names {
+    entries.push(:volunteer(Member { name }))
+    entries.push(appointed(name, "pantry", 9000))
+  }
+
+  drivers = roster(Review.of(register_of(entries)), "pantry", day(0), 0).roles[0]
+  expect drivers.entries.map(entry => entry.volunteer) == names
+}
+
+test "a roster doesn't name a stranger who supervised a session that will lapse" {
+  open = Role { ..driver("pantry"), checks: [], observations: 0, supervised_sessions: 0 }
+  stricter = Role { ..open, on: day(5), observations: 1, sessions_valid_months: 1 }
+  reviewed = Review.of(register_of([:role(open), :role(stricter), observed("a", 1)]))
+  answer = roster(reviewed, "pantry", day(10), 90)
+  expect answer.roles[0].entries[0].changes[0].causes.map(label) == [("a", none)]
+  expect not "{answer}".contains("bob")
+}
 
 // The model is slow, so its windows are short.
 type FewDays = Int where 0 <= it <= 20
