@@ -11,7 +11,7 @@ sed -n '/^```stet$/,/^```$/p' "$project/README.md" | grep -v '^```' > src/exampl
 cp "$project/demo/records.jsonl" src/demo.jsonl
 cat > src/example.tests <<'END'
 import org/travelchecks {
-  BadLine, Member, Problem, Register, Revocation, for_volunteer, outlook, roster,
+  BadLine, Days, Member, Problem, Register, Revocation, for_volunteer, outlook, roster,
 }
 
 const demo: [u8] = embed "demo.jsonl"
@@ -39,6 +39,7 @@ test "a caller can add records, ask questions and tell the failures apart" {
 
 test "a caller can look ahead, for a charity and for a volunteer" {
   reviewed = Review.of(read_register(demo.utf8_lossy()))
+  expect Days.of(367) is none
   drivers = roster(reviewed, "pantry", march(10), 30).roles[0]
   expect drivers.entries.map(entry => entry.volunteer) == ["bob", "ann"]
   expect drivers.no_supervisor.map(run => (run.first, run.last)) == [(march(15), march(19))]
