@@ -151,12 +151,7 @@ pub spec fn Absences.is_quiet(self, day: Date, later: Date, limit: Count?) -> Bo
   }
 }
 
-pub proof fn quiet_absences_are_steady(absences: Absences, day: Date, later: Date, limit: Count?) {
-  require day <= later, absences.is_quiet(day, later, limit)
-
-  claim absences.is_away(later) == absences.is_away(day)
-}
-
+// What hadn't lapsed after time away on one day still hasn't on the later one.
 pub proof fn nothing_lapses_while_quiet(
   absences: Absences,
   since: Date,
@@ -197,6 +192,5 @@ proof fn was_already_too_long(
   claim absences.longest(since, day) > limit
 
   start = min(first, day.day_number() - limit)
-  prove absences.covers(first)
   prove absences.covers_all(start, start + limit + 1)
 }

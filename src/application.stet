@@ -2,8 +2,8 @@
 part lapses
 
 import time { Date }
-import ./absences { nothing_lapses_while_quiet, quiet_absences_are_steady }
-import ./profiles { Charity, Sharing, Trust, Volunteer }
+import ./absences { nothing_lapses_while_quiet }
+import ./profiles { Charity, Trust, Volunteer }
 import ./records { Check, Name, Need, Positive, Role, RoleId, Session, Subject }
 import ./timeline { quiet_timeline_is_steady }
 import ./turns { coming_turn, falls_within, no_turn }

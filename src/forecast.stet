@@ -85,12 +85,11 @@ internal fn forecast(known: Volunteer, charity: Charity, role: Name, window: Spa
   }
 
   loop {
-    invariant window.first <= day <= window.last
+    // The entry is right for every day so far, including those that were skipped.
     invariant entry.follows(known, charity, role, window.first, day)
+    invariant window.first <= day <= window.last
     invariant entry.lists_only_changes(window.first, day)
-    invariant entry.cites_only(known)
     invariant latest == entry.steps_on(day)
-    invariant latest.all_distinct(step => step)
     decreases window.last.day_number() - day.day_number()
 
     turn = next_turn(known, charity, role, day)
@@ -115,12 +114,8 @@ internal fn forecast(known: Volunteer, charity: Charity, role: Name, window: Spa
 
     prove latest == entry.steps_on(day)
     prove are_steps_on(latest, known, charity, role, day)
-    prove entry.is_right_on(known, charity, role, day)
     prove every earlier: Date {
       if window.first <= earlier < day { entry.is_right_on(known, charity, role, earlier) }
-    } by {
-      prove earlier <= quiet_through
-      prove before.is_right_on(known, charity, role, earlier)
     }
   }
 
@@ -316,7 +311,6 @@ proof fn stays_right(
   prove every later: Date {
     if day <= later <= last { entry.is_right_on(known, charity, name, later) }
   } by {
-    prove entry.steps_on(later) == entry.steps_on(day)
     steps_stay(entry.steps_on(day), known, charity, name, day, later)
   }
 }
@@ -367,7 +361,6 @@ internal proof fn matches_status(
   if charity.role_on(entry.role.role, day) is some(role) {
     partial = Application { volunteer: known, charity, role, day }
     whole = Application { volunteer: person, charity, role, day }
-    prove count_alike(partial, whole, known.sessions)
     alike_has_same_steps(entry.steps_on(day), partial, whole, known.sessions)
     steps_of_review(reviewed, entry.steps_on(day), whole)
   }

@@ -171,8 +171,7 @@ pub proof fn quiet_days_count_alike(applying: Application, later: Date) {
 
   claim count_alike(applying, applying.on_day(later), applying.volunteer.sessions)
 
-  Application { volunteer, role, day, .. } = applying
-  quiet_absences_are_steady(volunteer.absences, day, later, role.max_days_away)
+  Application { volunteer, role, .. } = applying
   appointment_is_steady(applying, later)
   prove every need in role.checks {
     every checked in volunteer.checks {
@@ -210,11 +209,6 @@ proof fn consent_is_steady(applying: Application, later: Date, issuer: Name, sub
 
   claim applying.volunteer.consents_to(issuer, applying.charity.name, subject, later)
     == applying.volunteer.consents_to(issuer, applying.charity.name, subject, applying.day)
-
-  sharing = Sharing { issuer, recipient: applying.charity.name, subject }
-  if applying.volunteer.consents.get(sharing) is some(consent) {
-    quiet_timeline_is_steady(consent, applying.day, later)
-  }
 }
 
 proof fn appointment_is_steady(applying: Application, later: Date) {

@@ -403,8 +403,6 @@ internal proof fn alike_has_same_steps(
 
   observed = counted(sessions, :observation, one)
   worked = counted(sessions, :supervised, one)
-  prove observed == counted(sessions, :observation, other)
-  prove worked == counted(sessions, :supervised, other)
   alike_lacks_the_same(one, other, observed, worked)
 }
 

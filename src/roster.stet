@@ -145,11 +145,6 @@ fn listed_entry(
   if not has_joined and not is_known_to(person, charity.name, today) { return none }
   entry = forecast(shared_today(reviewed, person, charity.name, today), charity, role, window)
   may_take_part = entry.stage is not none or entry.changes.any(change => change.stage is not none)
-  prove is_fair(entry, reviewed, person, charity, role, window)
-  prove if not may_take_part {
-    every day: Date { entry.stage_on(day) is none }
-  }
-
   if has_joined or may_take_part { entry } else { none }
 }
 
