@@ -1,7 +1,11 @@
 # Notes
 
 ## Open questions
-None.
+- **Should a charity be told that a consent would save repeating a check?** The ticket asks for the
+  line wherever a step asks for checks. But it would tell a charity that a partner holds a good
+  check, which the volunteer hasn't agreed to share, and rules 1 and 12 forbid that. So `share`
+  never has the line, and a roster has it only for checks that the charity may see today. A charity
+  may therefore still send for new references, unless the volunteer reads their `status` first.
 
 ## Rules that must always hold
 1. No charity sees or relies on another's check of me, or my sessions there, without my current
@@ -22,6 +26,8 @@ None.
     consent to it.
 12. Looking ahead tells a charity nothing about a partner's check or session that it may not see
     today, beyond what `share` tells it today.
+13. With the consent that a shortcut names in force, and nothing else changed, its step is smaller
+    by just the number given.
 
 ## Other rules
 **Records**
@@ -47,7 +53,26 @@ None.
 - A withdrawal doesn't cancel a consent that has a later date. Sharing starts again on that day,
   unless it's withdrawn on that day too.
 - Consent is never a missing step. Where a partner's check lacks only consent, the step asks for a
-  check, and a line in the volunteer's own answer says that consent is needed.
+  check, and the check's line in the volunteer's own answer says that consent is needed.
+
+**Shortcuts**
+- A shortcut is a line under a step for checks, such as `consent to share pantry's references would
+  supply 1`. Steps for sessions, or for a return from time away, have none.
+- Its number is how much smaller the step would be if, on that day, the volunteer also consented to
+  share that partner's checks of that kind with the role's charity. All the usual rules apply, even
+  to a failure that would be shared too.
+- Each partner is judged alone, and is listed if its number is at least 1. The number is never more
+  than the step's. Partners come by name, in character-code order.
+- A step stands for each need of its kind and stage that's short by its number. Where there are
+  several, the smallest of their numbers is given.
+- A shortcut speaks only for its own step's needs. It's given even if a failure that would be shared
+  too would leave another need short.
+- The consent is taken to be in force. So a shortcut is given even on the day of a withdrawal,
+  though that consent can only be given again from the next day.
+- Under `from DATE:`, the shortcuts are that date's. They aren't steps, so a day on which only they
+  would differ is no change.
+- `share` has none. A roster has them only for a partner's checks that the charity may see today,
+  on a later day when that consent has stopped.
 
 **Checks**
 - At each charity that may see a failed check, even one that doesn't accept the issuer, it cancels
