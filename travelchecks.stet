@@ -10,6 +10,7 @@ import ./src/records
 import ./src/register
 import ./src/review
 import ./src/roster as rosters
+import ./src/shortcuts
 import ./src/stages
 import ./src/standing
 
@@ -66,6 +67,7 @@ pub type ShownSession = standing.ShownSession
 pub type Verdict = application.Verdict
 pub type Step = stages.Step
 pub type Task = stages.Task
+pub type Shortcut = shortcuts.Shortcut
 pub type Trail = register.Trail
 pub type Link = register.Link
 

@@ -4,7 +4,7 @@ part lapses
 import time { Date }
 import ./absences { nothing_lapses_while_quiet }
 import ./profiles { Charity, Trust, Volunteer }
-import ./records { Check, Name, Need, Positive, Role, RoleId, Session, Subject }
+import ./records { Check, CheckKind, Name, Need, Positive, Role, RoleId, Session, Subject }
 import ./timeline { quiet_timeline_is_steady }
 import ./turns { coming_turn, falls_within, no_turn }
 
@@ -114,8 +114,7 @@ pub fn Application.may_see_check(self, checked: Check) -> Bool {
 }
 
 fn Application.overrules(self, other: Check, pass: Check) -> Bool {
-  if other.outcome is :passed or other.kind != pass.kind { return false }
-  if other.on > @day or @volunteer.is_revoked(other.id, @day) { return false }
+  if not @is_standing_failure(other, pass.kind) { return false }
 
   // A charity's own refusal can't be got around by passing somewhere else.
   if other.issuer == @charity.name and pass.issuer != @charity.name { return true }
@@ -123,6 +122,26 @@ fn Application.overrules(self, other: Check, pass: Check) -> Bool {
   // A failure that the charity may not see has no effect, or the answer would give it away. One
   // from the pass's own issuer is shared whenever the pass is.
   other.on >= pass.on and (other.issuer == pass.issuer or @may_see_check(other))
+}
+
+fn Application.is_standing_failure(self, checked: Check, kind: CheckKind) -> Bool {
+  checked.outcome is :failed
+    and checked.kind == kind
+    and checked.on <= @day
+    and not @volunteer.is_revoked(checked.id, @day)
+}
+
+// Says whether a check would count, if the volunteer also consented to share this partner's checks
+// of its kind. That would share the partner's failures too.
+pub fn Application.would_count(self, checked: Check, need: Need, partner: Name) -> Bool {
+  if checked.issuer == partner { return @judge_check(checked, need) is :counts | :no_consent }
+  @may_see_check(checked)
+    and @judge_check(checked, need) is :counts
+    and not @volunteer.checks.any(
+      other => @is_standing_failure(other, checked.kind)
+        and other.issuer == partner
+        and other.on >= checked.on
+    )
 }
 
 // Says whether a session carries over, given that it was sound where it took place.

@@ -286,6 +286,7 @@ test "a charity is told exactly what's shared with it, and the same stage" (
     for here in charities {
       expected = standings.filter(full => full.role.charity == here).map(full => Standing {
         ..full,
+        shortcuts: [],
         checks: full.checks.filter(found => plain.shows_check(found.checked, here, today)),
         sessions: full.sessions
           .filter(

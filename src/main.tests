@@ -34,6 +34,7 @@ test "status gives each role's stage, missing steps and reasons" with scenarios 
 
       driver at shelter: may work under supervision
         missing to work independently: 2 references
+          consent to share pantry's references would supply 1
         missing to work independently: 1 supervised session
         background check P2 from pantry (Records Office), 2026-02-10: counts
         reference P3 from pantry (Dr Rao), 2026-02-12: needs the volunteer's consent
@@ -537,5 +538,109 @@ test "a cause says which need a check no longer meets, as status does" with scen
     write_file("strict", demo.utf8_lossy().replace("36}", yearly))
     expect run_command("outlook strict ann --today 2027-02-09 --days 1").stdout
       .contains("2026-02-10, to work independently: lapsed with age\n")
+  })
+}
+
+const unshared_checks: [u8] = embed "../test/records/unshared_checks.jsonl"
+
+test "status says which consent would make each step for checks smaller" with scenarios {
+  with_tool(() => {
+    expected = """
+      ann on 2026-06-01
+
+      driver at shelter: may not take part
+        missing to observe: 1 background check
+          consent to share pantry's background checks would supply 1
+        missing to work under supervision: 1 observation
+        missing to work independently: 2 references
+          consent to share pantry's references would supply 1
+        background check P1 from pantry (agency), 2026-02-10: needs the volunteer's consent
+        reference P2 from pantry (Dr Rao), 2026-02-12: needs the volunteer's consent
+
+      """
+    expect run_on(unshared_checks, "status records ann") == CommandResult { stdout: expected }
+  })
+}
+
+test "share doesn't say that a consent would help, which would give the checks away"
+    with scenarios {
+  with_tool(() => {
+    expected = """
+      ann on 2026-06-01
+
+      driver at shelter: may not take part
+        missing to observe: 1 background check
+        missing to work under supervision: 1 observation
+        missing to work independently: 2 references
+
+      """
+    expect run_on(unshared_checks, "share records ann shelter")
+      == CommandResult { stdout: expected }
+  })
+}
+
+const three_partners: [u8] = embed "../test/records/three_partners.jsonl"
+
+test "partners come by name, each judged alone and capped by the step" with scenarios {
+  with_tool(() => {
+    expected = """
+      ann on 2026-06-01
+
+      driver at shelter: may not take part
+        missing to observe: 2 references
+          consent to share pantry's references would supply 1
+          consent to share zoo's references would supply 2
+        reference S1 from shelter (Dr Rao), 2026-01-05: counts
+        reference Z1 from zoo (Mo), 2026-01-06: needs the volunteer's consent
+        reference Z2 from zoo (Li), 2026-01-07: needs the volunteer's consent
+        reference Z3 from zoo (Jo), 2026-01-08: needs the volunteer's consent
+        reference P1 from pantry (Mo), 2026-01-09: needs the volunteer's consent
+        reference C1 from clinic (dr rao), 2026-01-10: needs the volunteer's consent
+
+      """
+    expect run_on(three_partners, "status records ann") == CommandResult { stdout: expected }
+  })
+}
+
+const consent_wont_help: [u8] = embed "../test/records/consent_wont_help.jsonl"
+
+test "a lapsed or unaccepted check supplies nothing, and a failure counts too" with scenarios {
+  with_tool(() => {
+    expected = """
+      ann on 2026-06-01
+
+      driver at shelter: may not take part
+        missing to observe: 1 background check
+        missing to work independently: 1 reference
+        background check P1 from pantry (agency), 2025-06-01: lapsed with age
+        background check C1 from clinic (agency), 2026-03-01: not accepted from there
+        reference S1 from shelter (Dr Rao), 2026-01-05: counts
+        reference Z1 from zoo (Mo), 2026-02-01: failed
+        reference Z2 from zoo (Li), 2026-03-01: needs the volunteer's consent
+
+      """
+    expect run_on(consent_wont_help, "status records ann") == CommandResult { stdout: expected }
+  })
+}
+
+const one_step_two_needs: [u8] = embed "../test/records/one_step_two_needs.jsonl"
+
+test "a step that stands for two needs takes the smaller number" with scenarios {
+  with_tool(() => {
+    expected = """
+      ann on 2026-06-01
+
+      driver at shelter: may not take part
+        missing to observe: 2 references
+          consent to share pantry's references would supply 1
+        reference P1 from pantry (Dr Rao), 2025-03-01, to observe (of any age): needs the volunteer's consent
+        reference P2 from pantry (Mo), 2026-03-01, to observe (of any age): needs the volunteer's consent
+        reference C1 from clinic (Li), 2025-03-01, to observe (of any age): needs the volunteer's consent
+        reference P1 from pantry (Dr Rao), 2025-03-01, to observe (within 6 months): lapsed with age
+        reference P2 from pantry (Mo), 2026-03-01, to observe (within 6 months): needs the volunteer's consent
+        reference C1 from clinic (Li), 2025-03-01, to observe (within 6 months): lapsed with age
+
+      """
+    expect run_on(one_step_two_needs, "status records ann") == CommandResult { stdout: expected }
   })
 }

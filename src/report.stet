@@ -5,6 +5,7 @@ import ./forecast { Cause, Entry, Span }
 import ./records { Borrowing, Check, CheckKind, Name, Need, SessionKind, Stage }
 import ./register { Trail }
 import ./roster { Outlook, Roster }
+import ./shortcuts { Shortcut }
 import ./stages { Step, Task }
 import ./standing { CheckFinding, SessionFinding, ShownSession, Standing }
 
@@ -65,7 +66,7 @@ pub fn standings_text(volunteer: Name, today: Date, standings: [Standing]) -> Te
   if standings.is_empty() { text.add("\nThere are no roles yet.\n") }
   for standing in standings {
     text.add("\n{standing.role.role} at {standing.role.charity}: {permission(standing.stage)}\n")
-    text.add(steps_text(standing.missing, "  "))
+    text.add(steps_text(standing.missing, standing.shortcuts, "  "))
     for found in standing.checks {
       text.add("  {check_text(found, other_needs(found, standing))}\n")
     }
@@ -112,10 +113,10 @@ fn heading(name: Name, window: Span) -> Text {
 
 fn entry_text(label: Str, entry: Entry, indent: Str) -> Text {
   var text = "{indent}{label}: {permission(entry.stage)}\n"
-  text.add(steps_text(entry.missing, "{indent}  "))
+  text.add(steps_text(entry.missing, [], "{indent}  "))
   for change in entry.changes {
     text.add("{indent}  from {change.on}: {permission(change.stage)}\n")
-    text.add(steps_text(change.missing, "{indent}    "))
+    text.add(steps_text(change.missing, [], "{indent}    "))
     for cause in change.causes { text.add("{indent}    {cause_text(cause)}\n") }
   }
 
@@ -131,10 +132,13 @@ fn cause_text(cause: Cause) -> Text {
   }
 }
 
-fn steps_text(missing: [Step], indent: Str) -> Text {
+fn steps_text(missing: [Step], shortcuts: [Shortcut], indent: Str) -> Text {
   var text = ""
   for step in missing.sorted_by(step => Int(step.needed_for)) {
     text.add("{indent}missing {goal(step.needed_for)}: {task_text(step.task)}\n")
+    for shortcut in shortcuts {
+      if shortcut.step == step { text.add("{indent}  {shortcut_text(shortcut)}\n") }
+    }
   }
 
   text
@@ -146,6 +150,11 @@ fn task_text(task: Task) -> Text {
     :get_checks(kind, more) => more.with_noun(check_noun(kind), "{check_noun(kind)}s")
     :attend_sessions(kind, more) => more.with_noun(session_noun(kind), "{session_noun(kind)}s")
   }
+}
+
+fn shortcut_text(shortcut: Shortcut) -> Text {
+  Shortcut { partner, kind, supplies, .. } = shortcut
+  "consent to share {partner}'s {check_noun(kind)}s would supply {supplies}"
 }
 
 // Returns the role's other needs that this check is judged for.

@@ -87,7 +87,7 @@ fn missing_sessions(role: Role, experience: Experience) -> List<Step> {
 }
 
 // A referee who wrote to two charities has still given only one reference.
-fn sources_that_count(applying: Application, need: Need) -> Size {
+pub fn sources_that_count(applying: Application, need: Need) -> Size {
   spec checks = applying.volunteer.checks
   spec counting = checks.count(checked => meets(checked, need, applying))
 

@@ -4,12 +4,14 @@ import ./application { Application, Verdict }
 import ./profiles { Charity, Volunteer }
 import ./records { Check, Name, Need, RoleId, Session, SessionKind, Stage }
 import ./review { Review }
+import ./shortcuts { Shortcut, shortcuts_for }
 import ./stages { Step, reaches, stage_reached }
 
 pub data Standing {
   role: RoleId,
   stage: Stage?,  // None if they may not even observe.
   missing: List<Step>,
+  shortcuts: List<Shortcut>,   // Always empty in a charity's answer.
   checks: List<CheckFinding>,  // For each of the role's needs, every check of that kind.
   sessions: List<SessionFinding>,
 }
@@ -169,8 +171,11 @@ fn assess(reviewed: Review, applying: Application, reader: Reader) -> Standing {
 
   sessions = session_findings(reviewed, applying, reader)
   missing = reviewed.missing_steps(applying)
+
+  // A shortcut would tell a charity of a check that it may not see.
+  shortcuts = if reader is :volunteer { shortcuts_for(applying, missing) } else { [] }
   role = RoleId { charity: applying.charity.name, role: applying.role.name }
-  Standing { role, stage: stage_reached(missing), missing, checks, sessions }
+  Standing { role, stage: stage_reached(missing), missing, shortcuts, checks, sessions }
 }
 
 fn check_findings(applying: Application) -> List<CheckFinding> {

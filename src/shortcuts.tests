@@ -1,0 +1,106 @@
+import ./fixtures {
+  accepts, away, background, consents, day, driver, failed, needs_background, passed, register_of,
+  revoked, withdraws,
+}
+import ./records { Check, Member, Record, Role }
+import ./stages { Experience, missing_steps }
+
+// Ann's shortcuts on day 50 at the shelter, which accepts the other two's background checks. Each
+// is given as its step's number, its partner and its own number.
+fn shortcuts_with(needs: List<Need>, more: List<Record>) -> List<(Int, Name, Int)> {
+  role = Role { ..driver("shelter"), checks: needs, max_days_away: 9 }
+  first: List<Record> = [
+    :role(role),
+    accepts("shelter", "pantry", 0),
+    accepts("shelter", "clinic", 0),
+  ]
+  filled = register_of(first + more)
+  applying = Application {
+    volunteer: filled.volunteer("ann"),
+    charity: filled.charity("shelter"),
+    role,
+    day: day(50),
+  }
+
+  missing = missing_steps(applying, Experience { observations: 0, supervised_sessions: 0 })
+  shortcuts_for(applying, missing).map(it => {
+    :get_checks(_, lacking) = it.step.task else panic("only a step for checks has a shortcut")
+    (lacking, it.partner, Int(it.supplies))
+  })
+}
+
+fn needs(count: Positive, valid_months: Positive? = none) -> Need {
+  Need { ..needs_background(), count, valid_months }
+}
+
+fn from(source: Name, issuer: Name, on: Int) -> Record {
+  :check_result(Check { ..background("{issuer} {source}", issuer, on), source })
+}
+
+test "a check that's revoked, still to come or followed by a long absence supplies nothing" {
+  expect shortcuts_with([needs(1)], [passed("P1", "pantry", 50), revoked("P1", 51)])
+    == [(1, "pantry", 1)]
+  expect shortcuts_with([needs(1)], [passed("P1", "pantry", 0), revoked("P1", 50)]) == []
+  expect shortcuts_with([needs(1)], [passed("P1", "pantry", 51)]) == []
+  expect shortcuts_with([needs(1)], [passed("P1", "pantry", 0), away(1, 10)]) == []
+}
+
+test "a partner's failure takes away the passes up to its day, while it stands" {
+  passes: List<Record> = [
+    from("Mo", "shelter", 10),
+    from("Li", "pantry", 20),
+    from("Jo", "pantry", 20),
+  ]
+  expect shortcuts_with([needs(3)], passes + [failed("F", "pantry", each(9, 51))])
+    == [(2, "pantry", 2)]
+  expect shortcuts_with([needs(3)], passes + [failed("F", "pantry", 10)]) == [(2, "pantry", 1)]
+  expect shortcuts_with([needs(3)], passes + [failed("F", "pantry", 20)]) == []
+  expect shortcuts_with([needs(3)], passes + [failed("F", "pantry", 20), revoked("F", 50)])
+    == [(2, "pantry", 2)]
+}
+
+test "another charity's failure only stands in the way if the shelter may see it" {
+  entries: List<Record> = [passed("P1", "pantry", 10), failed("C1", "clinic", 20)]
+  expect shortcuts_with([needs(1)], entries) == [(1, "pantry", 1)]
+  expect shortcuts_with([needs(1)], entries + [consents("clinic", "shelter", 0)]) == []
+  expect shortcuts_with([needs(1)], [passed("P1", "pantry", 10), failed("S1", "shelter", 0)]) == []
+}
+
+test "a consent that has been withdrawn, even today, or that hasn't begun, is a shortcut" {
+  entries: List<Record> = [passed("P1", "pantry", 0), consents("pantry", "shelter", 51)]
+  expect shortcuts_with([needs(1)], entries) == [(1, "pantry", 1)]
+  given = entries + [consents("pantry", "shelter", 0)]
+  expect shortcuts_with([needs(2)], given) == []
+  expect shortcuts_with([needs(1)], given + [withdraws("pantry", "shelter", each(49, 50))])
+    == [(1, "pantry", 1)]
+}
+
+test "two steps of one kind and stage each have their own number" {
+  entries = [from("Mo", "pantry", 0), from("Li", "pantry", 0), from("Jo", "pantry", 40)]
+  expect shortcuts_with([needs(4), needs(2, 1)], entries) == [(4, "pantry", 3), (2, "pantry", 1)]
+}
+
+test "a shortcut is given even if its failure would leave another need short" {
+  entries = [
+    from("Mo", "shelter", 0),
+    from("Li", "shelter", 0),
+    failed("F", "pantry", 10),
+    from("Jo", "pantry", 40),
+  ]
+  expect shortcuts_with([needs(2), needs(1, 1)], entries) == [(1, "pantry", 1)]
+}
+
+test "partners come in character-code order" {
+  names: List<Name> = ["Zoo", "c10", "c9", "zoo", "École", "Ｚ", "𠮷"]
+  var entries = List<Record>()
+  for name in reverse names {
+    entries.append([:charity(Member { name }), accepts("shelter", name, 0), from("Mo", name, 0)])
+  }
+
+  expect shortcuts_with([needs(1)], entries).map(it => it.1) == names
+}
+
+test "a need for more checks than anyone could have doesn't overflow" {
+  expect shortcuts_with([needs(Int.max_value())], [passed("P1", "pantry", 0)])
+    == [(Int.max_value(), "pantry", 1)]
+}

@@ -1,0 +1,8 @@
+{"type":"charity","name":"pantry"}
+{"type":"charity","name":"shelter"}
+{"type":"volunteer","name":"ann"}
+{"type":"role","charity":"shelter","name":"driver","on":"2025-01-01","checks":[{"kind":"background","needed_for":"observing","valid_months":12},{"kind":"reference","needed_for":"independent","count":2}],"observations":1,"supervised_sessions":0}
+{"type":"acceptance","charity":"shelter","issuer":"pantry","kind":"background","on":"2025-01-01"}
+{"type":"acceptance","charity":"shelter","issuer":"pantry","kind":"reference","on":"2025-01-01"}
+{"type":"check","id":"P1","volunteer":"ann","issuer":"pantry","kind":"background","source":"agency","outcome":"passed","on":"2026-02-10"}
+{"type":"check","id":"P2","volunteer":"ann","issuer":"pantry","kind":"reference","source":"Dr Rao","outcome":"passed","on":"2026-02-12"}
