@@ -6,6 +6,7 @@ import ./records { Name, Need, RoleId, Stage }
 import ./review {
   Review, alike_has_same_steps, are_the_steps, order_is_ignored, steps_given, steps_of_review,
 }
+import ./shortcuts { Shortcut, shortcuts_for }
 import ./stages { Step, reaches, stage_reached }
 import ./standing { CheckFinding, SessionFinding, ShownSession, shown }
 
@@ -15,12 +16,13 @@ pub type Days = Int where 0 <= it <= 366
 // Both days are included.
 pub data Span { first: Date, last: Date } where first <= last
 
-// The stage and the steps are today's.
+// The stage, the steps and the shortcuts are today's.
 pub data Entry {
   volunteer: Name,
   role: RoleId,
   stage: Stage?,
   missing: List<Step>,
+  shortcuts: List<Shortcut>,
   changes: List<Change>,  // In order of their days.
 }
 
@@ -33,8 +35,15 @@ internal fn Entry.stage_on(self, day: Date) -> Stage? {
   }
 }
 
-// A day whose missing steps aren't those of the day before. `missing` has all of them.
-pub data Change { on: Date, stage: Stage?, missing: List<Step>, causes: List<Cause> }
+// A day whose missing steps aren't those of the day before. `missing` has all of them, and
+// `shortcuts` are for that day.
+pub data Change {
+  on: Date,
+  stage: Stage?,
+  missing: List<Step>,
+  shortcuts: List<Shortcut>,
+  causes: List<Cause>,
+}
 
 // A check or a session is one that counted the day before, with the verdict that it has now.
 // `other_needs` are the role's other needs for that kind of check. No supervisor is given.
@@ -75,12 +84,14 @@ internal fn forecast(known: Volunteer, charity: Charity, role: Name, window: Spa
   claim result.lists_only_changes(window.first, window.last)
   claim result.cites_only(known)
 
-  var day = window.first, latest = steps_on(application_on(known, charity, role, day))
+  at_first = application_on(known, charity, role, window.first)
+  var day = window.first, latest = steps_on(at_first)
   var entry = Entry {
     volunteer: known.name,
     role: RoleId { charity: charity.name, role },
     stage: stage_reached(latest),
     missing: latest,
+    shortcuts: shortcuts_for(at_first, latest),
     changes: [],
   }
 
@@ -102,7 +113,14 @@ internal fn forecast(known: Volunteer, charity: Charity, role: Name, window: Spa
     spec before = entry
     if not have_same_steps(steps, latest) {
       causes = causes_of_change(applying, Date.from_day_number(turn - 1))
-      entry.changes.push(Change { on: day, stage: stage_reached(steps), missing: steps, causes })
+      entry.changes.push(Change {
+        on: day,
+        stage: stage_reached(steps),
+        missing: steps,
+        shortcuts: shortcuts_for(applying, steps),
+        causes,
+      })
+
       latest = steps
     } else {
       proof order_is_ignored(steps, latest, applying, known.sessions)

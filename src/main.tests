@@ -391,6 +391,7 @@ test "a roster follows a gap in consent, and ignores a failure that will be shar
         ann: may work independently
           from 2026-07-01: may not take part
             missing to observe: 1 background check
+              consent to share pantry's background checks would supply 1
             background check P1 from pantry (agency), 2026-01-05: needs the volunteer's consent
           from 2026-07-10: may work independently
         no supervisor from 2026-07-01 to 2026-07-09
@@ -464,6 +465,7 @@ test "an outlook uses a consent that begins later" with scenarios {
       driver at shelter: may work independently
         from 2026-07-01: may not take part
           missing to observe: 1 background check
+            consent to share pantry's background checks would supply 1
           background check P1 from pantry (agency), 2026-01-05: needs the volunteer's consent
         from 2026-07-10: may work independently
         from 2026-08-01: may not take part
@@ -521,10 +523,12 @@ test "the demo warns Ann of the day that she may no longer drive for the shelter
 
       driver at shelter: may work under supervision
         missing to work independently: 2 references
+          consent to share pantry's references would supply 1
         missing to work independently: 1 supervised session
         from 2027-02-10: may not take part
           missing to observe: 1 background check
           missing to work independently: 2 references
+            consent to share pantry's references would supply 1
           missing to work independently: 1 supervised session
           background check P2 from pantry (Records Office), 2026-02-10: lapsed with age
 
@@ -642,5 +646,67 @@ test "a step that stands for two needs takes the smaller number" with scenarios 
 
       """
     expect run_on(one_step_two_needs, "status records ann") == CommandResult { stdout: expected }
+  })
+}
+
+const shortcut_lapses: [u8] = embed "../test/records/shortcut_lapses.jsonl"
+
+test "an outlook gives each date's shortcuts, and no change for them alone" with scenarios {
+  with_tool(() => {
+    expected = """
+      ann on 2026-06-01, looking ahead to 2026-08-30
+
+      driver at shelter: may work under supervision
+        missing to work independently: 1 reference
+          consent to share pantry's references would supply 1
+        from 2026-07-15: may not take part
+          missing to observe: 1 background check
+            consent to share pantry's background checks would supply 1
+          missing to work independently: 1 reference
+          background check S1 from shelter (agency), 2025-07-15: lapsed with age
+
+      """
+    expect run_on(shortcut_lapses, "outlook records ann") == CommandResult { stdout: expected }
+  })
+}
+
+const sharing_runs_out: [u8] = embed "../test/records/sharing_runs_out.jsonl"
+
+test "a roster says what renewing a consent would supply" with scenarios {
+  with_tool(() => {
+    expected = """
+      shelter on 2026-06-01, looking ahead to 2026-08-30
+
+      driver at shelter
+        ann: may work under supervision
+          missing to work independently: 1 reference
+          from 2026-07-01: may work under supervision
+            missing to work independently: 3 references
+              consent to share pantry's references would supply 2
+            reference P1 from pantry (Dr Rao), 2026-01-05: needs the volunteer's consent
+            reference P2 from pantry (Mo), 2026-01-06: needs the volunteer's consent
+        no supervisor from 2026-06-01 to 2026-08-30
+
+      """
+    expect run_on(sharing_runs_out, "roster records shelter") == CommandResult { stdout: expected }
+  })
+}
+
+test "a roster has no shortcut for a check that the charity may not see today" with scenarios {
+  with_tool(() => {
+    expected = """
+      shelter on 2026-06-01, looking ahead to 2026-08-30
+
+      driver at shelter
+        ann: may work under supervision
+          missing to work independently: 1 reference
+          from 2026-07-15: may not take part
+            missing to observe: 1 background check
+            missing to work independently: 1 reference
+            background check S1 from shelter (agency), 2025-07-15: lapsed with age
+        no supervisor from 2026-06-01 to 2026-08-30
+
+      """
+    expect run_on(shortcut_lapses, "roster records shelter") == CommandResult { stdout: expected }
   })
 }

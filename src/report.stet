@@ -113,10 +113,10 @@ fn heading(name: Name, window: Span) -> Text {
 
 fn entry_text(label: Str, entry: Entry, indent: Str) -> Text {
   var text = "{indent}{label}: {permission(entry.stage)}\n"
-  text.add(steps_text(entry.missing, [], "{indent}  "))
+  text.add(steps_text(entry.missing, entry.shortcuts, "{indent}  "))
   for change in entry.changes {
     text.add("{indent}  from {change.on}: {permission(change.stage)}\n")
-    text.add(steps_text(change.missing, [], "{indent}    "))
+    text.add(steps_text(change.missing, change.shortcuts, "{indent}    "))
     for cause in change.causes { text.add("{indent}    {cause_text(cause)}\n") }
   }
 

@@ -129,7 +129,7 @@ test "nothing lapses unannounced, and each cause is a line of that day's status"
         == report.standings_text("ann", on, [standing])
           .lines()
           .map(it => it.trim())
-          .filter(it => it.starts_with("missing") or printed.has(it))
+          .filter(it => it.starts_with("missing") or it.starts_with("consent") or printed.has(it))
     }
   }
 }
