@@ -254,6 +254,7 @@ test "every standing agrees with the model" (seed: u32, days_before_end: Day) {
       role = plain.role(it.role, today) else panic("the model lists this role")
       expect it.stage == plain.stage(person, it.role, today)
       expect it.missing == plain.missing(person, role, today)
+      expect it.shortcuts == plain.shortcuts(person, role, today)
       expect it.checks.map(found => (found.need, found.checked, found.verdict is :counts))
         == plain.check_findings(person, role, today)
       expect it.sessions.map(found => (found.session, counted_under(found)))

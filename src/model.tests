@@ -2,10 +2,11 @@
 // none of the library's functions.
 import time { Date }
 import ./records {
-  Borrowing, Check, CheckKind, Name, Need, Record, Role, RoleId, Session, SessionKind, Stage,
-  Subject,
+  Borrowing, Check, CheckKind, Consent, Name, Need, Record, Role, RoleId, Session, SessionKind,
+  Stage, Subject,
 }
 import ./register { Link, Trail }
+import ./shortcuts { Shortcut }
 import ./stages { Step }
 import ./standing { ShownSession }
 
@@ -150,6 +151,50 @@ pub fn Model.missing(self, person: Name, role: Role, day: Date) -> List<Step> {
   steps
 }
 
+// Tries each charity's consent on each step for checks, and sees how much smaller the step gets.
+pub fn Model.shortcuts(self, person: Name, role: Role, day: Date) -> List<Shortcut> {
+  partners = Set.of(@checks(person).map(checked => checked.issuer)).keys().sorted()
+  var found = List<Shortcut>()
+  for step in @missing(person, role, day) {
+    :get_checks(kind, more) = step.task else continue
+    needs = role.checks.filter(
+      need => (need.kind, need.needed_for) == (kind, step.needed_for)
+        and @sources(person, role, need, day) + more == need.count
+    )
+
+    subject: Subject = if kind is :reference { :reference } else { :background }
+    for partner in partners {
+      consent = Consent {
+        volunteer: person,
+        issuer: partner,
+        recipient: role.charity,
+        subject,
+        on: day,
+      }
+
+      after = Model { entries: with_consent(@entries, consent), sound: @sound }
+      numbers =
+        needs.map(need => more - max(0, need.count - after.sources(person, role, need, day)))
+      if numbers.min() is some(supplies) and supplies >= 1 {
+        found.push(Shortcut { step, partner, kind, supplies })
+      }
+    }
+  }
+
+  found
+}
+
+// Puts a consent in force on its first day, in place of any withdrawal of that day.
+fn with_consent(entries: [Record], consent: Consent) -> List<Record> {
+  others = entries.filter(
+    entry => not (entry is :consent_withdrawn(it)
+      and (it.volunteer, it.issuer, it.recipient, it.subject, it.on)
+        == (consent.volunteer, consent.issuer, consent.recipient, consent.subject, consent.on))
+  )
+
+  others + [Record.consent(consent)]
+}
+
 // Each need with each check of its kind so far, and whether that counts.
 pub fn Model.check_findings(
   self,
@@ -221,19 +266,27 @@ pub fn up_to(entries: [Record], today: Date) -> List<Record> {
   })
 }
 
-// Leaves out every consent to this charity, past or future, unless its like is in force today.
+// Leaves out every consent to this charity, past or future, unless its like is in force today, and
+// the checks that it may not see today.
 pub fn Model.for_roster(self, charity: Name, today: Date) -> Model {
-  entries = @entries.filter(
-    entry => not (entry is :consent(it)
-      and it.recipient == charity
-      and not @shows(it.volunteer, it.issuer, charity, it.subject, today))
-  )
+  entries = @entries.filter(entry => match entry {
+    :consent(it) =>
+      it.recipient != charity or @shows(it.volunteer, it.issuer, charity, it.subject, today)
+    :check_result(it) => @shows_check(it, charity, today)
+    else => true
+  })
 
   Model { entries, sound: @sound }
 }
 
 // A day's stage and steps, and what stopped counting: the appointment, or an id and its need.
-pub data Line { on: Date, stage: Stage?, missing: List<Step>, causes: List<(Text, Need?)> = [] }
+pub data Line {
+  on: Date,
+  stage: Stage?,
+  missing: List<Step>,
+  shortcuts: List<Shortcut>,
+  causes: List<(Text, Need?)> = [],
+}
 
 // Returns the first day, and each later one whose steps aren't those of the day before.
 pub fn Model.entry(self, person: Name, id: RoleId, days: [Date]) -> List<Line> {
@@ -242,7 +295,13 @@ pub fn Model.entry(self, person: Name, id: RoleId, days: [Date]) -> List<Line> {
     role = @role(id, on) else panic("the role has begun")
     missing = @missing(person, role, on)
     if at == 0 or Set.of(missing) != Set.of(before) {
-      var line = Line { on, stage: @stage(person, id, on), missing }
+      var line = Line {
+        on,
+        stage: @stage(person, id, on),
+        missing,
+        shortcuts: @shortcuts(person, role, on),
+      }
+
       if at > 0 and role.on == on {
         line.causes = [("the role", none)]
       } else if at > 0 {

@@ -42,10 +42,14 @@ fn label(cause: Cause) -> (Text, Need?) {
 }
 
 fn lines_of(entry: Entry, today: Date) -> List<Line> {
-  [Line { on: today, stage: entry.stage, missing: entry.missing }] + entry.changes.map(it => Line {
+  first: List<Line> = [
+    Line { on: today, stage: entry.stage, missing: entry.missing, shortcuts: entry.shortcuts },
+  ]
+  first + entry.changes.map(it => Line {
     on: it.on,
     stage: it.stage,
     missing: it.missing,
+    shortcuts: it.shortcuts,
     causes: it.causes.map(label),
   })
 }
@@ -196,14 +200,15 @@ test "a session or a check that isn't shared today leaves no mark on someone's r
   expect one == other
 }
 
-test "the histories reach every cause, and entries that a later consent would change" {
+test "the histories reach every cause, shortcuts on a roster, and entries that a later consent would change" {
   set_time_limit(120s)
-  var causes = Set<Text>(), differing = 0
+  var causes = Set<Text>(), differing = 0, shortcuts = 0
   for seed in 0..100 {
     reviewed = Review.of(register_of(random_history(u32(seed))))
     seen = charities
       .flat_map(here => roster(reviewed, here, day(30), 20).roles)
       .flat_map(it => it.entries)
+    shortcuts += seen.flat_map(it => it.changes).sum(it => it.shortcuts.size)
     for entry in outlook(reviewed, "ann", day(30), 20).entries {
       if not seen.has(entry) { differing += 1 }
       for cause in entry.changes.flat_map(it => it.causes) {
@@ -217,5 +222,6 @@ test "the histories reach every cause, and entries that a later consent would ch
   }
 
   expect differing >= 5
+  expect shortcuts >= 5
   expect causes.size == 11
 }

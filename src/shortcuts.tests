@@ -1,9 +1,13 @@
+import random
 import ./fixtures {
   accepts, away, background, consents, day, driver, failed, needs_background, passed, register_of,
   revoked, withdraws,
 }
-import ./records { Check, Member, Record, Role }
+import ./model { Model }
+import ./records { Check, Member, Outcome, Record, Role }
+import ./review { Review }
 import ./stages { Experience, missing_steps }
+import ./standing { Standing, for_volunteer }
 
 // Ann's shortcuts on day 50 at the shelter, which accepts the other two's background checks. Each
 // is given as its step's number, its partner and its own number.
@@ -103,4 +107,71 @@ test "partners come in character-code order" {
 test "a need for more checks than anyone could have doesn't overflow" {
   expect shortcuts_with([needs(Int.max_value())], [passed("P1", "pantry", 0)])
     == [(Int.max_value(), "pantry", 1)]
+}
+
+// The shared histories seldom have several needs of one kind and stage, or many sources. These have
+// little else. They have up to ten checks, and the shelter accepts both of its partners.
+fn crowded_history(seed: u32) -> (Role, List<Record>) {
+  var rng = random.new(seed)
+  limits: List<Positive?> = [none, 1, 2]
+  checks = rng.sample(limits, rng.between(1, 3)).map(months => needs(rng.between(2, 5), months))
+  role = Role { ..driver("shelter"), checks }
+  var entries: List<Record> = [:role(role)]
+  for partner in ["pantry", "clinic"] {
+    entries.push(accepts("shelter", partner, 0))
+    if rng.chance(0.3) { entries.push(consents(partner, "shelter", 0)) }
+  }
+
+  for number in 0..rng.between(4, 10) {
+    issuer = ["pantry", "clinic", "shelter"][rng.below(3)]
+    issued = background("id{number}", issuer, 10 * rng.below(8))
+    outcome: Outcome = if rng.chance(0.1) { :failed } else { :passed }
+    entries.push(:check_result(Check { ..issued, source: "source{rng.below(5)}", outcome }))
+  }
+
+  (role, entries)
+}
+
+fn ann_at_shelter(entries: [Record]) -> Standing {
+  for_volunteer(Review.of(register_of(entries)), "ann", day(70))[0]
+}
+
+test "the shortcuts agree with the model, where needs and sources overlap" (seed: u32) {
+  (role, entries) = crowded_history(seed)
+  expect ann_at_shelter(entries).shortcuts
+    == Model.new(entries, day(70), day(70)).shortcuts("ann", role, day(70))
+}
+
+test "once the consent is on record, the step asks for just that many fewer" (seed: u32) {
+  (role, entries) = crowded_history(seed)
+  for it in ann_at_shelter(entries).shortcuts {
+    :get_checks(_, more) = it.step.task else panic("only a step for checks has a shortcut")
+    shared = entries + [consents(it.partner, "shelter", 70)]
+
+    // Steps don't name their needs, so each need is asked about in a role of its own.
+    var left = List<Int>()
+    for need in role.checks {
+      alone = Record.role(Role { ..role, on: day(70), checks: [need] })
+      if checks_missing(entries + [alone]) == more { left.push(checks_missing(shared + [alone])) }
+    }
+
+    expect left.max() == more - it.supplies
+  }
+}
+
+fn checks_missing(entries: [Record]) -> Int {
+  ann_at_shelter(entries).missing
+    .sum(step => if step.task is :get_checks(_, more) { more } else { 0 })
+}
+
+test "the crowded histories have shortcuts that supply all of a step, part of one and several" {
+  var whole = 0, part = 0, several = 0
+  for seed in 0..100 {
+    for it in ann_at_shelter(crowded_history(u32(seed)).1).shortcuts {
+      if it.step.task == :get_checks(it.kind, it.supplies) { whole += 1 } else { part += 1 }
+      if it.supplies > 1 { several += 1 }
+    }
+  }
+
+  expect min(whole, min(part, several)) >= 10
 }
