@@ -11,7 +11,7 @@ sed -n '/^```stet$/,/^```$/p' "$project/README.md" | grep -v '^```' > src/exampl
 cp "$project/demo/records.jsonl" src/demo.jsonl
 cat > src/example.tests <<'END'
 import org/travelchecks {
-  BadLine, Days, Member, Problem, Register, Revocation, for_volunteer, outlook, roster,
+  BadLine, Days, Member, Problem, Register, Revocation, Shortcut, for_volunteer, outlook, roster,
 }
 
 const demo: [u8] = embed "demo.jsonl"
@@ -45,6 +45,14 @@ test "a caller can look ahead, for a charity and for a volunteer" {
   expect drivers.no_supervisor.map(run => (run.first, run.last)) == [(march(15), march(19))]
   changes = outlook(reviewed, "bob", march(10), 30).entries[0].changes
   expect changes.map(it => (it.on, it.stage)) == [(march(15), none), (march(20), :independent)]
+}
+
+test "a caller can tell which consent would make a step smaller" {
+  shelter = for_volunteer(Review.of(read_register(demo.utf8_lossy())), "ann", march(24))[1]
+  expect shelter.shortcuts == [
+    Shortcut { step: shelter.missing[0], partner: "pantry", kind: :background, supplies: 1 },
+    Shortcut { step: shelter.missing[1], partner: "pantry", kind: :reference, supplies: 1 },
+  ]
 }
 END
 stet test src/example.tests
