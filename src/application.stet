@@ -134,6 +134,12 @@ fn Application.is_standing_failure(self, checked: Check, kind: CheckKind) -> Boo
 // Says whether a check would count, if the volunteer also consented to share this partner's checks
 // of its kind. That would share the partner's failures too.
 pub fn Application.would_count(self, checked: Check, need: Need, partner: Name) -> Bool {
+  claim every after: Application {
+    if @adds_consent(after, partner, checked.kind) {
+      result == (after.judge_check(checked, need) is :counts)
+    }
+  }
+
   if checked.issuer == partner { return @judge_check(checked, need) is :counts | :no_consent }
   @may_see_check(checked)
     and @judge_check(checked, need) is :counts
@@ -255,6 +261,29 @@ pub spec fn Application.has_lapsed_through(self, date: Date) -> Bool {
 
 spec fn Application.is_shared(self, checked: Check) -> Bool {
   checked.issuer == @charity.name or @has_consent_for(checked)
+}
+
+// In `after`, the volunteer also consents to share this partner's checks of this kind with the
+// charity. All else that bears on those checks is the same.
+pub spec fn Application.adds_consent(
+  self,
+  after: Application,
+  partner: Name,
+  kind: CheckKind,
+) -> Bool {
+  opaque
+  has_consents = every issuer: Name {
+    after.volunteer.consents_to(issuer, @charity.name, kind.subject, @day)
+      == (issuer == partner or @volunteer.consents_to(issuer, @charity.name, kind.subject, @day))
+  }
+
+  has_consents
+    and identical(after.charity, @charity)
+    and identical(after.role, @role)
+    and after.day == @day
+    and after.volunteer.checks == @volunteer.checks
+    and identical(after.volunteer.revoked_from, @volunteer.revoked_from)
+    and identical(after.volunteer.absences, @volunteer.absences)
 }
 
 // The two differ only in checks that the charity may not see, and in those checks' revocations.

@@ -1,7 +1,10 @@
 // Finds the partners whose checks would make a missing step smaller, if the volunteer shared them.
 import ./application { Application }
-import ./records { CheckKind, Count, Name, Need, Positive, source_key }
-import ./stages { Step, sources_that_count }
+import ./records { Check, CheckKind, Count, Name, Need, Positive, source_key }
+import ./stages {
+  Step, has_same_sources, has_source, is_shortfall, meets, source_count, sources_among,
+  sources_that_count,
+}
 
 // With consent to share the partner's checks of this kind, the step would ask for `supplies` fewer.
 pub data Shortcut { step: Step, partner: Name, kind: CheckKind, supplies: Positive }
@@ -9,12 +12,30 @@ pub data Shortcut { step: Step, partner: Name, kind: CheckKind, supplies: Positi
 // Returns each step's shortcuts, by the partner's name. They tell of checks that aren't shared, so
 // for a charity's answer, `applying` must only have those that it may see today.
 pub fn shortcuts_for(applying: Application, missing: [Step]) -> List<Shortcut> {
+  proved require missing.all(step => is_real(step, applying))
+  claim are_shortcuts(result, applying, missing)
+
   missing.flat_map(step => shortcuts_of_step(applying, step))
 }
 
 fn shortcuts_of_step(applying: Application, step: Step) -> List<Shortcut> {
+  proved require is_real(step, applying)
+  claim every it in result { it.step == step and it.is_true(applying) }
+  claim leaves_none_out(result, applying, step)
+  claim every i in 1..result.size { result[i - 1].partner < result[i].partner }
+
   :get_checks(kind, more) = step.task else return []
   partners = unshared_partners(applying, kind)
+  prove every partner: Name {
+    every after: Application {
+      if not partners.has(partner) and applying.adds_consent(after, partner, kind) {
+        not gets_smaller(step, applying, after)
+      }
+    }
+  } by {
+    nothing_new_is_no_help(applying, after, step, partner, kind)
+  }
+
   if partners.is_empty() { return [] }
   needs = applying.role.checks.filter(
     need => need.kind == kind
@@ -22,9 +43,26 @@ fn shortcuts_of_step(applying: Application, step: Step) -> List<Shortcut> {
       and need.count - sources_that_count(applying, need) == more
   )
 
+  prove every need: Need {
+    needs.has(need) == (applying.role.checks.has(need) and is_shortfall(step, applying, need))
+  }
+
   var found = List<Shortcut>()
-  for partner in partners {
+  for at, partner in partners {
+    invariant every it in found {
+      it.step == step and it.is_true(applying) and partners[..at].has(it.partner)
+    }
+
+    invariant every i in 1..found.size { found[i - 1].partner < found[i].partner }
+    invariant every done in partners[..at] {
+      found.any(it => it.partner == done) or is_no_help(done, kind, step, applying)
+    }
+
     left = left_with_consent(applying, needs, partner)
+    prove every after: Application {
+      if applying.adds_consent(after, partner, kind) { shrinks(step, more - left, applying, after) }
+    }
+
     if left < more {
       found.push(Shortcut { step, partner, kind, supplies: more - left })
     }
@@ -34,8 +72,20 @@ fn shortcuts_of_step(applying: Application, step: Step) -> List<Shortcut> {
 }
 
 fn unshared_partners(applying: Application, kind: CheckKind) -> List<Name> {
+  claim every partner: Name {
+    result.has(partner) == holds_unshared(partner, kind, applying)
+  }
+
+  claim every i in 1..result.size { result[i - 1] < result[i] }
+
   var partners = List<Name>()
-  for checked in applying.volunteer.checks {
+  for at, checked in applying.volunteer.checks {
+    invariant every partner: Name {
+      partners.has(partner) == applying.volunteer.checks[..at].any(
+        done => done.issuer == partner and is_unshared(done, kind, applying)
+      )
+    }
+
     if checked.kind == kind and not applying.may_see_check(checked) {
       partners.push(checked.issuer)
     }
@@ -48,8 +98,26 @@ fn unshared_partners(applying: Application, kind: CheckKind) -> List<Name> {
 
 // Returns the most checks that any of these needs would still be short of.
 fn left_with_consent(applying: Application, needs: [Need], partner: Name) -> Count {
+  claim every after: Application {
+    if needs.all(need => applying.adds_consent(after, partner, need.kind)) {
+      needs.all(need => shortfall(after, need) <= result)
+        and (needs.is_empty() or needs.any(need => shortfall(after, need) == result))
+    }
+  }
+
   var left: Count = 0
-  for need in needs {
+  for at, need in needs {
+    invariant every after: Application {
+      if needs.all(it => applying.adds_consent(after, partner, it.kind)) {
+        needs[..at].all(done => shortfall(after, done) <= left)
+          and (if at == 0 {
+            left == 0
+          } else {
+            needs[..at].any(done => shortfall(after, done) == left)
+          })
+      }
+    }
+
     left = max(left, need.count - sources_with_consent(applying, need, partner))
   }
 
@@ -57,12 +125,120 @@ fn left_with_consent(applying: Application, needs: [Need], partner: Name) -> Cou
 }
 
 fn sources_with_consent(applying: Application, need: Need, partner: Name) -> Size {
+  spec checks = applying.volunteer.checks
+
+  claim every after: Application {
+    if applying.adds_consent(after, partner, need.kind) { result == source_count(after, need) }
+  }
+
   var sources = Set<Text>()
-  for checked in applying.volunteer.checks {
+  for at, checked in applying.volunteer.checks {
+    invariant every after: Application {
+      if applying.adds_consent(after, partner, need.kind) {
+        sources.size == sources_among(checks[..at], after, need) and every key: Text {
+          sources.has(key) == has_source(checks[..at], key, after, need)
+        }
+      }
+    }
+
     if checked.kind == need.kind and applying.would_count(checked, need, partner) {
       sources.add(source_key(checked.source))
     }
   }
 
   sources.size
+}
+
+// The terms that the claims use.
+
+// Each is true of one of these steps, and no consent that would make one smaller is left out.
+pub spec fn are_shortcuts(found: [Shortcut], applying: Application, missing: [Step]) -> Bool {
+  opaque
+  found.all(it => missing.has(it.step) and it.is_true(applying))
+    and missing.all(step => leaves_none_out(found, applying, step))
+}
+
+// The partner has a check that isn't shared, and consent would make the step just so much smaller.
+spec fn Shortcut.is_true(self, applying: Application) -> Bool {
+  @step.task is :get_checks(kind, _)
+    and kind == @kind
+    and holds_unshared(@partner, kind, applying)
+    and every after: Application {
+      if applying.adds_consent(after, @partner, kind) { shrinks(@step, @supplies, applying, after) }
+    }
+}
+
+spec fn leaves_none_out(found: [Shortcut], applying: Application, step: Step) -> Bool {
+  :get_checks(kind, _) = step.task else return true
+  every partner: Name {
+    found.any(it => it.step == step and it.partner == partner)
+      or is_no_help(partner, kind, step, applying)
+  }
+}
+
+spec fn is_no_help(partner: Name, kind: CheckKind, step: Step, applying: Application) -> Bool {
+  every after: Application {
+    if applying.adds_consent(after, partner, kind) { not gets_smaller(step, applying, after) }
+  }
+}
+
+// Each need that the step stands for lacks at least `amount` fewer checks, and one just that many.
+spec fn shrinks(step: Step, amount: Int, applying: Application, after: Application) -> Bool {
+  all_shrink = every need in applying.role.checks {
+    if is_shortfall(step, applying, need) {
+      shortfall(applying, need) - shortfall(after, need) >= amount
+    }
+  }
+
+  all_shrink and any need in applying.role.checks {
+    is_shortfall(step, applying, need)
+      and shortfall(applying, need) - shortfall(after, need) == amount
+  }
+}
+
+spec fn gets_smaller(step: Step, applying: Application, after: Application) -> Bool {
+  every need in applying.role.checks {
+    if is_shortfall(step, applying, need) { shortfall(after, need) < shortfall(applying, need) }
+  }
+}
+
+spec fn shortfall(applying: Application, need: Need) -> Int {
+  max(0, need.count - source_count(applying, need))
+}
+
+// If the step asks for checks, then it stands for at least one of the role's needs.
+spec fn is_real(step: Step, applying: Application) -> Bool {
+  step.task is not :get_checks(_, _)
+    or any need in applying.role.checks { is_shortfall(step, applying, need) }
+}
+
+spec fn holds_unshared(partner: Name, kind: CheckKind, applying: Application) -> Bool {
+  applying.volunteer.checks.any(it => it.issuer == partner and is_unshared(it, kind, applying))
+}
+
+spec fn is_unshared(checked: Check, kind: CheckKind, applying: Application) -> Bool {
+  here = applying.charity.name
+  checked.kind == kind
+    and checked.issuer != here
+    and not applying.volunteer.consents_to_check(checked, here, applying.day)
+}
+
+// A consent that shares no new check makes no step smaller.
+proof fn nothing_new_is_no_help(
+  applying: Application,
+  after: Application,
+  step: Step,
+  partner: Name,
+  kind: CheckKind,
+) {
+  require applying.adds_consent(after, partner, kind), not holds_unshared(partner, kind, applying)
+  require step.task is :get_checks(wanted, _) and wanted == kind, is_real(step, applying)
+
+  claim not gets_smaller(step, applying, after)
+
+  prove every need in applying.role.checks {
+    if need.kind == kind { source_count(applying, need) == source_count(after, need) }
+  } by {
+    has_same_sources(applying.volunteer.checks, applying, after, need)
+  }
 }

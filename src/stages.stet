@@ -144,16 +144,16 @@ fn source_keys(applying: Application, need: Need) -> Set<Text> {
 
 // The terms that the claims use.
 
-spec fn meets(checked: Check, need: Need, applying: Application) -> Bool {
+pub spec fn meets(checked: Check, need: Need, applying: Application) -> Bool {
   checked.kind == need.kind and applying.judge_check(checked, need) is :counts
 }
 
 // The number of different sources among the checks that count.
-spec fn source_count(applying: Application, need: Need) -> Int {
+pub spec fn source_count(applying: Application, need: Need) -> Int {
   sources_among(applying.volunteer.checks, applying, need)
 }
 
-spec fn sources_among(checks: [Check], applying: Application, need: Need) -> Int {
+pub spec fn sources_among(checks: [Check], applying: Application, need: Need) -> Int {
   last = checks.last() else return 0
   earlier = checks[..checks.size - 1]
   is_new =
@@ -161,7 +161,7 @@ spec fn sources_among(checks: [Check], applying: Application, need: Need) -> Int
   sources_among(earlier, applying, need) + if is_new { 1 } else { 0 }
 }
 
-spec fn has_source(checks: [Check], key: Text, applying: Application, need: Need) -> Bool {
+pub spec fn has_source(checks: [Check], key: Text, applying: Application, need: Need) -> Bool {
   any checked in checks {
     meets(checked, need, applying) and source_key(checked.source) == key
   }
@@ -202,7 +202,7 @@ pub spec fn is_missing(step: Step, applying: Application, observed: Int, worked:
   }
 }
 
-spec fn is_shortfall(step: Step, applying: Application, need: Need) -> Bool {
+pub spec fn is_shortfall(step: Step, applying: Application, need: Need) -> Bool {
   step.needed_for == need.needed_for
     and step.task is :get_checks(kind, more)
     and kind == need.kind
@@ -231,7 +231,7 @@ pub proof fn alike_lacks_the_same(
   }
 }
 
-proof fn has_same_sources(checks: [Check], one: Application, other: Application, need: Need) {
+pub proof fn has_same_sources(checks: [Check], one: Application, other: Application, need: Need) {
   require every checked in checks { meets(checked, need, one) == meets(checked, need, other) }
 
   claim sources_among(checks, one, need) == sources_among(checks, other, need)

@@ -4,7 +4,7 @@ import ./application { Application, Verdict }
 import ./profiles { Charity, Volunteer }
 import ./records { Check, Name, Need, RoleId, Session, SessionKind, Stage }
 import ./review { Review }
-import ./shortcuts { Shortcut, shortcuts_for }
+import ./shortcuts { Shortcut, are_shortcuts, shortcuts_for }
 import ./stages { Step, reaches, stage_reached }
 
 pub data Standing {
@@ -159,6 +159,7 @@ fn assess(reviewed: Review, applying: Application, reader: Reader) -> Standing {
   claim result.role == RoleId { charity: applying.charity.name, role: applying.role.name }
   claim lists_findings(result, reviewed, applying, reader)
   claim gives_progress(result, reviewed, applying)
+  claim gives_shortcuts(result, applying, reader)
   claim if reader is :charity {
     shows_only_shared(result, applying.volunteer, applying.day)
       and names_only_own_supervisors(result)
@@ -259,6 +260,7 @@ spec fn is_right(
   any applying: Application {
     is_on_file(applying, reviewed, person, standing.role, day)
       and gives_progress(standing, reviewed, applying)
+      and gives_shortcuts(standing, applying, reader)
       and lists_findings(standing, reviewed, applying, reader)
   }
 }
@@ -285,6 +287,10 @@ spec fn gives_progress(standing: Standing, reviewed: Review, applying: Applicati
   has_stage
     and standing.missing.all_distinct(step => step)
     and every step: Step { standing.missing.has(step) == reviewed.lacks(applying, step) }
+}
+
+spec fn gives_shortcuts(standing: Standing, applying: Application, reader: Reader) -> Bool {
+  reader is :charity or are_shortcuts(standing.shortcuts, applying, standing.missing)
 }
 
 // It has each record so far that the reader may be shown, with its verdict, and no others.
@@ -380,7 +386,7 @@ spec fn shows_only_shared(standing: Standing, person: Volunteer, day: Date) -> B
     found.checked.issuer == here or person.consents_to_check(found.checked, here, day)
   }
 
-  checks_are_shared and every found in standing.sessions {
+  checks_are_shared and standing.shortcuts.is_empty() and every found in standing.sessions {
     found.session.charity == here or person.consents_to(found.session.charity, here, :sessions, day)
   }
 }
