@@ -6,7 +6,7 @@ import ./records { Name, Need, RoleId, Stage }
 import ./review {
   Review, alike_has_same_steps, are_the_steps, order_is_ignored, steps_given, steps_of_review,
 }
-import ./shortcuts { Shortcut, shortcuts_for }
+import ./shortcuts { Shortcut, are_about, are_shortcuts, shortcuts_for }
 import ./stages { Step, reaches, stage_reached }
 import ./standing { CheckFinding, SessionFinding, ShownSession, shown }
 
@@ -82,6 +82,7 @@ internal fn forecast(known: Volunteer, charity: Charity, role: Name, window: Spa
   claim result.volunteer == known.name and result.role == RoleId { charity: charity.name, role }
   claim result.follows(known, charity, role, window.first, window.last)
   claim result.lists_only_changes(window.first, window.last)
+  claim result.gives_shortcuts(known, charity, role, window.first)
   claim result.cites_only(known)
 
   at_first = application_on(known, charity, role, window.first)
@@ -100,6 +101,8 @@ internal fn forecast(known: Volunteer, charity: Charity, role: Name, window: Spa
     invariant entry.follows(known, charity, role, window.first, day)
     invariant window.first <= day <= window.last
     invariant entry.lists_only_changes(window.first, day)
+    invariant entry.gives_shortcuts(known, charity, role, window.first)
+    invariant entry.cites_only(known)
     invariant latest == entry.steps_on(day)
     decreases window.last.day_number() - day.day_number()
 
@@ -248,6 +251,32 @@ spec fn are_steps_on(
     and are_the_steps(steps, Application { volunteer, charity, role, day }, volunteer.sessions)
 }
 
+// Today's shortcuts are right for today, and each change's are right for its own day.
+internal spec fn Entry.gives_shortcuts(
+  self,
+  volunteer: Volunteer,
+  charity: Charity,
+  name: Name,
+  today: Date,
+) -> Bool {
+  are_shortcuts_on(@shortcuts, @missing, volunteer, charity, name, today) and every it in @changes {
+    are_shortcuts_on(it.shortcuts, it.missing, volunteer, charity, name, it.on)
+  }
+}
+
+spec fn are_shortcuts_on(
+  found: [Shortcut],
+  missing: [Step],
+  volunteer: Volunteer,
+  charity: Charity,
+  name: Name,
+  day: Date,
+) -> Bool {
+  opaque
+  charity.role_on(name, day) is some(role)
+    and are_shortcuts(found, Application { volunteer, charity, role, day }, missing)
+}
+
 // It gives the stage and the steps that `for_volunteer` is proved to give on this day.
 internal spec fn Entry.gives_status(
   self,
@@ -280,8 +309,11 @@ internal spec fn Entry.lists_only_changes(self, first: Date, last: Date) -> Bool
 }
 
 // Each check or session among its causes is one of these records, and no supervisor is named.
+// Each shortcut is for a partner and a kind of check that are among them too.
 internal spec fn Entry.cites_only(self, known: Volunteer) -> Bool {
-  every change in @changes { change.causes.all(cause => cause.is_about(known)) }
+  are_about(@shortcuts, known) and every change in @changes {
+    are_about(change.shortcuts, known) and change.causes.all(cause => cause.is_about(known))
+  }
 }
 
 internal spec fn Cause.is_about(self, known: Volunteer) -> Bool {

@@ -56,16 +56,30 @@ pub fn outlook(reviewed: Review, volunteer: Name, today: Date, days: Days) -> Ou
     every entry in result.entries { foretells_status(entry, reviewed, volunteer, result.window) }
   }
 
+  // Its shortcuts are right by all of the volunteer's checks so far, shared or not.
+  claim if succeeds {
+    every entry in result.entries {
+      has_shortcuts(
+        entry,
+        reviewed,
+        known_today(reviewed, reviewed.register.volunteers[volunteer], today),
+        today,
+      )
+    }
+  }
+
   person = reviewed.register.volunteer(volunteer)
   known = known_today(reviewed, person, today)
   window = window_from(today, days)
   var entries = List<Entry>()
   for _, charity in reviewed.register.charities {
+    invariant every entry in entries { has_shortcuts(entry, reviewed, known, today) }
     invariant if has_nothing_after(person, today) {
       every entry in entries { foretells_status(entry, reviewed, volunteer, window) }
     }
 
     for role in begun_roles(charity, today) {
+      invariant every entry in entries { has_shortcuts(entry, reviewed, known, today) }
       invariant if has_nothing_after(person, today) {
         every entry in entries { foretells_status(entry, reviewed, volunteer, window) }
       }
@@ -226,6 +240,12 @@ spec fn foretells_status(entry: Entry, reviewed: Review, volunteer: Name, window
     }
 }
 
+spec fn has_shortcuts(entry: Entry, reviewed: Review, known: Volunteer, today: Date) -> Bool {
+  opaque
+  reviewed.register.charities.get(entry.role.charity) is some(charity)
+    and entry.gives_shortcuts(known, charity, entry.role.role, today)
+}
+
 spec fn is_right(listed: RoleRoster, reviewed: Review, charity: Charity, window: Span) -> Bool {
   opaque
   has_everyone = every name, person in reviewed.register.volunteers {
@@ -272,6 +292,7 @@ spec fn is_fair(
     and any known: Volunteer {
       is_shared_part(known, reviewed, person, charity.name, window.first)
         and entry.follows(known, charity, role, window.first, window.last)
+        and entry.gives_shortcuts(known, charity, role, window.first)
         and entry.cites_only(known)
     }
 }

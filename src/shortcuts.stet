@@ -1,5 +1,6 @@
 // Finds the partners whose checks would make a missing step smaller, if the volunteer shared them.
 import ./application { Application }
+import ./profiles { Volunteer }
 import ./records { Check, CheckKind, Count, Name, Need, Positive, source_key }
 import ./stages {
   Step, has_same_sources, has_source, is_shortfall, meets, source_count, sources_among,
@@ -14,6 +15,7 @@ pub data Shortcut { step: Step, partner: Name, kind: CheckKind, supplies: Positi
 pub fn shortcuts_for(applying: Application, missing: [Step]) -> List<Shortcut> {
   proved require missing.all(step => is_real(step, applying))
   claim are_shortcuts(result, applying, missing)
+  claim are_about(result, applying.volunteer)
 
   missing.flat_map(step => shortcuts_of_step(applying, step))
 }
@@ -156,6 +158,13 @@ pub spec fn are_shortcuts(found: [Shortcut], applying: Application, missing: [St
   opaque
   found.all(it => missing.has(it.step) and it.is_true(applying))
     and missing.all(step => leaves_none_out(found, applying, step))
+}
+
+// The volunteer has a check of each one's kind from its partner.
+pub spec fn are_about(found: [Shortcut], volunteer: Volunteer) -> Bool {
+  every it in found {
+    volunteer.checks.any(checked => checked.issuer == it.partner and checked.kind == it.kind)
+  }
 }
 
 // The partner has a check that isn't shared, and consent would make the step just so much smaller.
