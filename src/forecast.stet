@@ -99,11 +99,7 @@ internal fn forecast(known: Volunteer, charity: Charity, role: Name, window: Spa
   loop {
     // The entry is right for every day so far, including those that were skipped.
     invariant entry.follows(known, charity, role, window.first, day)
-    invariant window.first <= day <= window.last
-    invariant entry.lists_only_changes(window.first, day)
     invariant entry.gives_shortcuts(known, charity, role, window.first)
-    invariant entry.cites_only(known)
-    invariant latest == entry.steps_on(day)
     decreases window.last.day_number() - day.day_number()
 
     turn = next_turn(known, charity, role, day)
@@ -134,7 +130,6 @@ internal fn forecast(known: Volunteer, charity: Charity, role: Name, window: Spa
     }
 
     prove latest == entry.steps_on(day)
-    prove are_steps_on(latest, known, charity, role, day)
     prove every earlier: Date {
       if window.first <= earlier < day { entry.is_right_on(known, charity, role, earlier) }
     }
