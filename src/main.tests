@@ -710,3 +710,49 @@ test "a roster has no shortcut for a check that the charity may not see today" w
     expect run_on(shortcut_lapses, "roster records shelter") == CommandResult { stdout: expected }
   })
 }
+
+const unshared_failure: [u8] = embed "../test/records/unshared_failure.jsonl"
+
+test "no shortcut leads Ann to share a failure that would bar her as a cook" with scenarios {
+  with_tool(() => {
+    expected = """
+      ann on 2026-06-01
+
+      driver at shelter: may work under supervision
+        missing to work independently: 1 reference
+        reference S1 from shelter (Dr Rao), 2025-02-01: lapsed with age
+        reference S2 from shelter (Mo), 2025-02-01: lapsed with age
+        reference P1 from pantry (Li), 2025-09-01: failed
+        reference P2 from pantry (Kay), 2026-03-01: needs the volunteer's consent
+
+      cook at shelter: may work independently
+        reference S1 from shelter (Dr Rao), 2025-02-01: counts
+        reference S2 from shelter (Mo), 2025-02-01: counts
+        reference P1 from pantry (Li), 2025-09-01: failed
+        reference P2 from pantry (Kay), 2026-03-01: needs the volunteer's consent
+
+      """
+    expect run_on(unshared_failure, "status records ann") == CommandResult { stdout: expected }
+  })
+}
+
+const three_failures: [u8] = embed "../test/records/three_failures.jsonl"
+
+test "a failure rules out its partner's shortcut for that kind, until it's revoked" with scenarios {
+  with_tool(() => {
+    expected = """
+      ann on 2026-06-01, looking ahead to 2026-08-30
+
+      driver at shelter: may work under supervision
+        missing to work independently: 2 references
+          consent to share clinic's references would supply 1
+        from 2026-07-01: may work under supervision
+          missing to work independently: 3 references
+            consent to share clinic's references would supply 1
+            consent to share pantry's references would supply 1
+          reference S1 from shelter (Dr Rao), 2026-02-01: lapsed with age
+
+      """
+    expect run_on(three_failures, "outlook records ann") == CommandResult { stdout: expected }
+  })
+}
