@@ -44,6 +44,14 @@ pub spec fn Volunteer.consents_to_check(self, checked: Check, to: Name, day: Dat
   }
 }
 
+// `after` is the same person, with this consent in force on this day as well as their others.
+pub spec fn Volunteer.gains_consent(self, after: Volunteer, added: Sharing, day: Date) -> Bool {
+  identical(after, Volunteer { ..self, consents: after.consents }) and every it: Sharing {
+    after.consents_to(it.issuer, it.recipient, it.subject, day)
+      == (it == added or @consents_to(it.issuer, it.recipient, it.subject, day))
+  }
+}
+
 pub fn Volunteer.is_revoked(self, result_id: Name, day: Date) -> Bool {
   @revoked_from.get(result_id) is some(date) and date <= day
 }

@@ -1,7 +1,7 @@
 // Finds the partners whose checks would make a missing step smaller, if the volunteer shared them.
 import ./application { Application }
-import ./profiles { Volunteer }
-import ./records { Check, CheckKind, Count, Name, Need, Positive, source_key }
+import ./profiles { Sharing, Volunteer }
+import ./records { Check, CheckKind, Count, Name, Need, Positive, Session, source_key }
 import ./stages {
   Step, has_same_sources, has_source, is_shortfall, meets, source_count, sources_among,
   sources_that_count,
@@ -250,4 +250,34 @@ proof fn nothing_new_is_no_help(
   } by {
     has_same_sources(applying.volunteer.checks, applying, after, need)
   }
+}
+
+// Following a shortcut never leaves anyone missing more on that day. `after` is for any role at any
+// charity, once the consent is in force.
+pub proof fn following_does_no_harm(
+  found: [Shortcut],
+  applying: Application,
+  missing: [Step],
+  followed: Shortcut,
+  after: Application,
+) {
+  spec added = Sharing {
+    issuer: followed.partner,
+    recipient: applying.charity.name,
+    subject: followed.kind.subject,
+  }
+
+  spec before = Application { ..after, volunteer: applying.volunteer }
+
+  require are_shortcuts(found, applying, missing), found.has(followed)
+  require after.day == applying.day
+  require applying.volunteer.gains_consent(after.volunteer, added, after.day)
+
+  claim every need in after.role.checks { shortfall(after, need) <= shortfall(before, need) }
+  claim every session: Session {
+    (after.judge_sound_session(session) is :counts)
+      == (before.judge_sound_session(session) is :counts)
+  }
+
+  claim after.is_appointed() == before.is_appointed()
 }

@@ -132,9 +132,11 @@ fn crowded_history(seed: u32) -> (Role, List<Record>) {
   (role, entries)
 }
 
-fn ann_at_shelter(entries: [Record]) -> Standing {
-  for_volunteer(Review.of(register_of(entries)), "ann", day(70))[0]
+fn ann_everywhere(entries: [Record]) -> List<Standing> {
+  for_volunteer(Review.of(register_of(entries)), "ann", day(70))
 }
+
+fn ann_at_shelter(entries: [Record]) -> Standing { ann_everywhere(entries)[0] }
 
 test "the shortcuts agree with the model, where needs and sources overlap" (seed: u32) {
   (role, entries) = crowded_history(seed)
@@ -157,6 +159,35 @@ test "once the consent is on record, the step asks for just that many fewer" (se
 
     expect left.max() == more - it.supplies
   }
+}
+
+// There's another role for each age limit, which needs so many checks that any loss would show.
+test "following a shortcut never leaves Ann missing more, in any role" (seed: u32) {
+  (role, entries) = crowded_history(seed)
+  limits: List<Positive?> = [none, 1, 2]
+  others = limits.map(months => Record.role(Role {
+    ..role,
+    name: "job {months else 0}",
+    checks: [needs(9, months)],
+  }))
+
+  before = ann_everywhere(entries + others)
+  for it in before.flat_map(standing => standing.shortcuts) {
+    after = ann_everywhere(entries + others + [consents(it.partner, "shelter", 70)])
+    for at, standing in after {
+      for step in standing.missing {
+        expect before[at].missing.any(earlier => asks_as_much(earlier, step))
+      }
+    }
+  }
+}
+
+fn asks_as_much(earlier: Step, step: Step) -> Bool {
+  :get_checks(kind, more) = step.task else return earlier == step
+  earlier.needed_for == step.needed_for
+    and earlier.task is :get_checks(earlier_kind, earlier_more)
+    and earlier_kind == kind
+    and earlier_more >= more
 }
 
 fn checks_missing(entries: [Record]) -> Int {
