@@ -1,12 +1,5 @@
 # Notes
 
-## Open questions
-- **Should a charity be told that a consent would save repeating a check?** The ticket asks for the
-  line wherever a step asks for checks. But it would tell a charity that a partner holds a good
-  check, which the volunteer hasn't agreed to share, and rules 1 and 12 forbid that. So `share`
-  never has the line, and a roster has it only for checks that the charity may see today. A charity
-  may therefore still send for new references, unless the volunteer reads their `status` first.
-
 ## Rules that must always hold
 1. No charity sees or relies on another's check of me, or my sessions there, without my current
    consent.
@@ -28,6 +21,7 @@
     today, beyond what `share` tells it today.
 13. With the consent that a shortcut names in force, and nothing else changed, its step is smaller
     by just the number given.
+14. Following a shortcut never leaves me missing more on that day, in any role.
 
 ## Other rules
 **Records**
@@ -59,14 +53,14 @@
 - A shortcut is a line under a step for checks, such as `consent to share pantry's references would
   supply 1`. Steps for sessions, or for a return from time away, have none.
 - Its number is how much smaller the step would be if, on that day, the volunteer also consented to
-  share that partner's checks of that kind with the role's charity. All the usual rules apply, even
-  to a failure that would be shared too.
-- Each partner is judged alone, and is listed if its number is at least 1. The number is never more
-  than the step's. Partners come by name, in character-code order.
+  share that partner's checks of that kind with the role's charity.
+- A partner has no shortcut for a kind of check on a day when it has a failed check of that kind for
+  that volunteer, dated that day or earlier and not revoked by then. The failure's age and `until`
+  don't matter, nor whether it would overrule anything.
+- Each other partner is judged alone, and is listed if its number is at least 1. The number is never
+  more than the step's. Partners come by name, in character-code order.
 - A step stands for each need of its kind and stage that's short by its number. Where there are
   several, the smallest of their numbers is given.
-- A shortcut speaks only for its own step's needs. It's given even if a failure that would be shared
-  too would leave another need short.
 - The consent is taken to be in force. So a shortcut is given even on the day of a withdrawal,
   though that consent can only be given again from the next day.
 - Under `from DATE:`, the shortcuts are that date's. They aren't steps, so a day on which only they

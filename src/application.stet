@@ -131,9 +131,23 @@ fn Application.is_standing_failure(self, checked: Check, kind: CheckKind) -> Boo
     and not @volunteer.is_revoked(checked.id, @day)
 }
 
+// Says whether the issuer has a failure of this kind that stands, however old, and shared or not.
+pub fn Application.is_failed_by(self, issuer: Name, kind: CheckKind) -> Bool {
+  claim result == any it in @volunteer.checks {
+    it.issuer == issuer
+      and it.kind == kind
+      and it.outcome is :failed
+      and it.on <= @day
+      and not @is_taken_back(it)
+  }
+
+  @volunteer.checks.any(checked => @is_standing_failure(checked, kind) and checked.issuer == issuer)
+}
+
 // Says whether a check would count, if the volunteer also consented to share this partner's checks
-// of its kind. That would share the partner's failures too.
+// of its kind.
 pub fn Application.would_count(self, checked: Check, need: Need, partner: Name) -> Bool {
+  proved require not @is_failed_by(partner, checked.kind)
   claim every after: Application {
     if @adds_consent(after, partner, checked.kind) {
       result == (after.judge_check(checked, need) is :counts)
@@ -141,13 +155,7 @@ pub fn Application.would_count(self, checked: Check, need: Need, partner: Name) 
   }
 
   if checked.issuer == partner { return @judge_check(checked, need) is :counts | :no_consent }
-  @may_see_check(checked)
-    and @judge_check(checked, need) is :counts
-    and not @volunteer.checks.any(
-      other => @is_standing_failure(other, checked.kind)
-        and other.issuer == partner
-        and other.on >= checked.on
-    )
+  @may_see_check(checked) and @judge_check(checked, need) is :counts
 }
 
 // Says whether a session carries over, given that it was sound where it took place.

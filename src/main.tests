@@ -608,7 +608,8 @@ test "partners come by name, each judged alone and capped by the step" with scen
 
 const consent_wont_help: [u8] = embed "../test/records/consent_wont_help.jsonl"
 
-test "a lapsed or unaccepted check supplies nothing, and a failure counts too" with scenarios {
+test "a lapsed or unaccepted check supplies nothing, and nor does a partner with a failure"
+    with scenarios {
   with_tool(() => {
     expected = """
       ann on 2026-06-01

@@ -164,6 +164,7 @@ pub fn Model.shortcuts(self, person: Name, role: Role, day: Date) -> List<Shortc
 
     subject: Subject = if kind is :reference { :reference } else { :background }
     for partner in partners {
+      if @has_failed(person, partner, kind, day) { continue }
       consent = Consent {
         volunteer: person,
         issuer: partner,
@@ -182,6 +183,14 @@ pub fn Model.shortcuts(self, person: Name, role: Role, day: Date) -> List<Shortc
   }
 
   found
+}
+
+fn Model.has_failed(self, person: Name, issuer: Name, kind: CheckKind, day: Date) -> Bool {
+  @checks(person).any(
+    it => (it.issuer, it.kind) == (issuer, kind)
+      and it.outcome is :failed
+      and @is_known(it, issuer, day)
+  )
 }
 
 // Puts a consent in force on its first day, in place of any withdrawal of that day.

@@ -3,8 +3,8 @@ import ./application { Application }
 import ./profiles { Sharing, Volunteer }
 import ./records { Check, CheckKind, Count, Name, Need, Positive, Session, source_key }
 import ./stages {
-  Step, has_same_sources, has_source, is_shortfall, meets, source_count, sources_among,
-  sources_that_count,
+  Step, has_no_fewer_sources, has_same_sources, has_source, is_shortfall, meets, source_count,
+  sources_among, sources_that_count,
 }
 
 // With consent to share the partner's checks of this kind, the step would ask for `supplies` fewer.
@@ -57,9 +57,13 @@ fn shortcuts_of_step(applying: Application, step: Step) -> List<Shortcut> {
 
     invariant every i in 1..found.size { found[i - 1].partner < found[i].partner }
     invariant every done in partners[..at] {
-      found.any(it => it.partner == done) or is_no_help(done, kind, step, applying)
+      found.any(it => it.partner == done)
+        or applying.is_failed_by(done, kind)
+        or is_no_help(done, kind, step, applying)
     }
 
+    // The consent would share the failure too, which could cost the volunteer any role there.
+    if applying.is_failed_by(partner, kind) { continue }
     left = left_with_consent(applying, needs, partner)
     prove every after: Application {
       if applying.adds_consent(after, partner, kind) { shrinks(step, more - left, applying, after) }
@@ -100,6 +104,7 @@ fn unshared_partners(applying: Application, kind: CheckKind) -> List<Name> {
 
 // Returns the most checks that any of these needs would still be short of.
 fn left_with_consent(applying: Application, needs: [Need], partner: Name) -> Count {
+  proved require needs.all(need => not applying.is_failed_by(partner, need.kind))
   claim every after: Application {
     if needs.all(need => applying.adds_consent(after, partner, need.kind)) {
       needs.all(need => shortfall(after, need) <= result)
@@ -129,6 +134,7 @@ fn left_with_consent(applying: Application, needs: [Need], partner: Name) -> Cou
 fn sources_with_consent(applying: Application, need: Need, partner: Name) -> Size {
   spec checks = applying.volunteer.checks
 
+  proved require not applying.is_failed_by(partner, need.kind)
   claim every after: Application {
     if applying.adds_consent(after, partner, need.kind) { result == source_count(after, need) }
   }
@@ -153,7 +159,8 @@ fn sources_with_consent(applying: Application, need: Need, partner: Name) -> Siz
 
 // The terms that the claims use.
 
-// Each is true of one of these steps, and no consent that would make one smaller is left out.
+// Each is true of one of these steps. No consent that would make one smaller is left out, unless it
+// would share a failure.
 pub spec fn are_shortcuts(found: [Shortcut], applying: Application, missing: [Step]) -> Bool {
   opaque
   found.all(it => missing.has(it.step) and it.is_true(applying))
@@ -167,11 +174,13 @@ pub spec fn are_about(found: [Shortcut], volunteer: Volunteer) -> Bool {
   }
 }
 
-// The partner has a check that isn't shared, and consent would make the step just so much smaller.
+// The partner has a check that isn't shared and no failure, and consent would make the step just so
+// much smaller.
 spec fn Shortcut.is_true(self, applying: Application) -> Bool {
   @step.task is :get_checks(kind, _)
     and kind == @kind
     and holds_unshared(@partner, kind, applying)
+    and not applying.is_failed_by(@partner, kind)
     and every after: Application {
       if applying.adds_consent(after, @partner, kind) { shrinks(@step, @supplies, applying, after) }
     }
@@ -181,6 +190,7 @@ spec fn leaves_none_out(found: [Shortcut], applying: Application, step: Step) ->
   :get_checks(kind, _) = step.task else return true
   every partner: Name {
     found.any(it => it.step == step and it.partner == partner)
+      or applying.is_failed_by(partner, kind)
       or is_no_help(partner, kind, step, applying)
   }
 }
@@ -280,4 +290,15 @@ pub proof fn following_does_no_harm(
   }
 
   claim after.is_appointed() == before.is_appointed()
+
+  prove not before.is_failed_by(followed.partner, followed.kind)
+  prove every need in after.role.checks {
+    source_count(before, need) <= source_count(after, need)
+  } by {
+    prove every checked in before.volunteer.checks {
+      if meets(checked, need, before) { meets(checked, need, after) }
+    }
+
+    has_no_fewer_sources(before, after, need)
+  }
 }

@@ -49,16 +49,16 @@ test "a check that's revoked, still to come or followed by a long absence suppli
   expect shortcuts_with([needs(1)], [passed("P1", "pantry", 0), away(1, 10)]) == []
 }
 
-test "a partner's failure takes away the passes up to its day, while it stands" {
+test "a partner has no shortcut while its failure stands, even one that would overrule nothing" {
   passes: List<Record> = [
     from("Mo", "shelter", 10),
     from("Li", "pantry", 20),
     from("Jo", "pantry", 20),
   ]
-  expect shortcuts_with([needs(3)], passes + [failed("F", "pantry", each(9, 51))])
-    == [(2, "pantry", 2)]
-  expect shortcuts_with([needs(3)], passes + [failed("F", "pantry", 10)]) == [(2, "pantry", 1)]
-  expect shortcuts_with([needs(3)], passes + [failed("F", "pantry", 20)]) == []
+  expect shortcuts_with([needs(3)], passes + [failed("F", "pantry", 51)]) == [(2, "pantry", 2)]
+  expect shortcuts_with([needs(3)], passes + [failed("F", "pantry", each(-9000, 9, 10, 20, 50))])
+    == []
+  expect shortcuts_with([needs(3)], passes + [failed("F", "pantry", 9), revoked("F", 51)]) == []
   expect shortcuts_with([needs(3)], passes + [failed("F", "pantry", 20), revoked("F", 50)])
     == [(2, "pantry", 2)]
 }
@@ -84,14 +84,14 @@ test "two steps of one kind and stage each have their own number" {
   expect shortcuts_with([needs(4), needs(2, 1)], entries) == [(4, "pantry", 3), (2, "pantry", 1)]
 }
 
-test "a shortcut is given even if its failure would leave another need short" {
+test "no shortcut is given whose failure would leave another need short" {
   entries = [
     from("Mo", "shelter", 0),
     from("Li", "shelter", 0),
     failed("F", "pantry", 10),
     from("Jo", "pantry", 40),
   ]
-  expect shortcuts_with([needs(2), needs(1, 1)], entries) == [(1, "pantry", 1)]
+  expect shortcuts_with([needs(2), needs(1, 1)], entries) == []
 }
 
 test "partners come in character-code order" {

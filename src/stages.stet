@@ -161,6 +161,17 @@ pub spec fn sources_among(checks: [Check], applying: Application, need: Need) ->
   sources_among(earlier, applying, need) + if is_new { 1 } else { 0 }
 }
 
+// Those sources themselves, as their keys.
+spec fn keys_among(checks: [Check], applying: Application, need: Need) -> [Text] {
+  claim result.size == sources_among(checks, applying, need) and result.all_distinct(key => key)
+  claim every key: Text { result.has(key) == has_source(checks, key, applying, need) }
+
+  last = checks.last() else return []
+  earlier = keys_among(checks[..checks.size - 1], applying, need)
+  key = source_key(last.source)
+  if meets(last, need, applying) and not earlier.has(key) { earlier + [key] } else { earlier }
+}
+
 pub spec fn has_source(checks: [Check], key: Text, applying: Application, need: Need) -> Bool {
   any checked in checks {
     meets(checked, need, applying) and source_key(checked.source) == key
@@ -239,4 +250,17 @@ pub proof fn has_same_sources(checks: [Check], one: Application, other: Applicat
   if not checks.is_empty() {
     has_same_sources(checks[..checks.size - 1], one, other, need)
   }
+}
+
+pub proof fn has_no_fewer_sources(one: Application, other: Application, need: Need) {
+  spec checks = one.volunteer.checks
+
+  require other.volunteer.checks == checks
+  require every checked in checks {
+    if meets(checked, need, one) { meets(checked, need, other) }
+  }
+
+  claim source_count(one, need) <= source_count(other, need)
+
+  pigeonhole(keys_among(checks, one, need), key => key, keys_among(checks, other, need))
 }
