@@ -757,3 +757,35 @@ test "a failure rules out its partner's shortcut for that kind, until it's revok
     expect run_on(three_failures, "outlook records ann") == CommandResult { stdout: expected }
   })
 }
+
+const turkish_referees: [u8] = embed "../test/records/turkish_referees.jsonl"
+
+test "a Turkish name is one referee in capitals too, but an accent makes another" with scenarios {
+  with_tool(() => {
+    expected = """
+      ann on 2026-06-01
+
+      driver at shelter: may work under supervision
+        missing to work independently: 1 reference
+        reference S1 from shelter (Ayşe Yılmaz), 2026-02-01: counts
+        reference S2 from shelter (AYŞE YILMAZ), 2026-02-01: counts
+        reference S3 from shelter (İpek), 2026-02-01: counts
+        reference S4 from shelter (ipek), 2026-02-01: counts
+        reference S5 from shelter (I\u{307}PEK), 2026-02-01: counts
+        reference S6 from shelter (Lía), 2026-02-01: counts
+        reference S7 from shelter (Lia), 2026-02-01: counts
+
+      """
+    expect run_on(turkish_referees, "status records ann") == CommandResult { stdout: expected }
+  })
+}
+
+const own_referee_in_capitals: [u8] = embed "../test/records/own_referee_in_capitals.jsonl"
+
+test "Ayşe can't be her own referee by writing in capitals" with scenarios {
+  with_tool(() => {
+    write_file("records", own_referee_in_capitals.utf8_lossy())
+    expect run_command(`status records "Ayşe Yılmaz" --today 2026-06-01`)
+      == refusal(1, "line 4: 'Ayşe Yılmaz' can't be the source of their own check")
+  })
+}
