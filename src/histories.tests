@@ -15,7 +15,7 @@ import ./standing { SessionFinding, ShownSession, Standing, for_charity, for_vol
 pub const charities: List<Name> = ["pantry", "shelter", "clinic"]
 pub const people: List<Name> = ["ann", "bob", "cy"]
 const role_names: List<Name> = ["driver", "cook", "porter"]
-const sources: List<Name> = ["Rao", "rao", "Mo"]
+const sources: List<Name> = ["Yılmaz", "YILMAZ", "Mo"]
 pub const last_day = 60
 
 fn pick<T: Copy>(edit rng: Rng, items: [T]) -> T {
