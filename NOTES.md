@@ -22,6 +22,7 @@
 13. With the consent that a shortcut names in force, and nothing else changed, its step is smaller
     by just the number given.
 14. Following a shortcut never leaves me missing more on that day, in any role.
+15. A referee counts once, whatever the capitals or invisible characters.
 
 ## Other rules
 **Records**
@@ -78,7 +79,7 @@
   who wrote to two charities counts once.
 - Sources are told apart by name, without regard to case, to the kind or number of spaces between
   words, or to invisible characters. So "Dr. Rao" and "Dr Rao" are two, and two people of one name
-  are one.
+  are one. `i`, `I`, `ı` and `İ` are one letter, whether `İ` is typed as one character or two.
 - A check is refused if its source is its own volunteer's name, compared as sources are, whatever
   its kind or outcome.
 - Each of a role's needs is a total, and one check can meet several. One reference to observe and

@@ -140,8 +140,31 @@ internal fn source_key(source: Str) -> Text {
     if not unicode.is_default_ignorable(c) { visible.push_char(c) }
   }
 
-  unicode.name_key(unicode.words(visible).join(" "))
+  key = unicode.name_key(unicode.words(visible).join(" "))
+  if key.contains("ı") or key.contains("{dot_above}") {
+    unicode.name_key(with_plain_i(key))
+  } else {
+    key
+  }
 }
+
+const dot_above: Char = '\u{307}'
+
+// Turkish pairs ı with I and İ with i, so all four have to be one letter. `key` is in lower case,
+// where İ is an i with a dot above it.
+fn with_plain_i(key: Str) -> Text {
+  var plain = "", is_on_i = false
+  for c in unicode.nfd(key).chars {
+    if is_on_i and c == dot_above { continue }
+    plain.push_char(if c == 'ı' { 'i' } else { c })
+    is_on_i = c is 'i' | 'ı' or (is_on_i and sorts_before_dot(c))
+  }
+
+  plain
+}
+
+// NFD puts some accents, such as those below a letter, between it and its dot.
+fn sorts_before_dot(c: Char) -> Bool { unicode.nfd("{dot_above}{c}").starts_with("{c}") }
 
 // The issuer takes back the result that has this id.
 pub data Revocation { id: Name, on: Date }
