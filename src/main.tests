@@ -789,3 +789,14 @@ test "Ayşe can't be her own referee by writing in capitals" with scenarios {
       == refusal(1, "line 4: 'Ayşe Yılmaz' can't be the source of their own check")
   })
 }
+
+const blank_referee: [u8] = embed "../test/records/blank_referee.jsonl"
+const blank_agency: [u8] = embed "../test/records/blank_agency.jsonl"
+
+test "a check whose source is blank is a bad record, whatever its kind or outcome" with scenarios {
+  with_tool(() => {
+    reason = "the source has only spaces and invisible characters"
+    expect run_on(blank_referee, "status records ann") == refusal(1, "line 5: {reason}")
+    expect run_on(blank_agency, "status records ann") == refusal(1, "line 4: {reason}")
+  })
+}

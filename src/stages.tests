@@ -69,7 +69,7 @@ test "one referee who wrote to two charities counts once" {
 }
 
 test "a referee whose name was pasted with other spacing still counts once" {
-  pasted = each("Dr  Rao", "Dr\u{a0}Rao", "Dr Rao\u{200b}")
+  pasted = each("Dr  Rao", "Dr\u{a0}Rao", "Dr Rao\u{200b}", "Dr Rao\u{2800}", "Dr\u{2800}Rao")
   expect steps(1, 2, two_references("Dr Rao", pasted))
     == [Step { needed_for: :independent, task: :get_checks(:reference, 1) }]
 }
