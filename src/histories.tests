@@ -16,6 +16,7 @@ pub const charities: List<Name> = ["pantry", "shelter", "clinic"]
 pub const people: List<Name> = ["ann", "bob", "cy"]
 const role_names: List<Name> = ["driver", "cook", "porter"]
 const sources: List<Name> = ["Yılmaz", "YILMAZ", "Mo"]
+const doubtful_sources: List<Name> = ["Ann", "\u{200b}"]
 pub const last_day = 60
 
 fn pick<T: Copy>(edit rng: Rng, items: [T]) -> T {
@@ -72,7 +73,7 @@ fn random_record(edit rng: Rng, id: Name, earlier: [Name], roles: [Name]) -> Rec
   [charity, issuer] = rng.sample(charities, 2) else panic("there are three charities")
   kind = pick(edit rng, CheckKind.all)
   subject = pick(edit rng, Subject.all)
-  source = if rng.chance(0.1) { "Ann" } else { pick(edit rng, sources) }
+  source = if rng.chance(0.1) { doubtful_sources[number % 2] } else { pick(edit rng, sources) }
   target = rng.choice(earlier) else id
   role = pick(edit rng, roles)
   match rng.below(50) {

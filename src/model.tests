@@ -66,7 +66,7 @@ pub fn Model.add(edit self, entry: Record) -> Bool {
         and was.on <= it.on
     )
     :returned(it) => it.on.plus_days(-1) is some(eve) and @is_away(it.volunteer, eve)
-    :check_result(it) => referee(it.source) != referee(it.volunteer)
+    :check_result(it) => referee(it.source) != "" and referee(it.source) != referee(it.volunteer)
     :charity(_) | :volunteer(_) | :acceptance(_) | :consent(_) | :away(_) => true
   }
 
@@ -380,7 +380,9 @@ fn Model.sources(self, person: Name, role: Role, need: Need, day: Date) -> Int {
 }
 
 // This knows only the characters that the histories use.
-fn referee(source: Str) -> Text { source.replace("ı", "i").lower_ascii() }
+fn referee(source: Str) -> Text {
+  source.replace("\u{200b}", "").replace("ı", "i").lower_ascii()
+}
 
 fn Model.check_counts(self, pass: Check, role: Role, months: Int?, day: Date) -> Bool {
   here = role.charity

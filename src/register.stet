@@ -61,6 +61,11 @@ pub type Register {
       )
   }
 
+  // Every check's source names somebody.
+  claim every _, volunteer in @volunteers {
+    every checked in volunteer.checks { not source_key(checked.source).is_empty() }
+  }
+
   // Nobody vouches for themselves.
   claim every name, volunteer in @volunteers {
     every checked in volunteer.checks { source_key(checked.source) != source_key(name) }

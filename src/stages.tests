@@ -79,7 +79,8 @@ fn blank_chars() -> List<Char> {
   List
     .filled_by(0x10000, code => u32(code))
     .filter_map(code => Char.of(code))
-    .filter(c => (c.is_space() or unicode.is_default_ignorable(c)) and Name.of("a{c}b") is not none)
+    .filter(c => c.is_space() or unicode.is_default_ignorable(c) or c == '\u{2800}')
+    .filter(c => Name.of("a{c}b") is not none)
 }
 
 const blanks: List<Char> = blank_chars()
@@ -91,6 +92,25 @@ test "referees are told apart by their letters, and never by what can't be seen"
   padding = picks.map(pick => "{blanks[Int(pick) % blanks.size]}").join("")
   other: Name = "DR{padding} {padding}{if is_same { "Rao" } else { "Roa" }}"
   expect steps(1, 2, two_references("Dr Rao", other)).is_empty() == not is_same
+}
+
+test "a check is taken exactly if something in its source can be seen" (
+  picks: List<u16>,
+  kind: CheckKind,
+  outcome: records.Outcome,
+) {
+  var filled = register_of([])
+  padding = picks.map(pick => "{blanks[Int(pick) % blanks.size]}").join("")
+  seen = each("", "x", "?", "\u{2801}")
+  source: Name = "{each("\u{200b}", "\u{3164}", "\u{2800}")}{padding}{seen}\u{e0020}"
+  filled.add(:check_result(Check {
+    ..background("P1", "pantry", 0),
+    kind,
+    outcome,
+    source,
+  })) catch _ {}
+
+  expect filled.volunteer("ann").checks.is_empty() == seen.is_empty()
 }
 
 test "someone who is away may do nothing" {
