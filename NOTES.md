@@ -22,7 +22,7 @@
 13. With the consent that a shortcut names in force, and nothing else changed, its step is smaller
     by just the number given.
 14. Following a shortcut never leaves me missing more on that day, in any role.
-15. A referee counts once, whatever the capitals or invisible characters.
+15. A referee counts once, whatever the capitals or invisible characters, and a blank never counts.
 
 ## Other rules
 **Records**
@@ -80,8 +80,10 @@
 - Sources are told apart by name, without regard to case, to the kind or number of spaces between
   words, or to invisible characters. So "Dr. Rao" and "Dr Rao" are two, and two people of one name
   are one. `i`, `I`, `ı` and `İ` are one letter, whether `İ` is typed as one character or two.
-- A check is refused if its source is its own volunteer's name, compared as sources are, whatever
-  its kind or outcome.
+- A check is refused if its source is its own volunteer's name, compared as sources are, or has only
+  spaces and invisible characters, whatever its kind or outcome.
+- The invisible characters are those that Unicode calls default ignorable. In comparing sources, and
+  in finding a blank one, U+2800 is a space. It's printed as typed, and may begin or end a name.
 - Each of a role's needs is a total, and one check can meet several. One reference to observe and
   two to work independently make two in all, and the missing steps don't add up either. A role that
   repeats a need's kind, stage and age limit is refused.

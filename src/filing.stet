@@ -28,6 +28,7 @@ spec fn Register.takes(self, record: Record) -> Bool {
     :check_result(it) => not @can_trace(it.id)
       and @charities.has(it.issuer)
       and @volunteers.has(it.volunteer)
+      and not source_key(it.source).is_empty()
       and source_key(it.source) != source_key(it.volunteer)
     :revocation(it) => @checks.get(it.id) is some(checked) and checked.on <= it.on
     :borrowing(it) => not @can_trace(it.id) and @may_borrow(it)

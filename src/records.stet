@@ -134,10 +134,13 @@ pub data Check {
 } where on <= (until else on), "ends before it begins"
 
 // Names that differ only in case, in spacing or in characters that can't be seen have the same key.
+// It's empty if nothing can be seen.
 internal fn source_key(source: Str) -> Text {
   var visible = ""
   for c in source.chars {
-    if not unicode.is_default_ignorable(c) { visible.push_char(c) }
+    if not unicode.is_default_ignorable(c) {
+      visible.push_char(if c == braille_blank { ' ' } else { c })
+    }
   }
 
   key = unicode.name_key(unicode.words(visible).join(" "))
@@ -148,6 +151,7 @@ internal fn source_key(source: Str) -> Text {
   }
 }
 
+const braille_blank: Char = '\u{2800}'  // It prints as a space, though Unicode doesn't call it one.
 const dot_above: Char = '\u{307}'
 
 // Turkish pairs ı with I and İ with i, so all four have to be one letter. `key` is in lower case,

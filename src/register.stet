@@ -21,6 +21,7 @@ pub type Problem =
   | duplicate(Name)
   | own_partner(Name)
   | own_source(Name)
+  | blank_source
   | before_check(Name)
   | only_a_copy(Name)
   | no_consent(issuer: Name, recipient: Name)
@@ -36,6 +37,7 @@ Problem is Shown {
       :duplicate(name) => "'{name}' is already on record"
       :own_partner(name) => "'{name}' can't be its own partner"
       :own_source(name) => "'{name}' can't be the source of their own check"
+      :blank_source => "the source has only spaces and invisible characters"
       :before_check(id) => "it's dated before check '{id}'"
       :only_a_copy(id) => "'{id}' is a copy, and only the issuer's original can be revoked"
       :no_consent(issuer, recipient) =>
@@ -372,7 +374,9 @@ fn Register.add_check(edit self, checked: Check) {
   _ = @charity(checked.issuer)
   name = checked.volunteer
   edit volunteer = @volunteers.get(name) else fail Problem.unknown_volunteer(name)
-  if source_key(checked.source) == source_key(name) { fail Problem.own_source(name) }
+  source = source_key(checked.source)
+  if source.is_empty() { fail Problem.blank_source }
+  if source == source_key(name) { fail Problem.own_source(name) }
   volunteer.checks.push(checked)
   @checks[checked.id] = checked
 }

@@ -108,7 +108,7 @@ test "a check is taken exactly if something in its source can be seen" (
     kind,
     outcome,
     source,
-  })) catch _ {}
+  })) catch :blank_source {}
 
   expect filled.volunteer("ann").checks.is_empty() == seen.is_empty()
 }
