@@ -800,3 +800,33 @@ test "a check whose source is blank is a bad record, whatever its kind or outcom
     expect run_on(blank_agency, "status records ann") == refusal(1, "line 4: {reason}")
   })
 }
+
+const pasted_referees: [u8] = embed "../test/records/pasted_referees.jsonl"
+
+test "a pasted source is read without its direction marks" with scenarios {
+  with_tool(() => {
+    expected = """
+      ann on 2026-06-01
+
+      driver at shelter: may work under supervision
+        missing to work independently: 1 reference
+        reference S1 from shelter (Dr Rao), 2026-02-01: counts
+        reference S2 from shelter (Dr Rao), 2026-02-01: counts
+        reference S3 from shelter (Dr Rao), 2026-02-01: counts
+        reference S4 from shelter (Dr\u{2800}Rao\u{2800}), 2026-02-01: counts
+
+      """
+    expect run_on(pasted_referees, "status records ann") == CommandResult { stdout: expected }
+  })
+}
+
+const pasted_volunteer: [u8] = embed "../test/records/pasted_volunteer.jsonl"
+
+test "any other name with a direction mark is refused, and the error says so" with scenarios {
+  with_tool(() => {
+    expect run_on(pasted_volunteer, "status records ann")
+      == refusal(1, "line 3: name: has an invisible direction mark")
+    typed = run_command("status demo ann\u{200e}")
+    expect typed.exit_code == 2 and typed.stderr.contains("direction mark")
+  })
+}
