@@ -37,6 +37,11 @@
 - A file is refused if a role's `sessions_from` names a role that its charity has on no line,
   earlier or later, whatever its date. The error gives the first such line, the charity and the
   role. Any other bad line is reported first. `Register.add` takes such a record.
+- A source in a file is read as if its direction marks weren't there, so they're never printed. They
+  are U+061C, U+200E, U+200F, U+202A to U+202E, and U+2066 to U+2069. Any other name that has one is
+  refused, and the error says `direction mark`.
+- A name is also refused if it's empty, isn't one line, has a space at either end, or has a tab or a
+  character that can't be printed. Its error is always true of it.
 - The command gives no answer from a file that has a refused record.
 
 **Consent**

@@ -1,6 +1,7 @@
 // Reads records from text that has one JSON object on each line.
 import json
-import ./records { Record, Role, RoleId }
+import unicode
+import ./records { Record, Role, RoleId, is_direction_mark }
 import ./register { Register }
 
 pub data BadLine { number: Int, reason: Text }
@@ -36,9 +37,7 @@ pub fn read_register(text: Str) -> Register {
     }
 
     if line.is_blank() { continue }
-    record = json.decode_strict<Record>(line) catch e {
-      fail BadLine { number: index + 1, reason: explain(e) }
-    }
+    record = read_record(line) catch e { fail BadLine { number: index + 1, reason: explain(e) } }
 
     filled.add(record) catch problem { fail BadLine { number: index + 1, reason: "{problem}" } }
     if record is :role(role) {
@@ -53,6 +52,18 @@ pub fn read_register(text: Str) -> Register {
   }
 
   filled
+}
+
+// A source is read as if its direction marks weren't there. No name may have one, so only a line
+// that's refused as it stands has to be searched for them.
+fn read_record(line: Str) -> Record {
+  json.decode_strict<Record>(line) catch e {
+    if e.path != "source" { fail e }
+    var fields = json.parse(line).tree()
+    source = fields.at("source").as_text() else fail e
+    _ = fields.put("source", :text(unicode.split_where(source, is_direction_mark).join("")))
+    json.decode_strict<Record>(fields.json())
+  }
 }
 
 // A role that a line has in its `sessions_from`.

@@ -178,19 +178,13 @@ test "a source is read just as it would be without its direction marks" {
 }
 
 test "a direction mark in a source hides no other mistake on its line" {
-  more = each(
-    "",
-    `,"untill":"2026-02-01"`,
-    `,"until":"2025-12-31"`,
-    `,"until":5`,
-    `,"source":"Mo"`,
-    `,"outcome":"failed"`,
-    ",",
-  )
+  more = each("", `,"untill":"2026-02-01"`, `,"until":"2025-12-31"`, `,"until":5`, ",")
 
   // The clean line is as long, since an error may give a column.
   (marked, clean) = (`"Mo\u200e"`, `      "Mo"`)
   expect outcome_of(check_line(marked, more)) == outcome_of(check_line(clean, more))
+  expect outcome_of(check_line(marked, each(`,"source":"Mo"`, `,"outcome":"failed"`)))
+    == "has a duplicate key in an object"
   expect outcome_of(check_line(marked).replace("P1", `P1\u200e`))
     == "id: has an invisible direction mark"
 }

@@ -4,15 +4,20 @@ import time { Date }
 import unicode
 
 // Names a charity, a volunteer, a role or a record. Names are compared exactly.
-pub type Name = Text where is_name(it), "must be one line, with no space at either end"
+pub type Name = Text
+  where not it.is_empty(), "can't be blank",
+    not it.chars.any(is_direction_mark), "has an invisible direction mark",
+    is_one_trimmed_line(it), "must be one line, with no space at either end",
+    not it.chars.any(c => c.is_unsafe_to_print()), "has a tab or a character that can't be printed"
 
-fn is_name(text: Str) -> Bool {
-  chars = text.char_list()
-  first = chars.first() else return false
-  last = chars.last() else return false
-  not first.is_space()
-    and not last.is_space()
-    and not chars.any(c => c.is_unsafe_to_print() or c is '\n' | '\t')
+// These come along when a name is pasted from mail or a list of contacts.
+internal fn is_direction_mark(c: Char) -> Bool {
+  c is '\u{61c}' | '\u{200e}' | '\u{200f}' | '\u{202a}'..='\u{202e}' | '\u{2066}'..='\u{2069}'
+}
+
+fn is_one_trimmed_line(text: Str) -> Bool {
+  unicode.trim(text).size == text.size
+    and not text.chars.any(c => c is '\n'..='\r' | '\u{85}' | '\u{2028}' | '\u{2029}')
 }
 
 pub type Record =
