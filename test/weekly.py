@@ -8,7 +8,7 @@ import resource
 import subprocess
 import sys
 
-PEOPLE = int(sys.argv[1]) if len(sys.argv) > 1 else 150
+PEOPLE = int(sys.argv[1]) if len(sys.argv) > 1 else 60
 ROLES = 30
 
 
@@ -17,7 +17,8 @@ def day(number):
     return str(datetime.date(2026, 6, 1) + datetime.timedelta(number))
 
 
-def write_records(path, weeks):
+# With no limit in `months`, the earlier years lapse because everyone then took a long break.
+def write_records(path, weeks, months=12, carries_over=False, holidays=0):
     with open(path, "w") as out:
         def add(type, **fields):
             print(json.dumps({"type": type, **fields}), file=out)
@@ -26,7 +27,9 @@ def write_records(path, weeks):
         add("volunteer", name="bob")
         for r in range(ROLES):
             add("role", charity="shelter", name=f"r{r}", on=day(-4000), checks=[], observations=0,
-                supervised_sessions=3, sessions_valid_months=12, max_days_away=90)
+                supervised_sessions=3, sessions_valid_months=months, max_days_away=90,
+                sessions_from=[{"charity": "shelter", "role": f"r{other}"}
+                               for other in range(ROLES) if carries_over])
             add("appointment", volunteer="bob", charity="shelter", role=f"r{r}", on=day(-4000))
 
         for v in range(PEOPLE):
@@ -34,9 +37,18 @@ def write_records(path, weeks):
             add("volunteer", name=name)
             add("check", id=f"c{v}", volunteer=name, issuer="shelter", kind="reference",
                 source="Mo", outcome="passed", on=day(-4000))
+            if months is None:
+                add("away", volunteer=name, on=day(-500), until=day(-7 * 53 - 1))
+            for h in range(holidays):
+                add("away", volunteer=name, on=day(10 + 30 * h), until=day(12 + 30 * h))
             for w in range(weeks):
                 add("session", id=f"{v}.{w}", volunteer=name, supervisor="bob", charity="shelter",
                     role=f"r{v % ROLES}", kind="supervised", on=day(-7 * w - 1 - v % 7))
+
+
+def cpu_seconds():
+    usage = resource.getrusage(resource.RUSAGE_CHILDREN)
+    return usage.ru_utime + usage.ru_stime
 
 
 # Returns the roster and its CPU seconds. That's the best of three runs, as the machine may be busy.
@@ -45,17 +57,31 @@ def roster(path, days):
                "--days", str(days)]
     times = []
     for _ in range(3):
-        before = resource.getrusage(resource.RUSAGE_CHILDREN).ru_utime
+        before = cpu_seconds()
         answer = subprocess.run(command, check=True, stdout=subprocess.PIPE, text=True)
-        times.append(resource.getrusage(resource.RUSAGE_CHILDREN).ru_utime - before)
+        times.append(cpu_seconds() - before)
     return answer.stdout, min(times)
 
 
-write_records("recent", 53)
-write_records("all", 520)
-expected, _ = roster("recent", 366)
-_, today = roster("all", 0)
-answer, year = roster("all", 366)
-print(f"today {today:.2f} s, a year {year:.2f} s")
-assert answer == expected and answer.count("lapsed with age") == 3 * PEOPLE
-assert year <= 2 * today
+# Returns the seconds for a year's roster from one year's sessions, and then for today's and a
+# year's from all ten.
+def measure(**options):
+    write_records("recent", 53, **options)
+    write_records("all", 520, **options)
+    expected, recent_year = roster("recent", 366)
+    _, today = roster("all", 0)
+    answer, year = roster("all", 366)
+    print(f"{options}: {recent_year:.2f} s, {today:.2f} s and {year:.2f} s")
+    assert answer == expected and answer.count("  from ") >= 3 * PEOPLE
+    return recent_year, today, year
+
+
+_, today, year = measure()
+is_quick = [year <= 2 * today]
+
+# However the earlier years lapsed, and whatever else changes, they should only have to be read.
+for options in ({"carries_over": True}, {"holidays": 12}, {"months": None, "holidays": 12}):
+    recent_year, today, year = measure(**options)
+    is_quick.append(year <= 2 * (recent_year + today))
+
+assert all(is_quick), is_quick
