@@ -4,9 +4,10 @@ import ./application { Application, count_alike, quiet_days_count_alike }
 import ./profiles { Charity, Volunteer }
 import ./records { Name, Need, RoleId, Stage }
 import ./review {
-  Review, alike_has_same_steps, are_the_steps, order_is_ignored, steps_given, steps_of_review,
+  Review, alike_has_same_steps, are_the_steps, lapsed_add_nothing, order_is_ignored, steps_given,
+  steps_of_review,
 }
-import ./shortcuts { Shortcut, are_about, are_shortcuts, shortcuts_for }
+import ./shortcuts { Shortcut, are_about, are_shortcuts, sessions_are_ignored, shortcuts_for }
 import ./stages { Step, reaches, stage_reached }
 import ./standing { CheckFinding, SessionFinding, ShownSession, shown }
 
@@ -78,7 +79,49 @@ internal fn known_today(reviewed: Review, person: Volunteer, today: Date) -> Vol
 }
 
 // `known` is what `known_today` returns, or a part of it. The role has to have begun.
-internal fn forecast(known: Volunteer, charity: Charity, role: Name, window: Span) -> Entry {
+internal fn forecast(take known: Volunteer, charity: Charity, role: Name, window: Span) -> Entry {
+  claim result.volunteer == (old known).name
+    and result.role == RoleId { charity: charity.name, role }
+  claim result.follows(old known, charity, role, window.first, window.last)
+  claim result.lists_only_changes(window.first, window.last)
+  claim result.gives_shortcuts(old known, charity, role, window.first)
+  claim result.cites_only(old known)
+
+  // Each turn goes through all of the sessions, so those that can't count again are dropped first.
+  date =
+    lapsed_throughout(known, charity, role, window) else return follow(known, charity, role, window)
+  known.sessions.retain(session => session.on > date)
+  entry = follow(known, charity, role, window)
+  proof lapsed_sessions_are_ignored(entry, known, old known, charity, role, window, date)
+  entry
+}
+
+// Returns a date up to which no session counts on any day of the window. A later version of the
+// role may allow more than today's does, so each has a say.
+fn lapsed_throughout(known: Volunteer, charity: Charity, name: Name, window: Span) -> Date? {
+  claim if result is some(through) { stay_lapsed(known, charity, name, window, through) }
+
+  var date = try application_on(known, charity, name, window.first).last_lapsed()
+  spec versions = charity.roles[name].oldest_first
+  for at, role in charity.roles[name].oldest_first {
+    invariant every day: Date {
+      if window.first <= day <= window.last
+          and charity.role_on(name, day) is some(it)
+          and (it.on <= window.first or versions[..at].has(it)) {
+        Application { volunteer: known, charity, role: it, day }.counts_none_through(date)
+      }
+    }
+
+    if window.first < role.on <= window.last {
+      lapsed = try Application { volunteer: known, charity, role, day: role.on }.last_lapsed()
+      if lapsed < date { date = lapsed }
+    }
+  }
+
+  date
+}
+
+fn follow(known: Volunteer, charity: Charity, role: Name, window: Span) -> Entry {
   claim result.volunteer == known.name and result.role == RoleId { charity: charity.name, role }
   claim result.follows(known, charity, role, window.first, window.last)
   claim result.lists_only_changes(window.first, window.last)
@@ -333,6 +376,83 @@ spec fn is_quiet(
   charity.role_on(name, day) is some(role)
     and identical(charity.role_on(name, later), charity.role_on(name, day))
     and Application { volunteer, charity, role, day }.is_quiet(later)
+}
+
+// No session up to this date counts on any day of the window.
+spec fn stay_lapsed(
+  volunteer: Volunteer,
+  charity: Charity,
+  name: Name,
+  window: Span,
+  date: Date,
+) -> Bool {
+  every day: Date {
+    if window.first <= day <= window.last and charity.role_on(name, day) is some(role) {
+      Application { volunteer, charity, role, day }.counts_none_through(date)
+    }
+  }
+}
+
+// An entry that's right without the sessions that have lapsed is right with them.
+proof fn lapsed_sessions_are_ignored(
+  entry: Entry,
+  part: Volunteer,
+  whole: Volunteer,
+  charity: Charity,
+  name: Name,
+  window: Span,
+  date: Date,
+) {
+  require identical(part, Volunteer { ..whole, sessions: part.sessions })
+  require part.sessions == whole.sessions.filter(session => session.on > date)
+  require stay_lapsed(whole, charity, name, window, date)
+  require entry.follows(part, charity, name, window.first, window.last)
+  require entry.gives_shortcuts(part, charity, name, window.first)
+
+  claim entry.follows(whole, charity, name, window.first, window.last)
+  claim entry.gives_shortcuts(whole, charity, name, window.first)
+
+  prove every day: Date {
+    if window.first <= day <= window.last { entry.is_right_on(whole, charity, name, day) }
+  } by {
+    prove are_steps_on(entry.steps_on(day), part, charity, name, day)
+    if charity.role_on(name, day) is some(role) {
+      applying = Application { volunteer: whole, charity, role, day }
+      alike_has_same_steps(
+        entry.steps_on(day),
+        Application { ..applying, volunteer: part },
+        applying,
+        part.sessions,
+      )
+      lapsed_add_nothing(entry.steps_on(day), applying, whole.sessions, date)
+    }
+  }
+
+  shortcuts_stay(entry.shortcuts, entry.missing, part, whole, charity, name, window.first)
+  prove every it in entry.changes {
+    are_shortcuts_on(it.shortcuts, it.missing, whole, charity, name, it.on)
+  } by {
+    shortcuts_stay(it.shortcuts, it.missing, part, whole, charity, name, it.on)
+  }
+}
+
+proof fn shortcuts_stay(
+  found: [Shortcut],
+  missing: [Step],
+  part: Volunteer,
+  whole: Volunteer,
+  charity: Charity,
+  name: Name,
+  day: Date,
+) {
+  require identical(part, Volunteer { ..whole, sessions: part.sessions })
+  require are_shortcuts_on(found, missing, part, charity, name, day)
+
+  claim are_shortcuts_on(found, missing, whole, charity, name, day)
+
+  if charity.role_on(name, day) is some(role) {
+    sessions_are_ignored(found, missing, Application { volunteer: part, charity, role, day }, whole)
+  }
 }
 
 // An entry with no further change is right for as long as no turn comes.

@@ -130,3 +130,22 @@ test "an absence is measured from its first period, or from a record that's date
   expect entry.summary()
     == [(day(13), none, "P1 lapsed_away"), (day(16), none, "appointment"), (day(31), none, "")]
 }
+
+test "a session that has lapsed counts again under a later version that allows it" {
+  lenient = Role { ..driver("pantry"), on: day(each(11, 100)), checks: [] }
+  first = Role { ..lenient, on: day(-400) }
+  strict = each(
+    Role { ..first, on: day(0), sessions_valid_months: 6 },
+    Role { ..first, on: day(0), max_days_away: 5 },
+  )
+
+  entry = entry_with(first, [
+    :role(strict),
+    :role(lenient),
+    appointed("bob", "pantry", -400),
+    observed("a", -300),
+    away(-200, -100),
+  ])
+  expect entry.stage == :observing
+  expect entry.summary() == [(lenient.on, :supervised, "role")]
+}

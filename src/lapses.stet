@@ -16,7 +16,17 @@ pub fn Application.next_turn(self) -> Int {
   }
 
   for checked in @volunteer.checks { next = min(next, @check_turn(checked)) }
-  for session in @volunteer.sessions { next = min(next, @session_turn(session)) }
+  spec other_turn = next
+  for at, session in @volunteer.sessions {
+    invariant @day.day_number() < next <= other_turn
+    invariant every done in @volunteer.sessions[..at] {
+      if @role.accepts_session(done) { next <= @session_turn(done) }
+    }
+
+    turn = @session_turn(session)
+    if turn < next and @role.accepts_session(session) { next = turn }
+  }
+
   next
 }
 
@@ -92,7 +102,32 @@ pub fn Application.sessions_at_risk(self, before: Application) -> List<Session> 
   )
 }
 
+// Returns the date of the newest session that has lapsed, if any has. They have to be filed oldest
+// first, or it may give an earlier one's.
+pub fn Application.last_lapsed(self) -> Date? {
+  claim if result is some(date) {
+    every later: Date {
+      if @day <= later { @on_day(later).counts_none_through(date) }
+    }
+  }
+
+  sessions = @volunteer.sessions
+  lapsed = sessions.partition_point(
+    session => @is_too_old(session.on, @role.sessions_valid_months)
+      or @was_away_too_long(session.on)
+  )
+
+  sessions[..lapsed].last()?.on
+}
+
 // The terms that the claims use.
+
+// No session of this date or before counts.
+pub spec fn Application.counts_none_through(self, date: Date) -> Bool {
+  every session: Session {
+    if session.on <= date { @judge_sound_session(session) is not :counts }
+  }
+}
 
 pub spec fn Application.on_day(self, day: Date) -> Application { Application { ..self, day } }
 
@@ -106,7 +141,9 @@ pub spec fn Application.is_quiet(self, later: Date) -> Bool {
     and @volunteer.absences.is_quiet(@day, later, @role.max_days_away)
     and @appointment_is_quiet(later)
     and @volunteer.checks.all(checked => @check_is_quiet(checked, later))
-    and @volunteer.sessions.all(session => @session_is_quiet(session, later))
+    and @volunteer.sessions.all(
+      session => not @role.accepts_session(session) or @session_is_quiet(session, later)
+    )
 }
 
 spec fn Application.appointment_is_quiet(self, later: Date) -> Bool {
@@ -188,7 +225,7 @@ pub proof fn quiet_days_count_alike(applying: Application, later: Date) {
     (applying.judge_sound_session(session) is :counts)
       == (applying.on_day(later).judge_sound_session(session) is :counts)
   } by {
-    freshness_is_steady(applying, later, session.on)
+    if role.accepts_session(session) { freshness_is_steady(applying, later, session.on) }
     consent_is_steady(applying, later, session.charity, :sessions)
   }
 }

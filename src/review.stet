@@ -406,6 +406,22 @@ internal proof fn alike_has_same_steps(
   alike_lacks_the_same(one, other, observed, worked)
 }
 
+internal proof fn lapsed_add_nothing(
+  steps: [Step],
+  applying: Application,
+  sessions: [Session],
+  date: Date,
+) {
+  spec later = sessions.filter(session => session.on > date)
+
+  require applying.counts_none_through(date), are_the_steps(steps, applying, later)
+
+  claim are_the_steps(steps, applying, sessions)
+
+  prove counted(later, :observation, applying) == counted(sessions, :observation, applying)
+  prove counted(later, :supervised, applying) == counted(sessions, :supervised, applying)
+}
+
 internal proof fn order_is_ignored(
   one: [Step],
   other: [Step],
