@@ -90,9 +90,10 @@ internal fn forecast(take known: Volunteer, charity: Charity, role: Name, window
   // Each turn goes through all of the sessions, so those that can't count again are dropped first.
   date =
     lapsed_throughout(known, charity, role, window) else return follow(known, charity, role, window)
-  known.sessions.retain(session => session.on > date)
+  lapsed = known.sessions.find_where(session => session.on > date) else known.sessions.size
+  known.sessions.remove_range(0, lapsed)
   entry = follow(known, charity, role, window)
-  proof lapsed_sessions_are_ignored(entry, known, old known, charity, role, window, date)
+  proof lapsed_sessions_are_ignored(entry, known, old known, charity, role, window, date, lapsed)
   entry
 }
 
@@ -145,6 +146,7 @@ fn follow(known: Volunteer, charity: Charity, role: Name, window: Span) -> Entry
     invariant entry.gives_shortcuts(known, charity, role, window.first)
     decreases window.last.day_number() - day.day_number()
 
+    if day == window.last { break }
     turn = next_turn(known, charity, role, day)
     spec quiet_through = Date.from_day_number(min(turn - 1, window.last.day_number()))
     proof stays_right(entry, known, charity, role, window.first, day, quiet_through)
@@ -402,9 +404,11 @@ proof fn lapsed_sessions_are_ignored(
   name: Name,
   window: Span,
   date: Date,
+  lapsed: Size,
 ) {
   require identical(part, Volunteer { ..whole, sessions: part.sessions })
-  require part.sessions == whole.sessions.filter(session => session.on > date)
+  require lapsed <= whole.sessions.size, part.sessions == whole.sessions[lapsed..]
+  require whole.sessions[..lapsed].all(session => session.on <= date)
   require stay_lapsed(whole, charity, name, window, date)
   require entry.follows(part, charity, name, window.first, window.last)
   require entry.gives_shortcuts(part, charity, name, window.first)
@@ -424,7 +428,7 @@ proof fn lapsed_sessions_are_ignored(
         applying,
         part.sessions,
       )
-      lapsed_add_nothing(entry.steps_on(day), applying, whole.sessions, date)
+      lapsed_add_nothing(entry.steps_on(day), applying, whole.sessions, lapsed)
     }
   }
 

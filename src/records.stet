@@ -141,32 +141,31 @@ pub data Check {
 // Names that differ only in case, in spacing or in characters that can't be seen have the same key.
 // It's empty if nothing can be seen.
 internal fn source_key(source: Str) -> Text {
-  var visible = ""
+  var visible = "", has_dot = false
   for c in source.chars {
-    if not unicode.is_default_ignorable(c) {
-      visible.push_char(if c == braille_blank { ' ' } else { c })
-    }
+    if c == dot_above { has_dot = true }
+    if not unicode.is_default_ignorable(c) { visible.push_char(plain_char(c)) }
   }
 
   key = unicode.name_key(unicode.words(visible).join(" "))
-  if key.contains("ı") or key.contains("{dot_above}") {
-    unicode.name_key(with_plain_i(key))
-  } else {
-    key
-  }
+  if has_dot { unicode.name_key(without_dots_on_i(key)) } else { key }
 }
 
-const braille_blank: Char = '\u{2800}'  // It prints as a space, though Unicode doesn't call it one.
+table plain_char(c: Char) -> Char {
+  '\u{2800}' => ' '  // It prints as a space, though Unicode doesn't call it one.
+  'ı' or 'İ' => 'i'  // Turkish pairs these with I and i, so all four have to be one letter.
+  else       => c
+}
+
 const dot_above: Char = '\u{307}'
 
-// Turkish pairs ı with I and İ with i, so all four have to be one letter. `key` is in lower case,
-// where İ is an i with a dot above it.
-fn with_plain_i(key: Str) -> Text {
+// İ can also be typed as an I and a dot. `key` is in lower case.
+fn without_dots_on_i(key: Str) -> Text {
   var plain = "", is_on_i = false
   for c in unicode.nfd(key).chars {
     if is_on_i and c == dot_above { continue }
-    plain.push_char(if c == 'ı' { 'i' } else { c })
-    is_on_i = c is 'i' | 'ı' or (is_on_i and sorts_before_dot(c))
+    plain.push_char(c)
+    is_on_i = c == 'i' or (is_on_i and sorts_before_dot(c))
   }
 
   plain

@@ -410,16 +410,17 @@ internal proof fn lapsed_add_nothing(
   steps: [Step],
   applying: Application,
   sessions: [Session],
-  date: Date,
+  lapsed: Size,
 ) {
-  spec later = sessions.filter(session => session.on > date)
-
-  require applying.counts_none_through(date), are_the_steps(steps, applying, later)
+  require lapsed <= sessions.size, are_the_steps(steps, applying, sessions[lapsed..])
+  require sessions[..lapsed].all(session => applying.judge_sound_session(session) is not :counts)
 
   claim are_the_steps(steps, applying, sessions)
 
-  prove counted(later, :observation, applying) == counted(sessions, :observation, applying)
-  prove counted(later, :supervised, applying) == counted(sessions, :supervised, applying)
+  prove counted(sessions[lapsed..], :observation, applying)
+    == counted(sessions, :observation, applying)
+  prove counted(sessions[lapsed..], :supervised, applying)
+    == counted(sessions, :supervised, applying)
 }
 
 internal proof fn order_is_ignored(
