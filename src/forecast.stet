@@ -419,7 +419,6 @@ proof fn lapsed_sessions_are_ignored(
   prove every day: Date {
     if window.first <= day <= window.last { entry.is_right_on(whole, charity, name, day) }
   } by {
-    prove are_steps_on(entry.steps_on(day), part, charity, name, day)
     if charity.role_on(name, day) is some(role) {
       applying = Application { volunteer: whole, charity, role, day }
       alike_has_same_steps(

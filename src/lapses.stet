@@ -16,9 +16,7 @@ pub fn Application.next_turn(self) -> Int {
   }
 
   for checked in @volunteer.checks { next = min(next, @check_turn(checked)) }
-  spec other_turn = next
   for at, session in @volunteer.sessions {
-    invariant @day.day_number() < next <= other_turn
     invariant every done in @volunteer.sessions[..at] {
       if @role.accepts_session(done) { next <= @session_turn(done) }
     }
@@ -226,7 +224,6 @@ pub proof fn quiet_days_count_alike(applying: Application, later: Date) {
       == (applying.on_day(later).judge_sound_session(session) is :counts)
   } by {
     if role.accepts_session(session) { freshness_is_steady(applying, later, session.on) }
-    consent_is_steady(applying, later, session.charity, :sessions)
   }
 }
 

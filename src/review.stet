@@ -417,6 +417,7 @@ internal proof fn lapsed_add_nothing(
 
   claim are_the_steps(steps, applying, sessions)
 
+  // The steps only depend on how many sessions of each kind count.
   prove counted(sessions[lapsed..], :observation, applying)
     == counted(sessions, :observation, applying)
   prove counted(sessions[lapsed..], :supervised, applying)

@@ -289,7 +289,6 @@ pub proof fn sessions_are_ignored(
   }
 
   prove every it in found { it.is_true(other) }
-  prove every step in missing { leaves_none_out(found, other, step) }
 }
 
 // Following a shortcut never leaves anyone missing more on that day. `after` is for any role at any
