@@ -405,6 +405,9 @@ fn Register.revoke(edit self, revocation: Revocation) {
 }
 
 fn Register.borrow(edit self, borrowing: Borrowing) {
+  // The claim of `add` on refusals is slow to prove without this one.
+  claim succeeds == (old self).takes(:borrowing(borrowing))
+
   // A copy is only filed if the volunteer lets the borrower see the issuer's checks on that day.
   claim if succeeds {
     @copies.get(borrowing.id) is some(filed)
