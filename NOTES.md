@@ -70,7 +70,7 @@
 - The consent is taken to be in force. So a shortcut is given even on the day of a withdrawal,
   though that consent can only be given again from the next day.
 - Under `from DATE:`, the shortcuts are that date's. They aren't steps, so a day on which only they
-  would differ is no change.
+  would differ is no change. A failure that's dated after today is left out, so it rules none out.
 - `share` has none. A roster has them only for a partner's checks that the charity may see today,
   on a later day when that consent has stopped.
 
