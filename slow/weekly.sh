@@ -1,5 +1,5 @@
 #!/bin/sh
-# Runs test/weekly.py with 5,000 people, which takes some ten minutes. It needs `stet build` first.
+# Runs test/weekly.py with 5,000 people, which takes some 15 minutes. It needs `stet build` first.
 set -eu
 
 project=$(cd "$(dirname "$0")/.." && pwd)
