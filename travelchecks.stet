@@ -6,6 +6,7 @@ import time { Date }
 import ./src/application
 import ./src/forecast
 import ./src/json_lines
+import ./src/names
 import ./src/records
 import ./src/register
 import ./src/review
@@ -94,7 +95,7 @@ pub type Consent = records.Consent
 pub type ConsentWithdrawn = records.ConsentWithdrawn
 pub type Count = records.Count
 pub type Member = records.Member
-pub type Name = records.Name
+pub type Name = names.Name
 pub type Need = records.Need
 pub type Outcome = records.Outcome
 pub type Positive = records.Positive

@@ -3,8 +3,9 @@ part lapses
 
 import time { Date }
 import ./absences { nothing_lapses_while_quiet }
+import ./names { Name }
 import ./profiles { Charity, Trust, Volunteer }
-import ./records { Check, CheckKind, Name, Need, Positive, Role, RoleId, Session, Subject }
+import ./records { Check, CheckKind, Need, Positive, Role, RoleId, Session, Subject }
 import ./timeline { quiet_timeline_is_steady }
 import ./turns { coming_turn, falls_within, no_turn }
 

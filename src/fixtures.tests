@@ -1,8 +1,9 @@
 // Helpers that the tests share. Unless a test says otherwise, a record is about Ann.
 import time { Date }
+import ./names { Name }
 import ./records {
   Acceptance, AcceptanceEnded, Appointment, Away, Borrowing, Check, CheckKind, Consent,
-  ConsentWithdrawn, Member, Name, Need, Record, Revocation, Role, Session, Subject,
+  ConsentWithdrawn, Member, Need, Record, Revocation, Role, Session, Subject,
 }
 import ./register { Register }
 

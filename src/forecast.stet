@@ -1,8 +1,9 @@
 // Follows one person in one role through the coming days, from the records that there are today.
 import time { Date }
 import ./application { Application, count_alike, quiet_days_count_alike }
+import ./names { Name }
 import ./profiles { Charity, Volunteer }
-import ./records { Name, Need, RoleId, Stage }
+import ./records { Need, RoleId, Stage }
 import ./review {
   Review, alike_has_same_steps, are_the_steps, lapsed_add_nothing, order_is_ignored, steps_given,
   steps_of_review,

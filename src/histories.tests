@@ -3,10 +3,11 @@ import random { Rng }
 import time { Date }
 import ./fixtures { day, register_of }
 import ./model { Model }
+import ./names { Name }
 import ./records {
   Acceptance, AcceptanceEnded, Appointment, AppointmentEnded, Away, Borrowing, Check, CheckKind,
-  Consent, ConsentWithdrawn, Name, Need, Record, Returned, Revocation, Role, RoleId, Session,
-  SessionKind, Stage, Subject,
+  Consent, ConsentWithdrawn, Need, Record, Returned, Revocation, Role, RoleId, Session, SessionKind,
+  Stage, Subject,
 }
 import ./report
 import ./review { Review }

@@ -1,7 +1,8 @@
 // Reads records from text that has one JSON object on each line.
 import json
 import unicode
-import ./records { Record, Role, RoleId, is_direction_mark }
+import ./names { is_direction_mark }
+import ./records { Record, Role, RoleId }
 import ./register { Register }
 
 pub data BadLine { number: Int, reason: Text }

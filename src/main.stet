@@ -6,7 +6,7 @@ import time { Date }
 import zone
 import ./forecast { Days }
 import ./json_lines { read_register }
-import ./records { Name }
+import ./names { Name }
 import ./register { Register }
 import ./report
 import ./review { Review }

@@ -1,9 +1,10 @@
 // A slow, plain version of the rules in NOTES.md. It searches the records themselves, and calls
 // none of the library's functions.
 import time { Date }
+import ./names { Name }
 import ./records {
-  Borrowing, Check, CheckKind, Consent, Name, Need, Record, Role, RoleId, Session, SessionKind,
-  Stage, Subject,
+  Borrowing, Check, CheckKind, Consent, Need, Record, Role, RoleId, Session, SessionKind, Stage,
+  Subject,
 }
 import ./register { Link, Trail }
 import ./shortcuts { Shortcut }

@@ -1,7 +1,8 @@
 // All that's on record about one volunteer or one charity, arranged for lookup.
 import time { Date }
 import ./absences { Absences }
-import ./records { Check, CheckKind, Name, Role, RoleId, Session, Subject }
+import ./names { Name }
+import ./records { Check, CheckKind, Role, RoleId, Session, Subject }
 import ./timeline { Timeline }
 import ./versions { Versions }
 

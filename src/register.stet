@@ -4,11 +4,11 @@ part filing
 
 import time { Date }
 import ./application { Application }
+import ./names { Name, source_key }
 import ./profiles { Charity, Sharing, Trust, Volunteer }
 import ./records {
   Acceptance, AcceptanceEnded, Appointment, AppointmentEnded, Away, Borrowing, Check, Consent,
-  ConsentWithdrawn, Member, Name, Positive, Record, Returned, Revocation, Role, RoleId, Session,
-  source_key,
+  ConsentWithdrawn, Member, Positive, Record, Returned, Revocation, Role, RoleId, Session,
 }
 import ./timeline { Decision, Timeline }
 import ./versions { Versions }

@@ -2,7 +2,8 @@
 import time { Date }
 import ./application { Verdict }
 import ./forecast { Cause, Entry, Span }
-import ./records { Borrowing, Check, CheckKind, Name, Need, SessionKind, Stage }
+import ./names { Name }
+import ./records { Borrowing, Check, CheckKind, Need, SessionKind, Stage }
 import ./register { Trail }
 import ./roster { Outlook, Roster }
 import ./shortcuts { Shortcut }

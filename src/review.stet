@@ -2,7 +2,8 @@
 // to someone who was appointed, so a review goes through all of them once, oldest first.
 import time { Date }
 import ./application { Application, Verdict, count_alike }
-import ./records { Count, Name, RoleId, Session, SessionKind, Shift, Stage }
+import ./names { Name }
+import ./records { Count, RoleId, Session, SessionKind, Shift, Stage }
 import ./register { Register }
 import ./stages {
   Experience, Step, is_cleared, is_missing, missing_steps, reaches, stage_reached,

@@ -1,8 +1,9 @@
 // The library's answers about the coming days: who is on a charity's roster, and what will change.
 import time { Date }
 import ./forecast { Days, Entry, Span, forecast, known_today, matches_status, window_from }
+import ./names { Name }
 import ./profiles { Charity, Volunteer }
-import ./records { Check, Name, RoleId, Session, Stage }
+import ./records { Check, RoleId, Session, Stage }
 import ./review { Review }
 
 pub data Roster { charity: Name, window: Span, roles: List<RoleRoster> }

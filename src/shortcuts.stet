@@ -1,7 +1,8 @@
 // Finds the partners whose checks would make a missing step smaller, if the volunteer shared them.
 import ./application { Application }
+import ./names { Name, source_key }
 import ./profiles { Sharing, Volunteer }
-import ./records { Check, CheckKind, Count, Name, Need, Positive, Session, source_key }
+import ./records { Check, CheckKind, Count, Need, Positive, Session }
 import ./stages {
   Step, has_no_fewer_sources, has_same_sources, has_source, is_shortfall, meets, source_count,
   sources_among, sources_that_count,

@@ -1,6 +1,7 @@
 // Works out which steps a volunteer is missing for a role, and so what they may do.
 import ./application { Application, count_alike }
-import ./records { Check, CheckKind, Need, Role, SessionKind, Stage, source_key }
+import ./names { source_key }
+import ./records { Check, CheckKind, Need, Role, SessionKind, Stage }
 
 // How many sessions of each kind count toward the role. Any beyond its needs may be left out.
 pub data Experience { observations: Size, supervised_sessions: Size }

@@ -3,7 +3,8 @@ import ./fixtures {
   accepts, appointed, away, background, consents, day, driver, needs_background, passed,
   register_of,
 }
-import ./records { AppointmentEnded, Check, Name, Record, Role }
+import ./names { Name }
+import ./records { AppointmentEnded, Check, Record, Role }
 
 // Ann's steps on day 50, for a role that needs a background check to observe, one observation, two
 // supervised sessions, and two references to work alone.

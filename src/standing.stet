@@ -1,8 +1,9 @@
 // The library's answers: what someone may do in each role today, what's missing, and why.
 import time { Date }
 import ./application { Application, Verdict }
+import ./names { Name }
 import ./profiles { Charity, Volunteer }
-import ./records { Check, Name, Need, RoleId, Session, SessionKind, Stage }
+import ./records { Check, Need, RoleId, Session, SessionKind, Stage }
 import ./review { Review }
 import ./shortcuts { Shortcut, are_shortcuts, shortcuts_for }
 import ./stages { Step, reaches, stage_reached }
