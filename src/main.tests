@@ -2,9 +2,17 @@
 import server/scenarios { CommandResult, run_command, write_file }
 
 const demo: [u8] = embed "../demo/records.jsonl"
+const samples = embed "../test/records/"
 
 fn with_tool(scene: fn()) {
   scenarios.run(main, autostart: false, files: [("demo", demo.utf8_lossy())], scene)
+}
+
+// Runs a command on 1 June 2026, with a sample from test/records in the file "records".
+fn run_on(sample: Str, command: Str) -> CommandResult {
+  found = samples.first_where(it => it.0 == "{sample}.jsonl") else panic("there's no such sample")
+  write_file("records", found.1.utf8_lossy())
+  run_command("{command} --today 2026-06-01")
 }
 
 fn refusal(exit_code: u8, message: Str) -> CommandResult {
@@ -198,14 +206,6 @@ test "trace prints a chain of copies from the newest back to the issuer" with sc
   })
 }
 
-// Runs a command on 1 June 2026, with these records in the file "records".
-fn run_on(records: [u8], command: Str) -> CommandResult {
-  write_file("records", records.utf8_lossy())
-  run_command("{command} --today 2026-06-01")
-}
-
-const one_shift: [u8] = embed "../test/records/one_shift.jsonl"
-
 test "a shift that's entered under three ids counts once" with scenarios {
   with_tool(() => {
     expected = """
@@ -219,11 +219,9 @@ test "a shift that's entered under three ids counts once" with scenarios {
         supervised session S5 as driver at pantry, 2026-03-09: counts as one with S9
 
       """
-    expect run_on(one_shift, "status records ann") == CommandResult { stdout: expected }
+    expect run_on("one_shift", "status records ann") == CommandResult { stdout: expected }
   })
 }
-
-const shifts_at_two_charities: [u8] = embed "../test/records/shifts_at_two_charities.jsonl"
 
 test "a day's sessions count once for each kind and charity, whoever supervised" with scenarios {
   with_tool(() => {
@@ -239,12 +237,10 @@ test "a day's sessions count once for each kind and charity, whoever supervised"
         supervised session P2 as driver at pantry, 2026-03-09: counts as one with P1
 
       """
-    expect run_on(shifts_at_two_charities, "share records ann shelter")
+    expect run_on("shifts_at_two_charities", "share records ann shelter")
       == CommandResult { stdout: expected }
   })
 }
-
-const supervisor_with_one_shift: [u8] = embed "../test/records/supervisor_with_one_shift.jsonl"
 
 test "a shift that's entered twice doesn't clear someone to supervise" with scenarios {
   with_tool(() => {
@@ -257,31 +253,25 @@ test "a shift that's entered twice doesn't clear someone to supervise" with scen
         supervised session C2 as driver at pantry, 2026-03-23: counts
 
       """
-    expect run_on(supervisor_with_one_shift, "status records cy")
+    expect run_on("supervisor_with_one_shift", "status records cy")
       == CommandResult { stdout: expected }
   })
 }
 
-const own_referee: [u8] = embed "../test/records/own_referee.jsonl"
-
 test "a volunteer can't be their own referee" with scenarios {
   with_tool(() => {
-    expect run_on(own_referee, "status records ann")
+    expect run_on("own_referee", "status records ann")
       == refusal(1, "line 4: 'ann' can't be the source of their own check")
   })
 }
 
-const misspelled_role: [u8] = embed "../test/records/misspelled_role.jsonl"
-
 test "every command refuses a role in sessions_from that its charity never has" with scenarios {
   with_tool(() => {
     command = each("status records ann", "share records ann shelter", "trace records P1")
-    expect run_on(misspelled_role, command)
+    expect run_on("misspelled_role", command)
       == refusal(1, "line 4: sessions_from: 'pantry' has no role 'drivr'")
   })
 }
-
-const role_defined_later: [u8] = embed "../test/records/role_defined_later.jsonl"
 
 test "a role in sessions_from may come on a later line, and begin on a later day" with scenarios {
   with_tool(() => {
@@ -292,11 +282,9 @@ test "a role in sessions_from may come on a later line, and begin on a later day
         reference R1 from shelter (Bob), 2026-01-05: counts
 
       """
-    expect run_on(role_defined_later, "status records ann") == CommandResult { stdout: expected }
+    expect run_on("role_defined_later", "status records ann") == CommandResult { stdout: expected }
   })
 }
-
-const copy_without_consent: [u8] = embed "../test/records/copy_without_consent.jsonl"
 
 test "trace marks just the copy that a late withdrawal left without consent" with scenarios {
   with_tool(() => {
@@ -307,11 +295,9 @@ test "trace marks just the copy that a late withdrawal left without consent" wit
       P1: ann's background check, issued by pantry on 2026-01-05
 
       """
-    expect run_on(copy_without_consent, "trace records P2") == CommandResult { stdout: expected }
+    expect run_on("copy_without_consent", "trace records P2") == CommandResult { stdout: expected }
   })
 }
-
-const shelter_roster: [u8] = embed "../test/records/shelter_roster.jsonl"
 
 test "a roster lists each role's people by stage and name, and the days with no supervisor"
     with scenarios {
@@ -341,11 +327,9 @@ test "a roster lists each role's people by stage and name, and the days with no 
         no supervisor from 2026-06-01 to 2026-08-30
 
       """
-    expect run_on(shelter_roster, "roster records shelter") == CommandResult { stdout: expected }
+    expect run_on("shelter_roster", "roster records shelter") == CommandResult { stdout: expected }
   })
 }
-
-const two_holidays: [u8] = embed "../test/records/two_holidays.jsonl"
 
 test "a roster follows a short holiday, and a long one that makes everything lapse" with scenarios {
   with_tool(() => {
@@ -374,12 +358,10 @@ test "a roster follows a short holiday, and a long one that makes everything lap
         no supervisor from 2026-07-01 to 2026-07-31
 
       """
-    expect run_on(two_holidays, "roster records pantry --days 60")
+    expect run_on("two_holidays", "roster records pantry --days 60")
       == CommandResult { stdout: expected }
   })
 }
-
-const consent_gap: [u8] = embed "../test/records/consent_gap.jsonl"
 
 test "a roster follows a gap in consent, and ignores a failure that will be shared later"
     with scenarios {
@@ -397,11 +379,9 @@ test "a roster follows a gap in consent, and ignores a failure that will be shar
         no supervisor from 2026-07-01 to 2026-07-09
 
       """
-    expect run_on(consent_gap, "roster records shelter") == CommandResult { stdout: expected }
+    expect run_on("consent_gap", "roster records shelter") == CommandResult { stdout: expected }
   })
 }
-
-const consent_ran_out: [u8] = embed "../test/records/consent_ran_out.jsonl"
 
 test "--days has to be from 0 to 366, and is refused by the commands that don't look ahead"
     with scenarios {
@@ -416,7 +396,7 @@ test "--days has to be from 0 to 366, and is refused by the commands that don't 
       "share records ann shelter --days 0",
       "trace records P1 --days 1",
     )
-    refused = run_on(consent_ran_out, command)
+    refused = run_on("consent_ran_out", command)
     expect (refused.exit_code, refused.stdout) == (2, "")
     expect refused.stderr.lines()[0].contains("--days")
   })
@@ -438,8 +418,6 @@ test "a roster needs a known charity, and may have no roles or reach the calenda
   })
 }
 
-const check_runs_out: [u8] = embed "../test/records/check_runs_out.jsonl"
-
 test "an outlook warns of a check that lapses at one charity and not at another" with scenarios {
   with_tool(() => {
     expected = """
@@ -453,7 +431,7 @@ test "an outlook warns of a check that lapses at one charity and not at another"
           background check P1 from pantry (agency), 2025-08-30: lapsed with age
 
       """
-    expect run_on(check_runs_out, "outlook records ann") == CommandResult { stdout: expected }
+    expect run_on("check_runs_out", "outlook records ann") == CommandResult { stdout: expected }
   })
 }
 
@@ -473,11 +451,9 @@ test "an outlook uses a consent that begins later" with scenarios {
           background check P1 from pantry (agency), 2026-01-05: overruled by a failed check
 
       """
-    expect run_on(consent_gap, "outlook records ann") == CommandResult { stdout: expected }
+    expect run_on("consent_gap", "outlook records ann") == CommandResult { stdout: expected }
   })
 }
-
-const role_changes: [u8] = embed "../test/records/role_changes.jsonl"
 
 test "an outlook follows today's session and a new version, but no later check or session"
     with scenarios {
@@ -497,7 +473,7 @@ test "an outlook follows today's session and a new version, but no later check o
           the role changes
 
       """
-    expect run_on(role_changes, "outlook records ann") == CommandResult { stdout: expected }
+    expect run_on("role_changes", "outlook records ann") == CommandResult { stdout: expected }
   })
 }
 
@@ -509,7 +485,7 @@ test "someone whose consent has run out is on no roster" with scenarios {
       Not on any roster.
 
       """
-    expect run_on(consent_ran_out, "outlook records ann --days 0")
+    expect run_on("consent_ran_out", "outlook records ann --days 0")
       == CommandResult { stdout: expected }
   })
 }
@@ -545,8 +521,6 @@ test "a cause says which need a check no longer meets, as status does" with scen
   })
 }
 
-const unshared_checks: [u8] = embed "../test/records/unshared_checks.jsonl"
-
 test "status says which consent would make each step for checks smaller" with scenarios {
   with_tool(() => {
     expected = """
@@ -562,7 +536,7 @@ test "status says which consent would make each step for checks smaller" with sc
         reference P2 from pantry (Dr Rao), 2026-02-12: needs the volunteer's consent
 
       """
-    expect run_on(unshared_checks, "status records ann") == CommandResult { stdout: expected }
+    expect run_on("unshared_checks", "status records ann") == CommandResult { stdout: expected }
   })
 }
 
@@ -578,12 +552,10 @@ test "share doesn't say that a consent would help, which would give the checks a
         missing to work independently: 2 references
 
       """
-    expect run_on(unshared_checks, "share records ann shelter")
+    expect run_on("unshared_checks", "share records ann shelter")
       == CommandResult { stdout: expected }
   })
 }
-
-const three_partners: [u8] = embed "../test/records/three_partners.jsonl"
 
 test "partners come by name, each judged alone and capped by the step" with scenarios {
   with_tool(() => {
@@ -602,11 +574,9 @@ test "partners come by name, each judged alone and capped by the step" with scen
         reference C1 from clinic (dr rao), 2026-01-10: needs the volunteer's consent
 
       """
-    expect run_on(three_partners, "status records ann") == CommandResult { stdout: expected }
+    expect run_on("three_partners", "status records ann") == CommandResult { stdout: expected }
   })
 }
-
-const consent_wont_help: [u8] = embed "../test/records/consent_wont_help.jsonl"
 
 test "a lapsed or unaccepted check supplies nothing, and nor does a partner with a failure"
     with scenarios {
@@ -624,11 +594,9 @@ test "a lapsed or unaccepted check supplies nothing, and nor does a partner with
         reference Z2 from zoo (Li), 2026-03-01: needs the volunteer's consent
 
       """
-    expect run_on(consent_wont_help, "status records ann") == CommandResult { stdout: expected }
+    expect run_on("consent_wont_help", "status records ann") == CommandResult { stdout: expected }
   })
 }
-
-const one_step_two_needs: [u8] = embed "../test/records/one_step_two_needs.jsonl"
 
 test "a step that stands for two needs takes the smaller number" with scenarios {
   with_tool(() => {
@@ -646,11 +614,9 @@ test "a step that stands for two needs takes the smaller number" with scenarios 
         reference C1 from clinic (Li), 2025-03-01, to observe (within 6 months): lapsed with age
 
       """
-    expect run_on(one_step_two_needs, "status records ann") == CommandResult { stdout: expected }
+    expect run_on("one_step_two_needs", "status records ann") == CommandResult { stdout: expected }
   })
 }
-
-const shortcut_lapses: [u8] = embed "../test/records/shortcut_lapses.jsonl"
 
 test "an outlook gives each date's shortcuts, and no change for them alone" with scenarios {
   with_tool(() => {
@@ -667,11 +633,9 @@ test "an outlook gives each date's shortcuts, and no change for them alone" with
           background check S1 from shelter (agency), 2025-07-15: lapsed with age
 
       """
-    expect run_on(shortcut_lapses, "outlook records ann") == CommandResult { stdout: expected }
+    expect run_on("shortcut_lapses", "outlook records ann") == CommandResult { stdout: expected }
   })
 }
-
-const sharing_runs_out: [u8] = embed "../test/records/sharing_runs_out.jsonl"
 
 test "a roster says what renewing a consent would supply" with scenarios {
   with_tool(() => {
@@ -689,7 +653,8 @@ test "a roster says what renewing a consent would supply" with scenarios {
         no supervisor from 2026-06-01 to 2026-08-30
 
       """
-    expect run_on(sharing_runs_out, "roster records shelter") == CommandResult { stdout: expected }
+    expect run_on("sharing_runs_out", "roster records shelter")
+      == CommandResult { stdout: expected }
   })
 }
 
@@ -708,11 +673,9 @@ test "a roster has no shortcut for a check that the charity may not see today" w
         no supervisor from 2026-06-01 to 2026-08-30
 
       """
-    expect run_on(shortcut_lapses, "roster records shelter") == CommandResult { stdout: expected }
+    expect run_on("shortcut_lapses", "roster records shelter") == CommandResult { stdout: expected }
   })
 }
-
-const unshared_failure: [u8] = embed "../test/records/unshared_failure.jsonl"
 
 test "no shortcut leads Ann to share a failure that would bar her as a cook" with scenarios {
   with_tool(() => {
@@ -733,11 +696,9 @@ test "no shortcut leads Ann to share a failure that would bar her as a cook" wit
         reference P2 from pantry (Kay), 2026-03-01: needs the volunteer's consent
 
       """
-    expect run_on(unshared_failure, "status records ann") == CommandResult { stdout: expected }
+    expect run_on("unshared_failure", "status records ann") == CommandResult { stdout: expected }
   })
 }
-
-const three_failures: [u8] = embed "../test/records/three_failures.jsonl"
 
 test "a failure rules out its partner's shortcut for that kind, until it's revoked" with scenarios {
   with_tool(() => {
@@ -754,11 +715,9 @@ test "a failure rules out its partner's shortcut for that kind, until it's revok
           reference S1 from shelter (Dr Rao), 2026-02-01: lapsed with age
 
       """
-    expect run_on(three_failures, "outlook records ann") == CommandResult { stdout: expected }
+    expect run_on("three_failures", "outlook records ann") == CommandResult { stdout: expected }
   })
 }
-
-const turkish_referees: [u8] = embed "../test/records/turkish_referees.jsonl"
 
 test "a Turkish name is one referee in capitals too, but an accent makes another" with scenarios {
   with_tool(() => {
@@ -776,32 +735,24 @@ test "a Turkish name is one referee in capitals too, but an accent makes another
         reference S7 from shelter (Lia), 2026-02-01: counts
 
       """
-    expect run_on(turkish_referees, "status records ann") == CommandResult { stdout: expected }
+    expect run_on("turkish_referees", "status records ann") == CommandResult { stdout: expected }
   })
 }
 
-const own_referee_in_capitals: [u8] = embed "../test/records/own_referee_in_capitals.jsonl"
-
 test "Ayşe can't be her own referee by writing in capitals" with scenarios {
   with_tool(() => {
-    write_file("records", own_referee_in_capitals.utf8_lossy())
-    expect run_command(`status records "Ayşe Yılmaz" --today 2026-06-01`)
+    expect run_on("own_referee_in_capitals", `status records "Ayşe Yılmaz"`)
       == refusal(1, "line 4: 'Ayşe Yılmaz' can't be the source of their own check")
   })
 }
 
-const blank_referee: [u8] = embed "../test/records/blank_referee.jsonl"
-const blank_agency: [u8] = embed "../test/records/blank_agency.jsonl"
-
 test "a check whose source is blank is a bad record, whatever its kind or outcome" with scenarios {
   with_tool(() => {
     reason = "the source has only spaces and invisible characters"
-    expect run_on(blank_referee, "status records ann") == refusal(1, "line 5: {reason}")
-    expect run_on(blank_agency, "status records ann") == refusal(1, "line 4: {reason}")
+    expect run_on("blank_referee", "status records ann") == refusal(1, "line 5: {reason}")
+    expect run_on("blank_agency", "status records ann") == refusal(1, "line 4: {reason}")
   })
 }
-
-const pasted_referees: [u8] = embed "../test/records/pasted_referees.jsonl"
 
 test "a pasted source is read without its direction marks" with scenarios {
   with_tool(() => {
@@ -816,15 +767,13 @@ test "a pasted source is read without its direction marks" with scenarios {
         reference S4 from shelter (Dr\u{2800}Rao\u{2800}), 2026-02-01: counts
 
       """
-    expect run_on(pasted_referees, "status records ann") == CommandResult { stdout: expected }
+    expect run_on("pasted_referees", "status records ann") == CommandResult { stdout: expected }
   })
 }
 
-const pasted_volunteer: [u8] = embed "../test/records/pasted_volunteer.jsonl"
-
 test "any other name with a direction mark is refused, and the error says so" with scenarios {
   with_tool(() => {
-    expect run_on(pasted_volunteer, "status records ann")
+    expect run_on("pasted_volunteer", "status records ann")
       == refusal(1, "line 3: name: has an invisible direction mark")
     typed = run_command("status demo ann\u{200e}")
     expect typed.exit_code == 2 and typed.stderr.contains("direction mark")
