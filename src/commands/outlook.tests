@@ -83,6 +83,28 @@ test "an outlook follows today's session and a new version, but no later check o
   })
 }
 
+test "a later version with a longer limit revives a session, in whatever order they were filed"
+    with scenarios {
+  with_tool(() => {
+    expected = """
+      ann on 2026-06-01, looking ahead to 2026-08-30
+
+      driver at shelter: may work under supervision
+        missing to work independently: 1 supervised session
+        from 2026-06-20: may work under supervision
+          missing to work independently: 2 supervised sessions
+          supervised session 3 as driver at shelter, 2025-12-20: lapsed with age
+        from 2026-08-01: may work independently
+          the role changes
+        from 2026-08-15: may work under supervision
+          missing to work independently: 1 supervised session
+          supervised session 2 as driver at shelter, 2025-08-15: lapsed with age
+
+      """
+    expect run_on("longer_limit", "outlook records ann") == CommandResult { stdout: expected }
+  })
+}
+
 test "someone whose consent has run out is on no roster" with scenarios {
   with_tool(() => {
     expected = """
@@ -102,6 +124,26 @@ test "a cause says which need a check no longer meets, as status does" with scen
     write_file("strict", demo.utf8_lossy().replace("36}", yearly))
     expect run_command("outlook strict ann --today 2027-02-09 --days 1").stdout
       .contains("2026-02-10, to work independently: lapsed with age\n")
+  })
+}
+
+test "each need lapses on its own day, and a return ends an absence that's entered after it"
+    with scenarios {
+  with_tool(() => {
+    expected = """
+      ann on 2026-06-01, looking ahead to 2026-08-30
+
+      driver at shelter: may work independently
+        from 2026-06-20: may work under supervision
+          missing to work independently: 1 background check
+          background check S1 from shelter (agency), 2025-06-20, to work independently (within 12 months): lapsed with age
+        from 2026-08-20: may not take part
+          missing to observe: 1 background check
+          missing to work independently: 1 background check
+          background check S1 from shelter (agency), 2025-06-20, to observe: lapsed with age
+
+      """
+    expect run_on("late_absence", "outlook records ann") == CommandResult { stdout: expected }
   })
 }
 

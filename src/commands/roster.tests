@@ -34,6 +34,25 @@ test "a roster lists each role's people by stage and name, and the days with no 
   })
 }
 
+test "a role's roster leaves out someone who reaches it only by sessions that carry over"
+    with scenarios {
+  with_tool(() => {
+    expected = """
+      shelter on 2026-06-01, looking ahead to 2026-08-30
+
+      sorter at shelter
+        ann: may work independently
+        bob: may work independently
+
+      packer at shelter
+        no supervisor from 2026-06-01 to 2026-08-30
+
+      """
+    expect run_on("carried_over_only", "roster records shelter")
+      == CommandResult { stdout: expected }
+  })
+}
+
 test "a roster needs a known charity, and may have no roles or reach the calendar's end"
     with scenarios {
   with_tool(() => {
@@ -78,6 +97,28 @@ test "a roster follows a short holiday, and a long one that makes everything lap
 
       """
     expect run_on("two_holidays", "roster records pantry --days 60")
+      == CommandResult { stdout: expected }
+  })
+}
+
+test "a shorter appointment cuts off an open one, and an ending doesn't cancel a renewal"
+    with scenarios {
+  with_tool(() => {
+    expected = """
+      shelter on 2026-06-01, looking ahead to 2026-08-30
+
+      driver at shelter
+        ann: may work independently
+          from 2026-06-15: may work under supervision
+            missing to work independently: 3 supervised sessions
+            the appointment no longer holds
+        bob: may work under supervision
+          missing to work independently: 3 supervised sessions
+          from 2026-07-01: may work independently
+        no supervisor from 2026-06-15 to 2026-06-30
+
+      """
+    expect run_on("renewed_appointments", "roster records shelter")
       == CommandResult { stdout: expected }
   })
 }

@@ -92,3 +92,20 @@ test "a day's sessions count once for each kind and charity, whoever supervised"
       == CommandResult { stdout: expected }
   })
 }
+
+test "a revocation strikes no session, and a failure of a kind that isn't needed leaves no mark"
+    with scenarios {
+  with_tool(() => {
+    expected = """
+      ann on 2026-06-01
+
+      driver at shelter: may work under supervision
+        missing to work independently: 1 reference
+        reference 7 from shelter (Dr Rao), 2026-02-01: revoked
+        supervised session 7 as driver at shelter, 2026-03-01: counts
+
+      """
+    expect run_on("same_id_twice", "share records ann shelter")
+      == CommandResult { stdout: expected }
+  })
+}

@@ -91,6 +91,23 @@ test "each reason for not counting has its own words" with scenarios {
   })
 }
 
+test "a check that a partner only borrowed isn't accepted, even with every consent" with scenarios {
+  with_tool(() => {
+    expected = """
+      ann on 2026-06-01
+
+      driver at pantry: may work independently
+        background check C1 from clinic (agency), 2026-01-05: counts
+
+      driver at shelter: may not take part
+        missing to observe: 1 background check
+        background check C1 from clinic (agency), 2026-01-05: not accepted from there
+
+      """
+    expect run_on("borrowed_check", "status records ann") == CommandResult { stdout: expected }
+  })
+}
+
 test "a role in sessions_from may come on a later line, and begin on a later day" with scenarios {
   with_tool(() => {
     expected = """
@@ -133,6 +150,24 @@ test "a shift that's entered twice doesn't clear someone to supervise" with scen
 
       """
     expect run_on("supervisor_with_one_shift", "status records cy")
+      == CommandResult { stdout: expected }
+  })
+}
+
+test "someone who keeps working drops to observing once their observation ages out" with scenarios {
+  with_tool(() => {
+    expected = """
+      ann on 2026-06-01
+
+      driver at shelter: may observe
+        missing to work under supervision: 1 observation
+        observation 1 as driver at shelter, 2025-05-01: lapsed with age
+        supervised session 2 as driver at shelter, 2026-04-23: counts
+        supervised session 3 as driver at shelter, 2026-04-30: counts
+        supervised session 4 as driver at shelter, 2026-05-01: the volunteer wasn't cleared for it that day
+
+      """
+    expect run_on("observation_ages_out", "status records ann")
       == CommandResult { stdout: expected }
   })
 }
