@@ -54,6 +54,10 @@ pub fn failed(id: Name, issuer: Name, on: Int) -> Record {
   :check_result(Check { ..background(id, issuer, on), outcome: :failed })
 }
 
+pub fn reference(id: Name, issuer: Name, source: Name) -> Record {
+  :check_result(Check { ..background(id, issuer, 30), kind: :reference, source })
+}
+
 pub fn revoked(id: Name, on: Int) -> Record { :revocation(Revocation { id, on: day(on) }) }
 
 pub fn accepts(charity: Name, issuer: Name, on: Int, kind: CheckKind = :background) -> Record {

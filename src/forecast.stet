@@ -1,6 +1,6 @@
 // Follows one person in one role through the coming days, from the records that there are today.
 import time { Date }
-import ./application { Application, count_alike, quiet_days_count_alike }
+import ./application { Application, quiet_days_count_alike }
 import ./names { Name }
 import ./profiles { Charity, Volunteer }
 import ./records { Need, RoleId, Stage }

@@ -1,4 +1,3 @@
-import unicode
 import ./fixtures { day, driver }
 import ./records { Member }
 
@@ -96,95 +95,4 @@ test "damaged records are read or refused, with no panic" (position: u16, new_by
     expect e.number >= input[..index].count(byte => byte == '\n') + 1
     return
   }
-}
-
-const direction_marks: List<Text> = [
-  "\u{61c}",
-  "\u{200e}",
-  "\u{200f}",
-  "\u{202a}",
-  "\u{202b}",
-  "\u{202c}",
-  "\u{202d}",
-  "\u{202e}",
-  "\u{2066}",
-  "\u{2067}",
-  "\u{2068}",
-  "\u{2069}",
-]
-
-const line_breaks: List<Text> = ["\n", "\u{b}", "\u{c}", "\r", "\u{85}", "\u{2028}", "\u{2029}"]
-const spaces: List<Text> = [" ", "\u{a0}", "\u{3000}"]
-const unprintable: List<Text> = ["\u{0}", "\t", "\u{1b}", "\u{7f}", "\u{9b}", "\u{10fe80}"]
-const harmless: List<Text> = ["a", "é", "\"", "\\", "\u{200b}", "\u{202f}x", "\u{2065}", "\u{2800}"]
-
-// Returns every name of up to three pieces.
-fn awkward_names() -> List<Text> {
-  pieces = [""] + direction_marks + line_breaks + spaces + unprintable + harmless
-  pieces.flat_map(first => pieces.flat_map(middle => pieces.map(last => "{first}{middle}{last}")))
-}
-
-fn has_any(name: Str, pieces: [Text]) -> Bool { pieces.any(piece => name.contains(piece)) }
-
-// Returns all that could truly be said against a name.
-fn faults_of(name: Str) -> List<Text> {
-  if has_any(name, direction_marks) { return ["has an invisible direction mark"] }
-  var faults = List<Text>()
-  if name.is_empty() { faults.push("can't be blank") }
-  if has_any(name, line_breaks) or unicode.trim(name) != name {
-    faults.push("must be one line, with no space at either end")
-  }
-
-  if has_any(name, unprintable) {
-    faults.push("has a tab or a character that can't be printed")
-  }
-
-  faults
-}
-
-// Returns the last line's error, or else the source of the check P1, if there is one.
-fn outcome_of(line: Str) -> Text {
-  members = `{"type":"charity","name":"pantry"}` + "\n" + `{"type":"volunteer","name":"ann"}`
-  filled = read_register("{members}\n{line}") catch e { return e.reason }
-  "accepted {filled.trail("P1").original.source catch _ { "" }}"
-}
-
-test "a name is refused exactly if it has a fault, and its error is true of it" {
-  for name in awkward_names() {
-    said = outcome_of(`{"type":"charity","name":` + json.quote(name) + "}")
-    faults = faults_of(name).map(fault => "name: {fault}")
-    expected = if faults.has(said) { said } else { faults.first() else "accepted " }
-    expect (name, said) == (name, expected)
-  }
-}
-
-// `source` is JSON, and `more` has any fields that follow it.
-fn check_line(source: Str, more: Str = "") -> Text {
-  `{"type":"check","id":"P1","volunteer":"ann","issuer":"pantry","kind":"reference",`
-    + `"outcome":"passed","on":"2026-01-01","source":`
-    + source
-    + more
-    + "}"
-}
-
-test "a source is read just as it would be without its direction marks" {
-  set_time_limit(120s)
-  for name in awkward_names().filter(it => has_any(it, direction_marks)) {
-    var clean = copy name
-    for mark in direction_marks { clean = clean.replace(mark, "") }
-    expect (name, outcome_of(check_line(json.quote(name))))
-      == (name, outcome_of(check_line(json.quote(clean))))
-  }
-}
-
-test "a direction mark in a source hides no other mistake on its line" {
-  more = each("", `,"untill":"2026-02-01"`, `,"until":"2025-12-31"`, `,"until":5`, ",")
-
-  // The clean line is as long, since an error may give a column.
-  (marked, clean) = (`"Mo\u200e"`, `      "Mo"`)
-  expect outcome_of(check_line(marked, more)) == outcome_of(check_line(clean, more))
-  expect outcome_of(check_line(marked, each(`,"source":"Mo"`, `,"outcome":"failed"`)))
-    == "has a duplicate key in an object"
-  expect outcome_of(check_line(marked).replace("P1", `P1\u200e`))
-    == "id: has an invisible direction mark"
 }

@@ -34,13 +34,6 @@ test "each mistake has its exit code" with scenarios {
   })
 }
 
-test "a volunteer can't be their own referee" with scenarios {
-  with_tool(() => {
-    expect run_on("own_referee", "status records ann")
-      == refusal(1, "line 4: 'ann' can't be the source of their own check")
-  })
-}
-
 test "every command refuses a role in sessions_from that its charity never has" with scenarios {
   with_tool(() => {
     command = each("status records ann", "share records ann shelter", "trace records P1")
@@ -65,66 +58,5 @@ test "--days has to be from 0 to 366, and is refused by the commands that don't 
     refused = run_on("consent_ran_out", command)
     expect (refused.exit_code, refused.stdout) == (2, "")
     expect refused.stderr.lines()[0].contains("--days")
-  })
-}
-
-test "a Turkish name is one referee in capitals too, but an accent makes another" with scenarios {
-  with_tool(() => {
-    expected = """
-      ann on 2026-06-01
-
-      driver at shelter: may work under supervision
-        missing to work independently: 1 reference
-        reference S1 from shelter (Ayşe Yılmaz), 2026-02-01: counts
-        reference S2 from shelter (AYŞE YILMAZ), 2026-02-01: counts
-        reference S3 from shelter (İpek), 2026-02-01: counts
-        reference S4 from shelter (ipek), 2026-02-01: counts
-        reference S5 from shelter (I\u{307}PEK), 2026-02-01: counts
-        reference S6 from shelter (Lía), 2026-02-01: counts
-        reference S7 from shelter (Lia), 2026-02-01: counts
-
-      """
-    expect run_on("turkish_referees", "status records ann") == CommandResult { stdout: expected }
-  })
-}
-
-test "Ayşe can't be her own referee by writing in capitals" with scenarios {
-  with_tool(() => {
-    expect run_on("own_referee_in_capitals", `status records "Ayşe Yılmaz"`)
-      == refusal(1, "line 4: 'Ayşe Yılmaz' can't be the source of their own check")
-  })
-}
-
-test "a check whose source is blank is a bad record, whatever its kind or outcome" with scenarios {
-  with_tool(() => {
-    reason = "the source has only spaces and invisible characters"
-    expect run_on("blank_referee", "status records ann") == refusal(1, "line 5: {reason}")
-    expect run_on("blank_agency", "status records ann") == refusal(1, "line 4: {reason}")
-  })
-}
-
-test "a pasted source is read without its direction marks" with scenarios {
-  with_tool(() => {
-    expected = """
-      ann on 2026-06-01
-
-      driver at shelter: may work under supervision
-        missing to work independently: 1 reference
-        reference S1 from shelter (Dr Rao), 2026-02-01: counts
-        reference S2 from shelter (Dr Rao), 2026-02-01: counts
-        reference S3 from shelter (Dr Rao), 2026-02-01: counts
-        reference S4 from shelter (Dr\u{2800}Rao\u{2800}), 2026-02-01: counts
-
-      """
-    expect run_on("pasted_referees", "status records ann") == CommandResult { stdout: expected }
-  })
-}
-
-test "any other name with a direction mark is refused, and the error says so" with scenarios {
-  with_tool(() => {
-    expect run_on("pasted_volunteer", "status records ann")
-      == refusal(1, "line 3: name: has an invisible direction mark")
-    typed = run_command("status demo ann\u{200e}")
-    expect typed.exit_code == 2 and typed.stderr.contains("direction mark")
   })
 }

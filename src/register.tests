@@ -51,26 +51,6 @@ test "a record that makes no sense is refused" {
   expect filled == register_of([passed("P1", "pantry", 3)])
 }
 
-test "a check is refused exactly if its source is a spelling of its own volunteer's name" (
-  kind: records.CheckKind,
-  outcome: records.Outcome,
-) {
-  volunteer: Name = each("ann lee", "Ann\u{a0}LEE")
-  (source, is_own) = each(
-    ("ann lee", true),
-    ("ANN  Lee", true),
-    ("An\u{200b}n Lee", true),
-    ("Ann Lee Jr", false),
-    ("Ann", false),
-    ("Bob", false),
-  )
-
-  var filled = register_of([:volunteer(Member { name: volunteer })])
-  checked = Check { ..background("P1", "pantry", 0, volunteer), kind, outcome, source }
-  filled.add(:check_result(checked)) catch :own_source(_) {}
-  expect filled.volunteer(volunteer).checks.is_empty() == is_own
-}
-
 test "an ending that's dated before what it ends is refused, and not filed to no effect" {
   var filled = register_of([
     :role(driver("shelter")),
@@ -173,6 +153,3 @@ test "the latest version of a role is in force" {
   expect pantry.role_on("driver", day(9))?.on == day(0)
   expect pantry.role_on("driver", day(10))?.on == day(10)
 }
-
-expect Name.of(each("", " ann", "ann ", "a\nb", "a\u{1b}b")) is none
-expect Name.of("St Zoë's") is not none

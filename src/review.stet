@@ -3,7 +3,7 @@
 import time { Date }
 import ./application { Application, Verdict, count_alike }
 import ./names { Name }
-import ./records { Count, RoleId, Session, SessionKind, Shift, Stage }
+import ./records { Count, Session, SessionKind, Shift, Stage }
 import ./register { Register }
 import ./stages {
   Experience, Step, is_cleared, is_missing, missing_steps, reaches, stage_reached,

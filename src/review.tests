@@ -3,7 +3,7 @@ import tasks
 import ./fixtures {
   appointed, away, consents, day, driver, observed, passed, register_of, revoked, worked, withdraws,
 }
-import ./records { Record, Role }
+import ./records { Record, Role, RoleId }
 
 // Everyone has the pantry's check, and Bob has been appointed there. The shelter has checked Ann,
 // and accepts the sessions of the pantry's drivers for 12 months.

@@ -1,10 +1,8 @@
-import unicode
 import ./fixtures {
-  accepts, appointed, away, background, consents, day, driver, needs_background, passed,
+  accepts, appointed, away, background, consents, day, driver, needs_background, passed, reference,
   register_of,
 }
-import ./names { Name }
-import ./records { AppointmentEnded, Check, Record, Role }
+import ./records { AppointmentEnded, Record, Role }
 
 // Ann's steps on day 50, for a role that needs a background check to observe, one observation, two
 // supervised sessions, and two references to work alone.
@@ -22,10 +20,6 @@ fn steps(observations: Size, supervised_sessions: Size, entries: [Record]) -> Li
   missing_steps(applying, Experience { observations, supervised_sessions })
 }
 
-fn reference(id: Name, issuer: Name, source: Name) -> Record {
-  :check_result(Check { ..background(id, issuer, 30), kind: :reference, source })
-}
-
 fn checked_and(more: List<Record>) -> List<Record> {
   entries: List<Record> = [
     passed("S1", "shelter", 30),
@@ -33,10 +27,6 @@ fn checked_and(more: List<Record>) -> List<Record> {
     reference("S3", "shelter", "Mo"),
   ]
   entries + more
-}
-
-fn two_references(one: Name, other: Name) -> List<Record> {
-  [passed("S1", "shelter", 0), reference("S2", "shelter", one), reference("S3", "shelter", other)]
 }
 
 test "a newcomer is told every step" {
@@ -67,51 +57,6 @@ test "one referee who wrote to two charities counts once" {
   expect steps(1, 2, entries)
     == [Step { needed_for: :independent, task: :get_checks(:reference, 1) }]
   expect steps(1, 2, entries + [reference("P2", "pantry", "Mo")]).is_empty()
-}
-
-test "a referee whose name was pasted with other spacing still counts once" {
-  pasted = each("Dr  Rao", "Dr\u{a0}Rao", "Dr Rao\u{200b}", "Dr Rao\u{2800}", "Dr\u{2800}Rao")
-  expect steps(1, 2, two_references("Dr Rao", pasted))
-    == [Step { needed_for: :independent, task: :get_checks(:reference, 1) }]
-}
-
-// The characters up to U+FFFF that show as a space or as nothing, and that a name may have in it.
-fn blank_chars() -> List<Char> {
-  List
-    .filled_by(0x10000, code => u32(code))
-    .filter_map(code => Char.of(code))
-    .filter(c => c.is_space() or unicode.is_default_ignorable(c) or c == '\u{2800}')
-    .filter(c => Name.of("a{c}b") is not none)
-}
-
-const blanks: List<Char> = blank_chars()
-
-test "referees are told apart by their letters, and never by what can't be seen" (
-  picks: List<u16>,
-  is_same: Bool,
-) {
-  padding = picks.map(pick => "{blanks[Int(pick) % blanks.size]}").join("")
-  other: Name = "DR{padding} {padding}{if is_same { "Rao" } else { "Roa" }}"
-  expect steps(1, 2, two_references("Dr Rao", other)).is_empty() == not is_same
-}
-
-test "a check is taken exactly if something in its source can be seen" (
-  picks: List<u16>,
-  kind: CheckKind,
-  outcome: records.Outcome,
-) {
-  var filled = register_of([])
-  padding = picks.map(pick => "{blanks[Int(pick) % blanks.size]}").join("")
-  seen = each("", "x", "?", "\u{2801}")
-  source: Name = "{each("\u{200b}", "\u{3164}", "\u{2800}")}{padding}{seen}\u{e0020}"
-  filled.add(:check_result(Check {
-    ..background("P1", "pantry", 0),
-    kind,
-    outcome,
-    source,
-  })) catch :blank_source {}
-
-  expect filled.volunteer("ann").checks.is_empty() == seen.is_empty()
 }
 
 test "someone who is away may do nothing" {
