@@ -1,8 +1,12 @@
+import random { Rng }
 import ./fixtures {
   accepts, appointed, away, background, borrows, consents, day, driver, passed, register_of,
   revoked, stops_accepting, withdraws,
 }
+import ./histories { random_attempts, random_history }
+import ./model { Model }
 import ./records { Member, Returned }
+import ./report
 
 test "consent is for one issuer, one recipient and one subject, until it's withdrawn" {
   filled = register_of([consents("pantry", "shelter", 1), withdraws("pantry", "shelter", 5)])
@@ -152,4 +156,99 @@ test "the latest version of a role is in force" {
   expect pantry.role_on("driver", day(-1)) is none
   expect pantry.role_on("driver", day(9))?.on == day(0)
   expect pantry.role_on("driver", day(10))?.on == day(10)
+}
+
+// The rest compare the register with the model, on random histories.
+
+test "the register takes exactly the records that the model does" (seed: u32) {
+  set_time_limit(120s)
+  var plain = Model.new([], day(0), day(0))
+  for it in random_attempts(seed) {
+    expect (it.entry, it.was_taken) == (it.entry, plain.add(it.entry))
+  }
+}
+
+test "every id leads back to its issuer, as it does in the model" (seed: u32) {
+  set_time_limit(120s)
+  attempts = random_attempts(seed)
+  entries = attempts.filter(it => it.was_taken).map(it => it.entry)
+  filled = register_of(entries)
+  plain = Model.new(entries, day(0), day(0))
+  for it in attempts {
+    id = match it.entry {
+      :check_result(checked) => checked.id
+      :borrowing(borrowing) => borrowing.id
+      :session(session) => session.id
+      else => continue
+    }
+
+    match plain.trail(id) {
+      some(trail) => expect filled.trail(id) == trail
+      none => expect filled.trail(id) fails :unknown_check(_)
+    }
+  }
+}
+
+// Returns withdrawals and short consents that are dated around the days of a history's copies. Each
+// would be taken straight after that history, so they can be entered in any order.
+fn late_decisions(edit rng: Rng, entries: [Record], plain: Model) -> List<Record> {
+  var late = List<Record>()
+  for entry in entries {
+    :borrowing(link) = entry else continue
+    Check { volunteer, issuer, kind, .. } =
+      plain.trail(link.id)?.original else panic("it was taken")
+    if issuer == link.charity or rng.chance(0.5) { continue }
+    on = link.on.plus_days(rng.between(-2, 1)) else panic("the day is out of range")
+    consent = Consent { volunteer, issuer, recipient: link.charity, subject: kind.subject, on }
+    if rng.chance(0.5) {
+      late.push(:consent(Consent { ..consent, until: on.plus_days(rng.below(4)) }))
+    } else if plain.shows(volunteer, issuer, link.charity, kind.subject, on) {
+      late.push(:consent_withdrawn(ConsentWithdrawn {
+        volunteer,
+        issuer,
+        recipient: link.charity,
+        subject: kind.subject,
+        on,
+      }))
+    }
+  }
+
+  late
+}
+
+test "a copy is marked exactly if it lacked consent on its day, whenever that was entered" (
+  seed: u32,
+) {
+  set_time_limit(120s)
+  var rng = random.new(seed)
+  entries = random_history(seed)
+  var late = late_decisions(edit rng, entries, Model.new(entries, day(0), day(0)))
+  plain = Model.new(entries + late, day(0), day(0))
+  rng.shuffle(edit late)
+  filled = register_of(entries + late)
+  for entry in entries {
+    :borrowing(link) = entry else continue
+    original = plain.trail(link.id)?.original else panic("it was taken")
+    expect filled.trail(link.id) == plain.trail(link.id)
+    line = report.trail_text(filled.trail(link.id)).lines()[0]
+    expect line.ends_with(", without consent that day")
+      == not plain.shows_check(original, link.charity, link.on)
+  }
+}
+
+test "the histories have long trails, and some that return to the issuer" {
+  var longest = 0, returns = 0
+  for seed in 0..10 {
+    entries = random_history(u32(seed))
+    filled = register_of(entries)
+    for entry in entries {
+      :borrowing(borrowing) = entry else continue
+      trail = filled.trail(borrowing.id)
+      longest = max(longest, trail.copies.size)
+      if borrowing.charity == trail.original.issuer { returns += 1 }
+    }
+  }
+
+  expect longest >= 4
+  expect returns > 0
 }

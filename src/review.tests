@@ -1,9 +1,12 @@
+import random
 import sim
 import tasks
 import ./fixtures {
   appointed, away, consents, day, driver, observed, passed, register_of, revoked, worked, withdraws,
 }
+import ./histories { Day, last_day, people, random_history }
 import ./records { Record, Role, RoleId }
+import ./standing { for_volunteer }
 
 // Everyone has the pantry's check, and Bob has been appointed there. The shelter has checked Ann,
 // and accepts the sessions of the pantry's drivers for 12 months.
@@ -177,4 +180,37 @@ test "a session that wasn't reviewed is never taken for a sound one" {
   stray = Session { ..trained.register.sessions["b"], id: each("b", "d"), supervisor: "cy" }
   sim.allow_panics(1)
   expect tasks.isolated(() => trained.judge_session(applying, stray)) fails tasks.StopReport { .. }
+}
+
+// Enters some of the sessions again under new ids, either just before the original or at the end.
+fn with_repeats(entries: [Record], seed: u32) -> List<Record> {
+  var rng = random.new(seed), repeated = List<Record>(), late = List<Record>()
+  for entry in entries {
+    if entry is :session(it) {
+      if rng.chance(0.4) {
+        repeated.push(:session(Session { ..it, id: "early {it.id}" }))
+      }
+
+      if rng.chance(0.4) { late.push(:session(Session { ..it, id: "late {it.id}" })) }
+    }
+
+    repeated.push(entry)
+  }
+
+  repeated + late
+}
+
+test "entering sessions again under other ids changes nobody's stage or steps" (
+  seed: u32,
+  days_before_end: Day,
+) {
+  set_time_limit(120s)
+  entries = random_history(seed)
+  today = day(last_day - days_before_end)
+  once = Review.of(register_of(entries))
+  again = Review.of(register_of(with_repeats(entries, seed)))
+  for person in people {
+    expect for_volunteer(again, person, today).map(it => (it.role, it.stage, it.missing))
+      == for_volunteer(once, person, today).map(it => (it.role, it.stage, it.missing))
+  }
 }

@@ -1,9 +1,9 @@
 // Compares rosters and outlooks with the model and with `status`, on random histories.
 import ./fixtures { appointed, day, driver, observed, register_of }
 import ./forecast { Cause }
-import ./histories { Day, charities, people, random_history, two_histories }
+import ./histories { Day, Place, charities, people, random_history }
 import ./model { Line, Model, up_to }
-import ./records { ConsentWithdrawn, Member, Need, Record, Role }
+import ./records { Member, Need, Record, Role }
 import ./report
 import ./standing { for_volunteer }
 
@@ -30,7 +30,6 @@ test "a roster doesn't name a stranger who supervised a session that will lapse"
 
 // The model is slow, so its windows are short.
 type FewDays = Int where 0 <= it <= 20
-type Place = Int where 0 <= it < 3
 
 fn label(cause: Cause) -> (Text, Need?) {
   match cause {
@@ -136,68 +135,6 @@ test "nothing lapses unannounced, and each cause is a line of that day's status"
           .filter(it => it.starts_with("missing") or it.starts_with("consent") or printed.has(it))
     }
   }
-}
-
-// This searches the whole printed value, so it also covers any field that's added later.
-test "a roster names nobody who has no record at the charity and no current consent to it" (
-  seed: u32,
-  start: Day,
-  place: Place,
-) {
-  set_time_limit(120s)
-  (here, today) = (charities[place], day(start))
-
-  // Cy keeps only what he has elsewhere, and the sessions that he supervised.
-  history = random_history(seed)
-  plain = Model.new(history, today, today)
-  own = history.filter_map(entry => match entry {
-    :check_result(it) if (it.volunteer, it.issuer) == ("cy", here) and it.on <= today => it.id
-    else => none
-  })
-
-  entries = history.filter(entry => match entry {
-    :check_result(it) => not own.has(it.id)
-    :revocation(it) => not own.has(it.id)
-    :borrowing(_) => false
-    :session(it) => (it.volunteer, it.charity) != ("cy", here) or it.on > today
-    :appointment(it) => (it.volunteer, it.charity) != ("cy", here)
-    :appointment_ended(it) => (it.volunteer, it.charity) != ("cy", here)
-    else => true
-  })
-
-  withdrawals = history.filter_map(entry => match entry {
-    :consent(it)
-      if it.volunteer == "cy"
-        and it.recipient == here
-        and plain.shows("cy", it.issuer, here, it.subject, today) => Record.consent_withdrawn(
-          ConsentWithdrawn {
-            volunteer: "cy",
-            issuer: it.issuer,
-            recipient: here,
-            subject: it.subject,
-            on: today,
-          }
-        )
-    else => none
-  })
-
-  answer = roster(Review.of(register_of(entries + withdrawals)), here, today, 90)
-  expect not "{answer}".contains("\"cy\"")
-}
-
-test "a session or a check that isn't shared today leaves no mark on someone's roster entries" (
-  seed: u32,
-  start: Day,
-  place: Place,
-) {
-  set_time_limit(120s)
-  (here, today) = (charities[place], day(start))
-  (whole, erased) = two_histories(seed, here, "ann", today)
-  [one, other] = [whole, erased].map(
-    entries => roster(Review.of(register_of(entries)), here, today, 90).roles
-      .flat_map(it => it.entries.filter(entry => entry.volunteer == "ann"))
-  ) else panic("there are two")
-  expect one == other
 }
 
 test "the histories reach every cause, shortcuts on a roster, and entries that a later consent would change" {

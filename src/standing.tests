@@ -2,8 +2,11 @@ import ./fixtures {
   accepts, appointed, consents, day, driver, failed, observed, passed, register_of, revoked,
   withdraws, worked,
 }
+import ./histories { Day, charities, last_day, people, random_history }
 import ./json_lines { read_register }
+import ./model { Model }
 import ./records { Record, Role }
+import ./report
 
 // Ann has been checked at the pantry and has observed there. She also worked under Cy, who isn't
 // cleared. The shelter accepts the pantry's checks and sessions.
@@ -119,4 +122,130 @@ test "a charity is told who supervised its own sessions, and the volunteer is to
     expect standing.sessions.map(found => found.session.id) == ["1", "2", "3", "4"]
     expect standing.sessions.all(found => found.session.supervisor == "bob")
   }
+}
+
+// The rest compare standings with the model, on random histories.
+
+fn counted_under(found: SessionFinding) -> Name? {
+  match found.verdict {
+    :counts => found.session.id
+    :counts_as_one_with(id) => id
+    else => none
+  }
+}
+
+test "every standing agrees with the model" (seed: u32, days_before_end: Day) {
+  set_time_limit(120s)
+  entries = random_history(seed)
+  today = day(last_day - days_before_end)
+  reviewed = Review.of(register_of(entries))
+  plain = Model.new(entries, day(0), today)
+  for person in people {
+    standings = for_volunteer(reviewed, person, today)
+    expect standings.map(it => it.role).sorted_by(id => (id.charity, id.role)) == plain.roles(today)
+    for it in standings {
+      role = plain.role(it.role, today) else panic("the model lists this role")
+      expect it.stage == plain.stage(person, it.role, today)
+      expect it.missing == plain.missing(person, role, today)
+      expect it.shortcuts == plain.shortcuts(person, role, today)
+      expect it.checks.map(found => (found.need, found.checked, found.verdict is :counts))
+        == plain.check_findings(person, role, today)
+      expect it.sessions.map(found => (found.session, counted_under(found)))
+        == plain.session_findings(person, role, today)
+      for found in it.sessions {
+        session = reviewed.register.sessions[found.session.id]
+        if found.verdict is :supervisor_not_cleared { expect not plain.who_was_cleared(session).0 }
+        if found.verdict is :not_ready { expect plain.who_was_cleared(session) == (true, false) }
+      }
+    }
+  }
+}
+
+fn as_told_to(here: Name, found: SessionFinding) -> SessionFinding {
+  if found.session.charity == here { return found }
+  SessionFinding { ..found, session: ShownSession { ..found.session, supervisor: none } }
+}
+
+test "a charity is told exactly what's shared with it, and the same stage" (
+  seed: u32,
+  days_before_end: Day,
+) {
+  set_time_limit(120s)
+  entries = random_history(seed)
+  today = day(last_day - days_before_end)
+  reviewed = Review.of(register_of(entries))
+  plain = Model.new(entries, day(0), today)
+  for person in people {
+    standings = for_volunteer(reviewed, person, today)
+    for here in charities {
+      expected = standings.filter(full => full.role.charity == here).map(full => Standing {
+        ..full,
+        shortcuts: [],
+        checks: full.checks.filter(found => plain.shows_check(found.checked, here, today)),
+        sessions: full.sessions
+          .filter(
+            found => plain.shows_session(reviewed.register.sessions[found.session.id], here, today)
+          )
+          .map(found => as_told_to(here, found)),
+      })
+
+      expect for_charity(reviewed, here, person, today) == expected
+    }
+  }
+}
+
+test "nothing is listed twice, and no two lines about a role's checks differ only in their verdict" (
+  seed: u32,
+  days_before_end: Day,
+) {
+  set_time_limit(120s)
+  today = day(last_day - days_before_end)
+  for it in for_volunteer(Review.of(register_of(random_history(seed))), "ann", today) {
+    expect Set.of(it.missing).size == it.missing.size
+    expect Set.of(it.sessions.map(found => found.session.id)).size == it.sessions.size
+    text = report.standings_text("ann", today, [it])
+    labels =
+      text.lines().filter(line => line.contains("), 2026-")).map(line => line.cut_last(':').0)
+    expect (labels.size, Set.of(labels).size) == (it.checks.size, it.checks.size)
+  }
+}
+
+test "the histories reach every stage and every verdict" {
+  var stages = Set<Stage?>(), verdicts = Set<Text>()
+  for seed in 0..40 {
+    reviewed = Review.of(register_of(random_history(u32(seed))))
+    for it in for_volunteer(reviewed, "ann", day(45)) {
+      stages.add(it.stage)
+      given = it.checks.map(found => found.verdict) + it.sessions.map(found => found.verdict)
+      for verdict in given { verdicts.add("{verdict}".cut('(').0) }
+    }
+  }
+
+  expect stages.size == 4
+  expect verdicts.size == 12
+}
+
+test "the histories have sessions that would be judged wrongly if roles were mixed up" {
+  set_time_limit(120s)
+  var wrong_supervisors = 0, carried = 0, kept_apart = 0
+  for seed in 0..20 {
+    reviewed = Review.of(register_of(random_history(u32(seed))))
+    for it in for_volunteer(reviewed, "ann", day(45)) {
+      for found in it.sessions {
+        Session { charity, role, supervisor, on, .. } = reviewed.register.sessions[found.session.id]
+        if charity != it.role.charity or role == it.role.role { continue }
+        if found.verdict is :counts { carried += 1 }
+        if found.verdict is :not_accepted { kept_apart += 1 }
+        if found.verdict is :supervisor_not_cleared
+            and for_charity(reviewed, charity, supervisor, on)
+              .any(other => other.stage == :independent) {
+          wrong_supervisors += 1
+        }
+      }
+    }
+  }
+
+  expect wrong_supervisors >= 10
+  expect carried >= 10
+  expect kept_apart >= 10
 }
