@@ -1,17 +1,16 @@
 import ./fixtures {
-  accepts, away, background, borrows, consents, day, driver, failed, needs_background, passed,
-  register_of, revoked, stops_accepting, withdraws,
+  accepts, ann_applying, away, background, borrows, consents, day, driver, failed, needs_background,
+  passed, register_of, revoked, stops_accepting, withdraws,
 }
 import ./records { Record }
 
 // Judges Ann's first check for the shelter, which takes one for 12 months and allows 30 days away.
 fn verdict(on: Int, entries: [Record]) -> Verdict {
-  filled = register_of(entries)
   need = Need { ..needs_background(), valid_months: 12 }
   role = Role { ..driver("shelter"), checks: [need], max_days_away: 30 }
-  volunteer = filled.volunteer("ann")
-  application = Application { volunteer, charity: filled.charity("shelter"), role, day: day(on) }
-  application.judge_check(volunteer.checks[0], need)
+  filled = register_of([Record.role(role)] + entries)
+  applying = ann_applying(filled, on)
+  applying.judge_check(applying.volunteer.checks[0], need)
 }
 
 // The pantry's check of day 10, which the shelter may use, and then these records.

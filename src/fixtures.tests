@@ -1,11 +1,14 @@
 // Helpers that the tests share. Unless a test says otherwise, a record is about Ann.
 import time { Date }
+import ./application { Application }
 import ./names { Name }
 import ./records {
   Acceptance, AcceptanceEnded, Appointment, Away, Borrowing, Check, CheckKind, Consent,
-  ConsentWithdrawn, Member, Need, Record, Revocation, Role, Session, Subject,
+  ConsentWithdrawn, Member, Need, Record, Revocation, Role, RoleId, Session, SessionKind, Subject,
 }
 import ./register { Register }
+
+pub const demo: [u8] = embed "../demo/records.jsonl"
 
 // Returns the date that's `number` days after 1 January 2026.
 pub fn day(number: Int) -> Date {
@@ -88,27 +91,38 @@ pub fn appointed(volunteer: Name, charity: Name, on: Int) -> Record {
   :appointment(Appointment { volunteer, charity, role: "driver", on: day(on) })
 }
 
-// These two are sessions as a driver at the pantry.
+// A session as a driver at the pantry.
+fn session(kind: SessionKind, id: Name, on: Int, volunteer: Name, supervisor: Name) -> Session {
+  Session { id, volunteer, supervisor, charity: "pantry", role: "driver", kind, on: day(on) }
+}
+
 pub fn observed(id: Name, on: Int, volunteer: Name = "ann", supervisor: Name = "bob") -> Record {
-  :session(Session {
-    id,
-    volunteer,
-    supervisor,
-    charity: "pantry",
-    role: "driver",
-    kind: :observation,
-    on: day(on),
-  })
+  :session(session(:observation, id, on, volunteer, supervisor))
 }
 
 pub fn worked(id: Name, on: Int, volunteer: Name = "ann", supervisor: Name = "bob") -> Record {
-  :session(Session {
-    id,
-    volunteer,
-    supervisor,
-    charity: "pantry",
-    role: "driver",
-    kind: :supervised,
-    on: day(on),
+  :session(session(:supervised, id, on, volunteer, supervisor))
+}
+
+const shelter_driver = RoleId { charity: "shelter", role: "driver" }
+const ann: Name = "ann"
+
+// Ann, considered as a driver at the shelter on this day.
+pub fn ann_applying(filled: Register, on: Int) -> Application {
+  filled.application(ann, shelter_driver, day(on))
+}
+
+// Leaves out some checks, and with them their revocations and all copies, which could name them.
+pub fn without_checks(entries: [Record], is_dropped: fn(Check) -> Bool) -> List<Record> {
+  dropped = entries.filter_map(entry => match entry {
+    :check_result(it) if is_dropped(it) => it.id
+    else => none
+  })
+
+  entries.filter(entry => match entry {
+    :check_result(it) => not dropped.has(it.id)
+    :revocation(it) => not dropped.has(it.id)
+    :borrowing(_) => false
+    else => true
   })
 }

@@ -1,7 +1,5 @@
-import ./fixtures { day, driver }
+import ./fixtures { day, demo, driver }
 import ./records { Member }
-
-const demo: [u8] = embed "../demo/records.jsonl"
 
 // Returns why the demo's records are refused, once some text in them has been replaced.
 fn refusal(before: Str, after: Str) -> Text {

@@ -1,8 +1,8 @@
 // Runs the real main on a simulated machine, and tests what all of its commands have in common.
 // Each command's own tests are in commands/.
 import server/scenarios { CommandResult, run_command, write_file }
+import ./fixtures { demo }
 
-pub const demo: [u8] = embed "../demo/records.jsonl"
 const samples = embed "../test/records/"
 
 pub fn with_tool(scene: fn()) {

@@ -1,6 +1,7 @@
 // A slow, plain version of the rules in NOTES.md. It searches the records themselves, and calls
 // none of the library's functions.
 import time { Date }
+import ./fixtures { without_checks }
 import ./names { Name }
 import ./records {
   Borrowing, Check, CheckKind, Consent, Need, Record, Role, RoleId, Session, SessionKind, Stage,
@@ -262,18 +263,8 @@ pub fn Model.role(self, id: RoleId, day: Date) -> Role? {
 
 // Leaves out the checks and sessions that are dated after today.
 pub fn up_to(entries: [Record], today: Date) -> List<Record> {
-  later = entries.filter_map(entry => match entry {
-    :check_result(it) if it.on > today => it.id
-    else => none
-  })
-
-  entries.filter(entry => match entry {
-    :check_result(it) => it.on <= today
-    :session(it) => it.on <= today
-    :revocation(it) => not later.has(it.id)
-    :borrowing(_) => false
-    else => true
-  })
+  without_checks(entries, it => it.on > today)
+    .filter(entry => not (entry is :session(it) and it.on > today))
 }
 
 // Leaves out every consent to this charity, past or future, unless its like is in force today, and

@@ -1,6 +1,6 @@
 // On random histories, tests that a charity learns nothing from what it may not see.
 import time { Date }
-import ./fixtures { day, register_of }
+import ./fixtures { day, register_of, without_checks }
 import ./histories { Day, Place, charities, last_day, people, random_history }
 import ./model { Model }
 import ./names { Name }
@@ -38,15 +38,9 @@ test "a roster names nobody who has no record at the charity and no current cons
   // Cy keeps only what he has elsewhere, and the sessions that he supervised.
   history = random_history(seed)
   plain = Model.new(history, today, today)
-  own = history.filter_map(entry => match entry {
-    :check_result(it) if (it.volunteer, it.issuer) == ("cy", here) and it.on <= today => it.id
-    else => none
-  })
-
-  entries = history.filter(entry => match entry {
-    :check_result(it) => not own.has(it.id)
-    :revocation(it) => not own.has(it.id)
-    :borrowing(_) => false
+  without_own =
+    without_checks(history, it => (it.volunteer, it.issuer) == ("cy", here) and it.on <= today)
+  entries = without_own.filter(entry => match entry {
     :session(it) => (it.volunteer, it.charity) != ("cy", here) or it.on > today
     :appointment(it) => (it.volunteer, it.charity) != ("cy", here)
     :appointment_ended(it) => (it.volunteer, it.charity) != ("cy", here)
@@ -80,19 +74,8 @@ test "erasing what a charity may not see changes nothing that it's told" (seed: 
   plain = Model.new(entries, today, today)
   reviewed = Review.of(register_of(entries))
   for here in charities {
-    var hidden = List<Name>()
-    for entry in entries {
-      if entry is :check_result(it) and not plain.shows_check(it, here, today) {
-        hidden.push(it.id)
-      }
-    }
-
-    erased = Review.of(register_of(entries.filter(entry => match entry {
-      :check_result(it) => not hidden.has(it.id)
-      :revocation(it) => not hidden.has(it.id)
-      else => true
-    })))
-
+    visible = without_checks(entries, it => not plain.shows_check(it, here, today))
+    erased = Review.of(register_of(visible))
     for person in people {
       expect for_charity(erased, here, person, today) == for_charity(reviewed, here, person, today)
     }
@@ -107,19 +90,11 @@ fn erase_hidden(
   person: Name,
   today: Date,
 ) -> List<Record> {
-  hidden = entries.filter_map(entry => match entry {
-    :check_result(it) if it.volunteer == person and not plain.shows_check(it, here, today) => it.id
-    :session(it) if it.volunteer == person and not plain.shows_session(it, here, today) => it.id
-    else => none
-  })
-
-  entries.filter(entry => match entry {
-    :check_result(it) => not hidden.has(it.id)
-    :revocation(it) => not hidden.has(it.id)
-    :session(it) => not hidden.has(it.id)
-    :borrowing(_) => false
-    else => true
-  })
+  without_checks(entries, it => it.volunteer == person and not plain.shows_check(it, here, today))
+    .filter(entry => match entry {
+      :session(it) => it.volunteer != person or plain.shows_session(it, here, today)
+      else => true
+    })
 }
 
 // Returns a history, with and without what's hidden. A session that the charity may see can rest on

@@ -1,7 +1,7 @@
 import random
 import ./fixtures {
-  accepts, away, background, consents, day, driver, failed, needs_background, passed, register_of,
-  revoked, withdraws,
+  accepts, ann_applying, away, background, consents, day, driver, failed, needs_background, passed,
+  register_of, revoked, withdraws,
 }
 import ./model { Model }
 import ./records { Check, Member, Outcome, Record, Role }
@@ -19,13 +19,7 @@ fn shortcuts_with(needs: List<Need>, more: List<Record>) -> List<(Int, Name, Int
     accepts("shelter", "clinic", 0),
   ]
   filled = register_of(first + more)
-  applying = Application {
-    volunteer: filled.volunteer("ann"),
-    charity: filled.charity("shelter"),
-    role,
-    day: day(50),
-  }
-
+  applying = ann_applying(filled, 50)
   missing = missing_steps(applying, Experience { observations: 0, supervised_sessions: 0 })
   shortcuts_for(applying, missing).map(it => {
     :get_checks(_, lacking) = it.step.task else panic("only a step for checks has a shortcut")

@@ -1,6 +1,6 @@
 import ./fixtures {
-  accepts, appointed, away, background, consents, day, driver, needs_background, passed, reference,
-  register_of,
+  accepts, ann_applying, appointed, away, background, consents, day, driver, needs_background,
+  passed, reference, register_of,
 }
 import ./records { AppointmentEnded, Record, Role }
 
@@ -10,14 +10,7 @@ fn steps(observations: Size, supervised_sessions: Size, entries: [Record]) -> Li
   references = Need { kind: :reference, needed_for: :independent, count: 2 }
   role = Role { ..driver("shelter"), checks: [needs_background(), references], max_days_away: 9 }
   filled = register_of([Record.role(role)] + entries)
-  applying = Application {
-    volunteer: filled.volunteer("ann"),
-    charity: filled.charity("shelter"),
-    role,
-    day: day(50),
-  }
-
-  missing_steps(applying, Experience { observations, supervised_sessions })
+  missing_steps(ann_applying(filled, 50), Experience { observations, supervised_sessions })
 }
 
 fn checked_and(more: List<Record>) -> List<Record> {

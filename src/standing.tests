@@ -1,5 +1,5 @@
 import ./fixtures {
-  accepts, appointed, consents, day, driver, failed, observed, passed, register_of, revoked,
+  accepts, appointed, consents, day, demo, driver, failed, observed, passed, register_of, revoked,
   withdraws, worked,
 }
 import ./histories { Day, charities, last_day, people, random_history }
@@ -101,8 +101,6 @@ test "a name that isn't on record is refused" {
   expect for_volunteer(review_with([]), "dee", day(0)) fails :unknown_volunteer("dee")
   expect for_charity(review_with([]), "zoo", "ann", day(0)) fails :unknown_charity("zoo")
 }
-
-const demo: [u8] = embed "../demo/records.jsonl"
 
 fn demo_review() -> Review { Review.of(read_register(demo.utf8_lossy())) }
 

@@ -1,23 +1,11 @@
 #!/usr/bin/env python3
 # Asks for a year's roster of 20,000 people in three roles, with much that lapses during the year.
-import datetime
-import json
-import os
-import subprocess
+from harness import day, records_file, run
 
 PEOPLE = 20_000
 ROLES = ("driver", "cook", "porter")
 
-
-# Day 0 is today.
-def day(number):
-    return str(datetime.date(2026, 6, 1) + datetime.timedelta(number))
-
-
-with open("records", "w") as out:
-    def add(type, **fields):
-        print(json.dumps({"type": type, **fields}), file=out)
-
+with records_file("records") as add:
     for name in ("pantry", "shelter"):
         add("charity", name=name)
     add("acceptance", charity="shelter", issuer="pantry", kind="background", on=day(-400))
@@ -49,15 +37,15 @@ with open("records", "w") as out:
                 role="driver", kind="supervised" if s else "observation", on=day(start + 7 * s))
 
 
-def run(*arguments):
-    command = [os.environ["PROGRAM"], *arguments, "--today", day(0), "--days", "366"]
-    return subprocess.run(command, check=True, stdout=subprocess.PIPE, text=True, timeout=30).stdout
+def look_ahead(*arguments):
+    return run(*arguments, "--days", "366", timeout=30)
 
 
-roster = run("roster", "records", "shelter")
+roster = look_ahead("roster", "records", "shelter")
 assert sum(line.startswith("  v") for line in roster.splitlines()) == PEOPLE * len(ROLES)
 
 # The last background checks are from day -61, and so lapse on day 304.
 assert roster.count("no supervisor") == len(ROLES)
 assert roster.count(f"  no supervisor from {day(304)} to {day(366)}\n") == len(ROLES)
-assert run("outlook", "records", "v299").count(f"from {day(304)}: may not take part") == len(ROLES)
+outlook = look_ahead("outlook", "records", "v299")
+assert outlook.count(f"from {day(304)}: may not take part") == len(ROLES)

@@ -1,9 +1,6 @@
 #!/usr/bin/env python3
 # Runs each command on a large network, with a long line of supervisors and a long line of copies.
-import datetime
-import json
-import os
-import subprocess
+from harness import day, records_file, run
 
 CHARITIES = 200
 VOLUNTEERS = 20_000
@@ -11,15 +8,8 @@ COPIES = 20_000
 VETERAN_SESSIONS = 5_000
 
 
-def day(number):
-    return str(datetime.date(2000, 1, 1) + datetime.timedelta(number))
-
-
 def write_records(path, *more):
-    with open(path, "w") as out:
-        def add(type, **fields):
-            print(json.dumps({"type": type, **fields}), file=out)
-
+    with records_file(path) as add:
         def session(id, volunteer, supervisor, kind, on):
             add("session", id=id, volunteer=volunteer, supervisor=supervisor, charity="c0",
                 role="driver", kind=kind, on=day(on))
@@ -58,25 +48,24 @@ def write_records(path, *more):
             add(**record)
 
 
-def run(*arguments):
-    command = [os.environ["PROGRAM"], *arguments, "--today", day(5 * VOLUNTEERS)]
-    return subprocess.run(command, check=True, stdout=subprocess.PIPE, text=True).stdout
+def ask(*arguments):
+    return run(*arguments, today=day(5 * VOLUNTEERS))
 
 
 last = f"v{VOLUNTEERS - 1}"
 write_records("records")
-assert "driver at c0: may work independently" in run("status", "records", last)
-assert run("status", "records", "v1").count("driver at c199: may not take part") == 1
-assert "c0" not in run("share", "records", last, "c1")
-assert len(run("trace", "records", f"k{COPIES - 1}").splitlines()) == COPIES + 1
-assert run("roster", "records", "c0", "--days", "366").count("independently\n") == VOLUNTEERS
-assert run("outlook", "records", "v1", "--days", "366").count("driver at") == 1
+assert "driver at c0: may work independently" in ask("status", "records", last)
+assert ask("status", "records", "v1").count("driver at c199: may not take part") == 1
+assert "c0" not in ask("share", "records", last, "c1")
+assert len(ask("trace", "records", f"k{COPIES - 1}").splitlines()) == COPIES + 1
+assert ask("roster", "records", "c0", "--days", "366").count("independently\n") == VOLUNTEERS
+assert ask("outlook", "records", "v1", "--days", "366").count("driver at") == 1
 
 # If the first supervisor's check is revoked from the start, nobody's training was sound.
 write_records("revoked", {"type": "revocation", "id": "b0", "on": day(0)})
-assert "driver at c0: may observe" in run("share", "revoked", last, "c0")
+assert "driver at c0: may observe" in ask("share", "revoked", last, "c0")
 
 # A withdrawal that's entered last leaves every other copy without consent.
 write_records("withdrawn", {"type": "consent_withdrawn", "volunteer": "v0", "issuer": "c0",
                             "recipient": "c1", "subject": "background", "on": day(0)})
-assert run("trace", "withdrawn", f"k{COPIES - 1}").count("without consent") == COPIES // 2
+assert ask("trace", "withdrawn", f"k{COPIES - 1}").count("without consent") == COPIES // 2

@@ -1,23 +1,11 @@
 #!/usr/bin/env python3
 # Asks about someone who has a reference at each of 200 charities, all of which accept each other's.
-import datetime
-import json
-import os
-import subprocess
+from harness import day, records_file, run
 
 CHARITIES = 200
 PARTNERS = CHARITIES - 1
 
-
-# Day 0 is today.
-def day(number):
-    return str(datetime.date(2026, 6, 1) + datetime.timedelta(number))
-
-
-with open("records", "w") as out:
-    def add(type, **fields):
-        print(json.dumps({"type": type, **fields}), file=out)
-
+with records_file("records") as add:
     add("volunteer", name="ann")
     for c in range(CHARITIES):
         add("charity", name=f"c{c}")
@@ -40,9 +28,7 @@ with open("records", "w") as out:
 
 
 def shortcuts(*arguments):
-    command = [os.environ["PROGRAM"], *arguments, "--today", day(0)]
-    answer = subprocess.run(command, check=True, stdout=subprocess.PIPE, text=True, timeout=30)
-    return answer.stdout.count("references would supply 1\n")
+    return run(*arguments, timeout=30).count("references would supply 1\n")
 
 
 today = PARTNERS * PARTNERS

@@ -1,15 +1,8 @@
 #!/usr/bin/env python3
 # Times a supervisor who has many sessions that don't count, and is away every weekend.
-import datetime
-import json
-import os
-import subprocess
+from harness import day, records_file, run
 
 SESSIONS = 8_000
-
-
-def day(number):
-    return str(datetime.date(2000, 1, 3) + datetime.timedelta(number))
 
 
 def workday(number):
@@ -17,11 +10,8 @@ def workday(number):
 
 
 # Ann drives at the pantry, and later supervises Bob, who is learning to cook at the shelter.
-def run(is_accepted=True, has_consent=True, max_days_away=90):
-    with open("records", "w") as out:
-        def add(type, **fields):
-            print(json.dumps({"type": type, **fields}), file=out)
-
+def check(is_accepted=True, has_consent=True, max_days_away=90):
+    with records_file("records") as add:
         for name in ("pantry", "shelter"):
             add("charity", name=name)
         for name in ("ann", "bob", "cy"):
@@ -43,18 +33,16 @@ def run(is_accepted=True, has_consent=True, max_days_away=90):
             add("session", id=f"b{s}", volunteer="bob", supervisor="ann", charity="shelter",
                 role="cook", kind="supervised", on=workday(SESSIONS + s % 3))
 
-    command = [os.environ["PROGRAM"], "share", "records", "bob", "shelter", "--today", day(20_000)]
-    answer = subprocess.run(command, check=True, stdout=subprocess.PIPE, text=True, timeout=30)
-    assert "cook at shelter: may work independently" in answer.stdout
+    answer = run("share", "records", "bob", "shelter", today=day(20_000), timeout=30)
+    assert "cook at shelter: may work independently" in answer
 
     # A year before Ann's last session, her entry changes twice for each weekend that's left.
-    command = [os.environ["PROGRAM"], "outlook", "records", "ann", "--days", "366",
-               "--today", workday(SESSIONS - 5 * 52)]
-    answer = subprocess.run(command, check=True, stdout=subprocess.PIPE, text=True, timeout=30)
-    assert answer.stdout.split("\n\n")[1].count("  from ") == 2 * 52
+    answer = run("outlook", "records", "ann", "--days", "366", today=workday(SESSIONS - 5 * 52),
+                 timeout=30)
+    assert answer.split("\n\n")[1].count("  from ") == 2 * 52
 
 
-run(is_accepted=False)
-run(has_consent=False)
-run(max_days_away=1)
-run()
+check(is_accepted=False)
+check(has_consent=False)
+check(max_days_away=1)
+check()

@@ -1,28 +1,18 @@
 #!/usr/bin/env python3
 # Times a year's roster of people who have each worked weekly for ten years, in one of 30 roles.
 # The argument is the number of people.
-import datetime
-import json
-import os
 import resource
-import subprocess
 import sys
+
+from harness import day, records_file, run
 
 PEOPLE = int(sys.argv[1]) if len(sys.argv) > 1 else 60
 ROLES = 30
 
 
-# Day 0 is today.
-def day(number):
-    return str(datetime.date(2026, 6, 1) + datetime.timedelta(number))
-
-
 # With no limit in `months`, the earlier years lapse because everyone then took a long break.
 def write_records(path, weeks, months=12, carries_over=False, holidays=0):
-    with open(path, "w") as out:
-        def add(type, **fields):
-            print(json.dumps({"type": type, **fields}), file=out)
-
+    with records_file(path) as add:
         add("charity", name="shelter")
         add("volunteer", name="bob")
         for r in range(ROLES):
@@ -53,14 +43,12 @@ def cpu_seconds():
 
 # Returns the roster and its CPU seconds. That's the best of three runs, as the machine may be busy.
 def roster(path, days):
-    command = [os.environ["PROGRAM"], "roster", path, "shelter", "--today", day(0),
-               "--days", str(days)]
     times = []
     for _ in range(3):
         before = cpu_seconds()
-        answer = subprocess.run(command, check=True, stdout=subprocess.PIPE, text=True)
+        answer = run("roster", path, "shelter", "--days", str(days))
         times.append(cpu_seconds() - before)
-    return answer.stdout, min(times)
+    return answer, min(times)
 
 
 # Returns the seconds for a year's roster from one year's sessions, and then for today's and a

@@ -1,6 +1,7 @@
 // What `outlook` prints.
 import server/scenarios { CommandResult, run_command, write_file }
-import ../main { demo, run_on, with_tool }
+import ../fixtures { demo }
+import ../main { run_on, with_tool }
 
 test "the demo warns Ann of the day that she may no longer drive for the shelter" with scenarios {
   with_tool(() => {

@@ -1,6 +1,7 @@
 // What `share` prints.
 import server/scenarios { CommandResult, run_command, write_file }
-import ../main { demo, run_on, with_tool }
+import ../fixtures { demo }
+import ../main { run_on, with_tool }
 
 test "share leaves out what the charity may not see" with scenarios {
   with_tool(() => {

@@ -1,6 +1,7 @@
 // What `status` prints: stages and reasons, then sessions, then shortcuts.
 import server/scenarios { CommandResult, run_command, write_file }
-import ../main { demo, run_on, with_tool }
+import ../fixtures { demo }
+import ../main { run_on, with_tool }
 
 test "status gives each role's stage, missing steps and reasons" with scenarios {
   with_tool(() => {

@@ -1,6 +1,7 @@
 // What `trace` prints.
 import server/scenarios { CommandResult, run_command, write_file }
-import ../main { demo, refusal, run_on, with_tool }
+import ../fixtures { demo }
+import ../main { refusal, run_on, with_tool }
 
 test "trace follows a copy back to its issuer" with scenarios {
   with_tool(() => {
