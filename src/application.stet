@@ -146,11 +146,10 @@ pub fn Application.is_failed_by(self, issuer: Name, kind: CheckKind) -> Bool {
 }
 
 // Says whether a check would count, if the volunteer also consented to share this partner's checks
-// of its kind.
+// of its kind. The answer only holds for a partner that has no failure of that kind.
 pub fn Application.would_count(self, checked: Check, need: Need, partner: Name) -> Bool {
-  proved require not @is_failed_by(partner, checked.kind)
   claim every after: Application {
-    if @adds_consent(after, partner, checked.kind) {
+    if @adds_consent(after, partner, checked.kind) and not @is_failed_by(partner, checked.kind) {
       result == (after.judge_check(checked, need) is :counts)
     }
   }

@@ -1,11 +1,11 @@
 // Finds the partners whose checks would make a missing step smaller, if the volunteer shared them.
 import ./application { Application }
-import ./names { Name, source_key }
+import ./names { Name }
 import ./profiles { Sharing, Volunteer }
 import ./records { Check, CheckKind, Count, Need, Positive, Session }
 import ./stages {
-  Step, has_no_fewer_sources, has_same_sources, has_source, is_shortfall, meets, source_count,
-  sources_among, sources_that_count,
+  Step, count_sources, has_no_fewer_sources, has_same_sources, is_shortfall, meets, source_count,
+  sources_that_count,
 }
 
 // With consent to share the partner's checks of this kind, the step would ask for `supplies` fewer.
@@ -132,30 +132,17 @@ fn left_with_consent(applying: Application, needs: [Need], partner: Name) -> Cou
   left
 }
 
+// Returns how many sources would count toward this need, if the partner's checks were shared too.
 fn sources_with_consent(applying: Application, need: Need, partner: Name) -> Size {
-  spec checks = applying.volunteer.checks
-
   proved require not applying.is_failed_by(partner, need.kind)
   claim every after: Application {
     if applying.adds_consent(after, partner, need.kind) { result == source_count(after, need) }
   }
 
-  var sources = Set<Text>()
-  for at, checked in applying.volunteer.checks {
-    invariant every after: Application {
-      if applying.adds_consent(after, partner, need.kind) {
-        sources.size == sources_among(checks[..at], after, need) and every key: Text {
-          sources.has(key) == has_source(checks[..at], key, after, need)
-        }
-      }
-    }
-
-    if checked.kind == need.kind and applying.would_count(checked, need, partner) {
-      sources.add(source_key(checked.source))
-    }
-  }
-
-  sources.size
+  count_sources(
+    applying.volunteer.checks,
+    checked => checked.kind == need.kind and applying.would_count(checked, need, partner),
+  )
 }
 
 // The terms that the claims use.

@@ -87,60 +87,62 @@ fn missing_sessions(role: Role, experience: Experience) -> List<Step> {
   missing
 }
 
-// A referee who wrote to two charities has still given only one reference.
+// Returns how many sources have a check that counts toward this need.
 pub fn sources_that_count(applying: Application, need: Need) -> Size {
-  spec checks = applying.volunteer.checks
-  spec counting = checks.count(checked => meets(checked, need, applying))
-
-  claim min(counting, 1) <= result <= counting
-  claim result == source_keys(applying, need).size
   claim result == source_count(applying, need)
+
+  count_sources(
+    applying.volunteer.checks,
+    checked => checked.kind == need.kind and applying.judge_check(checked, need) is :counts,
+  )
+}
+
+// A referee who wrote to two charities has still given only one reference.
+pub fn count_sources(checks: [Check], counts: pure fn(Check) -> Bool) -> Size {
+  claim min(checks.count(counts), 1) <= result <= checks.count(counts)
+  claim every applying: Application {
+    every need: Need {
+      if checks.all(checked => counts(checked) == meets(checked, need, applying)) {
+        result == sources_among(checks, applying, need)
+      }
+    }
+  }
 
   // One name is never taken for two, nor two for one.
   claim (result >= 2) == any one in checks {
     any other in checks {
-      meets(one, need, applying)
-        and meets(other, need, applying)
-        and source_key(one.source) != source_key(other.source)
+      counts(one) and counts(other) and source_key(one.source) != source_key(other.source)
     }
   }
-
-  source_keys(applying, need).size
-}
-
-fn source_keys(applying: Application, need: Need) -> Set<Text> {
-  spec checks = applying.volunteer.checks
-
-  // It has the source of each check that counts, as its key, and no others.
-  claim every checked in checks {
-    if meets(checked, need, applying) { result.has(source_key(checked.source)) }
-  }
-
-  claim every key in result {
-    any checked in checks {
-      meets(checked, need, applying) and source_key(checked.source) == key
-    }
-  }
-
-  claim result.size <= checks.count(checked => meets(checked, need, applying))
-  claim result.size == source_count(applying, need)
 
   var sources = Set<Text>()
-  for at, checked in applying.volunteer.checks {
+  for at, checked in checks {
+    // It has the source of each check that counts, as its key, and no others.
     invariant every done in checks[..at] {
-      if meets(done, need, applying) { sources.has(source_key(done.source)) }
+      if counts(done) { sources.has(source_key(done.source)) }
     }
 
-    invariant every key in sources { has_source(checks[..at], key, applying, need) }
-    invariant sources.size <= checks[..at].count(done => meets(done, need, applying))
-    invariant sources.size == sources_among(checks[..at], applying, need)
-
-    if checked.kind == need.kind and applying.judge_check(checked, need) is :counts {
-      sources.add(source_key(checked.source))
+    invariant every key in sources {
+      any done in checks[..at] { counts(done) and source_key(done.source) == key }
     }
+
+    invariant sources.size <= checks[..at].count(counts)
+    invariant every applying: Application {
+      every need: Need {
+        if checks.all(it => counts(it) == meets(it, need, applying)) {
+          sources.size == sources_among(checks[..at], applying, need)
+        }
+      }
+    }
+
+    if counts(checked) { sources.add(source_key(checked.source)) }
   }
 
-  sources
+  prove (sources.size >= 2) == any one in sources {
+    any other in sources { one != other }
+  }
+
+  sources.size
 }
 
 // The terms that the claims use.
@@ -154,7 +156,7 @@ pub spec fn source_count(applying: Application, need: Need) -> Int {
   sources_among(applying.volunteer.checks, applying, need)
 }
 
-pub spec fn sources_among(checks: [Check], applying: Application, need: Need) -> Int {
+spec fn sources_among(checks: [Check], applying: Application, need: Need) -> Int {
   last = checks.last() else return 0
   earlier = checks[..checks.size - 1]
   is_new =
@@ -173,7 +175,7 @@ spec fn keys_among(checks: [Check], applying: Application, need: Need) -> [Text]
   if meets(last, need, applying) and not earlier.has(key) { earlier + [key] } else { earlier }
 }
 
-pub spec fn has_source(checks: [Check], key: Text, applying: Application, need: Need) -> Bool {
+spec fn has_source(checks: [Check], key: Text, applying: Application, need: Need) -> Bool {
   any checked in checks {
     meets(checked, need, applying) and source_key(checked.source) == key
   }
