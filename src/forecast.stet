@@ -3,7 +3,7 @@ import time { Date }
 import ./application { Application, quiet_days_count_alike }
 import ./names { Name }
 import ./profiles { Charity, Volunteer }
-import ./records { Need, RoleId, Stage }
+import ./records { Need, RoleId, Stage, other_needs }
 import ./review {
   Review, alike_has_same_steps, are_the_steps, lapsed_add_nothing, order_is_ignored, steps_given,
   steps_of_review,
@@ -227,8 +227,8 @@ fn stopped_checks(before: Application, now: Application) -> List<Cause> {
       if checked.kind != need.kind or before.judge_check(checked, need) is not :counts { continue }
       verdict = now.judge_check(checked, need)
       if verdict is :counts { continue }
-      other_needs = now.role.checks.filter(other => other.kind == need.kind and other != need)
-      causes.push(:check_stops(CheckFinding { need, checked, verdict }, other_needs))
+      found = CheckFinding { need, checked, verdict }
+      causes.push(:check_stops(found, other_needs(need, now.role.checks)))
     }
   }
 

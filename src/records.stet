@@ -83,6 +83,11 @@ pub data Need {
   valid_months: Positive? = none,
 }
 
+// Returns the rest of a role's needs that are for the same kind of check as this one.
+internal fn other_needs(need: Need, needs: [Need]) -> List<Need> {
+  needs.filter(other => other.kind == need.kind and other != need)
+}
+
 // A charity accepts the checks of one kind that a partner has issued itself.
 pub data Acceptance { charity: Name, issuer: Name, kind: CheckKind, on: Date, until: Date? = none }
   where on <= (until else on), "ends before it begins"

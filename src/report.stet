@@ -3,7 +3,7 @@ import time { Date }
 import ./application { Verdict }
 import ./forecast { Cause, Entry, Span }
 import ./names { Name }
-import ./records { Borrowing, Check, CheckKind, Need, SessionKind, Stage }
+import ./records { Borrowing, Check, CheckKind, Need, SessionKind, Stage, other_needs }
 import ./register { Trail }
 import ./roster { Outlook, Roster }
 import ./shortcuts { Shortcut }
@@ -68,8 +68,9 @@ pub fn standings_text(volunteer: Name, today: Date, standings: [Standing]) -> Te
   for standing in standings {
     text.add("\n{standing.role.role} at {standing.role.charity}: {permission(standing.stage)}\n")
     text.add(steps_text(standing.missing, standing.shortcuts, "  "))
+    needs = needs_in(standing.checks)
     for found in standing.checks {
-      text.add("  {check_text(found, other_needs(found, standing))}\n")
+      text.add("  {check_text(found, other_needs(found.need, needs))}\n")
     }
 
     for found in standing.sessions.sorted_by(found => found.session.on) {
@@ -158,11 +159,11 @@ fn shortcut_text(shortcut: Shortcut) -> Text {
   "consent to share {partner}'s {check_noun(kind)}s would supply {supplies}"
 }
 
-// Returns the role's other needs that this check is judged for.
-fn other_needs(found: CheckFinding, standing: Standing) -> List<Need> {
-  standing.checks
-    .filter(other => other.checked.id == found.checked.id and other.need != found.need)
-    .map(other => other.need)
+// A check is judged for every need of its kind, so none that bears on these findings is left out.
+fn needs_in(findings: [CheckFinding]) -> List<Need> {
+  var needs = List<Need>()
+  for found in findings { needs.push_unique(found.need) }
+  needs
 }
 
 fn check_text(found: CheckFinding, others: [Need]) -> Text {
