@@ -267,7 +267,8 @@ pub spec fn Application.has_lapsed_through(self, date: Date) -> Bool {
   }
 }
 
-spec fn Application.is_shared(self, checked: Check) -> Bool {
+// The charity may see this check on this day.
+pub spec fn Application.is_shared(self, checked: Check) -> Bool {
   checked.issuer == @charity.name or @has_consent_for(checked)
 }
 

@@ -2,7 +2,7 @@
 import ./application { Application }
 import ./names { Name }
 import ./profiles { Sharing, Volunteer }
-import ./records { Check, CheckKind, Count, Need, Positive, Session }
+import ./records { CheckKind, Count, Need, Positive, Session }
 import ./stages {
   Step, count_sources, has_no_fewer_sources, has_same_sources, is_shortfall, meets, source_count,
   sources_that_count,
@@ -89,7 +89,7 @@ fn unshared_partners(applying: Application, kind: CheckKind) -> List<Name> {
   for at, checked in applying.volunteer.checks {
     invariant every partner: Name {
       partners.has(partner) == applying.volunteer.checks[..at].any(
-        done => done.issuer == partner and is_unshared(done, kind, applying)
+        done => done.issuer == partner and done.kind == kind and not applying.is_shared(done)
       )
     }
 
@@ -220,14 +220,9 @@ spec fn is_real(step: Step, applying: Application) -> Bool {
 }
 
 spec fn holds_unshared(partner: Name, kind: CheckKind, applying: Application) -> Bool {
-  applying.volunteer.checks.any(it => it.issuer == partner and is_unshared(it, kind, applying))
-}
-
-spec fn is_unshared(checked: Check, kind: CheckKind, applying: Application) -> Bool {
-  here = applying.charity.name
-  checked.kind == kind
-    and checked.issuer != here
-    and not applying.volunteer.consents_to_check(checked, here, applying.day)
+  applying.volunteer.checks.any(
+    it => it.issuer == partner and it.kind == kind and not applying.is_shared(it)
+  )
 }
 
 // A consent that shares no new check makes no step smaller.

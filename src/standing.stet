@@ -305,7 +305,7 @@ spec fn lists_findings(
   has_checks = every found: CheckFinding {
     standing.checks.has(found)
       == (is_check_finding(found, applying)
-        and (reader is :volunteer or is_shared_check(found.checked, applying)))
+        and (reader is :volunteer or applying.is_shared(found.checked)))
   }
 
   has_checks
@@ -367,11 +367,6 @@ spec fn is_finding_on(
     and (if is_named { supervisor == session.supervisor } else { supervisor is none })
     and reviewed.register.sessions.get(session.id) == session
     and found.verdict == reviewed.judge_session(applying, session)
-}
-
-spec fn is_shared_check(checked: Check, applying: Application) -> Bool {
-  here = applying.charity.name
-  checked.issuer == here or applying.volunteer.consents_to_check(checked, here, applying.day)
 }
 
 spec fn is_shared_session(session: Session, reviewed: Review, applying: Application) -> Bool {
