@@ -92,7 +92,7 @@ pub fn appointed(volunteer: Name, charity: Name, on: Int) -> Record {
 }
 
 // A session as a driver at the pantry.
-fn session(kind: SessionKind, id: Name, on: Int, volunteer: Name, supervisor: Name) -> Session {
+pub fn session(kind: SessionKind, id: Name, on: Int, volunteer: Name, supervisor: Name) -> Session {
   Session { id, volunteer, supervisor, charity: "pantry", role: "driver", kind, on: day(on) }
 }
 

@@ -5,11 +5,10 @@ import ./names { Name }
 import ./profiles { Charity, Volunteer }
 import ./records { Need, RoleId, Stage, other_needs }
 import ./review {
-  Review, alike_has_same_steps, are_the_steps, lapsed_add_nothing, order_is_ignored, steps_given,
-  steps_of_review,
+  Review, alike_has_same_steps, lapsed_add_nothing, order_is_ignored, steps_of_review,
 }
 import ./shortcuts { Shortcut, are_about, are_shortcuts, sessions_are_ignored, shortcuts_for }
-import ./stages { Step, reaches, stage_reached }
+import ./stages { Step, are_the_steps, missing_steps, reaches, stage_reached }
 import ./standing { CheckFinding, SessionFinding, ShownSession, shown }
 
 // How far to look beyond today.
@@ -131,7 +130,7 @@ fn follow(known: Volunteer, charity: Charity, role: Name, window: Span) -> Entry
   claim result.cites_only(known)
 
   at_first = application_on(known, charity, role, window.first)
-  var day = window.first, latest = steps_on(at_first)
+  var day = window.first, latest = missing_steps(at_first, known.sessions)
   var entry = Entry {
     volunteer: known.name,
     role: RoleId { charity: charity.name, role },
@@ -154,7 +153,7 @@ fn follow(known: Volunteer, charity: Charity, role: Name, window: Span) -> Entry
     if turn > window.last.day_number() { break }
     day = Date.from_day_number(turn)
     applying = application_on(known, charity, role, day)
-    steps = steps_on(applying)
+    steps = missing_steps(applying, known.sessions)
     spec before = entry
     if not have_same_steps(steps, latest) {
       causes = causes_of_change(applying, Date.from_day_number(turn - 1))
@@ -196,12 +195,6 @@ fn next_turn(known: Volunteer, charity: Charity, role: Name, day: Date) -> Int {
 fn application_on(volunteer: Volunteer, charity: Charity, name: Name, day: Date) -> Application {
   role = charity.role_on(name, day) else panic("a role that has begun never ends")
   Application { volunteer, charity, role, day }
-}
-
-fn steps_on(applying: Application) -> List<Step> {
-  claim are_the_steps(result, applying, applying.volunteer.sessions)
-
-  steps_given(applying, applying.volunteer.sessions)
 }
 
 fn have_same_steps(one: [Step], other: [Step]) -> Bool {

@@ -1,13 +1,12 @@
 // Decides which sessions were sound. That depends on the supervisor's own sessions, and so on back
 // to someone who was appointed, so a review goes through all of them once, oldest first.
-import time { Date }
 import ./application { Application, Verdict, count_alike }
 import ./names { Name }
-import ./records { Count, Session, SessionKind, Shift, Stage }
+import ./records { Session, Shift, Stage }
 import ./register { Register }
 import ./stages {
-  Experience, Step, is_cleared, is_missing, missing_steps, reaches, stage_reached,
-  alike_lacks_the_same,
+  Step, alike_lacks_the_same, are_the_steps, counted, is_cleared, is_missing, missing_steps,
+  reaches, stage_reached,
 }
 
 // It holds its own register, so that no record can be added behind its back.
@@ -84,19 +83,11 @@ pub fn Review.of(take register: Register) -> Review {
   Review { register, sound, firsts, flaws }
 }
 
-internal fn Review.missing_steps(self, applying: Application) -> List<Step> {
-  claim result.all_distinct(step => step)
-  claim every step: Step { result.has(step) == @lacks(applying, step) }
-  claim every stage: Stage {
-    result.all(step => Int(step.needed_for) > Int(stage)) == @clears(applying, stage)
-  }
-
-  steps_with(applying, @sound)
-}
-
 // Returns the first sound session of each of the person's shifts, oldest first.
-internal fn Review.sound_sessions(self, person: Name) -> [Session] {
-  if @sound.get(person) is some(sessions) { sessions } else { [] }
+internal fn Review.sound_sessions(self, person: Name) -> [Session] { found_so_far(@sound, person) }
+
+fn found_so_far(sound: SoundSessions, person: Name) -> [Session] {
+  if sound.get(person) is some(sessions) { sessions } else { [] }
 }
 
 // A session has to be sound where it took place, and then has to carry over to this role.
@@ -156,56 +147,7 @@ fn stage_during(
     panic("the register only takes a session whose people and role it knows")
   }
 
-  stage_reached(steps_with(applying, sound))
-}
-
-fn steps_with(applying: Application, sound: SoundSessions) -> List<Step> {
-  claim every stage: Stage {
-    result.all(step => Int(step.needed_for) > Int(stage)) == is_cleared_by(sound, applying, stage)
-  }
-
-  sessions = sound.get(applying.volunteer.name) else return steps_given(applying, [])
-  steps_given(applying, sessions)
-}
-
-// `sessions` are some or all of the volunteer's sound ones.
-internal fn steps_given(applying: Application, sessions: [Session]) -> List<Step> {
-  claim are_the_steps(result, applying, sessions)
-
-  role = applying.role
-  missing_steps(applying, Experience {
-    observations: count_up_to(role.observations, :observation, sessions, applying),
-    supervised_sessions: count_up_to(role.supervised_sessions, :supervised, sessions, applying),
-  })
-}
-
-// This runs twice for every session on record, so it stops once it has found enough. It starts with
-// the newest, which are the least likely to have lapsed. Measuring absences is the slow part, so it
-// only judges a session that could still count.
-fn count_up_to(
-  enough: Count,
-  kind: SessionKind,
-  sessions: [Session],
-  applying: Application,
-) -> Size {
-  claim result == min(enough, counted(sessions, kind, applying))
-
-  var found: Size = 0, lapsed_through: Date? = none
-  for session in reverse sessions {
-    invariant if lapsed_through is some(date) { applying.has_lapsed_through(date) }
-
-    if found == enough { break }
-    if session.kind != kind or (lapsed_through is some(date) and session.on <= date) { continue }
-    if not applying.role.accepts_session(session) or not applying.may_see_session(session) {
-      continue
-    }
-
-    verdict = applying.judge_sound_session(session)
-    if verdict is :counts { found += 1 }
-    if verdict is :lapsed_away { lapsed_through = session.on }
-  }
-
-  found
+  stage_reached(missing_steps(applying, found_so_far(sound, person)))
 }
 
 // The terms that the claims use.
@@ -224,21 +166,6 @@ internal spec fn Review.lacks(self, applying: Application, step: Step) -> Bool {
   )
 }
 
-// These are exactly the missing steps, and they stand before just the stages that aren't reached.
-internal spec fn are_the_steps(steps: [Step], applying: Application, sessions: [Session]) -> Bool {
-  opaque
-  observed = counted(sessions, :observation, applying)
-  worked = counted(sessions, :supervised, applying)
-  has_steps = every step: Step {
-    steps.has(step) == is_missing(step, applying, observed, worked)
-  }
-
-  has_steps and steps.all_distinct(step => step) and every stage: Stage {
-    steps.all(step => Int(step.needed_for) > Int(stage))
-      == is_cleared(applying, observed, worked, stage)
-  }
-}
-
 internal spec fn Review.finds_sound(self, session: Session) -> Bool {
   is_sound(@register, @sound, session)
 }
@@ -246,12 +173,6 @@ internal spec fn Review.finds_sound(self, session: Session) -> Bool {
 spec fn Review.is_counted(self, session: Session, applying: Application) -> Bool {
   sessions_of(@sound, session.volunteer).has(session)
     and applying.judge_sound_session(session) is :counts
-}
-
-spec fn counted(sessions: [Session], kind: SessionKind, applying: Application) -> Int {
-  sessions.count(
-    session => session.kind == kind and applying.judge_sound_session(session) is :counts
-  )
 }
 
 spec fn sessions_of(sound: SoundSessions, person: Name) -> [Session] {

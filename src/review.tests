@@ -42,7 +42,8 @@ fn Review.stage(
   person: Name = "ann",
   role: Name = "driver",
 ) -> Stage? {
-  stage_reached(@missing_steps(@register.application(person, RoleId { charity, role }, day(on))))
+  applying = @register.application(person, RoleId { charity, role }, day(on))
+  stage_reached(missing_steps(applying, @sound_sessions(person)))
 }
 
 fn Review.verdict(self, id: Name, charity: Name, on: Int) -> Verdict {

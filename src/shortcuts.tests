@@ -6,7 +6,7 @@ import ./fixtures {
 import ./model { Model }
 import ./records { Check, Member, Outcome, Record, Role }
 import ./review { Review }
-import ./stages { Experience, missing_steps }
+import ./stages { missing_steps }
 import ./standing { Standing, for_volunteer }
 
 // Ann's shortcuts on day 50 at the shelter, which accepts the other two's background checks. Each
@@ -20,7 +20,7 @@ fn shortcuts_with(needs: List<Need>, more: List<Record>) -> List<(Int, Name, Int
   ]
   filled = register_of(first + more)
   applying = ann_applying(filled, 50)
-  missing = missing_steps(applying, Experience { observations: 0, supervised_sessions: 0 })
+  missing = missing_steps(applying, [])
   shortcuts_for(applying, missing).map(it => {
     :get_checks(_, lacking) = it.step.task else panic("only a step for checks has a shortcut")
     (lacking, it.partner, Int(it.supplies))

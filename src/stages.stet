@@ -1,10 +1,11 @@
 // Works out which steps a volunteer is missing for a role, and so what they may do.
+import time { Date }
 import ./application { Application, count_alike }
 import ./names { source_key }
-import ./records { Check, CheckKind, Need, Role, SessionKind, Stage }
+import ./records { Check, CheckKind, Count, Need, Role, Session, SessionKind, Stage }
 
 // How many sessions of each kind count toward the role. Any beyond its needs may be left out.
-pub data Experience { observations: Size, supervised_sessions: Size }
+data Experience { observations: Size, supervised_sessions: Size }
 
 pub type Task =
   | come_back
@@ -25,19 +26,14 @@ pub fn stage_reached(missing: [Step]) -> Stage? {
   if missing.is_empty() { :independent } else { :supervised }
 }
 
-pub fn missing_steps(applying: Application, experience: Experience) -> List<Step> {
-  // A step is listed exactly if it's missing, with how much of it is left to do.
-  claim every step: Step {
-    result.has(step)
-      == is_missing(step, applying, experience.observations, experience.supervised_sessions)
-  }
+// `sound` are the volunteer's sessions that a review found sound, one for each shift.
+pub fn missing_steps(applying: Application, sound: [Session]) -> List<Step> {
+  claim are_the_steps(result, applying, sound)
 
-  claim result.all_distinct(step => step)
-
-  // No step stands before a stage exactly if the volunteer has all that the stage needs.
-  claim every stage: Stage {
-    result.all(step => Int(step.needed_for) > Int(stage))
-      == is_cleared(applying, experience.observations, experience.supervised_sessions, stage)
+  role = applying.role
+  experience = Experience {
+    observations: count_up_to(role.observations, :observation, sound, applying),
+    supervised_sessions: count_up_to(role.supervised_sessions, :supervised, sound, applying),
   }
 
   var missing = List<Step>()
@@ -46,7 +42,7 @@ pub fn missing_steps(applying: Application, experience: Experience) -> List<Step
   }
 
   missing.append(missing_checks(applying))
-  if not applying.is_appointed() { missing.append(missing_sessions(applying.role, experience)) }
+  if not applying.is_appointed() { missing.append(missing_sessions(role, experience)) }
   missing
 }
 
@@ -85,6 +81,35 @@ fn missing_sessions(role: Role, experience: Experience) -> List<Step> {
   }
 
   missing
+}
+
+// This runs twice for every session on record, so it stops once it has found enough. It starts with
+// the newest, which are the least likely to have lapsed. Measuring absences is the slow part, so it
+// only judges a session that could still count.
+fn count_up_to(
+  enough: Count,
+  kind: SessionKind,
+  sessions: [Session],
+  applying: Application,
+) -> Size {
+  claim result == min(enough, counted(sessions, kind, applying))
+
+  var found: Size = 0, lapsed_through: Date? = none
+  for session in reverse sessions {
+    invariant if lapsed_through is some(date) { applying.has_lapsed_through(date) }
+
+    if found == enough { break }
+    if session.kind != kind or (lapsed_through is some(date) and session.on <= date) { continue }
+    if not applying.role.accepts_session(session) or not applying.may_see_session(session) {
+      continue
+    }
+
+    verdict = applying.judge_sound_session(session)
+    if verdict is :counts { found += 1 }
+    if verdict is :lapsed_away { lapsed_through = session.on }
+  }
+
+  found
 }
 
 // Returns how many sources have a check that counts toward this need.
@@ -146,6 +171,28 @@ pub fn count_sources(checks: [Check], counts: pure fn(Check) -> Bool) -> Size {
 }
 
 // The terms that the claims use.
+
+// A step is listed exactly if it's missing, once, with how much of it is left to do. No step stands
+// before a stage exactly if the volunteer has all that the stage needs.
+internal spec fn are_the_steps(steps: [Step], applying: Application, sessions: [Session]) -> Bool {
+  opaque
+  observed = counted(sessions, :observation, applying)
+  worked = counted(sessions, :supervised, applying)
+  has_steps = every step: Step {
+    steps.has(step) == is_missing(step, applying, observed, worked)
+  }
+
+  has_steps and steps.all_distinct(step => step) and every stage: Stage {
+    steps.all(step => Int(step.needed_for) > Int(stage))
+      == is_cleared(applying, observed, worked, stage)
+  }
+}
+
+internal spec fn counted(sessions: [Session], kind: SessionKind, applying: Application) -> Int {
+  sessions.count(
+    session => session.kind == kind and applying.judge_sound_session(session) is :counts
+  )
+}
 
 pub spec fn meets(checked: Check, need: Need, applying: Application) -> Bool {
   checked.kind == need.kind and applying.judge_check(checked, need) is :counts

@@ -1,6 +1,6 @@
 import ./fixtures {
   accepts, ann_applying, appointed, away, background, consents, day, driver, needs_background,
-  passed, reference, register_of,
+  passed, reference, register_of, session,
 }
 import ./records { AppointmentEnded, Record, Role }
 
@@ -10,7 +10,16 @@ fn steps(observations: Size, supervised_sessions: Size, entries: [Record]) -> Li
   references = Need { kind: :reference, needed_for: :independent, count: 2 }
   role = Role { ..driver("shelter"), checks: [needs_background(), references], max_days_away: 9 }
   filled = register_of([Record.role(role)] + entries)
-  missing_steps(ann_applying(filled, 50), Experience { observations, supervised_sessions })
+  sound = at_shelter(:observation, observations) + at_shelter(:supervised, supervised_sessions)
+  missing_steps(ann_applying(filled, 50), sound)
+}
+
+// Ann's sessions on days in a row from day 30, which all count.
+fn at_shelter(kind: SessionKind, count: Size) -> List<Session> {
+  List.filled_by(count, at => Session {
+    ..session(kind, "{kind} {at}", 30 + at, "ann", "bob"),
+    charity: "shelter",
+  })
 }
 
 fn checked_and(more: List<Record>) -> List<Record> {

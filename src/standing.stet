@@ -6,7 +6,7 @@ import ./profiles { Charity, Volunteer }
 import ./records { Check, Need, RoleId, Session, SessionKind, Stage }
 import ./review { Review }
 import ./shortcuts { Shortcut, are_shortcuts, shortcuts_for }
-import ./stages { Step, reaches, stage_reached }
+import ./stages { Step, missing_steps, reaches, stage_reached }
 
 pub data Standing {
   role: RoleId,
@@ -172,7 +172,7 @@ fn assess(reviewed: Review, applying: Application, reader: Reader) -> Standing {
   }
 
   sessions = session_findings(reviewed, applying, reader)
-  missing = reviewed.missing_steps(applying)
+  missing = missing_steps(applying, reviewed.sound_sessions(applying.volunteer.name))
 
   // A shortcut would tell a charity of a check that it may not see.
   shortcuts = if reader is :volunteer { shortcuts_for(applying, missing) } else { [] }

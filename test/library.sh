@@ -58,8 +58,7 @@ END
 stet test src/example.tests
 
 # The calls that judge one record trust that it's the applicant's own, so a user can't reach them.
-for misuse in 'register.application' 'register.volunteer' 'judge_session' 'missing_steps' \
-  'sound_sessions'; do
+for misuse in 'register.application' 'register.volunteer' 'judge_session' 'sound_sessions'; do
   printf 'import org/travelchecks { Review }\npub fn f(it: Review) { _ = it.%s() }\n' "$misuse" \
     > src/misuse.stet
   stet check src/misuse.stet 2>&1 | grep -q 'error: not-public' \
