@@ -5,7 +5,7 @@ import ./names { Name }
 import ./profiles { Charity, Volunteer }
 import ./records { Need, RoleId, Stage, other_needs }
 import ./review {
-  Review, alike_has_same_steps, lapsed_add_nothing, order_is_ignored, steps_of_review,
+  Review, alike_has_same_steps, lapsed_add_nothing, reordered_steps_are_right, steps_of_review,
 }
 import ./shortcuts { Shortcut, are_about, are_shortcuts, sessions_are_ignored, shortcuts_for }
 import ./stages { Step, are_the_steps, missing_steps, reaches, stage_reached }
@@ -167,7 +167,7 @@ fn follow(known: Volunteer, charity: Charity, role: Name, window: Span) -> Entry
 
       latest = steps
     } else {
-      proof order_is_ignored(steps, latest, applying, known.sessions)
+      proof reordered_steps_are_right(steps, latest, applying, known.sessions)
     }
 
     prove every earlier: Date {

@@ -346,7 +346,7 @@ internal proof fn lapsed_add_nothing(
     == counted(sessions, :supervised, applying)
 }
 
-internal proof fn order_is_ignored(
+internal proof fn reordered_steps_are_right(
   one: [Step],
   other: [Step],
   applying: Application,

@@ -34,7 +34,7 @@ pub fn roster(reviewed: Review, charity: Name, today: Date, days: Days) -> Roste
 
   claim if succeeds {
     every it in result.roles {
-      is_right(it, reviewed, reviewed.register.charities[charity], result.window)
+      is_right_roster(it, reviewed, reviewed.register.charities[charity], result.window)
     }
   }
 
@@ -116,11 +116,14 @@ fn begun_roles(charity: Charity, day: Date) -> List<Name> {
 
 fn role_roster(reviewed: Review, charity: Charity, role: Name, window: Span) -> RoleRoster {
   claim result.role == RoleId { charity: charity.name, role }
-  claim is_right(result, reviewed, charity, window)
+  claim is_right_roster(result, reviewed, charity, window)
 
   var entries = List<Entry>()
   for _, person in reviewed.register.volunteers {
-    invariant every entry in entries { is_on_file(entry, reviewed, charity, role, window) }
+    invariant every entry in entries {
+      is_fair_to_its_volunteer(entry, reviewed, charity, role, window)
+    }
+
     invariant every name, done in reviewed.register.volunteers {
       _rest.has(name)
         or entries.any(entry => entry.volunteer == name)
@@ -247,7 +250,12 @@ spec fn has_shortcuts(entry: Entry, reviewed: Review, known: Volunteer, today: D
     and entry.gives_shortcuts(known, charity, entry.role.role, today)
 }
 
-spec fn is_right(listed: RoleRoster, reviewed: Review, charity: Charity, window: Span) -> Bool {
+spec fn is_right_roster(
+  listed: RoleRoster,
+  reviewed: Review,
+  charity: Charity,
+  window: Span,
+) -> Bool {
   opaque
   has_everyone = every name, person in reviewed.register.volunteers {
     listed.entries.any(entry => entry.volunteer == name)
@@ -255,7 +263,9 @@ spec fn is_right(listed: RoleRoster, reviewed: Review, charity: Charity, window:
   }
 
   has_everyone
-    and listed.entries.all(entry => is_on_file(entry, reviewed, charity, listed.role.role, window))
+    and listed.entries.all(
+      entry => is_fair_to_its_volunteer(entry, reviewed, charity, listed.role.role, window)
+    )
     and are_unsupervised(
       listed.no_supervisor,
       listed.entries,
@@ -264,7 +274,7 @@ spec fn is_right(listed: RoleRoster, reviewed: Review, charity: Charity, window:
     )
 }
 
-spec fn is_on_file(
+spec fn is_fair_to_its_volunteer(
   entry: Entry,
   reviewed: Review,
   charity: Charity,

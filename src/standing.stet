@@ -48,7 +48,9 @@ pub fn for_volunteer(reviewed: Review, volunteer: Name, today: Date) -> List<Sta
   }
 
   claim if succeeds {
-    every standing in result { is_right(standing, reviewed, volunteer, today, :volunteer) }
+    every standing in result {
+      is_right_standing(standing, reviewed, volunteer, today, :volunteer)
+    }
   }
 
   person = reviewed.register.volunteer(volunteer)
@@ -61,7 +63,7 @@ pub fn for_volunteer(reviewed: Review, volunteer: Name, today: Date) -> List<Sta
     }
 
     invariant every standing in standings {
-      is_right(standing, reviewed, volunteer, today, :volunteer)
+      is_right_standing(standing, reviewed, volunteer, today, :volunteer)
     }
 
     standings.append(assess_roles(reviewed, person, charity, today, :volunteer))
@@ -82,7 +84,10 @@ fn assess_roles(
   proved require reviewed.register.charities.get(charity.name) is some(filed)
     and identical(filed, charity)
   claim covers_roles(result, reviewed, charity.name, day)
-  claim every standing in result { is_right(standing, reviewed, person.name, day, reader) }
+  claim every standing in result {
+    is_right_standing(standing, reviewed, person.name, day, reader)
+  }
+
   claim if reader is :charity {
     every standing in result {
       shows_only_shared(standing, person, day) and names_only_own_supervisors(standing)
@@ -106,7 +111,9 @@ pub fn for_charity(
   // There's one standing for each of its own roles that has begun, and it's right.
   claim if succeeds { covers_roles(result, reviewed, charity, today) }
   claim if succeeds {
-    every standing in result { is_right(standing, reviewed, volunteer, today, :charity) }
+    every standing in result {
+      is_right_standing(standing, reviewed, volunteer, today, :charity)
+    }
   }
 
   // Whatever it's shown of a partner's records, the volunteer consents to today.
@@ -251,7 +258,7 @@ spec fn covers_roles(standings: [Standing], reviewed: Review, charity: Name, day
 }
 
 // It's this person's standing on this day, by the version of the role that's in force then.
-spec fn is_right(
+spec fn is_right_standing(
   standing: Standing,
   reviewed: Review,
   person: Name,
@@ -259,14 +266,14 @@ spec fn is_right(
   reader: Reader,
 ) -> Bool {
   any applying: Application {
-    is_on_file(applying, reviewed, person, standing.role, day)
+    is_application_for(applying, reviewed, person, standing.role, day)
       and gives_progress(standing, reviewed, applying)
       and gives_shortcuts(standing, applying, reader)
       and lists_findings(standing, reviewed, applying, reader)
   }
 }
 
-spec fn is_on_file(
+spec fn is_application_for(
   applying: Application,
   reviewed: Review,
   person: Name,
