@@ -4,7 +4,8 @@ pub module
 
 import time { Date }
 import ./src/application
-import ./src/forecast
+import ./src/causes
+import ./src/entries
 import ./src/json_lines
 import ./src/names
 import ./src/records
@@ -76,11 +77,11 @@ pub type Link = register.Link
 pub type Roster = rosters.Roster
 pub type RoleRoster = rosters.RoleRoster
 pub type Outlook = rosters.Outlook
-pub type Entry = forecast.Entry
-pub type Change = forecast.Change
-pub type Cause = forecast.Cause
-pub type Span = forecast.Span
-pub type Days = forecast.Days
+pub type Entry = entries.Entry
+pub type Change = entries.Change
+pub type Cause = causes.Cause
+pub type Span = entries.Span
+pub type Days = entries.Days
 
 // The records, and their parts.
 pub type Acceptance = records.Acceptance

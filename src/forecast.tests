@@ -1,8 +1,10 @@
+import ./causes { Cause }
+import ./entries { window_from }
 import ./fixtures {
   appointed, away, background, day, driver, failed, needs_background, observed, passed, register_of,
   revoked, worked,
 }
-import ./records { Appointment, Check, Record, Role }
+import ./records { Appointment, Check, Need, Record, Role }
 
 // Returns Ann's entry as a driver at the pantry, from day 10 through day 100.
 fn entry_with(role: Role, more: List<Record>) -> Entry {
@@ -27,13 +29,6 @@ fn Cause.label(self) -> Text {
 
 fn Entry.summary(self) -> List<(Date, Stage?, Text)> {
   @changes.map(change => (change.on, change.stage, change.causes.map(it => it.label()).join(", ")))
-}
-
-test "a window ends with the calendar" {
-  eve = Date { year: 9999, month: 12, day: 30 }
-  expect window_from(eve, each(1, 2, 366)) == Span { first: eve, last: last_date }
-  expect window_from(day(0), 0).last == day(0)
-  expect window_from(day(0), 366).last == Date { year: 2027, month: 1, day: 2 }
 }
 
 test "a change is given on the window's last day, and not beyond it" {
@@ -115,7 +110,11 @@ test "limits that outlast the calendar never run out" {
     max_days_away: huge,
   }
 
-  lasting = Check { ..background("P1", "pantry", 0), until: last_date }
+  lasting = Check {
+    ..background("P1", "pantry", 0),
+    until: Date { year: 9999, month: 12, day: 31 },
+  }
+
   expect entry_with(role, [:check_result(lasting), observed("a", 1), away(20, 30)]).summary()
     == [(day(20), none, ""), (day(31), :supervised, "")]
 }

@@ -4,7 +4,7 @@ import io
 import system
 import time { Date }
 import zone
-import ./forecast { Days }
+import ./entries { Days }
 import ./json_lines { read_register }
 import ./names { Name }
 import ./register { Register }

@@ -1,7 +1,8 @@
 // Puts the library's answers into words, for the command.
 import time { Date }
 import ./application { Verdict }
-import ./forecast { Cause, Entry, Span }
+import ./causes { Cause }
+import ./entries { Entry, Span }
 import ./names { Name }
 import ./records { Borrowing, Check, CheckKind, Need, SessionKind, Stage, other_needs }
 import ./register { Trail }

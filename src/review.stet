@@ -1,13 +1,10 @@
 // Decides which sessions were sound. That depends on the supervisor's own sessions, and so on back
 // to someone who was appointed, so a review goes through all of them once, oldest first.
-import ./application { Application, Verdict, count_alike }
+import ./application { Application, Verdict }
 import ./names { Name }
 import ./records { Session, Shift, Stage }
 import ./register { Register }
-import ./stages {
-  Step, alike_lacks_the_same, are_the_steps, counted, is_cleared, is_missing, missing_steps,
-  reaches, stage_reached,
-}
+import ./stages { Step, counted, is_cleared, is_missing, missing_steps, reaches, stage_reached }
 
 // It holds its own register, so that no record can be added behind its back.
 pub type Review {
@@ -310,59 +307,4 @@ proof fn keeps_clearance(
   require has_one_more(before, after, added), is_sound(register, before, session)
 
   claim is_sound(register, after, session)
-}
-
-// The stage and the steps depend only on what counts.
-internal proof fn alike_has_same_steps(
-  steps: [Step],
-  one: Application,
-  other: Application,
-  sessions: [Session],
-) {
-  require count_alike(one, other, sessions), are_the_steps(steps, one, sessions)
-
-  claim are_the_steps(steps, other, sessions)
-
-  observed = counted(sessions, :observation, one)
-  worked = counted(sessions, :supervised, one)
-  alike_lacks_the_same(one, other, observed, worked)
-}
-
-internal proof fn lapsed_add_nothing(
-  steps: [Step],
-  applying: Application,
-  sessions: [Session],
-  lapsed: Size,
-) {
-  require lapsed <= sessions.size, are_the_steps(steps, applying, sessions[lapsed..])
-  require sessions[..lapsed].all(session => applying.judge_sound_session(session) is not :counts)
-
-  claim are_the_steps(steps, applying, sessions)
-
-  // The steps only depend on how many sessions of each kind count.
-  prove counted(sessions[lapsed..], :observation, applying)
-    == counted(sessions, :observation, applying)
-  prove counted(sessions[lapsed..], :supervised, applying)
-    == counted(sessions, :supervised, applying)
-}
-
-internal proof fn reordered_steps_are_right(
-  one: [Step],
-  other: [Step],
-  applying: Application,
-  sessions: [Session],
-) {
-  require are_the_steps(one, applying, sessions), other.all_distinct(step => step)
-  require one.all(step => other.has(step)), other.all(step => one.has(step))
-
-  claim are_the_steps(other, applying, sessions)
-}
-
-internal proof fn steps_of_review(reviewed: Review, steps: [Step], applying: Application) {
-  require are_the_steps(steps, applying, reviewed.sound_sessions(applying.volunteer.name))
-
-  claim every step: Step { steps.has(step) == reviewed.lacks(applying, step) }
-  claim every stage: Stage {
-    steps.all(step => Int(step.needed_for) > Int(stage)) == reviewed.clears(applying, stage)
-  }
 }

@@ -1,6 +1,7 @@
 // The library's answers about the coming days: who is on a charity's roster, and what will change.
 import time { Date }
-import ./forecast { Days, Entry, Span, forecast, known_today, matches_status, window_from }
+import ./entries { Days, Entry, Span, window_from }
+import ./forecast { forecast, known_today, matches_status }
 import ./names { Name }
 import ./profiles { Charity, Volunteer }
 import ./records { Check, RoleId, Session, Stage }

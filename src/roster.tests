@@ -1,6 +1,6 @@
 // Compares rosters and outlooks with the model and with `status`, on random histories.
+import ./causes { Cause }
 import ./fixtures { appointed, day, driver, observed, register_of }
-import ./forecast { Cause }
 import ./histories { Day, Place, charities, people, random_history }
 import ./model { Line, Model, up_to }
 import ./records { Member, Need, Record, Role }

@@ -46,6 +46,11 @@ pub fn missing_steps(applying: Application, sound: [Session]) -> List<Step> {
   missing
 }
 
+// Their order doesn't matter.
+pub fn have_same_steps(one: [Step], other: [Step]) -> Bool {
+  one.all(step => other.has(step)) and other.all(step => one.has(step))
+}
+
 fn missing_checks(applying: Application) -> List<Step> {
   claim result.all_distinct(step => step)
   claim every step in result {
