@@ -5,7 +5,9 @@ import time { Date }
 import ./absences { nothing_lapses_while_quiet }
 import ./names { Name }
 import ./profiles { Charity, Trust, Volunteer }
-import ./records { Check, CheckKind, Need, Positive, Role, RoleId, Session, Subject }
+import ./records {
+  Check, CheckKind, Need, Positive, Role, RoleId, Session, Subject, is_oldest_first,
+}
 import ./timeline { quiet_timeline_is_steady }
 import ./turns { coming_turn, falls_within, no_turn }
 

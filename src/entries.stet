@@ -6,7 +6,7 @@ import ./application { Application }
 import ./causes { Cause }
 import ./names { Name }
 import ./profiles { Charity, Volunteer }
-import ./records { RoleId, Stage }
+import ./records { RoleId, Session, Stage }
 import ./review { Review }
 import ./shortcuts { Shortcut, are_about, are_shortcuts }
 import ./stages { Step, are_the_steps, have_same_steps, reaches, stage_reached }

@@ -9,36 +9,39 @@ internal spec fn Entry.steps_on(self, day: Date) -> [Step] {
 internal spec fn Entry.follows(
   self,
   volunteer: Volunteer,
+  sound: [Session],
   charity: Charity,
   name: Name,
   first: Date,
   last: Date,
 ) -> Bool {
   every day: Date {
-    if first <= day <= last { @is_right_on(volunteer, charity, name, day) }
+    if first <= day <= last { @is_right_on(volunteer, sound, charity, name, day) }
   }
 }
 
 internal spec fn Entry.is_right_on(
   self,
   volunteer: Volunteer,
+  sound: [Session],
   charity: Charity,
   name: Name,
   day: Date,
 ) -> Bool {
-  are_steps_on(@steps_on(day), volunteer, charity, name, day)
+  are_steps_on(@steps_on(day), volunteer, sound, charity, name, day)
 }
 
 internal spec fn are_steps_on(
   steps: [Step],
   volunteer: Volunteer,
+  sound: [Session],
   charity: Charity,
   name: Name,
   day: Date,
 ) -> Bool {
   opaque
   charity.role_on(name, day) is some(role)
-    and are_the_steps(steps, Application { volunteer, charity, role, day }, volunteer.sessions)
+    and are_the_steps(steps, Application { volunteer, charity, role, day }, sound)
 }
 
 // Today's shortcuts are right for today, and each change's are right for its own day.
@@ -100,8 +103,9 @@ internal spec fn Entry.lists_only_changes(self, first: Date, last: Date) -> Bool
 
 // Each check or session among its causes is one of these records, and no supervisor is named.
 // Each shortcut is for a partner and a kind of check that are among them too.
-internal spec fn Entry.cites_only(self, known: Volunteer) -> Bool {
-  are_about(@shortcuts, known) and every change in @changes {
-    are_about(change.shortcuts, known) and change.causes.all(cause => cause.is_about(known))
+internal spec fn Entry.cites_only(self, volunteer: Volunteer, sound: [Session]) -> Bool {
+  are_about(@shortcuts, volunteer) and every change in @changes {
+    are_about(change.shortcuts, volunteer)
+      and change.causes.all(cause => cause.is_about(volunteer.checks, sound))
   }
 }

@@ -37,7 +37,7 @@ spec fn Register.takes(self, record: Record) -> Bool {
       and @volunteers.has(it.supervisor)
       and @has_role(it.charity, it.role, it.on)
     :away(it) => @volunteers.has(it.volunteer)
-    :returned(it) => @volunteers.get(it.volunteer) is some(person)
+    :returned(it) => @volunteers.get(it.volunteer)?.volunteer is some(person)
       and person.absences.covers(it.on.day_number() - 1)
     :appointment(it) => @volunteers.has(it.volunteer) and @has_role(it.charity, it.role, it.on)
     :appointment_ended(it) => was_granted_by(
@@ -65,7 +65,7 @@ spec fn Register.may_borrow(self, wanted: Borrowing) -> Bool {
   lent = @copy_with(wanted.copy_of)
   @are_partners(lent?.charity else issued.issuer, wanted.charity)
     and (lent?.on else issued.on) <= wanted.on
-    and @volunteers.get(issued.volunteer) is some(person)
+    and @volunteers.get(issued.volunteer)?.volunteer is some(person)
     and (issued.issuer == wanted.charity
       or person.consents_to_check(issued, wanted.charity, wanted.on))
 }
@@ -75,7 +75,11 @@ spec fn decisions_in(timeline: read Timeline?) -> [Decision] {
 }
 
 internal spec fn Register.consents_filed(self, person: Name, sharing: Sharing) -> [Decision] {
-  if @volunteers.get(person) is some(it) { decisions_in(it.consents.get(sharing)) } else { [] }
+  if @volunteers.get(person)?.volunteer is some(it) {
+    decisions_in(it.consents.get(sharing))
+  } else {
+    []
+  }
 }
 
 spec fn consents_in(record: Record, person: Name, sharing: Sharing) -> [Decision] {
@@ -109,7 +113,11 @@ spec fn acceptances_in(record: Record, charity: Name, trust: Trust) -> [Decision
 }
 
 internal spec fn Register.appointments_filed(self, person: Name, id: RoleId) -> [Decision] {
-  if @volunteers.get(person) is some(it) { decisions_in(it.appointments.get(id)) } else { [] }
+  if @volunteers.get(person)?.volunteer is some(it) {
+    decisions_in(it.appointments.get(id))
+  } else {
+    []
+  }
 }
 
 spec fn appointments_in(record: Record, person: Name, id: RoleId) -> [Decision] {
@@ -126,7 +134,9 @@ spec fn appointments_in(record: Record, person: Name, id: RoleId) -> [Decision] 
 }
 
 internal spec fn Register.is_revoked(self, person: Name, id: Name, day: Date) -> Bool {
-  @volunteers.get(person) is some(it) and it.revoked_from.get(id) is some(date) and date <= day
+  @volunteers.get(person)?.volunteer is some(it)
+    and it.revoked_from.get(id) is some(date)
+    and date <= day
 }
 
 spec fn Register.revokes(self, record: Record, person: Name, id: Name, day: Date) -> Bool {
@@ -138,14 +148,14 @@ spec fn Register.revokes(self, record: Record, person: Name, id: Name, day: Date
 }
 
 spec fn Register.checks_filed(self, person: Name) -> [Check] {
-  if @volunteers.get(person) is some(it) { it.checks } else { [] }
+  if @volunteers.get(person)?.volunteer is some(it) { it.checks } else { [] }
 }
 
 spec fn checks_in(record: Record, person: Name) -> [Check] {
   if record is :check_result(it) and it.volunteer == person { [it] } else { [] }
 }
 
-spec fn Register.sessions_filed(self, person: Name) -> [Session] {
+internal spec fn Register.sessions_filed(self, person: Name) -> [Session] {
   if @volunteers.get(person) is some(it) { it.sessions } else { [] }
 }
 
@@ -164,12 +174,12 @@ spec fn defines(record: Record, id: RoleId, role: Role) -> Bool {
 }
 
 spec fn Register.was_away(self, person: Name, day: Date) -> Bool {
-  @volunteers.get(person) is some(it) and it.absences.covers(day.day_number())
+  @volunteers.get(person)?.volunteer is some(it) and it.absences.covers(day.day_number())
 }
 
 // Whether the person is away on this day, once the record has been added.
 spec fn Register.is_away_after(self, record: Record, person: Name, day: Date) -> Bool {
-  filed = @volunteers.get(person) else return false
+  filed = @volunteers.get(person)?.volunteer else return false
   number = day.day_number()
   match record {
     :away(it) if it.volunteer == person =>

@@ -4,87 +4,35 @@ part forecast_proofs
 import time { Date }
 import ./application { Application, count_alike, quiet_days_count_alike }
 import ./causes { causes_of_change }
-import ./entries { Change, Entry, Span, are_shortcuts_on, are_steps_on }
+import ./entries { Change, Entry, Span, are_steps_on }
+import ./known { Known }
 import ./names { Name }
 import ./profiles { Charity, Volunteer }
 import ./records { RoleId, Session, Stage }
 import ./review { Review }
-import ./shortcuts { Shortcut, sessions_are_ignored, shortcuts_for }
+import ./shortcuts { shortcuts_for }
 import ./stages {
   Step, alike_lacks_the_same, are_the_steps, counted, have_same_steps, missing_steps, reaches,
   stage_reached,
 }
 
-// Returns the person without the checks and sessions that are still to come. Of their other
-// sessions, it keeps only those that can count, oldest first.
-internal fn known_today(reviewed: Review, person: Volunteer, today: Date) -> Volunteer {
-  claim identical(result, Volunteer { ..person, checks: result.checks, sessions: result.sessions })
-  claim result.checks == person.checks.filter(checked => checked.on <= today)
-  claim result.sessions
-    == reviewed.sound_sessions(person.name).filter(session => session.on <= today)
-
-  Volunteer {
-    ..person,
-    checks: person.checks.filter(checked => checked.on <= today),
-    sessions: reviewed.sound_sessions(person.name).filter(session => session.on <= today),
-  }
-}
-
-// `known` is what `known_today` returns, or a part of it. The role has to have begun.
-internal fn forecast(take known: Volunteer, charity: Charity, role: Name, window: Span) -> Entry {
-  claim result.volunteer == (old known).name
+// The role has to have begun.
+internal fn forecast(known: Known, charity: Charity, role: Name, window: Span) -> Entry {
+  claim result.volunteer == known.volunteer.name
     and result.role == RoleId { charity: charity.name, role }
-  claim result.follows(old known, charity, role, window.first, window.last)
+  claim result.follows(known.volunteer, known.sound, charity, role, window.first, window.last)
   claim result.lists_only_changes(window.first, window.last)
-  claim result.gives_shortcuts(old known, charity, role, window.first)
-  claim result.cites_only(old known)
+  claim result.gives_shortcuts(known.volunteer, charity, role, window.first)
+  claim result.cites_only(known.volunteer, known.sound)
 
-  // Each turn goes through all of the sessions, so those that can't count again are dropped first.
-  date =
-    lapsed_throughout(known, charity, role, window) else return follow(known, charity, role, window)
-  lapsed = known.sessions.find_where(session => session.on > date) else known.sessions.size
-  known.sessions.remove_range(0, lapsed)
-  entry = follow(known, charity, role, window)
-  proof lapsed_sessions_are_ignored(entry, known, old known, charity, role, window, date, lapsed)
-  entry
-}
-
-// Returns a date up to which no session counts on any day of the window. A later version of the
-// role may allow more than today's does, so each has a say.
-fn lapsed_throughout(known: Volunteer, charity: Charity, name: Name, window: Span) -> Date? {
-  claim if result is some(through) { stay_lapsed(known, charity, name, window, through) }
-
-  var date = try application_on(known, charity, name, window.first).last_lapsed()
-  spec versions = charity.roles[name].oldest_first
-  for at, role in charity.roles[name].oldest_first {
-    invariant every day: Date {
-      if window.first <= day <= window.last
-          and charity.role_on(name, day) is some(it)
-          and (it.on <= window.first or versions[..at].has(it)) {
-        Application { volunteer: known, charity, role: it, day }.counts_none_through(date)
-      }
-    }
-
-    if window.first < role.on <= window.last {
-      lapsed = try Application { volunteer: known, charity, role, day: role.on }.last_lapsed()
-      if lapsed < date { date = lapsed }
-    }
-  }
-
-  date
-}
-
-fn follow(known: Volunteer, charity: Charity, role: Name, window: Span) -> Entry {
-  claim result.volunteer == known.name and result.role == RoleId { charity: charity.name, role }
-  claim result.follows(known, charity, role, window.first, window.last)
-  claim result.lists_only_changes(window.first, window.last)
-  claim result.gives_shortcuts(known, charity, role, window.first)
-  claim result.cites_only(known)
-
-  at_first = application_on(known, charity, role, window.first)
-  var day = window.first, latest = missing_steps(at_first, known.sessions)
+  // Each turn goes through the sessions, so it starts past those that can't count again.
+  lapsed = lapsed_throughout(known, charity, role, window)
+  live = known.sound[lapsed..]
+  person = known.volunteer
+  at_first = application_on(person, charity, role, window.first)
+  var day = window.first, latest = missing_steps(at_first, live)
   var entry = Entry {
-    volunteer: known.name,
+    volunteer: person.name,
     role: RoleId { charity: charity.name, role },
     stage: stage_reached(latest),
     missing: latest,
@@ -94,21 +42,22 @@ fn follow(known: Volunteer, charity: Charity, role: Name, window: Span) -> Entry
 
   loop {
     // The entry is right for every day so far, including those that were skipped.
-    invariant entry.follows(known, charity, role, window.first, day)
-    invariant entry.gives_shortcuts(known, charity, role, window.first)
+    invariant entry.follows(person, live, charity, role, window.first, day)
+    invariant entry.gives_shortcuts(person, charity, role, window.first)
+    invariant entry.cites_only(person, live)
     decreases window.last.day_number() - day.day_number()
 
     if day == window.last { break }
-    turn = next_turn(known, charity, role, day)
+    turn = next_turn(person, live, charity, role, day)
     spec quiet_through = Date.from_day_number(min(turn - 1, window.last.day_number()))
-    proof stays_right(entry, known, charity, role, window.first, day, quiet_through)
+    proof stays_right(entry, person, live, charity, role, window.first, day, quiet_through)
     if turn > window.last.day_number() { break }
     day = Date.from_day_number(turn)
-    applying = application_on(known, charity, role, day)
-    steps = missing_steps(applying, known.sessions)
+    applying = application_on(person, charity, role, day)
+    steps = missing_steps(applying, live)
     spec before = entry
     if not have_same_steps(steps, latest) {
-      causes = causes_of_change(applying, Date.from_day_number(turn - 1))
+      causes = causes_of_change(applying, Date.from_day_number(turn - 1), live)
       entry.changes.push(Change {
         on: day,
         stage: stage_reached(steps),
@@ -119,7 +68,7 @@ fn follow(known: Volunteer, charity: Charity, role: Name, window: Span) -> Entry
 
       latest = steps
     } else {
-      proof reordered_steps_are_right(steps, latest, applying, known.sessions)
+      proof reordered_steps_are_right(steps, latest, applying, live)
     }
 
     prove every earlier: Date {
@@ -128,20 +77,51 @@ fn follow(known: Volunteer, charity: Charity, role: Name, window: Span) -> Entry
 
     prove latest == entry.steps_on(day)
     prove every earlier: Date {
-      if window.first <= earlier < day { entry.is_right_on(known, charity, role, earlier) }
+      if window.first <= earlier < day { entry.is_right_on(person, live, charity, role, earlier) }
     }
   }
 
+  proof lapsed_sessions_are_ignored(entry, known, lapsed, charity, role, window)
   entry
 }
 
-fn next_turn(known: Volunteer, charity: Charity, role: Name, day: Date) -> Int {
-  claim result > day.day_number()
-  claim every later: Date {
-    if day <= later and later.day_number() < result { is_quiet(known, charity, role, day, later) }
+// Returns how many of the oldest sessions count on no day of the window. A later version of the
+// role may allow more than today's does, so each has a say.
+fn lapsed_throughout(known: Known, charity: Charity, name: Name, window: Span) -> Size {
+  claim stay_lapsed(known, result, charity, name, window)
+
+  volunteer = known.volunteer
+  var lapsed = application_on(volunteer, charity, name, window.first).count_lapsed(known.sound)
+  spec versions = charity.roles[name].oldest_first
+  for at, role in charity.roles[name].oldest_first {
+    invariant lapsed <= known.sound.size
+    invariant every day: Date {
+      if window.first <= day <= window.last
+          and charity.role_on(name, day) is some(it)
+          and (it.on <= window.first or versions[..at].has(it)) {
+        Application { volunteer, charity, role: it, day }.counts_none_of(known.sound[..lapsed])
+      }
+    }
+
+    if window.first < role.on <= window.last {
+      applying = Application { volunteer, charity, role, day: role.on }
+      lapsed = min(lapsed, applying.count_lapsed(known.sound))
+    }
   }
 
-  min(application_on(known, charity, role, day).next_turn(), charity.roles[role].next_turn(day))
+  lapsed
+}
+
+fn next_turn(person: Volunteer, sound: [Session], charity: Charity, role: Name, day: Date) -> Int {
+  claim result > day.day_number()
+  claim every later: Date {
+    if day <= later and later.day_number() < result {
+      is_quiet(person, sound, charity, role, day, later)
+    }
+  }
+
+  applying = application_on(person, charity, role, day)
+  min(applying.next_turn(sound), charity.roles[role].next_turn(day))
 }
 
 fn application_on(volunteer: Volunteer, charity: Charity, name: Name, day: Date) -> Application {

@@ -4,6 +4,7 @@ import ./fixtures {
   appointed, away, background, day, driver, failed, needs_background, observed, passed, register_of,
   revoked, worked,
 }
+import ./known { known_today }
 import ./records { Appointment, Check, Need, Record, Role }
 
 // Returns Ann's entry as a driver at the pantry, from day 10 through day 100.

@@ -1,8 +1,10 @@
 // Why a forecast may skip days and lapsed sessions, and why it agrees with `for_volunteer`.
 part of forecast
 
+// No turn comes after one day and up to the later one, and no new version of the role.
 spec fn is_quiet(
   volunteer: Volunteer,
+  sound: [Session],
   charity: Charity,
   name: Name,
   day: Date,
@@ -11,19 +13,16 @@ spec fn is_quiet(
   charity.role_on(name, day) is some(role)
     and identical(charity.role_on(name, later), charity.role_on(name, day))
     and Application { volunteer, charity, role, day }.is_quiet(later)
+    and Application { volunteer, charity, role, day }.sessions_are_quiet(sound, later)
 }
 
-// No session up to this date counts on any day of the window.
-spec fn stay_lapsed(
-  volunteer: Volunteer,
-  charity: Charity,
-  name: Name,
-  window: Span,
-  date: Date,
-) -> Bool {
-  every day: Date {
+// The oldest `lapsed` sessions count on no day of the window.
+spec fn stay_lapsed(known: Known, lapsed: Int, charity: Charity, name: Name, window: Span) -> Bool {
+  0 <= lapsed <= known.sound.size and every day: Date {
     if window.first <= day <= window.last and charity.role_on(name, day) is some(role) {
-      Application { volunteer, charity, role, day }.counts_none_through(date)
+      Application { volunteer: known.volunteer, charity, role, day }.counts_none_of(
+        known.sound[..lapsed]
+      )
     }
   }
 }
@@ -31,108 +30,77 @@ spec fn stay_lapsed(
 // An entry that's right without the sessions that have lapsed is right with them.
 proof fn lapsed_sessions_are_ignored(
   entry: Entry,
-  part: Volunteer,
-  whole: Volunteer,
+  known: Known,
+  lapsed: Size,
   charity: Charity,
   name: Name,
   window: Span,
-  date: Date,
-  lapsed: Size,
 ) {
-  require identical(part, Volunteer { ..whole, sessions: part.sessions })
-  require lapsed <= whole.sessions.size, part.sessions == whole.sessions[lapsed..]
-  require whole.sessions[..lapsed].all(session => session.on <= date)
-  require stay_lapsed(whole, charity, name, window, date)
-  require entry.follows(part, charity, name, window.first, window.last)
-  require entry.gives_shortcuts(part, charity, name, window.first)
+  spec volunteer = known.volunteer
 
-  claim entry.follows(whole, charity, name, window.first, window.last)
-  claim entry.gives_shortcuts(whole, charity, name, window.first)
+  require stay_lapsed(known, lapsed, charity, name, window)
+  require entry.follows(volunteer, known.sound[lapsed..], charity, name, window.first, window.last)
+  require entry.cites_only(volunteer, known.sound[lapsed..])
+
+  claim entry.follows(volunteer, known.sound, charity, name, window.first, window.last)
+  claim entry.cites_only(volunteer, known.sound)
 
   prove every day: Date {
-    if window.first <= day <= window.last { entry.is_right_on(whole, charity, name, day) }
+    if window.first <= day <= window.last {
+      entry.is_right_on(volunteer, known.sound, charity, name, day)
+    }
   } by {
     if charity.role_on(name, day) is some(role) {
-      applying = Application { volunteer: whole, charity, role, day }
-      alike_has_same_steps(
-        entry.steps_on(day),
-        Application { ..applying, volunteer: part },
-        applying,
-        part.sessions,
-      )
-      lapsed_add_nothing(entry.steps_on(day), applying, whole.sessions, lapsed)
+      applying = Application { volunteer, charity, role, day }
+      lapsed_add_nothing(entry.steps_on(day), applying, known.sound, lapsed)
     }
-  }
-
-  shortcuts_stay(entry.shortcuts, entry.missing, part, whole, charity, name, window.first)
-  prove every it in entry.changes {
-    are_shortcuts_on(it.shortcuts, it.missing, whole, charity, name, it.on)
-  } by {
-    shortcuts_stay(it.shortcuts, it.missing, part, whole, charity, name, it.on)
-  }
-}
-
-proof fn shortcuts_stay(
-  found: [Shortcut],
-  missing: [Step],
-  part: Volunteer,
-  whole: Volunteer,
-  charity: Charity,
-  name: Name,
-  day: Date,
-) {
-  require identical(part, Volunteer { ..whole, sessions: part.sessions })
-  require are_shortcuts_on(found, missing, part, charity, name, day)
-
-  claim are_shortcuts_on(found, missing, whole, charity, name, day)
-
-  if charity.role_on(name, day) is some(role) {
-    sessions_are_ignored(found, missing, Application { volunteer: part, charity, role, day }, whole)
   }
 }
 
 // An entry with no further change is right for as long as no turn comes.
 proof fn stays_right(
   entry: Entry,
-  known: Volunteer,
+  volunteer: Volunteer,
+  sound: [Session],
   charity: Charity,
   name: Name,
   first: Date,
   day: Date,
   last: Date,
 ) {
-  require first <= day, entry.follows(known, charity, name, first, day)
+  require first <= day, entry.follows(volunteer, sound, charity, name, first, day)
   require entry.changes.all(change => change.on <= day)
   require every later: Date {
-    if day <= later <= last { is_quiet(known, charity, name, day, later) }
+    if day <= later <= last { is_quiet(volunteer, sound, charity, name, day, later) }
   }
 
-  claim entry.follows(known, charity, name, first, last)
+  claim entry.follows(volunteer, sound, charity, name, first, last)
 
   prove every later: Date {
-    if day <= later <= last { entry.is_right_on(known, charity, name, later) }
+    if day <= later <= last { entry.is_right_on(volunteer, sound, charity, name, later) }
   } by {
-    steps_stay(entry.steps_on(day), known, charity, name, day, later)
+    steps_stay(entry.steps_on(day), volunteer, sound, charity, name, day, later)
   }
 }
 
 proof fn steps_stay(
   steps: [Step],
-  known: Volunteer,
+  volunteer: Volunteer,
+  sound: [Session],
   charity: Charity,
   name: Name,
   day: Date,
   later: Date,
 ) {
-  require day <= later, is_quiet(known, charity, name, day, later)
-  require are_steps_on(steps, known, charity, name, day)
+  require day <= later, is_quiet(volunteer, sound, charity, name, day, later)
+  require are_steps_on(steps, volunteer, sound, charity, name, day)
 
-  claim are_steps_on(steps, known, charity, name, later)
+  claim are_steps_on(steps, volunteer, sound, charity, name, later)
 
   if charity.role_on(name, day) is some(role) {
-    applying = Application { volunteer: known, charity, role, day }
-    quiet_days_count_alike(applying, later)
-    alike_has_same_steps(steps, applying, applying.on_day(later), known.sessions)
+    applying = Application { volunteer, charity, role, day }
+    quiet_days_count_alike(applying, sound, later)
+    alike_has_same_steps(steps, applying, applying.on_day(later), sound)
   }
 }
 
@@ -140,30 +108,26 @@ proof fn steps_stay(
 internal proof fn matches_status(
   entry: Entry,
   reviewed: Review,
-  person: Volunteer,
-  known: Volunteer,
+  volunteer: Volunteer,
   charity: Charity,
   window: Span,
   day: Date,
 ) {
-  require identical(known, Volunteer { ..person, sessions: known.sessions })
-  require known.sessions == reviewed.sound_sessions(person.name)
-  require entry.follows(known, charity, entry.role.role, window.first, window.last)
+  spec sound = reviewed.sound_sessions(volunteer.name)
+
+  require entry.follows(volunteer, sound, charity, entry.role.role, window.first, window.last)
   require entry.lists_only_changes(window.first, window.last), window.first <= day <= window.last
 
-  claim entry.gives_status(reviewed, person, charity, day)
+  claim entry.gives_status(reviewed, volunteer, charity, day)
 
-  prove are_steps_on(entry.steps_on(day), known, charity, entry.role.role, day)
+  prove are_steps_on(entry.steps_on(day), volunteer, sound, charity, entry.role.role, day)
   prove every stage: Stage {
     reaches(entry.stage_on(day), stage)
       == entry.steps_on(day).all(step => Int(step.needed_for) > Int(stage))
   }
 
   if charity.role_on(entry.role.role, day) is some(role) {
-    partial = Application { volunteer: known, charity, role, day }
-    whole = Application { volunteer: person, charity, role, day }
-    alike_has_same_steps(entry.steps_on(day), partial, whole, known.sessions)
-    steps_of_review(reviewed, entry.steps_on(day), whole)
+    steps_of_review(reviewed, entry.steps_on(day), Application { volunteer, charity, role, day })
   }
 }
 
@@ -190,7 +154,7 @@ proof fn lapsed_add_nothing(
   lapsed: Size,
 ) {
   require lapsed <= sessions.size, are_the_steps(steps, applying, sessions[lapsed..])
-  require sessions[..lapsed].all(session => applying.judge_sound_session(session) is not :counts)
+  require applying.counts_none_of(sessions[..lapsed])
 
   claim are_the_steps(steps, applying, sessions)
 

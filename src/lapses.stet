@@ -2,12 +2,12 @@
 // then.
 part of application
 
-// Returns the first later day on which anything may start or stop counting, under this version of
-// the role. It may name a day on which nothing does.
-pub fn Application.next_turn(self) -> Int {
+// Returns the first later day on which one of these sessions, or anything else, may start or stop
+// counting under this version of the role. It may name a day on which nothing does.
+pub fn Application.next_turn(self, sound: [Session]) -> Int {
   claim result > @day.day_number()
   claim every later: Date {
-    if later.day_number() < result { @is_quiet(later) }
+    if later.day_number() < result { @is_quiet(later) and @sessions_are_quiet(sound, later) }
   }
 
   var next = min(@volunteer.absences.next_turn(@day, @role.max_days_away), @appointment_turn())
@@ -16,8 +16,8 @@ pub fn Application.next_turn(self) -> Int {
   }
 
   for checked in @volunteer.checks { next = min(next, @check_turn(checked)) }
-  for at, session in @volunteer.sessions {
-    invariant every done in @volunteer.sessions[..at] {
+  for at, session in sound {
+    invariant every done in sound[..at] {
       if @role.accepts_session(done) { next <= @session_turn(done) }
     }
 
@@ -86,13 +86,13 @@ fn Application.away_turn(self, since: Date) -> Int {
   coming_turn(@day, since.day_number(), days)
 }
 
-// Returns the sessions that may have stopped counting since an earlier day. They have to be filed
-// oldest first. Measuring absences is slow, so it searches for the last that one has made lapse.
-pub fn Application.sessions_at_risk(self, before: Application) -> List<Session> {
-  claim result.all(session => @volunteer.sessions.has(session))
+// Returns the sessions that may have stopped counting since an earlier day. Measuring absences is
+// slow, so it searches for the last that one has made lapse.
+pub fn Application.sessions_at_risk(self, before: Application, sound: [Session]) -> List<Session> {
+  proved require is_oldest_first(sound)
+  claim result.all(session => sound.has(session))
 
-  sessions = @volunteer.sessions
-  left = sessions[sessions.partition_point(session => before.was_away_too_long(session.on))..]
+  left = sound[sound.partition_point(session => before.was_away_too_long(session.on))..]
   lapsing = left.partition_point(session => @was_away_too_long(session.on))
   left[..lapsing] + left[lapsing..].filter(
     session => @is_too_old(session.on, @role.sessions_valid_months)
@@ -100,36 +100,29 @@ pub fn Application.sessions_at_risk(self, before: Application) -> List<Session> 
   )
 }
 
-// Returns the date of the newest session that has lapsed, if any has. They have to be filed oldest
-// first, or it may give an earlier one's.
-pub fn Application.last_lapsed(self) -> Date? {
-  claim if result is some(date) {
-    every later: Date {
-      if @day <= later { @on_day(later).counts_none_through(date) }
-    }
+// Returns how many of these sessions have lapsed, which are the first so many.
+pub fn Application.count_lapsed(self, sound: [Session]) -> Size {
+  proved require is_oldest_first(sound)
+  claim result <= sound.size
+  claim every later: Date {
+    if @day <= later { @on_day(later).counts_none_of(sound[..result]) }
   }
 
-  sessions = @volunteer.sessions
-  lapsed = sessions.partition_point(
+  sound.partition_point(
     session => @is_too_old(session.on, @role.sessions_valid_months)
       or @was_away_too_long(session.on)
   )
-
-  sessions[..lapsed].last()?.on
 }
 
 // The terms that the claims use.
 
-// No session of this date or before counts.
-pub spec fn Application.counts_none_through(self, date: Date) -> Bool {
-  every session: Session {
-    if session.on <= date { @judge_sound_session(session) is not :counts }
-  }
+pub spec fn Application.counts_none_of(self, sessions: [Session]) -> Bool {
+  sessions.all(session => @judge_sound_session(session) is not :counts)
 }
 
 pub spec fn Application.on_day(self, day: Date) -> Application { Application { ..self, day } }
 
-// No turn comes after its day and up to the later one.
+// Sessions aside, no turn comes after its day and up to the later one.
 pub spec fn Application.is_quiet(self, later: Date) -> Bool {
   consents_are_quiet = every sharing, consent in @volunteer.consents {
     if sharing.recipient == @charity.name { consent.is_quiet(@day, later) }
@@ -139,9 +132,10 @@ pub spec fn Application.is_quiet(self, later: Date) -> Bool {
     and @volunteer.absences.is_quiet(@day, later, @role.max_days_away)
     and @appointment_is_quiet(later)
     and @volunteer.checks.all(checked => @check_is_quiet(checked, later))
-    and @volunteer.sessions.all(
-      session => not @role.accepts_session(session) or @session_is_quiet(session, later)
-    )
+}
+
+pub spec fn Application.sessions_are_quiet(self, sessions: [Session], later: Date) -> Bool {
+  sessions.all(session => not @role.accepts_session(session) or @session_is_quiet(session, later))
 }
 
 spec fn Application.appointment_is_quiet(self, later: Date) -> Bool {
@@ -201,10 +195,11 @@ pub spec fn count_alike(one: Application, other: Application, sessions: [Session
 }
 
 // Nothing starts or stops counting before the next turn.
-pub proof fn quiet_days_count_alike(applying: Application, later: Date) {
+pub proof fn quiet_days_count_alike(applying: Application, sessions: [Session], later: Date) {
   require applying.day <= later, applying.is_quiet(later)
+  require applying.sessions_are_quiet(sessions, later)
 
-  claim count_alike(applying, applying.on_day(later), applying.volunteer.sessions)
+  claim count_alike(applying, applying.on_day(later), sessions)
 
   Application { volunteer, role, .. } = applying
   appointment_is_steady(applying, later)
@@ -219,7 +214,7 @@ pub proof fn quiet_days_count_alike(applying: Application, later: Date) {
     check_is_steady(applying, later, checked, need)
   }
 
-  prove every session in volunteer.sessions {
+  prove every session in sessions {
     (applying.judge_sound_session(session) is :counts)
       == (applying.on_day(later).judge_sound_session(session) is :counts)
   } by {

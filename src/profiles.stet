@@ -8,10 +8,13 @@ import ./versions { Versions }
 
 pub data Sharing { issuer: Name, recipient: Name, subject: Subject }
 
+// A volunteer as the register has them, with all of their sessions in file order, sound or not.
+pub data FiledVolunteer { volunteer: Volunteer, sessions: List<Session> = [] }
+
+// It has no sessions, since only a review can tell which of those may be relied on.
 pub data Volunteer {
   name: Name,
   checks: List<Check> = [],
-  sessions: List<Session> = [],
   revoked_from: Map<Name, Date> = Map(),  // By the check's id.
   consents: Map<Sharing, Timeline> = Map(),
   appointments: Map<RoleId, Timeline> = Map(),

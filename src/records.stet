@@ -146,6 +146,12 @@ pub data Session {
 
 pub fn Session.role_id(self) -> RoleId { RoleId { charity: @charity, role: @role } }
 
+internal spec fn is_oldest_first(sessions: [Session]) -> Bool {
+  every i in 0..sessions.size {
+    every j in 0..i { sessions[j].on <= sessions[i].on }
+  }
+}
+
 // One volunteer's sessions of one kind, in one role at one charity on one day. They count as one,
 // whoever supervised them.
 internal data Shift { volunteer: Name, charity: Name, role: Name, kind: SessionKind, on: Date }

@@ -5,7 +5,7 @@ part filing
 import time { Date }
 import ./application { Application }
 import ./names { Name, source_key }
-import ./profiles { Charity, Sharing, Trust, Volunteer }
+import ./profiles { Charity, FiledVolunteer, Sharing, Trust, Volunteer }
 import ./records {
   Acceptance, AcceptanceEnded, Appointment, AppointmentEnded, Away, Borrowing, Check, Consent,
   ConsentWithdrawn, Member, Positive, Record, Returned, Revocation, Role, RoleId, Session,
@@ -49,35 +49,35 @@ Problem is Shown {
 
 pub type Register {
   internal readonly charities: Map<Name, Charity> = Map(),
-  internal readonly volunteers: Map<Name, Volunteer> = Map(),
+  internal readonly volunteers: Map<Name, FiledVolunteer> = Map(),
   internal readonly sessions: Map<Name, Session> = Map(),
   checks: Map<Name, Check> = Map(),
   copies: Map<Name, FiledCopy> = Map(),
 }
   // Everyone is filed under their own name, with their own records and nobody else's.
-  claim every name, volunteer in @volunteers {
-    volunteer.name == name
-      and volunteer.checks.all(checked => checked.volunteer == name)
-      and volunteer.sessions.all(
+  claim every name, filed in @volunteers {
+    filed.volunteer.name == name
+      and filed.volunteer.checks.all(checked => checked.volunteer == name)
+      and filed.sessions.all(
         session => session.volunteer == name and @sessions.get(session.id) == session
       )
   }
 
   // Every check's source names somebody.
-  claim every _, volunteer in @volunteers {
-    every checked in volunteer.checks { not source_key(checked.source).is_empty() }
+  claim every _, filed in @volunteers {
+    every checked in filed.volunteer.checks { not source_key(checked.source).is_empty() }
   }
 
   // Nobody vouches for themselves.
-  claim every name, volunteer in @volunteers {
-    every checked in volunteer.checks { source_key(checked.source) != source_key(name) }
+  claim every name, filed in @volunteers {
+    every checked in filed.volunteer.checks { source_key(checked.source) != source_key(name) }
   }
 
   claim every name, charity in @charities { charity.name == name and charity.has_own_roles() }
   claim every id, session in @sessions {
     session.id == id
-      and @volunteers.get(session.volunteer) is some(person)
-      and person.sessions.has(session)
+      and @volunteers.get(session.volunteer) is some(filed)
+      and filed.sessions.has(session)
   }
 
   claim every id, checked in @checks { checked.id == id and @volunteers.has(checked.volunteer) }
@@ -235,7 +235,18 @@ internal fn Register.charity(self, name: Name) -> read Charity {
 }
 
 internal fn Register.volunteer(self, name: Name) -> read Volunteer {
+  @filed_volunteer(name).volunteer
+}
+
+internal fn Register.filed_volunteer(self, name: Name) -> read FiledVolunteer {
   @volunteers.get(name) else fail Problem.unknown_volunteer(name)
+}
+
+// Returns all of the person's sessions, sound or not.
+internal fn Register.sessions_in_file_order(self, person: Name) -> [Session] {
+  claim result == @sessions_filed(person)
+
+  if @volunteers.get(person) is some(filed) { filed.sessions } else { [] }
 }
 
 // Says whether the charity has a role of this name, whenever it begins.
@@ -260,12 +271,13 @@ pub fn Register.trail(self, id: Name) -> Trail fails Problem {
 
   // A copy is marked exactly if its borrower had no consent that day to see the issuer's checks.
   claim if succeeds {
-    @volunteers.get(result.original.volunteer) is some(person) and every link in result.copies {
-      Borrowing { charity, on, .. } = link.borrowing
-      link.lacked_consent
-        == (charity != result.original.issuer
-          and not person.consents_to_check(result.original, charity, on))
-    }
+    @volunteers.get(result.original.volunteer)?.volunteer is some(person)
+      and every link in result.copies {
+        Borrowing { charity, on, .. } = link.borrowing
+        link.lacked_consent
+          == (charity != result.original.issuer
+            and not person.consents_to_check(result.original, charity, on))
+      }
   }
 
   var copies = List<Borrowing>(), at = id
@@ -284,7 +296,7 @@ pub fn Register.trail(self, id: Name) -> Trail fails Problem {
   }
 
   original = @checks.get(at) else fail Problem.unknown_check(at)
-  volunteer = @volunteers[original.volunteer]
+  volunteer = @volunteers[original.volunteer].volunteer
   copies.reverse()
   links = copies.map(borrowing => {
     Borrowing { charity, on, .. } = borrowing
@@ -302,7 +314,7 @@ fn Register.add_charity(edit self, name: Name) {
 
 fn Register.add_volunteer(edit self, name: Name) {
   if @volunteers.has(name) { fail Problem.duplicate(name) }
-  @volunteers[name] = Volunteer { name }
+  @volunteers[name] = FiledVolunteer { volunteer: Volunteer { name } }
 }
 
 fn Register.add_role(edit self, role: Role) {
@@ -337,15 +349,15 @@ fn Register.end_acceptance(edit self, ended: AcceptanceEnded) {
 fn Register.give_consent(edit self, consent: Consent) {
   Consent { volunteer: name, issuer, recipient, subject, on, until } = consent
   @verify_partners(issuer, recipient)
-  edit volunteer = @volunteers.get(name) else fail Problem.unknown_volunteer(name)
+  edit filed = @volunteers.get(name) else fail Problem.unknown_volunteer(name)
   sharing = Sharing { issuer, recipient, subject }
-  volunteer.consents.get_or_insert(sharing, Timeline {}).grant(on, until)
+  filed.volunteer.consents.get_or_insert(sharing, Timeline {}).grant(on, until)
 }
 
 fn Register.withdraw_consent(edit self, withdrawn: ConsentWithdrawn) {
   // It holds from its own day, even against a consent of that day, until there's a later one.
   claim if succeeds {
-    @volunteers.get(withdrawn.volunteer) is some(person)
+    @volunteers.get(withdrawn.volunteer)?.volunteer is some(person)
       and person.consents.get(Sharing {
         issuer: withdrawn.issuer,
         recipient: withdrawn.recipient,
@@ -356,9 +368,9 @@ fn Register.withdraw_consent(edit self, withdrawn: ConsentWithdrawn) {
 
   ConsentWithdrawn { volunteer: name, issuer, recipient, subject, on } = withdrawn
   @verify_partners(issuer, recipient)
-  edit volunteer = @volunteers.get(name) else fail Problem.unknown_volunteer(name)
+  edit filed = @volunteers.get(name) else fail Problem.unknown_volunteer(name)
   sharing = Sharing { issuer, recipient, subject }
-  edit consent = volunteer.consents.get(sharing) else fail Problem.nothing_to_end
+  edit consent = filed.volunteer.consents.get(sharing) else fail Problem.nothing_to_end
   if not consent.end(on) { fail Problem.nothing_to_end }
 }
 
@@ -373,11 +385,11 @@ fn Register.add_check(edit self, checked: Check) {
   @verify_new_check_id(checked.id)
   _ = @charity(checked.issuer)
   name = checked.volunteer
-  edit volunteer = @volunteers.get(name) else fail Problem.unknown_volunteer(name)
+  edit filed = @volunteers.get(name) else fail Problem.unknown_volunteer(name)
   source = source_key(checked.source)
   if source.is_empty() { fail Problem.blank_source }
   if source == source_key(name) { fail Problem.own_source(name) }
-  volunteer.checks.push(checked)
+  filed.volunteer.checks.push(checked)
   @checks[checked.id] = checked
 }
 
@@ -399,7 +411,7 @@ fn Register.revoke(edit self, revocation: Revocation) {
   if @copies.has(id) { fail Problem.only_a_copy(id) }
   checked = @checks.get(id) else fail Problem.unknown_check(id)
   if on < checked.on { fail Problem.before_check(id) }
-  edit volunteer = @volunteers[checked.volunteer]
+  edit volunteer = @volunteers[checked.volunteer].volunteer
   edit from = volunteer.revoked_from.get_or_insert(id, on)
   if on < from { from = on }
 }
@@ -413,7 +425,9 @@ fn Register.borrow(edit self, borrowing: Borrowing) {
     @copies.get(borrowing.id) is some(filed)
       and @checks.get(filed.original) is some(issued)
       and (issued.issuer == borrowing.charity
-        or @volunteers[issued.volunteer].consents_to_check(issued, borrowing.charity, borrowing.on))
+        or @volunteers[issued.volunteer].volunteer.consents_to_check(
+          issued, borrowing.charity, borrowing.on,
+        ))
   }
 
   Borrowing { id, copy_of, charity, on } = borrowing
@@ -444,27 +458,27 @@ fn Register.add_session(edit self, session: Session) {
 
 fn Register.leave(edit self, away: Away) {
   Away { volunteer: name, on, until } = away
-  edit volunteer = @volunteers.get(name) else fail Problem.unknown_volunteer(name)
-  volunteer.absences.add(on, until)
+  edit filed = @volunteers.get(name) else fail Problem.unknown_volunteer(name)
+  filed.volunteer.absences.add(on, until)
 }
 
 fn Register.come_back(edit self, returned: Returned) {
   Returned { volunteer: name, on } = returned
-  edit volunteer = @volunteers.get(name) else fail Problem.unknown_volunteer(name)
-  if not volunteer.absences.come_back(on) { fail Problem.nothing_to_end }
+  edit filed = @volunteers.get(name) else fail Problem.unknown_volunteer(name)
+  if not filed.volunteer.absences.come_back(on) { fail Problem.nothing_to_end }
 }
 
 fn Register.appoint(edit self, appointment: Appointment) {
   Appointment { volunteer: name, charity, role, on, until } = appointment
   id = RoleId { charity, role }
   _ = @application(name, id, on)
-  @volunteers[name].appointments.get_or_insert(id, Timeline {}).grant(on, until)
+  @volunteers[name].volunteer.appointments.get_or_insert(id, Timeline {}).grant(on, until)
 }
 
 fn Register.end_appointment(edit self, ended: AppointmentEnded) {
   AppointmentEnded { volunteer: name, charity, role, on } = ended
-  edit volunteer = @volunteers.get(name) else fail Problem.unknown_volunteer(name)
+  edit filed = @volunteers.get(name) else fail Problem.unknown_volunteer(name)
   edit appointment =
-    volunteer.appointments.get(RoleId { charity, role }) else fail Problem.nothing_to_end
+    filed.volunteer.appointments.get(RoleId { charity, role }) else fail Problem.nothing_to_end
   if not appointment.end(on) { fail Problem.nothing_to_end }
 }

@@ -2,7 +2,7 @@
 // to someone who was appointed, so a review goes through all of them once, oldest first.
 import ./application { Application, Verdict }
 import ./names { Name }
-import ./records { Session, Shift, Stage }
+import ./records { Session, Shift, Stage, is_oldest_first }
 import ./register { Register }
 import ./stages { Step, counted, is_cleared, is_missing, missing_steps, reaches, stage_reached }
 
@@ -30,6 +30,9 @@ pub type Review {
   claim one_for_each_shift(@sound)
   claim lists_firsts(@register, @sound, @firsts)
 
+  // A forecast searches them by date.
+  claim every person: Name { is_oldest_first(sessions_of(@sound, person)) }
+
 // By volunteer, the first sound session of each shift. A session is sound if both people were
 // cleared for their part in it that day.
 type SoundSessions = Map<Name, List<Session>>
@@ -51,6 +54,13 @@ pub fn Review.of(take register: Register) -> Review {
     invariant each_once(register, sound)
     invariant one_for_each_shift(sound)
     invariant lists_firsts(register, sound, firsts)
+    invariant every person: Name { is_oldest_first(sessions_of(sound, person)) }
+    invariant every waiting in oldest_first[at..] {
+      every person: Name {
+        sessions_of(sound, person).all(done => done.on <= waiting.on)
+      }
+    }
+
     invariant every waiting in oldest_first[at..] {
       not flaws.has(waiting.id) and not sessions_of(sound, waiting.volunteer).has(waiting)
     }
@@ -81,7 +91,11 @@ pub fn Review.of(take register: Register) -> Review {
 }
 
 // Returns the first sound session of each of the person's shifts, oldest first.
-internal fn Review.sound_sessions(self, person: Name) -> [Session] { found_so_far(@sound, person) }
+internal fn Review.sound_sessions(self, person: Name) -> [Session] {
+  claim is_oldest_first(result)
+
+  found_so_far(@sound, person)
+}
 
 fn found_so_far(sound: SoundSessions, person: Name) -> [Session] {
   if sound.get(person) is some(sessions) { sessions } else { [] }
@@ -194,7 +208,7 @@ spec fn was_cleared(
   person: Name,
   stage: Stage,
 ) -> Bool {
-  register.volunteers.get(person) is some(volunteer)
+  register.volunteers.get(person)?.volunteer is some(volunteer)
     and register.charities.get(session.charity) is some(charity)
     and charity.role_on(session.role, session.on) is some(role)
     and is_cleared_by(sound, Application { volunteer, charity, role, day: session.on }, stage)

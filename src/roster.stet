@@ -1,10 +1,11 @@
 // The library's answers about the coming days: who is on a charity's roster, and what will change.
 import time { Date }
 import ./entries { Days, Entry, Span, window_from }
-import ./forecast { forecast, known_today, matches_status }
+import ./forecast { forecast, matches_status }
+import ./known { Known, is_shared_part, known_today, shared_today }
 import ./names { Name }
-import ./profiles { Charity, Volunteer }
-import ./records { Check, RoleId, Session, Stage }
+import ./profiles { Charity, FiledVolunteer, Volunteer }
+import ./records { RoleId, Stage }
 import ./review { Review }
 
 pub data Roster { charity: Name, window: Span, roles: List<RoleRoster> }
@@ -64,42 +65,42 @@ pub fn outlook(reviewed: Review, volunteer: Name, today: Date, days: Days) -> Ou
       has_shortcuts(
         entry,
         reviewed,
-        known_today(reviewed, reviewed.register.volunteers[volunteer], today),
+        known_today(reviewed, reviewed.register.volunteers[volunteer].volunteer, today),
         today,
       )
     }
   }
 
-  person = reviewed.register.volunteer(volunteer)
-  known = known_today(reviewed, person, today)
+  filed = reviewed.register.filed_volunteer(volunteer)
+  known = known_today(reviewed, filed.volunteer, today)
   window = window_from(today, days)
   var entries = List<Entry>()
   for _, charity in reviewed.register.charities {
     invariant every entry in entries { has_shortcuts(entry, reviewed, known, today) }
-    invariant if has_nothing_after(person, today) {
+    invariant if has_nothing_after(filed, today) {
       every entry in entries { foretells_status(entry, reviewed, volunteer, window) }
     }
 
     for role in begun_roles(charity, today) {
       invariant every entry in entries { has_shortcuts(entry, reviewed, known, today) }
-      invariant if has_nothing_after(person, today) {
+      invariant if has_nothing_after(filed, today) {
         every entry in entries { foretells_status(entry, reviewed, volunteer, window) }
       }
 
-      if listed_entry(reviewed, person, charity, role, window) is not none {
+      if listed_entry(reviewed, filed, charity, role, window) is not none {
         entry = forecast(known, charity, role, window)
-        prove if has_nothing_after(person, today) {
+        prove if has_nothing_after(filed, today) {
           foretells_status(entry, reviewed, volunteer, window)
         } by {
-          prove known.checks == person.checks
-          prove every session in reviewed.sound_sessions(volunteer) { person.sessions.has(session) }
-          prove known.sessions == reviewed.sound_sessions(volunteer)
+          prove known.volunteer.checks == filed.volunteer.checks
+          prove every session in reviewed.sound_sessions(volunteer) { filed.sessions.has(session) }
+          prove known.sound == reviewed.sound_sessions(volunteer)
           prove every day: Date {
             if window.first <= day <= window.last {
-              entry.gives_status(reviewed, person, charity, day)
+              entry.gives_status(reviewed, filed.volunteer, charity, day)
             }
           } by {
-            matches_status(entry, reviewed, person, known, charity, window, day)
+            matches_status(entry, reviewed, filed.volunteer, charity, window, day)
           }
         }
 
@@ -120,7 +121,7 @@ fn role_roster(reviewed: Review, charity: Charity, role: Name, window: Span) -> 
   claim is_right_roster(result, reviewed, charity, window)
 
   var entries = List<Entry>()
-  for _, person in reviewed.register.volunteers {
+  for _, filed in reviewed.register.volunteers {
     invariant every entry in entries {
       is_fair_to_its_volunteer(entry, reviewed, charity, role, window)
     }
@@ -131,7 +132,7 @@ fn role_roster(reviewed: Review, charity: Charity, role: Name, window: Span) -> 
         or is_left_out(reviewed, done, charity, role, window)
     }
 
-    if listed_entry(reviewed, person, charity, role, window) is some(entry) { entries.push(entry) }
+    if listed_entry(reviewed, filed, charity, role, window) is some(entry) { entries.push(entry) }
   }
 
   entries.sort_by(entry => (-rank(entry.stage), entry.volunteer[..]))
@@ -149,27 +150,28 @@ table rank(stage: Stage?) -> Int {
 // Returns the person's entry as the charity may see it, if the role's roster lists them.
 fn listed_entry(
   reviewed: Review,
-  person: Volunteer,
+  filed: FiledVolunteer,
   charity: Charity,
   role: Name,
   window: Span,
 ) -> Entry? {
   claim match result {
-    some(entry) => is_fair(entry, reviewed, person, charity, role, window)
-    none => is_left_out(reviewed, person, charity, role, window)
+    some(entry) => is_fair(entry, reviewed, filed, charity, role, window)
+    none => is_left_out(reviewed, filed, charity, role, window)
   }
 
   today = window.first
-  has_joined = has_joined_role(person, RoleId { charity: charity.name, role }, today)
-  if not has_joined and not is_known_to(person, charity.name, today) { return none }
-  entry = forecast(shared_today(reviewed, person, charity.name, today), charity, role, window)
+  has_joined = has_joined_role(filed, RoleId { charity: charity.name, role }, today)
+  if not has_joined and not is_known_to(filed.volunteer, charity.name, today) { return none }
+  entry =
+    forecast(shared_today(reviewed, filed.volunteer, charity.name, today), charity, role, window)
   may_take_part = entry.stage is not none or entry.changes.any(change => change.stage is not none)
   if has_joined or may_take_part { entry } else { none }
 }
 
-fn has_joined_role(person: Volunteer, id: RoleId, today: Date) -> Bool {
-  person.appointments.has(id)
-    or person.sessions.any(
+fn has_joined_role(filed: FiledVolunteer, id: RoleId, today: Date) -> Bool {
+  filed.volunteer.appointments.has(id)
+    or filed.sessions.any(
       session => session.charity == id.charity and session.role == id.role and session.on <= today
     )
 }
@@ -179,30 +181,6 @@ fn is_known_to(person: Volunteer, charity: Name, today: Date) -> Bool {
     or person.consents.any(
       (sharing, consent) => sharing.recipient == charity and consent.holds(today)
     )
-}
-
-// What the charity may not see today is taken out, so that no later consent can bring it in.
-fn shared_today(reviewed: Review, person: Volunteer, charity: Name, today: Date) -> Volunteer {
-  claim is_shared_part(result, reviewed, person, charity, today)
-
-  var known = known_today(reviewed, person, today)
-  known.checks.retain(
-    checked => person.lets_see(charity, checked.issuer, checked.kind.subject, today)
-  )
-  prove every checked: Check {
-    known.checks.has(checked)
-      == (person.checks.has(checked)
-        and checked.on <= today
-        and person.lets_see(charity, checked.issuer, checked.kind.subject, today))
-  }
-
-  known.sessions.retain(session => person.lets_see(charity, session.charity, :sessions, today))
-  prove every checked: Check {
-    person.lets_see(charity, checked.issuer, checked.kind.subject, today)
-      == (checked.issuer == charity or person.consents_to_check(checked, charity, today))
-  }
-
-  known
 }
 
 fn unsupervised_runs(entries: [Entry], window: Span) -> List<Span> {
@@ -229,26 +207,26 @@ fn unsupervised_runs(entries: [Entry], window: Span) -> List<Span> {
 
 // The terms that the claims use.
 
-spec fn has_nothing_after(person: Volunteer, today: Date) -> Bool {
-  person.checks.all(checked => checked.on <= today)
-    and person.sessions.all(session => session.on <= today)
+spec fn has_nothing_after(filed: FiledVolunteer, today: Date) -> Bool {
+  filed.volunteer.checks.all(checked => checked.on <= today)
+    and filed.sessions.all(session => session.on <= today)
 }
 
 spec fn foretells_status(entry: Entry, reviewed: Review, volunteer: Name, window: Span) -> Bool {
   opaque
   entry.volunteer == volunteer
     and entry.lists_only_changes(window.first, window.last)
-    and reviewed.register.volunteers.get(volunteer) is some(person)
+    and reviewed.register.volunteers.get(volunteer)?.volunteer is some(person)
     and reviewed.register.charities.get(entry.role.charity) is some(charity)
     and every day: Date {
       if window.first <= day <= window.last { entry.gives_status(reviewed, person, charity, day) }
     }
 }
 
-spec fn has_shortcuts(entry: Entry, reviewed: Review, known: Volunteer, today: Date) -> Bool {
+spec fn has_shortcuts(entry: Entry, reviewed: Review, known: Known, today: Date) -> Bool {
   opaque
   reviewed.register.charities.get(entry.role.charity) is some(charity)
-    and entry.gives_shortcuts(known, charity, entry.role.role, today)
+    and entry.gives_shortcuts(known.volunteer, charity, entry.role.role, today)
 }
 
 spec fn is_right_roster(
@@ -258,9 +236,9 @@ spec fn is_right_roster(
   window: Span,
 ) -> Bool {
   opaque
-  has_everyone = every name, person in reviewed.register.volunteers {
+  has_everyone = every name, filed in reviewed.register.volunteers {
     listed.entries.any(entry => entry.volunteer == name)
-      or is_left_out(reviewed, person, charity, listed.role.role, window)
+      or is_left_out(reviewed, filed, charity, listed.role.role, window)
   }
 
   has_everyone
@@ -282,8 +260,8 @@ spec fn is_fair_to_its_volunteer(
   role: Name,
   window: Span,
 ) -> Bool {
-  reviewed.register.volunteers.get(entry.volunteer) is some(person)
-    and is_fair(entry, reviewed, person, charity, role, window)
+  reviewed.register.volunteers.get(entry.volunteer) is some(filed)
+    and is_fair(entry, reviewed, filed, charity, role, window)
 }
 
 // The charity may be told of this person. Their entry is right on every day by the records that it
@@ -291,21 +269,21 @@ spec fn is_fair_to_its_volunteer(
 spec fn is_fair(
   entry: Entry,
   reviewed: Review,
-  person: Volunteer,
+  filed: FiledVolunteer,
   charity: Charity,
   role: Name,
   window: Span,
 ) -> Bool {
   opaque
-  entry.volunteer == person.name
+  entry.volunteer == filed.volunteer.name
     and entry.role == RoleId { charity: charity.name, role }
-    and has_ties(person, charity.name, window.first)
+    and has_ties(filed, charity.name, window.first)
     and entry.lists_only_changes(window.first, window.last)
-    and any known: Volunteer {
-      is_shared_part(known, reviewed, person, charity.name, window.first)
-        and entry.follows(known, charity, role, window.first, window.last)
-        and entry.gives_shortcuts(known, charity, role, window.first)
-        and entry.cites_only(known)
+    and any known: Known {
+      is_shared_part(known, reviewed, filed.volunteer, charity.name, window.first)
+        and entry.follows(known.volunteer, known.sound, charity, role, window.first, window.last)
+        and entry.gives_shortcuts(known.volunteer, charity, role, window.first)
+        and entry.cites_only(known.volunteer, known.sound)
     }
 }
 
@@ -313,7 +291,7 @@ spec fn is_fair(
 // current consent to it, or else they may not take part on any day.
 spec fn is_left_out(
   reviewed: Review,
-  person: Volunteer,
+  filed: FiledVolunteer,
   charity: Charity,
   role: Name,
   window: Span,
@@ -321,20 +299,20 @@ spec fn is_left_out(
   opaque
   id = RoleId { charity: charity.name, role }
   is_never_cleared = any entry: Entry {
-    is_fair(entry, reviewed, person, charity, role, window)
+    is_fair(entry, reviewed, filed, charity, role, window)
       and every day: Date { entry.stage_on(day) is none }
   }
 
-  not person.appointments.has(id)
-    and not person.sessions.any(session => session.role_id() == id and session.on <= window.first)
-    and (is_never_cleared or not has_check_or_consent(person, charity.name, window.first))
+  not filed.volunteer.appointments.has(id)
+    and not filed.sessions.any(session => session.role_id() == id and session.on <= window.first)
+    and (is_never_cleared or not has_check_or_consent(filed.volunteer, charity.name, window.first))
 }
 
 // They have a check, a session or an appointment at this charity, or a current consent to it.
-spec fn has_ties(person: Volunteer, charity: Name, today: Date) -> Bool {
-  has_check_or_consent(person, charity, today)
-    or person.sessions.any(session => session.charity == charity and session.on <= today)
-    or any id, _ in person.appointments { id.charity == charity }
+spec fn has_ties(filed: FiledVolunteer, charity: Name, today: Date) -> Bool {
+  has_check_or_consent(filed.volunteer, charity, today)
+    or filed.sessions.any(session => session.charity == charity and session.on <= today)
+    or any id, _ in filed.volunteer.appointments { id.charity == charity }
 }
 
 spec fn has_check_or_consent(person: Volunteer, charity: Name, today: Date) -> Bool {
@@ -342,36 +320,6 @@ spec fn has_check_or_consent(person: Volunteer, charity: Name, today: Date) -> B
     or any sharing, consent in person.consents {
       sharing.recipient == charity and consent.is_in_force(today)
     }
-}
-
-// It's the person, with just those checks and sound sessions so far that the charity may see today.
-spec fn is_shared_part(
-  known: Volunteer,
-  reviewed: Review,
-  person: Volunteer,
-  charity: Name,
-  today: Date,
-) -> Bool {
-  opaque
-  has_checks = every checked: Check {
-    known.checks.has(checked)
-      == (person.checks.has(checked)
-        and checked.on <= today
-        and (checked.issuer == charity or person.consents_to_check(checked, charity, today)))
-  }
-
-  has_sessions = every session: Session {
-    known.sessions.has(session)
-      == (reviewed.sound_sessions(person.name).has(session)
-        and session.on <= today
-        and (session.charity == charity
-          or person.consents_to(session.charity, charity, :sessions, today)))
-  }
-
-  has_checks
-    and has_sessions
-    and known.sessions.all_distinct(session => session.id)
-    and identical(known, Volunteer { ..person, checks: known.checks, sessions: known.sessions })
 }
 
 // From `first` up to the day numbered `past`, the runs have exactly the days on which nobody may

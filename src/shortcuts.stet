@@ -245,35 +245,6 @@ proof fn nothing_new_is_no_help(
   }
 }
 
-// The volunteer's sessions have no bearing on their shortcuts.
-pub proof fn sessions_are_ignored(
-  found: [Shortcut],
-  missing: [Step],
-  one: Application,
-  volunteer: Volunteer,
-) {
-  spec other = Application { ..one, volunteer }
-
-  require identical(one.volunteer, Volunteer { ..volunteer, sessions: one.volunteer.sessions })
-  require are_shortcuts(found, one, missing)
-
-  claim are_shortcuts(found, other, missing)
-
-  prove every need in one.role.checks { source_count(one, need) == source_count(other, need) } by {
-    has_same_sources(volunteer.checks, one, other, need)
-  }
-
-  prove every after: Application {
-    every partner: Name {
-      every kind: CheckKind {
-        one.adds_consent(after, partner, kind) == other.adds_consent(after, partner, kind)
-      }
-    }
-  }
-
-  prove every it in found { it.is_true(other) }
-}
-
 // Following a shortcut never leaves anyone missing more on that day. `after` is for any role at any
 // charity, once the consent is in force.
 pub proof fn following_does_no_harm(

@@ -79,7 +79,7 @@ fn assess_roles(
   day: Date,
   reader: Reader,
 ) -> List<Standing> {
-  proved require reviewed.register.volunteers.get(person.name) is some(filed)
+  proved require reviewed.register.volunteers.get(person.name)?.volunteer is some(filed)
     and identical(filed, person)
   proved require reviewed.register.charities.get(charity.name) is some(filed)
     and identical(filed, charity)
@@ -120,7 +120,7 @@ pub fn for_charity(
   claim if succeeds {
     every standing in result {
       standing.role.charity == reviewed.register.charities[charity].name
-        and shows_only_shared(standing, reviewed.register.volunteers[volunteer], today)
+        and shows_only_shared(standing, reviewed.register.volunteers[volunteer].volunteer, today)
     }
   }
 
@@ -213,17 +213,13 @@ fn session_findings(
   applying: Application,
   reader: Reader,
 ) -> List<SessionFinding> {
-  claim lists_sessions(result, applying.volunteer.sessions, reviewed, applying, reader)
+  spec filed = reviewed.register.sessions_filed(applying.volunteer.name)
+
+  claim lists_sessions(result, filed, reviewed, applying, reader)
 
   var findings = List<SessionFinding>()
-  for at, session in applying.volunteer.sessions {
-    invariant lists_sessions(
-      findings,
-      applying.volunteer.sessions[..at],
-      reviewed,
-      applying,
-      reader,
-    )
+  for at, session in reviewed.register.sessions_in_file_order(applying.volunteer.name) {
+    invariant lists_sessions(findings, filed[..at], reviewed, applying, reader)
 
     if session.on > applying.day { continue }
     verdict = reviewed.judge_session(applying, session)
@@ -280,7 +276,7 @@ spec fn is_application_for(
   id: RoleId,
   day: Date,
 ) -> Bool {
-  reviewed.register.volunteers.get(person) is some(volunteer)
+  reviewed.register.volunteers.get(person)?.volunteer is some(volunteer)
     and reviewed.register.charities.get(id.charity) is some(charity)
     and charity.role_on(id.role, day) is some(role)
     and identical(applying, Application { volunteer, charity, role, day })
@@ -315,8 +311,8 @@ spec fn lists_findings(
         and (reader is :volunteer or applying.is_shared(found.checked)))
   }
 
-  has_checks
-    and lists_sessions(standing.sessions, applying.volunteer.sessions, reviewed, applying, reader)
+  filed = reviewed.register.sessions_filed(applying.volunteer.name)
+  has_checks and lists_sessions(standing.sessions, filed, reviewed, applying, reader)
 }
 
 spec fn is_check_finding(found: CheckFinding, applying: Application) -> Bool {
