@@ -355,6 +355,9 @@ fn Register.give_consent(edit self, consent: Consent) {
 }
 
 fn Register.withdraw_consent(edit self, withdrawn: ConsentWithdrawn) {
+  // The claim of `add` on refusals is slow to prove without this one.
+  claim succeeds == (old self).takes(:consent_withdrawn(withdrawn))
+
   // It holds from its own day, even against a consent of that day, until there's a later one.
   claim if succeeds {
     @volunteers.get(withdrawn.volunteer)?.volunteer is some(person)
@@ -449,6 +452,9 @@ fn Register.borrow(edit self, borrowing: Borrowing) {
 }
 
 fn Register.add_session(edit self, session: Session) {
+  // The claim of `add` on refusals is slow to prove without this one.
+  claim succeeds == (old self).takes(:session(session))
+
   if @sessions.has(session.id) { fail Problem.duplicate(session.id) }
   _ = @application(session.volunteer, session.role_id(), session.on)
   _ = @volunteer(session.supervisor)
