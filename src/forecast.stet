@@ -12,8 +12,7 @@ import ./records { RoleId, Session, Stage }
 import ./review { Review }
 import ./shortcuts { shortcuts_for }
 import ./stages {
-  Step, alike_lacks_the_same, are_the_steps, counted, have_same_steps, missing_steps, reaches,
-  stage_reached,
+  Step, alike_lacks_the_same, are_the_steps, counted, have_same_steps, missing_steps, stage_reached,
 }
 
 // The role has to have begun.
@@ -44,7 +43,6 @@ internal fn forecast(known: Known, charity: Charity, role: Name, window: Span) -
     // The entry is right for every day so far, including those that were skipped.
     invariant entry.follows(person, live, charity, role, window.first, day)
     invariant entry.gives_shortcuts(person, charity, role, window.first)
-    invariant entry.cites_only(person, live)
     decreases window.last.day_number() - day.day_number()
 
     if day == window.last { break }

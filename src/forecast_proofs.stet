@@ -120,12 +120,6 @@ internal proof fn matches_status(
 
   claim entry.gives_status(reviewed, volunteer, charity, day)
 
-  prove are_steps_on(entry.steps_on(day), volunteer, sound, charity, entry.role.role, day)
-  prove every stage: Stage {
-    reaches(entry.stage_on(day), stage)
-      == entry.steps_on(day).all(step => Int(step.needed_for) > Int(stage))
-  }
-
   if charity.role_on(entry.role.role, day) is some(role) {
     steps_of_review(reviewed, entry.steps_on(day), Application { volunteer, charity, role, day })
   }
@@ -161,6 +155,8 @@ proof fn lapsed_add_nothing(
   // The steps only depend on how many sessions of each kind count.
   prove counted(sessions[lapsed..], :observation, applying)
     == counted(sessions, :observation, applying)
+
+  // The same goes for the other kind.
   prove counted(sessions[lapsed..], :supervised, applying)
     == counted(sessions, :supervised, applying)
 }

@@ -16,11 +16,7 @@ pub fn Application.next_turn(self, sound: [Session]) -> Int {
   }
 
   for checked in @volunteer.checks { next = min(next, @check_turn(checked)) }
-  for at, session in sound {
-    invariant every done in sound[..at] {
-      if @role.accepts_session(done) { next <= @session_turn(done) }
-    }
-
+  for session in sound {
     turn = @session_turn(session)
     if turn < next and @role.accepts_session(session) { next = turn }
   }

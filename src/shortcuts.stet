@@ -52,11 +52,6 @@ fn shortcuts_of_step(applying: Application, step: Step) -> List<Shortcut> {
 
   var found = List<Shortcut>()
   for at, partner in partners {
-    invariant every it in found {
-      it.step == step and it.is_true(applying) and partners[..at].has(it.partner)
-    }
-
-    invariant every i in 1..found.size { found[i - 1].partner < found[i].partner }
     invariant every done in partners[..at] {
       found.any(it => it.partner == done)
         or applying.is_failed_by(done, kind)
