@@ -1,5 +1,5 @@
-// A slow, plain version of the rules in NOTES.md. It searches the records themselves, and calls
-// none of the library's functions.
+// A slow, plain version of the rules in README.md and NOTES.md. It searches the records themselves,
+// and calls none of the library's functions.
 import time { Date }
 import ./fixtures { without_checks }
 import ./names { Name }
